@@ -1,0 +1,15 @@
+# Notes
+
+## Open questions about the spec
+None.
+
+## Rules that must always hold
+1. A fortune that I print and load again is the same fortune, down to the last digit, even with
+   long runs of zeros or nines where the halves meet.
+2. Quotient times divisor plus remainder rebuilds the dividend, and the remainder is smaller in
+   size than the divisor.
+3. However large the numbers are, I get the answer that schoolbook arithmetic gives.
+4. What I converted earlier never changes what a conversion gives me now.
+5. A text that isn't a whole number is refused, and never loaded as some other fortune.
+6. Equal fortunes are `==` and print alike: there's no "-0" and no leading zero.
+7. A million digits convert either way within a few seconds.
