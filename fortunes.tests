@@ -1,0 +1,52 @@
+// These tests compare the package with Int, and with Stet's own `big`, which shares no code with
+// it.
+
+import big
+import random { Rng }
+import ./natural/samples
+
+fn any_fortune(edit rng: Rng, max_limbs: Size) -> Fortune {
+  size = rng.below(max_limbs + 1)
+  signed(rng.below(2) == 1, samples.any_limbs(edit rng, size))
+}
+
+fn Fortune.as_big(self) -> big.Integer {
+  var bytes = List<u8>()
+  for limb in reverse @magnitude { bytes.extend(u64(limb).be_bytes()[1..]) }
+  big.Integer.from_sign_and_magnitude(@is_negative, big.Nat.from_bytes(bytes))
+}
+
+test "an Int comes back unchanged" (value: Int) {
+  expect Fortune(value).to_int() == value
+  expect Fortune(value).as_big() == big.Integer.from_int(value)
+  expect Fortune(value).sign() == value.sign()
+}
+
+test "a fortune just outside Int's range isn't an Int" {
+  expect Fortune(Int.max_value()).add(Fortune(1)).to_int() is none
+  expect Fortune(Int.min_value()).sub(Fortune(1)).to_int() is none
+  expect Fortune(Int.min_value()).to_int() == Int.min_value()
+  expect Fortune(Int.min_value()).abs().to_int() is none
+  expect signed(false, [0, 0, 1]).to_int() is none
+}
+
+test "there's only one zero" {
+  expect Fortune(0).neg() == Fortune(0)
+  expect Fortune(-7).add(Fortune(7)) == Fortune(0)
+  expect Fortune(-7).sub(Fortune(-7)).is_zero()
+}
+
+test "sums, differences and comparisons are exact" (seed: Int) {
+  var rng = random.new(seed)
+  for _ in 0..20 {
+    a = any_fortune(edit rng, 6)
+    b = any_fortune(edit rng, 6)
+    expect a.add(b).as_big() == a.as_big().add(b.as_big())
+    expect a.sub(b).as_big() == a.as_big().sub(b.as_big())
+    expect a.add(b).sub(b) == a
+    expect a.neg().as_big() == a.as_big().neg()
+    expect a.abs().as_big() == a.as_big().abs()
+    expect a.compare(b) == a.as_big().compare(b.as_big())
+    expect a.compare(a) == 0 and a.compare(a.add(Fortune(1))) == -1
+  }
+}

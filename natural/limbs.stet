@@ -1,0 +1,99 @@
+// Natural numbers as slices of limbs, and the arithmetic that takes one pass over them.
+//
+// The least significant limb comes first. A slice may have zeros on top unless a function says
+// otherwise. Comments in this folder write B for the base, 2^56.
+
+// 56 bits leave room in a word to add several limbs before carrying. They also split into two
+// halves whose products vector instructions can add up without overflow.
+pub const limb_bits = 56
+pub const max_limb = (1 << limb_bits) - 1
+
+pub type Limb = Int where 0 <= it <= max_limb
+
+// What passes from one limb to the next. A borrow is a negative carry.
+pub type Carry = Int where -8 <= it <= 8
+
+pub fn zeros(size: Size) -> List<Limb> { List<Limb>.filled(size, 0) }
+
+// The size of the number without the zeros on top.
+pub fn used_size(number: [Limb]) -> Size {
+  claim result <= number.size
+  claim result == 0 or number[result - 1] != 0
+
+  var size: Size = number.size
+  while size > 0 and number[size - 1] == 0 { size -= 1 }
+  size
+}
+
+pub fn trimmed(number: [Limb]) -> [Limb] { number[..used_size(number)] }
+
+// Returns -1, 0 or 1 as a is less than, equal to or greater than b.
+pub fn compare(a: [Limb], b: [Limb]) -> Int {
+  size = used_size(a)
+  other_size = used_size(b)
+  if size != other_size { return (size - other_size).sign() }
+  for i in reverse 0..size {
+    if a[i] != b[i] { return (a[i] - b[i]).sign() }
+  }
+
+  0
+}
+
+// Adds a carry to the number, and returns the carry out of its top.
+pub fn add_carry(edit number: [Limb], first_carry: Carry) -> Carry {
+  var carry: Carry = first_carry
+  for edit limb in number {
+    if carry == 0 { break }
+    sum = limb + carry
+    limb = sum & max_limb
+    carry = sum >> limb_bits
+  }
+
+  carry
+}
+
+// Adds `amount` to `number`, and returns the carry out of its top.
+pub fn add(edit number: [Limb], amount: [Limb]) -> Carry {
+  require amount.size <= number.size
+
+  var carry: Carry = 0
+  for i in 0..amount.size {
+    sum = number[i] + amount[i] + carry
+    number[i] = sum & max_limb
+    carry = sum >> limb_bits
+  }
+
+  add_carry(edit number[amount.size..], carry)
+}
+
+// Subtracts `amount` from `number`, and returns the carry out of its top, which is -1 if the
+// result wrapped around.
+pub fn subtract(edit number: [Limb], amount: [Limb]) -> Carry {
+  require amount.size <= number.size
+
+  var carry: Carry = 0
+  for i in 0..amount.size {
+    difference = number[i] - amount[i] + carry
+    number[i] = difference & max_limb
+    carry = difference >> limb_bits
+  }
+
+  add_carry(edit number[amount.size..], carry)
+}
+
+// Replaces the number with its negative, modulo B^size.
+pub fn negate(edit number: [Limb]) {
+  var carry: Carry = 0
+  for edit limb in number {
+    difference = carry - limb
+    limb = difference & max_limb
+    carry = difference >> limb_bits
+  }
+}
+
+// Takes the carry out of a sum or a difference that's known to fit.
+pub fn assert_fits(carry: Carry) {
+  if carry != 0 {
+    panic("a result didn't fit in the limbs that were set aside for it")
+  }
+}
