@@ -3,6 +3,7 @@
 pub module
 
 import ./natural/limbs { Limb, limb_bits, max_limb }
+import ./natural/products
 
 // A whole number of any size, which may be negative. `Fortune(5)` makes one from an Int.
 pub type Fortune { is_negative: Bool, magnitude: List<Limb> }
@@ -70,4 +71,15 @@ fn Fortune.add_signed(take self, is_negative: Bool, amount: [Limb]) -> Fortune {
   crossed_zero = limbs.subtract(edit magnitude, amount) != 0
   if crossed_zero { limbs.negate(edit magnitude) }
   signed(was_negative != crossed_zero, magnitude)
+}
+
+pub fn Fortune.mul(self, other: Fortune) -> Fortune {
+  signed(@is_negative != other.is_negative, products.product(@magnitude, other.magnitude))
+}
+
+// Anything to the power of 0 is 1, including 0.
+pub fn Fortune.pow(self, exponent: Int) -> Fortune {
+  require exponent >= 0
+
+  signed(@is_negative and exponent % 2 == 1, products.power(@magnitude, exponent))
 }

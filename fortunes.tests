@@ -50,3 +50,20 @@ test "sums, differences and comparisons are exact" (seed: Int) {
     expect a.compare(a) == 0 and a.compare(a.add(Fortune(1))) == -1
   }
 }
+
+test "products and powers are exact" (seed: Int) {
+  var rng = random.new(seed)
+  a = any_fortune(edit rng, 12)
+  b = any_fortune(edit rng, 12)
+  exponent = rng.below(40)
+  expect a.mul(b).as_big() == a.as_big().mul(b.as_big())
+  expect a.pow(exponent).as_big() == a.as_big().pow(exponent)
+}
+
+test "0, 1 and -1 take any exponent" {
+  expect Fortune(0).pow(0) == Fortune(1)
+  expect Fortune(0).pow(Int.max_value()) == Fortune(0)
+  expect Fortune(1).pow(Int.max_value()) == Fortune(1)
+  expect Fortune(-1).pow(Int.max_value()) == Fortune(-1)
+  expect Fortune(-1).pow(Int.max_value() - 1) == Fortune(1)
+}

@@ -91,6 +91,28 @@ pub fn negate(edit number: [Limb]) {
   }
 }
 
+// Adds `amount * factor` to `number`, and returns the limb that overflows.
+pub fn add_multiple(edit number: [Limb], amount: [Limb], factor: Limb) -> Limb {
+  require amount.size == number.size
+
+  var carry: Limb = 0
+  for i in 0..amount.size {
+    (carry, number[i]) = multiply_add(amount[i], factor, number[i] + carry)
+  }
+
+  carry
+}
+
+// Returns the high and the low limb of `a * b + addend`.
+inline fn multiply_add(a: Limb, b: Limb, addend: Int) -> (Limb, Limb) {
+  require 0 <= addend <= 2 * max_limb
+
+  // The addend only meets the product's low limb, so a loop's carry doesn't wait for a multiply.
+  high = Int((u64(a) << (64 - limb_bits)).mul_high(u64(b)))
+  low = ((a *% b) & max_limb) + addend
+  (high + (low >> limb_bits), low & max_limb)
+}
+
 // Takes the carry out of a sum or a difference that's known to fit.
 pub fn assert_fits(carry: Carry) {
   if carry != 0 {
