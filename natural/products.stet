@@ -1,6 +1,10 @@
 // Multiplication and powers.
 
+import ./columns
 import ./limbs { Limb }
+
+// Below this many limbs in the shorter factor, vectors aren't worth setting up.
+const min_vector_size = 6
 
 // Returns a * b, with no zeros on top.
 pub fn product(a: [Limb], b: [Limb]) -> List<Limb> {
@@ -27,7 +31,12 @@ pub fn power(base: [Limb], exponent: Int) -> List<Limb> {
 pub fn multiply(edit out: [Limb], a: [Limb], b: [Limb]) {
   require out.size == a.size + b.size
 
-  if a.size < b.size { multiply_by_rows(edit out, b, a) } else { multiply_by_rows(edit out, a, b) }
+  (long, short) = if a.size < b.size { (b, a) } else { (a, b) }
+  if short.size >= min_vector_size and long.size <= columns.max_size {
+    columns.multiply(edit out, long, short)
+  } else {
+    multiply_by_rows(edit out, long, short)
+  }
 }
 
 fn multiply_by_rows(edit out: [Limb], long: [Limb], short: [Limb]) {

@@ -1,0 +1,77 @@
+// Schoolbook multiplication on vectors, where large products and conversions spend most of their
+// time.
+//
+// Vectors multiply 32-bit numbers, so each limb is cut into two halves of 28 bits. A column of the
+// product then needs the sums of low * low, of high * high, and of the cross terms. The last comes
+// from (low + high) * (low + high), as in Karatsuba's method, which makes three multiplies and not
+// four. Each lane adds up one column, and nothing is carried until the column is complete.
+
+import ./limbs { Limb, limb_bits, max_limb }
+
+// The most limbs that a factor may have. A column's cross terms add up to less than 2^57 for each
+// limb, so this can't be more than 128.
+pub const max_size = 96
+
+const lanes = 8
+const half_bits = limb_bits / 2
+const half_mask: u64 = (1 << half_bits) - 1
+
+// A factor's halves, with `lanes` zeros on either side, so that a vector can hang over its ends.
+type Halves {
+  low: [u32; max_size + 2 * lanes] = [0; max_size + 2 * lanes],
+  high: [u32; max_size + 2 * lanes] = [0; max_size + 2 * lanes],
+  both: [u32; max_size + 2 * lanes] = [0; max_size + 2 * lanes],
+}
+
+inline fn Halves.load(edit self, number: [Limb]) {
+  require number.size <= max_size
+
+  for i in 0..number.size {
+    low = u32(u64(number[i]) & half_mask)
+    high = u32(number[i] >> half_bits)
+    @low[lanes + i] = low
+    @high[lanes + i] = high
+    @both[lanes + i] = low + high
+  }
+}
+
+// Sets `out` to a * b.
+pub simd fn multiply(edit out: [Limb], a: [Limb], b: [Limb]) {
+  require a.size <= max_size, b.size <= max_size, out.size == a.size + b.size
+
+  var x = Halves {}, y = Halves {}
+  x.load(a)
+  y.load(b)
+
+  var carry: u64 = 0
+  for first in 0..out.size by lanes {
+    // `boths` can wrap, which does no harm, since the cross terms that are taken from it fit. The
+    // other sums can't, and use `+%` to keep overflow guards out of the vector loops.
+    var lows = [u64(0); lanes], highs = [u64(0); lanes], boths = [u64(0); lanes]
+    for j in max(0, first + 1 - a.size)..min(first + lanes, b.size) {
+      (in_x, in_y) = (lanes + first - j, lanes + j)
+      for k in 0..lanes { lows[k] = lows[k] +% u64(x.low[in_x + k]) * u64(y.low[in_y]) }
+      for k in 0..lanes {
+        highs[k] = highs[k] +% u64(x.high[in_x + k]) * u64(y.high[in_y])
+      }
+
+      for k in 0..lanes {
+        boths[k] = boths[k] +% u64(x.both[in_x + k]) * u64(y.both[in_y])
+      }
+    }
+
+    // Each column gives a part to its own limb, and a part to the next.
+    var own = [u64(0); lanes], next = [u64(0); lanes]
+    for k in 0..lanes {
+      cross = boths[k] -% lows[k] -% highs[k]
+      own[k] = lows[k] +% ((cross & half_mask) << half_bits)
+      next[k] = highs[k] +% (cross >> half_bits)
+    }
+
+    for k in 0..min(lanes, out.size - first) {
+      sum = own[k] +% carry
+      out[first + k] = Int(sum & max_limb)
+      carry = (sum >> limb_bits) +% next[k]
+    }
+  }
+}
