@@ -1,15 +1,15 @@
 // Multiplication and powers.
 
 import ./columns
-import ./limbs { Limb }
+import ./limbs { Carry, Limb, limb_bits, max_limb }
 
 // Below this many limbs in the shorter factor, vectors aren't worth setting up.
 const min_vector_size = 6
 
 // Returns a * b, with no zeros on top.
 pub fn product(a: [Limb], b: [Limb]) -> List<Limb> {
-  var out = limbs.zeros(a.size + b.size)
-  multiply(edit out, a, b)
+  var out = limbs.zeros(a.size + b.size), scratch = limbs.zeros(scratch_size(a.size, b.size))
+  multiply(edit out, a, b, edit scratch)
   out.truncate(limbs.used_size(out))
   out
 }
@@ -27,15 +27,27 @@ pub fn power(base: [Limb], exponent: Int) -> List<Limb> {
   result
 }
 
-// Sets `out` to a * b.
-pub fn multiply(edit out: [Limb], a: [Limb], b: [Limb]) {
-  require out.size == a.size + b.size
+// How many limbs of scratch space `multiply` needs for factors of up to these sizes.
+pub fn scratch_size(a_size: Int, b_size: Int) -> Int {
+  (long, short) = (max(a_size, b_size), min(a_size, b_size))
+
+  // Karatsuba's method keeps about n limbs, then n / 2, and so on, which stays well under 3 * n.
+  if long <= columns.max_size { 0 } else { 3 * min(long, 2 * short) }
+}
+
+// Sets `out` to a * b, and allocates nothing.
+pub fn multiply(edit out: [Limb], a: [Limb], b: [Limb], edit scratch: [Limb]) {
+  require out.size == a.size + b.size, scratch.size >= scratch_size(a.size, b.size)
 
   (long, short) = if a.size < b.size { (b, a) } else { (a, b) }
-  if short.size >= min_vector_size and long.size <= columns.max_size {
-    columns.multiply(edit out, long, short)
-  } else {
+  if short.size < min_vector_size {
     multiply_by_rows(edit out, long, short)
+  } else if long.size <= columns.max_size {
+    columns.multiply(edit out, long, short)
+  } else if short.size <= long.size.ceil_div(2) {
+    multiply_in_pieces(edit out, long, short, edit scratch)
+  } else {
+    karatsuba(edit out, long, short, edit scratch)
   }
 }
 
@@ -46,4 +58,83 @@ fn multiply_by_rows(edit out: [Limb], long: [Limb], short: [Limb]) {
   for row, factor in short {
     out[row + long.size] = limbs.add_multiple(edit out[row..row + long.size], long, factor)
   }
+}
+
+// Cuts a lopsided product into square ones.
+fn multiply_in_pieces(edit out: [Limb], long: [Limb], short: [Limb], edit scratch: [Limb]) {
+  require out.size == long.size + short.size
+
+  piece_size = max(short.size, columns.max_size)
+  out[..short.size].fill(0)
+  for start in 0..long.size by piece_size {
+    piece = long[start..min(start + piece_size, long.size)]
+    edit target = out[start..start + piece.size + short.size]
+
+    // This piece's product overwrites the top of the last one's, which is put aside and added back.
+    scratch[..short.size].copy_from(target[..short.size])
+    multiply(edit target, piece, short, edit scratch[short.size..])
+    limbs.assert_fits(limbs.add(edit target, scratch[..short.size]))
+  }
+}
+
+// With a = a0 + a1 * B^half, and b split alike, the product's middle term a0 * b1 + a1 * b0 equals
+// a0 * b0 + a1 * b1 - (a0 - a1) * (b0 - b1). So three products of half the size are enough.
+fn karatsuba(edit out: [Limb], a: [Limb], b: [Limb], edit scratch: [Limb]) {
+  require out.size == a.size + b.size, a.size.ceil_div(2) < b.size <= a.size
+
+  half = a.size.ceil_div(2)
+  whole = 2 * half
+
+  // The differences borrow `out`, which has no other use yet.
+  a_sign = set_distance(edit out[..half], a[..half], a[half..])
+  b_sign = set_distance(edit out[half..whole], b[..half], b[half..])
+  multiply(edit scratch[..whole], out[..half], out[half..whole], edit scratch[whole..])
+
+  multiply(edit out[..whole], a[..half], b[..half], edit scratch[whole..])
+  multiply(edit out[whole..], a[half..], b[half..], edit scratch[whole..])
+  add_middle_term(edit out, half, scratch[..whole], -a_sign * b_sign)
+}
+
+type Sign = Int where -1 <= it <= 1
+
+// Sets `out` to |a - b|, and returns the sign of a - b, or 1 if they're equal.
+fn set_distance(edit out: [Limb], a: [Limb], b: [Limb]) -> Sign {
+  require out.size == a.size, b.size <= a.size
+
+  sign: Sign = if limbs.compare(a, b) < 0 { -1 } else { 1 }
+  var carry: Carry = 0
+  for i in 0..b.size {
+    difference = sign * (a[i] - b[i]) + carry
+    out[i] = difference & max_limb
+    carry = difference >> limb_bits
+  }
+
+  // If b is the larger, these limbs of a are zeros and nothing is carried into them.
+  out[b.size..].copy_from(a[b.size..])
+  limbs.assert_fits(limbs.add_carry(edit out[b.size..], carry))
+  sign
+}
+
+// `out` holds a0 * b0 and then a1 * b1. This adds (a0 * b0 + a1 * b1 + sign * cross) * B^half to
+// it.
+//
+// Both of out's middle quarters are rewritten in one pass, each with a carry of its own. They share
+// a sum, and the processor can work on both carries at once.
+fn add_middle_term(edit out: [Limb], half: Size, cross: [Limb], sign: Sign) {
+  require cross.size == 2 * half, 3 * half <= out.size <= 4 * half
+
+  var low_carry: Carry = 0, high_carry: Carry = 0
+  for i in 0..half {
+    in_both = out[half + i] + out[2 * half + i]
+    top = if 3 * half + i < out.size { out[3 * half + i] } else { 0 }
+    low = in_both + out[i] + sign * cross[i] + low_carry
+    high = in_both + top + sign * cross[half + i] + high_carry
+    (out[half + i], low_carry) = (low & max_limb, low >> limb_bits)
+    (out[2 * half + i], high_carry) = (high & max_limb, high >> limb_bits)
+  }
+
+  // One of these may carry out of the top, as long as the other borrows it back.
+  low_overflow = limbs.add_carry(edit out[2 * half..], low_carry)
+  high_overflow = limbs.add_carry(edit out[3 * half..], high_carry)
+  limbs.assert_fits(low_overflow + high_overflow)
 }
