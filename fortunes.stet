@@ -2,6 +2,7 @@
 
 pub module
 
+import ./natural/division
 import ./natural/limbs { Limb, limb_bits, max_limb }
 import ./natural/products
 
@@ -82,4 +83,27 @@ pub fn Fortune.pow(self, exponent: Int) -> Fortune {
   require exponent >= 0
 
   signed(@is_negative and exponent % 2 == 1, products.power(@magnitude, exponent))
+}
+
+pub data Division { quotient: Fortune, remainder: Fortune }
+
+pub data DivisionByZero {}
+
+DivisionByZero is Shown {
+  fn text(self) -> Text { "can't divide by zero" }
+}
+
+// Divides as Int's `/` and `%` do: the quotient is rounded toward zero, and the remainder has the
+// sign of the dividend, unless it's zero.
+pub fn Fortune.div_rem(self, divisor: Fortune) -> Division fails DivisionByZero {
+  claim fails == divisor.is_zero()
+  tested claim if succeeds { result.quotient.mul(divisor).add(result.remainder) == self }
+  tested claim if succeeds { result.remainder.abs().compare(divisor.abs()) < 0 }
+
+  if divisor.is_zero() { fail DivisionByZero {} }
+  (quotient, remainder) = division.quotient_and_remainder(@magnitude, divisor.magnitude)
+  Division {
+    quotient: signed(@is_negative != divisor.is_negative, quotient),
+    remainder: signed(@is_negative, remainder),
+  }
 }

@@ -67,3 +67,24 @@ test "0, 1 and -1 take any exponent" {
   expect Fortune(-1).pow(Int.max_value()) == Fortune(-1)
   expect Fortune(-1).pow(Int.max_value() - 1) == Fortune(1)
 }
+
+test "division treats signs as Int does" (a: i32, b: i32) {
+  if b == 0 {
+    expect Fortune(a).div_rem(Fortune(b)) fails DivisionByZero {}
+    return
+  }
+
+  Division { quotient, remainder } = Fortune(a).div_rem(Fortune(b))
+  expect quotient.to_int() == Int(a) / b and remainder.to_int() == Int(a) % b
+}
+
+test "quotients and remainders are exact" (seed: Int) {
+  var rng = random.new(seed)
+  for _ in 0..10 {
+    a = any_fortune(edit rng, 12)
+    b = any_fortune(edit rng, 6)
+    expected = a.as_big().div_rem_truncated(b.as_big()) else continue
+    Division { quotient, remainder } = a.div_rem(b)
+    expect quotient.as_big() == expected.quotient and remainder.as_big() == expected.remainder
+  }
+}

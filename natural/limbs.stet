@@ -27,6 +27,9 @@ pub fn used_size(number: [Limb]) -> Size {
 
 pub fn trimmed(number: [Limb]) -> [Limb] { number[..used_size(number)] }
 
+// Whether the number is positive, and has no zeros on top.
+pub fn is_full(number: [Limb]) -> Bool { number.size > 0 and number[number.size - 1] != 0 }
+
 // Returns -1, 0 or 1 as a is less than, equal to or greater than b.
 pub fn compare(a: [Limb], b: [Limb]) -> Int {
   size = used_size(a)
@@ -101,6 +104,34 @@ pub fn add_multiple(edit number: [Limb], amount: [Limb], factor: Limb) -> Limb {
   }
 
   carry
+}
+
+// Subtracts `amount * factor` from `number`, and returns the limb that it has to borrow.
+pub fn subtract_multiple(edit number: [Limb], amount: [Limb], factor: Limb) -> Limb {
+  require amount.size == number.size
+
+  // Flipping a number's bits before and after a sum turns the sum into a difference.
+  var borrow: Limb = 0
+  for i in 0..amount.size {
+    (high, low) = multiply_add(amount[i], factor, max_limb - number[i] + borrow)
+    (borrow, number[i]) = (high, max_limb - low)
+  }
+
+  borrow
+}
+
+// Divides the number in place, and returns the remainder.
+pub fn divide_by_limb(edit number: [Limb], divisor: Limb) -> Limb {
+  require divisor > 0
+
+  var remainder: u64 = 0
+  for i in reverse 0..number.size {
+    low_word = (remainder <<% limb_bits) | u64(number[i])
+    (quotient, rest) = (remainder >> (64 - limb_bits)).div_wide(low_word, u64(divisor))
+    (number[i], remainder) = (Int(quotient), rest)
+  }
+
+  Int(remainder)
 }
 
 // Returns the high and the low limb of `a * b + addend`.
