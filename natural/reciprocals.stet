@@ -1,0 +1,69 @@
+// Reciprocals in fixed point, refined by Newton's method.
+//
+// The exact reciprocal of a divisor of m limbs, to a precision of p limbs, is B^(m + p) / divisor.
+// The ones here have p + 1 limbs, and fall short of it by more than 0 and less than 3. Since they
+// never overshoot, neither does a quotient that's estimated from one, and no step needs a sign.
+
+import ./limbs { Limb, max_limb }
+import ./long_division
+import ./products
+
+// Up to this precision, long division is quicker than a step of Newton's method.
+const max_direct_precision = 12
+
+pub fn reciprocal(divisor: [Limb], precision: Size) -> List<Limb> {
+  require limbs.is_full(divisor)
+
+  // Leaving out the lower limbs raises the reciprocal by less than 1 / B, and taking 1 off at the
+  // end makes up for that. Before then, either method falls short by little more than 1.
+  leading = divisor.last_items(precision + 3)
+  var estimate = if precision <= max_direct_precision {
+    by_long_division(leading, precision)
+  } else {
+    by_newton_step(leading, precision)
+  }
+
+  limbs.assert_fits(limbs.add_carry(edit estimate, -1))
+  estimate
+}
+
+fn by_long_division(divisor: [Limb], precision: Size) -> List<Limb> {
+  require limbs.is_full(divisor)
+
+  var dividend = List<Limb>.filled(divisor.size + precision, max_limb)
+  dividend.push(0)
+
+  var estimate = limbs.zeros(precision + 1)
+  long_division.divide(edit estimate, edit dividend, divisor)
+  estimate
+}
+
+// If x is near 1 / d, then x + x * (1 - d * x) is right to twice as many limbs, and is still below
+// it.
+fn by_newton_step(divisor: [Limb], precision: Size) -> List<Limb> {
+  require limbs.is_full(divisor), precision >= 3
+
+  // With more than half of the precision, the square of the rough error is far below 1.
+  rough_precision = precision / 2 + 1
+  added_limbs = precision - rough_precision
+  rough = reciprocal(divisor, rough_precision)
+
+  // This is B^(m + rough_precision) - divisor * rough. It's less than 3 * divisor, so the product's
+  // low limbs are enough to find it.
+  var error = products.product(divisor, rough)
+  error.truncate(divisor.size + 1)
+  error.grow_to(divisor.size + 1, 0)
+  limbs.negate(edit error)
+
+  // The correction is rough * error / B^scale. The error's lowest limbs would add under 1 / B to
+  // it.
+  scale = divisor.size + rough_precision - added_limbs
+  ignored_limbs = max(0, scale - rough_precision - 2)
+  var correction = products.product(rough, error[ignored_limbs..])
+  correction.grow_to(scale - ignored_limbs, 0)
+
+  var estimate = limbs.zeros(added_limbs)
+  estimate.extend(rough)
+  limbs.assert_fits(limbs.add(edit estimate, correction[scale - ignored_limbs..]))
+  estimate
+}
