@@ -1,7 +1,13 @@
-// Division of numbers of any size.
+// Division of numbers of any size. A large one multiplies by the divisor's reciprocal, which finds
+// a whole block of the quotient's limbs at a time (Barrett's method).
 
 import ./limbs { Limb }
 import ./long_division
+import ./products
+import ./reciprocals
+
+// If the divisor or the quotient has fewer limbs than this, a reciprocal wouldn't pay for itself.
+const min_reciprocal_size = 24
 
 // Either result may have zeros on top.
 pub fn quotient_and_remainder(dividend: [Limb], divisor: [Limb]) -> (List<Limb>, List<Limb>) {
@@ -12,8 +18,79 @@ pub fn quotient_and_remainder(dividend: [Limb], divisor: [Limb]) -> (List<Limb>,
   rest.push(0)
 
   var quotient = limbs.zeros(rest.size - divisor.size)
-  long_division.divide(edit quotient, edit rest, divisor)
+  if min(quotient.size, divisor.size) < min_reciprocal_size {
+    long_division.divide(edit quotient, edit rest, divisor)
+  } else {
+    reciprocal = reciprocal_for(divisor, quotient.size)
+    var scratch = limbs.zeros(scratch_size(divisor.size, reciprocal.size))
+    divide(edit quotient, edit rest, divisor, reciprocal, edit scratch)
+  }
 
   // A small remainder shouldn't hold on to the memory of a large dividend.
   (quotient, copy rest[..divisor.size])
+}
+
+// A reciprocal has this many limbs more than the blocks that it can find.
+const guard_limbs = 2
+
+// Returns a reciprocal for `divide`, of the precision that's quickest for a quotient of this size.
+pub fn reciprocal_for(divisor: [Limb], quotient_size: Size) -> List<Limb> {
+  require limbs.is_full(divisor), quotient_size > 0
+
+  // Two blocks cost about as much as one of twice the size, and need a far cheaper reciprocal.
+  block_count = max(2, quotient_size.ceil_div(divisor.size))
+  reciprocals.reciprocal(divisor, quotient_size.ceil_div(block_count) + guard_limbs - 1)
+}
+
+// How many limbs of scratch space `divide` needs.
+pub fn scratch_size(divisor_size: Int, reciprocal_size: Int) -> Int {
+  longest = max(divisor_size, reciprocal_size)
+  longest + reciprocal_size + products.scratch_size(longest, reciprocal_size)
+}
+
+// Does what `long_division.divide` does, given a reciprocal of the divisor, and allocates nothing.
+pub fn divide(
+  edit quotient: [Limb],
+  edit rest: [Limb],
+  divisor: [Limb],
+  reciprocal: [Limb],
+  edit scratch: [Limb],
+) {
+  require divisor.size >= 2, rest.size == quotient.size + divisor.size
+  require reciprocal.size > guard_limbs, scratch.size >= scratch_size(divisor.size, reciprocal.size)
+
+  var end = quotient.size
+  while end > 0 {
+    start = max(0, end - (reciprocal.size - guard_limbs))
+    edit block = quotient[start..end]
+    edit window = rest[start..end + divisor.size]
+    estimate_block(edit block, window, reciprocal, edit scratch)
+    subtract_product(edit window, block, divisor, edit scratch)
+    shortfall = long_division.finish(edit window[..divisor.size + 1], divisor)
+    limbs.assert_fits(limbs.add_carry(edit block, shortfall))
+    end = start
+  }
+}
+
+// Sets `block` to the window's quotient, or 1 less. Both factors are cut short, and so rounded
+// down, but the guard limbs keep what that loses to a few parts in B.
+fn estimate_block(edit block: [Limb], window: [Limb], reciprocal: [Limb], edit scratch: [Limb]) {
+  size = block.size + guard_limbs
+  products.multiply(
+    edit scratch[..2 * size],
+    window.last_items(size),
+    reciprocal.last_items(size),
+    edit scratch[2 * size..],
+  )
+  block.copy_from(scratch[size + 1..2 * size - 1])
+}
+
+// Subtracts block * divisor from the window. What's left is less than twice the divisor, so it can
+// be found from the low limbs alone.
+fn subtract_product(edit window: [Limb], block: [Limb], divisor: [Limb], edit scratch: [Limb]) {
+  size = block.size + divisor.size
+  kept = divisor.size + 1
+  products.multiply(edit scratch[..size], block, divisor, edit scratch[size..])
+  _ = limbs.subtract(edit window[..kept], scratch[..kept])
+  window[kept..].fill(0)
 }

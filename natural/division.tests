@@ -25,3 +25,35 @@ test "a small division undoes a schoolbook product" (seed: Int) {
     expect_division_undoes_product(edit rng, quotient_size, divisor_size)
   }
 }
+
+test "a large division undoes a schoolbook product" (seed: Int) {
+  var rng = random.new(seed)
+  (quotient_size, divisor_size) = (rng.below(400), 1 + rng.below(300))
+  expect_division_undoes_product(edit rng, quotient_size, divisor_size)
+}
+
+test "division is right on both sides of the change of method" {
+  var rng = random.new(1)
+  quotient_size = min_reciprocal_size + each(-2, -1, 0, 1)
+  divisor_size = min_reciprocal_size + each(-1, 0, 1)
+  expect_division_undoes_product(edit rng, quotient_size, divisor_size)
+}
+
+// Tiny blocks give many more estimates for the time, and so more that fall on an edge.
+test "division by a reciprocal of any precision agrees with long division" (seed: Int) {
+  var rng = random.new(seed)
+  for _ in 0..50 {
+    (quotient_size, divisor_size) = (rng.below(9), 2 + rng.below(6))
+    divisor = samples.full_limbs(edit rng, divisor_size)
+    reciprocal = reciprocals.reciprocal(divisor, guard_limbs + rng.below(8))
+    dividend = samples.any_limbs(edit rng, quotient_size + divisor_size - 1) + [0]
+
+    var expected_quotient = limbs.zeros(quotient_size), expected_rest = copy dividend
+    long_division.divide(edit expected_quotient, edit expected_rest, divisor)
+
+    var quotient = samples.largest(quotient_size), rest = copy dividend
+    var scratch = samples.largest(scratch_size(divisor_size, reciprocal.size))
+    divide(edit quotient, edit rest, divisor, reciprocal, edit scratch)
+    expect quotient == expected_quotient and rest == expected_rest
+  }
+}
