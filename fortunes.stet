@@ -2,6 +2,7 @@
 
 pub module
 
+import ./natural/digits
 import ./natural/division
 import ./natural/limbs { Limb, limb_bits, max_limb }
 import ./natural/products
@@ -106,4 +107,47 @@ pub fn Fortune.div_rem(self, divisor: Fortune) -> Division fails DivisionByZero 
     quotient: signed(@is_negative != divisor.is_negative, quotient),
     remainder: signed(@is_negative, remainder),
   }
+}
+
+// Why a text isn't a whole number. `not_a_digit` has the offset of the first byte that's wrong.
+pub type ParseError = no_digits | not_a_digit(Int)
+
+ParseError is Shown {
+  fn text(self) -> Text {
+    match self {
+      :no_digits => "the text has no digits"
+      :not_a_digit(offset) => "the byte at offset {offset} isn't a digit"
+    }
+  }
+}
+
+// Returns every digit, after a "-" if the fortune is negative.
+pub fn Fortune.text(self) -> Text {
+  sign_size = Int(@is_negative)
+  var bytes = List<u8>.filled(sign_size + digits.max_count(@magnitude), '-')
+  var rest = copy @magnitude
+  digits.write(edit bytes[sign_size..], edit rest)
+
+  // The count of digits was an estimate, so there may be a zero in front. The last digit stays.
+  bytes.remove_range(sign_size, bytes[..bytes.size - 1].skip(sign_size, "0"))
+  bytes.into_text() else panic("a sign and digits are ASCII")
+}
+
+// Accepts an optional "+" or "-", and then one or more of the digits 0 to 9.
+pub fn Fortune.parse(text: Str) -> Fortune fails ParseError {
+  significant = significant_digits(text)
+  var magnitude = limbs.zeros(digits.room_for(significant.size))
+  digits.read(edit magnitude, significant)
+  signed(text.starts_with("-"), magnitude)
+}
+
+const decimal_digits = ascii_set("0123456789")
+
+// Checks the whole text, and returns what follows its sign and its leading zeros.
+fn significant_digits(text: [u8]) -> [u8] fails ParseError {
+  start = Int(text.starts_with("-") or text.starts_with("+"))
+  end = text.skip(start, decimal_digits)
+  if end < text.size { fail :not_a_digit(end) }
+  if end == start { fail :no_digits }
+  text[text.skip(start, "0")..]
 }

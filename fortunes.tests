@@ -88,3 +88,32 @@ test "quotients and remainders are exact" (seed: Int) {
     expect quotient.as_big() == expected.quotient and remainder.as_big() == expected.remainder
   }
 }
+
+test "an Int's text is the same as a fortune's" (value: Int) {
+  expect Fortune(value).text() == "{value}"
+  expect Fortune.parse("{value}") == Fortune(value)
+}
+
+test "short fortunes print and parse as `big` has them" (seed: Int) {
+  var rng = random.new(seed)
+  fortune = any_fortune(edit rng, 30)
+  text = fortune.as_big().decimal()
+  expect fortune.text() == text
+  expect Fortune.parse(text) == fortune
+}
+
+test "a plus sign and leading zeros are accepted, and never printed" {
+  expect Fortune.parse("+12").text() == "12"
+  expect Fortune.parse("-00120").text() == "-120"
+  expect Fortune.parse(each("0", "-0", "+000")) == Fortune(0)
+  expect Fortune(0).text() == "0"
+}
+
+test "anything else is refused, at its first bad byte" {
+  expect Fortune.parse(each("", "-", "+")) fails :no_digits
+  expect Fortune.parse(each(" 1", "x", "٣", "−1")) fails :not_a_digit(0)
+  expect Fortune.parse(
+    each("--1", "+-1", "1,000", "1_0", "1.0", "1e9", "1\n", "0x1", "1/", "1:")
+  ) fails :not_a_digit(1)
+  expect Fortune.parse("9".repeat(5000) + "?9") fails :not_a_digit(5000)
+}

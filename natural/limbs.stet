@@ -94,6 +94,13 @@ pub fn negate(edit number: [Limb]) {
   }
 }
 
+// Replaces the number with `number * factor + addend`, and returns the limb that overflows.
+pub fn scale(edit number: [Limb], factor: Limb, addend: Limb) -> Limb {
+  var carry: Limb = addend
+  for edit limb in number { (carry, limb) = multiply_add(limb, factor, carry) }
+  carry
+}
+
 // Adds `amount * factor` to `number`, and returns the limb that overflows.
 pub fn add_multiple(edit number: [Limb], amount: [Limb], factor: Limb) -> Limb {
   require amount.size == number.size
