@@ -2,6 +2,7 @@
 
 pub module
 
+import ./natural/decimal
 import ./natural/digits
 import ./natural/division
 import ./natural/limbs { Limb, limb_bits, max_limb }
@@ -133,12 +134,21 @@ pub fn Fortune.text(self) -> Text {
   bytes.into_text() else panic("a sign and digits are ASCII")
 }
 
-// Accepts an optional "+" or "-", and then one or more of the digits 0 to 9.
+// Parses one text. For more than one that's long, a Converter is quicker.
 pub fn Fortune.parse(text: Str) -> Fortune fails ParseError {
-  significant = significant_digits(text)
-  var magnitude = limbs.zeros(digits.room_for(significant.size))
-  digits.read(edit magnitude, significant)
-  signed(text.starts_with("-"), magnitude)
+  var converter = Converter()
+  converter.parse(text)
+}
+
+// Converts fortunes to and from decimal text. It keeps the powers of ten and the scratch space that
+// its longest number needed, so later calls are quicker. Drop it to get that memory back.
+pub type Converter { cache: decimal.Cache }
+
+pub fn Converter.new() -> Converter { Converter { cache: decimal.Cache() } }
+
+// Accepts an optional "+" or "-", and then one or more of the digits 0 to 9.
+pub fn Converter.parse(edit self, text: Str) -> Fortune fails ParseError {
+  signed(text.starts_with("-"), @cache.read(significant_digits(text)))
 }
 
 const decimal_digits = ascii_set("0123456789")

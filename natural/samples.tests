@@ -33,3 +33,21 @@ pub fn full_limbs(edit rng: Rng, size: Size) -> List<Limb> {
 
 // B^size - 1. It's also what tests fill buffers with, to show that nothing relies on zeros there.
 pub fn largest(size: Size) -> List<Limb> { List<Limb>.filled(size, max_limb) }
+
+// Runs of zeros, of nines and of random digits. The first digit may be a zero.
+pub fn any_digits(edit rng: Rng, count: Size) -> List<u8> {
+  longest_run = 1 + rng.below(count + 1)
+  var digits = List<u8>()
+  while digits.size < count {
+    kind = rng.below(3)
+    for _ in 0..min(1 + rng.below(longest_run), count - digits.size) {
+      digits.push(match kind {
+        0 => '0'
+        1 => '9'
+        else => '0' + u8(rng.below(10))
+      })
+    }
+  }
+
+  digits
+}

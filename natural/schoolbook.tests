@@ -23,3 +23,18 @@ pub fn multiply_add(a: [Limb], b: [Limb], addend: [Limb]) -> List<Limb> {
 }
 
 pub fn multiply(a: [Limb], b: [Limb]) -> List<Limb> { multiply_add(a, b, []) }
+
+// Returns the number that the digits spell, with no zeros on top.
+pub fn from_decimal(digits: [u8]) -> List<Limb> {
+  var number = List<Limb>()
+  for digit in digits {
+    var carry = Int(digit - '0')
+    for edit limb in number {
+      (limb, carry) = ((limb * 10 + carry) % (1 << 56), (limb * 10 + carry) / (1 << 56))
+    }
+
+    if carry > 0 { number.push(carry) }
+  }
+
+  number
+}

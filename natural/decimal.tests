@@ -1,0 +1,35 @@
+import random
+import ./samples
+import ./schoolbook
+
+fn expect_schoolbook_conversion(edit cache: Cache, text: [u8]) {
+  number = schoolbook.from_decimal(text)
+  expect limbs.trimmed(cache.read(text)) == number
+}
+
+test "conversions agree with schoolbook arithmetic, whatever the cache did before" (seed: Int) {
+  var rng = random.new(seed), cache = Cache()
+  for _ in 0..4 {
+    count = 1 + rng.below(leaf_digits << rng.below(5))
+    expect_schoolbook_conversion(edit cache, samples.any_digits(edit rng, count))
+    cache.scratch.fill(limbs.max_limb)
+  }
+}
+
+test "runs of zeros and nines survive where the halves meet" {
+  low_size = leaf_digits * each(1, 2, 4) + each(-1, 0, 1)
+  high_size = each(1, low_size)
+  high = each("9".repeat(high_size), "1" + "0".repeat(high_size - 1))
+  low = each("9".repeat(low_size), "0".repeat(low_size), "0".repeat(low_size - 1) + "1")
+  var cache = Cache()
+  expect_schoolbook_conversion(edit cache, high + low)
+}
+
+test "a power is only worked out when a number is long enough to be cut at it" {
+  var cache = Cache()
+  _ = cache.read("7".repeat(leaf_digits))
+  expect cache.powers.is_empty()
+  _ = cache.read("7".repeat(4 * leaf_digits))
+  _ = cache.read("7".repeat(2 * leaf_digits))
+  expect cache.powers.map(power => power.digit_count) == [leaf_digits, 2 * leaf_digits]
+}
