@@ -122,16 +122,10 @@ ParseError is Shown {
   }
 }
 
-// Returns every digit, after a "-" if the fortune is negative.
+// Prints one fortune. For more than one that's long, a Converter is quicker.
 pub fn Fortune.text(self) -> Text {
-  sign_size = Int(@is_negative)
-  var bytes = List<u8>.filled(sign_size + digits.max_count(@magnitude), '-')
-  var rest = copy @magnitude
-  digits.write(edit bytes[sign_size..], edit rest)
-
-  // The count of digits was an estimate, so there may be a zero in front. The last digit stays.
-  bytes.remove_range(sign_size, bytes[..bytes.size - 1].skip(sign_size, "0"))
-  bytes.into_text() else panic("a sign and digits are ASCII")
+  var converter = Converter()
+  converter.print(self)
 }
 
 // Parses one text. For more than one that's long, a Converter is quicker.
@@ -140,11 +134,23 @@ pub fn Fortune.parse(text: Str) -> Fortune fails ParseError {
   converter.parse(text)
 }
 
-// Converts fortunes to and from decimal text. It keeps the powers of ten and the scratch space that
-// its longest number needed, so later calls are quicker. Drop it to get that memory back.
+// Converts fortunes to and from decimal text. It keeps the powers of ten, their reciprocals and the
+// scratch space that its longest number needed, so later calls are quicker. Drop it to get that
+// memory back.
 pub type Converter { cache: decimal.Cache }
 
 pub fn Converter.new() -> Converter { Converter { cache: decimal.Cache() } }
+
+// Returns every digit, after a "-" if the fortune is negative.
+pub fn Converter.print(edit self, fortune: Fortune) -> Text {
+  sign_size = Int(fortune.is_negative)
+  var bytes = List<u8>.filled(sign_size + digits.max_count(fortune.magnitude), '-')
+  @cache.write(edit bytes[sign_size..], fortune.magnitude)
+
+  // The count of digits was an estimate, so there may be a zero in front. The last digit stays.
+  bytes.remove_range(sign_size, bytes[..bytes.size - 1].skip(sign_size, "0"))
+  bytes.into_text() else panic("a sign and digits are ASCII")
+}
 
 // Accepts an optional "+" or "-", and then one or more of the digits 0 to 9.
 pub fn Converter.parse(edit self, text: Str) -> Fortune fails ParseError {

@@ -117,3 +117,22 @@ test "anything else is refused, at its first bad byte" {
   ) fails :not_a_digit(1)
   expect Fortune.parse("9".repeat(5000) + "?9") fails :not_a_digit(5000)
 }
+
+test "one converter prints and parses long fortunes as `big` does" (seed: Int) {
+  var rng = random.new(seed), converter = Converter()
+  for _ in 0..3 {
+    fortune = any_fortune(edit rng, 300)
+    text = fortune.as_big().decimal()
+    expect converter.print(fortune) == text
+    expect converter.parse(text + "!") fails :not_a_digit(_)
+    expect converter.parse(text) == fortune
+  }
+}
+
+test "powers of ten and their neighbors have exactly their digits" {
+  zeros = each(1, 16, 17, 447, 448, 449, 895, 896, 897, 3584)
+  power = Fortune(10).pow(zeros)
+  expect power.text() == "1" + "0".repeat(zeros)
+  expect power.sub(Fortune(1)).text() == "9".repeat(zeros)
+  expect power.add(Fortune(1)).neg().text() == "-1" + "0".repeat(zeros - 1) + "1"
+}

@@ -4,6 +4,7 @@
 // largest one that has fewer digits, so the same few powers serve numbers of every size.
 
 import ./digits
+import ./division
 import ./limbs { Limb, limb_bits }
 import ./products
 
@@ -12,7 +13,11 @@ const leaf_digits = 8 * limb_bits
 
 // 10^n is 5^n * 2^n, and here 2^n is a whole number of zero limbs. Those aren't stored, which takes
 // 30% off every multiplier and divisor.
-type Power { digit_count: Size, odd_part: List<Limb> }
+type Power {
+  digit_count: Size,
+  odd_part: List<Limb>,
+  reciprocal: List<Limb> = [],  // Of the odd part. It's empty until printing needs it.
+}
 
 fn Power.zero_limbs(self) -> Size { @digit_count / limb_bits }
 
@@ -83,4 +88,65 @@ fn read_halves(edit out: [Limb], text: [u8], all_powers: [Power], edit scratch: 
 
   read_halves(edit scratch[..room], text[cut..], powers, edit scratch[room..])
   limbs.assert_fits(limbs.add(edit out, scratch[..room]))
+}
+
+// Fills `out` with the number's digits, padded with zeros in front.
+pub fn Cache.write(edit self, edit out: [u8], number: [Limb]) {
+  @add_powers_below(out.size)
+  @add_reciprocals_below(out.size)
+  powers = powers_below(@powers, out.size)
+  size = number.size + 1
+  @scratch.grow_to(size + scratch_for_writing(powers), 0)
+
+  @scratch[..number.size].copy_from(number)
+  @scratch[number.size] = 0
+  write_halves(edit out, edit @scratch[..size], powers, edit @scratch[size..])
+}
+
+fn Cache.add_reciprocals_below(edit self, digit_count: Size) {
+  for edit power in @powers {
+    if power.digit_count < digit_count and power.reciprocal.is_empty() {
+      power.reciprocal = division.reciprocal_for(power.odd_part, power.limb_count() + 1)
+    }
+  }
+}
+
+// Each level of the recursion holds one quotient, and divides in the space after it.
+fn scratch_for_writing(powers: [Power]) -> Int {
+  top = powers.last() else return 0
+  powers.sum(power => power.limb_count() + 2)
+    + division.scratch_size(top.odd_part.size, top.reciprocal.size)
+}
+
+// Writes number / power as the first half of `out`, and the remainder as the second. Each half is
+// padded to its exact width, which is what keeps the zeros where they meet. This uses the number
+// up.
+fn write_halves(edit out: [u8], edit number: [Limb], all_powers: [Power], edit scratch: [Limb]) {
+  require number.last() == 0  // Division needs a zero on top.
+
+  powers = powers_below(all_powers, out.size)
+  power = powers.last() else return digits.write(edit out, edit number)
+  cut = out.size - power.digit_count
+  size = limbs.used_size(number) + 1
+
+  if size <= power.limb_count() {
+    out[..cut].fill('0')
+  } else {
+    quotient_size = size - power.limb_count()
+    edit rest = number[power.zero_limbs()..size]
+    division.divide(
+      edit scratch[..quotient_size],
+      edit rest,
+      power.odd_part,
+      power.reciprocal,
+      edit scratch[quotient_size..],
+    )
+
+    high_size = quotient_size + 1
+    scratch[quotient_size] = 0
+    write_halves(edit out[..cut], edit scratch[..high_size], powers, edit scratch[high_size..])
+  }
+
+  low_size = min(size, power.limb_count() + 1)
+  write_halves(edit out[cut..], edit number[..low_size], powers, edit scratch)
 }

@@ -5,6 +5,10 @@ import ./schoolbook
 fn expect_schoolbook_conversion(edit cache: Cache, text: [u8]) {
   number = schoolbook.from_decimal(text)
   expect limbs.trimmed(cache.read(text)) == number
+
+  var written = List<u8>.filled(text.size, '?')
+  cache.write(edit written, number)
+  expect written == text
 }
 
 test "conversions agree with schoolbook arithmetic, whatever the cache did before" (seed: Int) {
@@ -32,4 +36,16 @@ test "a power is only worked out when a number is long enough to be cut at it" {
   _ = cache.read("7".repeat(4 * leaf_digits))
   _ = cache.read("7".repeat(2 * leaf_digits))
   expect cache.powers.map(power => power.digit_count) == [leaf_digits, 2 * leaf_digits]
+}
+
+test "reciprocals are only worked out for printing, and a second call adds nothing" {
+  var cache = Cache(), text = copy "7".repeat(3 * leaf_digits).bytes
+  number = cache.read(text)
+  expect cache.powers.all(power => power.reciprocal.is_empty())
+
+  cache.write(edit text, number)
+  (powers, scratch_size) = (copy cache.powers, cache.scratch.size)
+  expect powers.all(power => not power.reciprocal.is_empty())
+  expect_schoolbook_conversion(edit cache, text)
+  expect cache.powers == powers and cache.scratch.size == scratch_size
 }
