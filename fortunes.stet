@@ -122,16 +122,25 @@ ParseError is Shown {
   }
 }
 
-// Prints one fortune. For more than one that's long, a Converter is quicker.
-pub fn Fortune.text(self) -> Text {
-  var converter = Converter()
-  converter.print(self)
-}
-
 // Parses one text. For more than one that's long, a Converter is quicker.
 pub fn Fortune.parse(text: Str) -> Fortune fails ParseError {
   var converter = Converter()
   converter.parse(text)
+}
+
+// A fortune can be interpolated in a string, and formats such as JSON save it as its text.
+pub Fortune is Shown, FromText {
+  misfit = "must be a whole number"
+
+  fn read(text: Str) -> Fortune? {
+    Fortune.parse(text) catch _ { none }
+  }
+
+  // Prints one fortune. For more than one that's long, a Converter is quicker.
+  fn text(self) -> Text {
+    var converter = Converter()
+    converter.print(self)
+  }
 }
 
 // Converts fortunes to and from decimal text. It keeps the powers of ten, their reciprocals and the

@@ -1,0 +1,23 @@
+// Uses the package from outside, as a game would.
+
+import fortunes { Fortune }
+import json { Json }
+
+data SavedGame { player: Text, gold: Fortune }
+
+SavedGame is Json
+
+test "a fortune can be interpolated, and used as a key" {
+  expect "{Fortune(-2).pow(65)} gold" == "-36893488147419103232 gold"
+  expect Set.of([Fortune(4), Fortune(2).pow(2), Fortune(-4)]).size == 2
+}
+
+test "a saved game keeps every digit" {
+  game = SavedGame { player: "Ann", gold: Fortune(-7).pow(7001) }
+  expect json.decode<SavedGame>(json.encode(game)) == game
+  expect json.encode(SavedGame { player: "Bo", gold: Fortune(12) }) == `{"player":"Bo","gold":"12"}`
+}
+
+test "a saved game whose fortune is damaged is refused" {
+  expect json.try_decode<SavedGame>(`{"player":"Bo","gold":"1?2"}`) is none
+}
