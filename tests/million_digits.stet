@@ -1,0 +1,85 @@
+// Runs numbers of a million digits through the package, and holds each conversion to a time limit.
+// The expected hashes were worked out with Python's `decimal` module.
+
+import codec
+import fortunes { Converter, Division, Fortune }
+import sha256
+
+const million = 1_000_000
+const time_limit = 3s
+
+fn check(what: Str, holds: Bool) {
+  if not holds { panic("wrong: {what}") }
+}
+
+// Prints the fortune, checks that the text loads as the same one, and returns the text.
+fn round_trip(edit converter: Converter, what: Str, fortune: Fortune) -> Text {
+  start = Clock.monotonic()
+  text = converter.print(fortune)
+  printed_at = Clock.monotonic()
+  check("{what}, parsed again", converter.parse(text) == fortune)
+  check("the time to parse {what}", Clock.monotonic() - printed_at < time_limit)
+  check("the time to print {what}", printed_at - start < time_limit)
+  text
+}
+
+fn check_hash(edit converter: Converter, what: Str, fortune: Fortune, hash: Str) {
+  check(what, codec.hex(sha256.sha256(round_trip(edit converter, what, fortune))) == hash)
+}
+
+fn check_text(edit converter: Converter, what: Str, fortune: Fortune, text: Str) {
+  check(what, round_trip(edit converter, what, fortune) == text)
+}
+
+fn check_arithmetic(edit converter: Converter) {
+  a = Fortune(3).pow(2_095_903)  // This has exactly a million digits.
+  b = Fortune(7).pow(500_000)
+  Division { quotient, remainder } = a.div_rem(b)
+
+  check_hash(
+    edit converter,
+    "a",
+    a,
+    "9c5f3971c0c5e34c4ca2cddfc5ec2576d104ff4e2ff1be4c0e5f48c15eb38d0d",
+  )
+  check_hash(
+    edit converter,
+    "a * b",
+    a.mul(b),
+    "c165d3009906625236b22fc5fc71715d2a5f87673f20acf564b143cded14d99b",
+  )
+  check_hash(
+    edit converter,
+    "a / b",
+    quotient,
+    "66adac5d478655159430742c1de002096279de2c71c82ff9af34337ac010b63d",
+  )
+  check_hash(
+    edit converter,
+    "a % b",
+    remainder,
+    "d1adbbf64fbb7a2c0d7b38d94cc7a71dc5fa56bdebd75995b2a39040025cb4b0",
+  )
+}
+
+fn check_long_runs(edit converter: Converter) {
+  power = Fortune(10).pow(million)
+  check_text(edit converter, "10^n", power, "1" + "0".repeat(million))
+  check_text(edit converter, "1 - 10^n", Fortune(1).sub(power), "-" + "9".repeat(million))
+
+  // (10^h - 1)^2 is nines and then zeros, and its two runs meet in the middle.
+  half = million / 2
+  square = Fortune(10).pow(half).sub(Fortune(1)).pow(2)
+  check_text(
+    edit converter,
+    "(10^h - 1)^2",
+    square,
+    "9".repeat(half - 1) + "8" + "0".repeat(half - 1) + "1",
+  )
+}
+
+fn main() {
+  var converter = Converter()
+  check_arithmetic(edit converter)
+  check_long_runs(edit converter)
+}
