@@ -16,22 +16,20 @@ const lanes = 8
 const half_bits = limb_bits / 2
 const half_mask: u64 = (1 << half_bits) - 1
 
-// A factor's halves, with `lanes` zeros on either side, so that a vector can hang over its ends.
-type Halves {
-  low: [u32; max_size + 2 * lanes] = [0; max_size + 2 * lanes],
-  high: [u32; max_size + 2 * lanes] = [0; max_size + 2 * lanes],
-  both: [u32; max_size + 2 * lanes] = [0; max_size + 2 * lanes],
-}
+// A factor's halves have `lanes` zeros on either side, so that a vector can hang over their ends.
+const padded_size = max_size + 2 * lanes
 
-inline fn Halves.load(edit self, number: [Limb]) {
+type Halves = [u32; padded_size]
+
+inline fn split(number: [Limb], edit low: Halves, edit high: Halves, edit both: Halves) {
   require number.size <= max_size
 
   for i in 0..number.size {
-    low = u32(u64(number[i]) & half_mask)
-    high = u32(number[i] >> half_bits)
-    @low[lanes + i] = low
-    @high[lanes + i] = high
-    @both[lanes + i] = low + high
+    low_half = u32(u64(number[i]) & half_mask)
+    high_half = u32(u64(number[i]) >> half_bits)
+    low[lanes + i] = low_half
+    high[lanes + i] = high_half
+    both[lanes + i] = low_half + high_half
   }
 }
 
@@ -39,9 +37,11 @@ inline fn Halves.load(edit self, number: [Limb]) {
 pub simd fn multiply(edit out: [Limb], a: [Limb], b: [Limb]) {
   require a.size <= max_size, b.size <= max_size, out.size == a.size + b.size
 
-  var x = Halves {}, y = Halves {}
-  x.load(a)
-  y.load(b)
+  // These are separate arrays because a loop that fills a record's fields isn't vectorized.
+  var a_low = [u32(0); padded_size], a_high = [u32(0); padded_size], a_both = [u32(0); padded_size]
+  var b_low = [u32(0); padded_size], b_high = [u32(0); padded_size], b_both = [u32(0); padded_size]
+  split(a, edit a_low, edit a_high, edit a_both)
+  split(b, edit b_low, edit b_high, edit b_both)
 
   var carry: u64 = 0
   for first in 0..out.size by lanes {
@@ -49,14 +49,11 @@ pub simd fn multiply(edit out: [Limb], a: [Limb], b: [Limb]) {
     // other sums can't, and use `+%` to keep overflow guards out of the vector loops.
     var lows = [u64(0); lanes], highs = [u64(0); lanes], boths = [u64(0); lanes]
     for j in max(0, first + 1 - a.size)..min(first + lanes, b.size) {
-      (in_x, in_y) = (lanes + first - j, lanes + j)
-      for k in 0..lanes { lows[k] = lows[k] +% u64(x.low[in_x + k]) * u64(y.low[in_y]) }
+      (in_a, in_b) = (lanes + first - j, lanes + j)
       for k in 0..lanes {
-        highs[k] = highs[k] +% u64(x.high[in_x + k]) * u64(y.high[in_y])
-      }
-
-      for k in 0..lanes {
-        boths[k] = boths[k] +% u64(x.both[in_x + k]) * u64(y.both[in_y])
+        lows[k] = lows[k] +% u64(a_low[in_a + k]) * u64(b_low[in_b])
+        highs[k] = highs[k] +% u64(a_high[in_a + k]) * u64(b_high[in_b])
+        boths[k] = boths[k] +% u64(a_both[in_a + k]) * u64(b_both[in_b])
       }
     }
 
