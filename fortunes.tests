@@ -130,7 +130,7 @@ test "one converter prints and parses long fortunes as `big` does" (seed: Int) {
 }
 
 test "powers of ten and their neighbors have exactly their digits" {
-  zeros = each(1, 16, 17, 447, 448, 449, 895, 896, 897, 3584)
+  zeros = each(1, 16, 17, 223, 224, 225, 447, 448, 449, 895, 896, 897, 3584)
   power = Fortune(10).pow(zeros)
   expect power.text() == "1" + "0".repeat(zeros)
   expect power.sub(Fortune(1)).text() == "9".repeat(zeros)

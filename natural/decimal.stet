@@ -9,7 +9,7 @@ import ./limbs { Limb, limb_bits }
 import ./products
 
 // Up to this many digits are converted the schoolbook way. It has to be a multiple of `limb_bits`.
-const leaf_digits = 8 * limb_bits
+const leaf_digits = 4 * limb_bits
 
 // 10^n is 5^n * 2^n, and here 2^n is a whole number of zero limbs. Those aren't stored, which takes
 // 30% off every multiplier and divisor.

@@ -14,14 +14,14 @@ fn expect_schoolbook_conversion(edit cache: Cache, text: [u8]) {
 test "conversions agree with schoolbook arithmetic, whatever the cache did before" (seed: Int) {
   var rng = random.new(seed), cache = Cache()
   for _ in 0..4 {
-    count = 1 + rng.below(leaf_digits << rng.below(5))
+    count = 1 + rng.below(leaf_digits << rng.below(6))
     expect_schoolbook_conversion(edit cache, samples.any_digits(edit rng, count))
     cache.scratch.fill(limbs.max_limb)
   }
 }
 
 test "runs of zeros and nines survive where the halves meet" {
-  low_size = leaf_digits * each(1, 2, 4) + each(-1, 0, 1)
+  low_size = leaf_digits * each(1, 2, 4, 8) + each(-1, 0, 1)
   high_size = each(1, low_size)
   high = each("9".repeat(high_size), "1" + "0".repeat(high_size - 1))
   low = each("9".repeat(low_size), "0".repeat(low_size), "0".repeat(low_size - 1) + "1")

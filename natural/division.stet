@@ -6,8 +6,10 @@ import ./long_division
 import ./products
 import ./reciprocals
 
-// If the divisor or the quotient has fewer limbs than this, a reciprocal wouldn't pay for itself.
-const min_reciprocal_size = 24
+// A reciprocal pays for itself if the shorter and the longer of the divisor and the quotient have
+// at least this many limbs.
+const min_shorter_size = 8
+const min_longer_size = 32
 
 // Either result may have zeros on top.
 pub fn quotient_and_remainder(dividend: [Limb], divisor: [Limb]) -> (List<Limb>, List<Limb>) {
@@ -18,7 +20,8 @@ pub fn quotient_and_remainder(dividend: [Limb], divisor: [Limb]) -> (List<Limb>,
   rest.push(0)
 
   var quotient = limbs.zeros(rest.size - divisor.size)
-  if min(quotient.size, divisor.size) < min_reciprocal_size {
+  (shorter, longer) = (min(quotient.size, divisor.size), max(quotient.size, divisor.size))
+  if shorter < min_shorter_size or longer < min_longer_size {
     long_division.divide(edit quotient, edit rest, divisor)
   } else {
     reciprocal = reciprocal_for(divisor, quotient.size)

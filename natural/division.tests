@@ -34,8 +34,8 @@ test "a large division undoes a schoolbook product" (seed: Int) {
 
 test "division is right on both sides of the change of method" {
   var rng = random.new(1)
-  quotient_size = min_reciprocal_size + each(-2, -1, 0, 1)
-  divisor_size = min_reciprocal_size + each(-1, 0, 1)
+  quotient_size = each(min_shorter_size, min_longer_size) + each(-2, -1, 0, 1)
+  divisor_size = each(min_shorter_size, min_longer_size) + each(-1, 0, 1)
   expect_division_undoes_product(edit rng, quotient_size, divisor_size)
 }
 
