@@ -124,6 +124,8 @@ ParseError is Shown {
 
 // Parses one text. For more than one that's long, a Converter is quicker.
 pub fn Fortune.parse(text: Str) -> Fortune fails ParseError {
+  claim succeeds == is_whole_number(text)
+
   var converter = Converter()
   converter.parse(text)
 }
@@ -163,7 +165,16 @@ pub fn Converter.print(edit self, fortune: Fortune) -> Text {
 
 // Accepts an optional "+" or "-", and then one or more of the digits 0 to 9.
 pub fn Converter.parse(edit self, text: Str) -> Fortune fails ParseError {
+  claim succeeds == is_whole_number(text)
+
   signed(text.starts_with("-"), @cache.read(significant_digits(text)))
+}
+
+// The text ends in a digit, and anything that isn't a digit is a sign at its very start.
+pub spec fn is_whole_number(text: [u8]) -> Bool {
+  text.size > 0 and '0' <= text[text.size - 1] <= '9' and every i, byte in text {
+    '0' <= byte <= '9' or (i == 0 and (byte == '+' or byte == '-'))
+  }
 }
 
 const decimal_digits = ascii_set("0123456789")
