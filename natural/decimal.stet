@@ -11,10 +11,12 @@ import ./products
 // Up to this many digits are converted the schoolbook way. It has to be a multiple of `limb_bits`.
 const leaf_digits = 4 * limb_bits
 
+type DigitCount = Size where it >= leaf_digits
+
 // 10^n is 5^n * 2^n, and here 2^n is a whole number of zero limbs. Those aren't stored, which takes
 // 30% off every multiplier and divisor.
 type Power {
-  digit_count: Size,
+  digit_count: DigitCount,
   odd_part: List<Limb>,
   reciprocal: List<Limb> = [],  // Of the odd part. It's empty until printing needs it.
 }
@@ -33,7 +35,10 @@ fn Power.squared(self) -> Power {
 
 // The powers at which a number of this many digits, or a part of it, can be cut.
 fn powers_below(powers: [Power], digit_count: Size) -> [Power] {
-  powers[..powers.partition_point(power => power.digit_count < digit_count)]
+  claim result.is_empty() or result[result.size - 1].digit_count < digit_count
+
+  largest = powers.find_last_where(power => power.digit_count < digit_count) else return []
+  powers[..largest + 1]
 }
 
 // What's kept from one conversion to the next. Both lists only grow.
@@ -44,6 +49,8 @@ pub fn Cache.new() -> Cache { Cache {} }
 fn Cache.add_powers_below(edit self, digit_count: Size) {
   if @powers.is_empty() and leaf_digits < digit_count { @powers.push(first_power()) }
   while @powers.last() is some(power) and 2 * power.digit_count < digit_count {
+    decreases max(0, digit_count - @powers[@powers.size - 1].digit_count)
+
     @powers.push(power.squared())
   }
 }
@@ -69,12 +76,15 @@ fn scratch_for_reading(powers: [Power]) -> Int {
 // Sets `out` to high * power + low, where high and low are the two halves of the text.
 fn read_halves(edit out: [Limb], text: [u8], all_powers: [Power], edit scratch: [Limb]) {
   require out.size >= digits.room_for(text.size)
+  claim never allocates
+  decreases text.size
 
   powers = powers_below(all_powers, text.size)
   power = powers.last() else return digits.read(edit out, text)
   cut = text.size - power.digit_count
   room = digits.room_for(power.digit_count)
 
+  // allow(deep-input): each level is cut at a power half as long, so there are fewer than 56.
   read_halves(edit scratch[..room], text[..cut], powers, edit scratch[room..])
   high_size = limbs.used_size(scratch[..room])
   out.fill(0)
@@ -123,6 +133,8 @@ fn scratch_for_writing(powers: [Power]) -> Int {
 // up.
 fn write_halves(edit out: [u8], edit number: [Limb], all_powers: [Power], edit scratch: [Limb]) {
   require number.last() == 0  // Division needs a zero on top.
+  claim never allocates
+  decreases out.size
 
   powers = powers_below(all_powers, out.size)
   power = powers.last() else return digits.write(edit out, edit number)
@@ -144,6 +156,8 @@ fn write_halves(edit out: [u8], edit number: [Limb], all_powers: [Power], edit s
 
     high_size = quotient_size + 1
     scratch[quotient_size] = 0
+
+    // allow(deep-input): each level is cut at a power half as long, so there are fewer than 56.
     write_halves(edit out[..cut], edit scratch[..high_size], powers, edit scratch[high_size..])
   }
 

@@ -35,9 +35,11 @@ pub fn scratch_size(a_size: Int, b_size: Int) -> Int {
   if long <= columns.max_size { 0 } else { 3 * min(long, 2 * short) }
 }
 
-// Sets `out` to a * b, and allocates nothing.
+// Sets `out` to a * b.
 pub fn multiply(edit out: [Limb], a: [Limb], b: [Limb], edit scratch: [Limb]) {
   require out.size == a.size + b.size, scratch.size >= scratch_size(a.size, b.size)
+  claim never allocates
+  decreases (out.size, 1)
 
   (long, short) = if a.size < b.size { (b, a) } else { (a, b) }
   if short.size < min_vector_size {
@@ -45,6 +47,7 @@ pub fn multiply(edit out: [Limb], a: [Limb], b: [Limb], edit scratch: [Limb]) {
   } else if long.size <= columns.max_size {
     columns.multiply(edit out, long, short)
   } else if short.size <= long.size.ceil_div(2) {
+    // allow(deep-input): every level at least halves the longer factor, or ends the recursion.
     multiply_in_pieces(edit out, long, short, edit scratch)
   } else {
     karatsuba(edit out, long, short, edit scratch)
@@ -62,7 +65,8 @@ fn multiply_by_rows(edit out: [Limb], long: [Limb], short: [Limb]) {
 
 // Cuts a lopsided product into square ones.
 fn multiply_in_pieces(edit out: [Limb], long: [Limb], short: [Limb], edit scratch: [Limb]) {
-  require out.size == long.size + short.size
+  require out.size == long.size + short.size, long.size > max(short.size, columns.max_size)
+  decreases (out.size, 0)
 
   piece_size = max(short.size, columns.max_size)
   out[..short.size].fill(0)
@@ -81,6 +85,7 @@ fn multiply_in_pieces(edit out: [Limb], long: [Limb], short: [Limb], edit scratc
 // a0 * b0 + a1 * b1 - (a0 - a1) * (b0 - b1). So three products of half the size are enough.
 fn karatsuba(edit out: [Limb], a: [Limb], b: [Limb], edit scratch: [Limb]) {
   require out.size == a.size + b.size, a.size.ceil_div(2) < b.size <= a.size
+  decreases (out.size, 0)
 
   half = a.size.ceil_div(2)
   whole = 2 * half

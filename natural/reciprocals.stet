@@ -13,6 +13,7 @@ const max_direct_precision = 12
 
 pub fn reciprocal(divisor: [Limb], precision: Size) -> List<Limb> {
   require limbs.is_full(divisor)
+  decreases (precision, 1)
 
   // Leaving out the lower limbs raises the reciprocal by less than 1 / B, and taking 1 off at the
   // end makes up for that. Before then, either method falls short by little more than 1.
@@ -20,6 +21,7 @@ pub fn reciprocal(divisor: [Limb], precision: Size) -> List<Limb> {
   var estimate = if precision <= max_direct_precision {
     by_long_division(leading, precision)
   } else {
+    // allow(deep-input): each level has about half the precision of the last.
     by_newton_step(leading, precision)
   }
 
@@ -42,6 +44,7 @@ fn by_long_division(divisor: [Limb], precision: Size) -> List<Limb> {
 // it.
 fn by_newton_step(divisor: [Limb], precision: Size) -> List<Limb> {
   require limbs.is_full(divisor), precision >= 3
+  decreases (precision, 0)
 
   // With more than half of the precision, the square of the rough error is far below 1.
   rough_precision = precision / 2 + 1
