@@ -136,3 +136,9 @@ test "powers of ten and their neighbors have exactly their digits" {
   expect power.sub(Fortune(1)).text() == "9".repeat(zeros)
   expect power.add(Fortune(1)).neg().text() == "-1" + "0".repeat(zeros - 1) + "1"
 }
+
+test "failures explain themselves" {
+  expect "{ParseError.no_digits}" == "the text has no digits"
+  expect "{ParseError.not_a_digit(3)}" == "the byte at offset 3 isn't a digit"
+  expect "{DivisionByZero {}}" == "can't divide by zero"
+}

@@ -57,6 +57,8 @@ fn Cache.add_powers_below(edit self, digit_count: Size) {
 
 // Returns the number that the digits spell, which may have zeros on top.
 pub fn Cache.read(edit self, text: [u8]) -> List<Limb> {
+  require every byte in text { '0' <= byte <= '9' }
+
   @add_powers_below(text.size)
   powers = powers_below(@powers, text.size)
   @scratch.grow_to(scratch_for_reading(powers), 0)
