@@ -138,7 +138,7 @@ fn add_middle_term(edit out: [Limb], half: Size, cross: [Limb], sign: Sign) {
     (out[2 * half + i], high_carry) = (high & max_limb, high >> limb_bits)
   }
 
-  // One of these may carry out of the top, as long as the other borrows it back.
+  // The whole product fits, so together the two carries leave nothing over.
   low_overflow = limbs.add_carry(edit out[2 * half..], low_carry)
   high_overflow = limbs.add_carry(edit out[3 * half..], high_carry)
   limbs.assert_fits(low_overflow + high_overflow)

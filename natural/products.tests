@@ -37,7 +37,7 @@ test "products are right on both sides of each change of method" {
   expect_schoolbook_product(samples.largest(long), samples.largest(short))
 }
 
-// Tiny factors make rare carries common, such as one that runs off the top and is borrowed back.
+// Tiny factors make rare carries common, such as one that runs through a whole quarter.
 test "one step of Karatsuba's method is right at any size" (seed: Int) {
   var rng = random.new(seed)
   for _ in 0..100 {
