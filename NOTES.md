@@ -13,3 +13,9 @@ None.
 5. A text that isn't a whole number is refused, and never loaded as some other fortune.
 6. Equal fortunes are `==` and print alike: there's no "-0" and no leading zero.
 7. A million digits convert either way within a few seconds.
+
+## Other rules
+- 0 to the power of 0 is 1.
+- Parsing accepts leading zeros, and reads "-0" as 0. It refuses spaces, a final newline, commas,
+  underscores, exponents and the digits of other scripts.
+- A `ParseError` counts bytes from 0, including the sign, and names the first one that's wrong.
