@@ -173,6 +173,7 @@ pub fn Converter.parse(edit self, text: Str) -> Fortune fails ParseError {
   claim succeeds == is_whole_number(text)
   claim terminates
 
+  // allow(slow-guard): one more pass over the digits is small beside converting them.
   signed(text.starts_with("-"), @cache.read(significant_digits(text)))
 }
 
