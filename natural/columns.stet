@@ -7,12 +7,12 @@
 // four. Each lane adds up one column, and nothing is carried until the column is complete.
 
 import ./limbs { Limb, limb_bits, max_limb }
+import ./rows { lanes }
 
 // The most limbs that a factor may have. A column's cross terms add up to less than 2^57 for each
 // limb, so this can't be more than 128.
 pub const max_size = 96
 
-const lanes = 8
 const half_bits = limb_bits / 2
 const half_mask: u64 = (1 << half_bits) - 1
 

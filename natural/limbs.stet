@@ -3,6 +3,8 @@
 // The least significant limb comes first. A slice may have zeros on top unless a function says
 // otherwise. Comments in this folder write B for the base, 2^56.
 
+import ./rows { Row, lanes, row }
+
 // 56 bits leave room in a word to add several limbs before carrying. They also split into two
 // halves whose products vector instructions can add up without overflow.
 pub const limb_bits = 56
@@ -11,7 +13,10 @@ pub const max_limb = (1 << limb_bits) - 1
 pub type Limb = Int where 0 <= it <= max_limb
 
 // What passes from one limb to the next. A borrow is a negative carry.
-pub type Carry = Int where -8 <= it <= 8
+pub type Carry = Int where -32 <= it <= 32
+
+// A sum or a difference of several limbs, from which nothing has been carried yet.
+pub type Sum = Int where -(31 << limb_bits) <= it <= 31 << limb_bits
 
 pub fn zeros(size: Size) -> List<Limb> { List<Limb>.filled(size, 0) }
 
@@ -47,51 +52,79 @@ pub fn add_carry(edit number: [Limb], first_carry: Carry) -> Carry {
   var carry: Carry = first_carry
   for edit limb in number {
     if carry == 0 { break }
-    sum = limb + carry
-    limb = sum & max_limb
-    carry = sum >> limb_bits
+    (carry, limb) = carried(limb + carry)
   }
 
   carry
 }
 
-// Adds `amount` to `number`, and returns the carry out of its top.
-pub fn add(edit number: [Limb], amount: [Limb]) -> Carry {
-  require amount.size <= number.size
+// Replaces each limb with `sum_at(index, limb)`, and carries what doesn't fit. Returns the carry
+// out of the top. Call it from a `simd fn`.
+//
+// A carry almost never goes further than the next limb, so a whole row is carried at once. A row in
+// which one does is done again, a limb at a time.
+pub inline fn set_sums(edit number: [Limb], sum_at: fn(Int, Limb) -> Sum) -> Carry {
+  var carries: Row<Carry> = [0; lanes], at: Size = 0
+  while at + lanes <= number.size {
+    decreases number.size - at
 
-  var carry: Carry = 0
-  for i in 0..amount.size {
-    sum = number[i] + amount[i] + carry
-    number[i] = sum & max_limb
-    carry = sum >> limb_bits
+    sums = row(lane => sum_at(at + lane, number[at + lane]))
+    carries_out = row<Carry>(lane => sums[lane] >> limb_bits)
+    carries_in = rows.moved_up(carries, carries_out)
+    totals = row(lane => (sums[lane] & max_limb) + carries_in[lane])
+    if rows.in_any_lane(lane => totals[lane] >> limb_bits != 0) {
+      var carry: Carry = carries[lanes - 1]
+      for i in at..at + lanes { (carry, number[i]) = carried(sum_at(i, number[i]) + carry) }
+      carries = [carry; lanes]
+    } else {
+      for lane in 0..lanes { number[at + lane] = totals[lane] & max_limb }
+      carries = carries_out
+    }
+
+    at += lanes
   }
 
+  var carry: Carry = carries[lanes - 1]
+  for i in at..number.size { (carry, number[i]) = carried(sum_at(i, number[i]) + carry) }
+  carry
+}
+
+// Splits a sum into what's carried and what stays.
+inline fn carried(sum: Int) -> (Carry, Limb) { (sum >> limb_bits, sum & max_limb) }
+
+// Adds `amount` to `number`, and returns the carry out of its top.
+pub simd fn add(edit number: [Limb], amount: [Limb]) -> Carry {
+  require amount.size <= number.size
+
+  carry = set_sums(edit number[..amount.size], (i, limb) => limb + amount[i])
   add_carry(edit number[amount.size..], carry)
 }
 
 // Subtracts `amount` from `number`, and returns the carry out of its top, which is -1 if the
 // result wrapped around.
-pub fn subtract(edit number: [Limb], amount: [Limb]) -> Carry {
+pub simd fn subtract(edit number: [Limb], amount: [Limb]) -> Carry {
   require amount.size <= number.size
 
-  var carry: Carry = 0
-  for i in 0..amount.size {
-    difference = number[i] - amount[i] + carry
-    number[i] = difference & max_limb
-    carry = difference >> limb_bits
-  }
-
+  carry = set_sums(edit number[..amount.size], (i, limb) => limb - amount[i])
   add_carry(edit number[amount.size..], carry)
 }
 
 // Replaces the number with its negative, modulo B^size.
-pub fn negate(edit number: [Limb]) {
-  var carry: Carry = 0
-  for edit limb in number {
-    difference = carry - limb
-    limb = difference & max_limb
-    carry = difference >> limb_bits
-  }
+pub simd fn negate(edit number: [Limb]) { _ = set_sums(edit number, (_, limb) => -limb) }
+
+pub type Sign = Int where -1 <= it <= 1
+
+// Sets `out` to |a - b|, and returns the sign of a - b, or 1 if they're equal.
+pub simd fn set_distance(edit out: [Limb], a: [Limb], b: [Limb]) -> Sign {
+  require out.size == a.size, b.size <= a.size
+
+  // If b is the larger, the rest of a's limbs are zeros and nothing is borrowed from them.
+  sign: Sign = if compare(a, b) < 0 { -1 } else { 1 }
+  (larger, smaller) = if sign < 0 { (b, a[..b.size]) } else { (a[..b.size], b) }
+  carry = set_sums(edit out[..b.size], (i, _) => larger[i] - smaller[i])
+  out[b.size..].copy_from(a[b.size..])
+  assert_fits(add_carry(edit out[b.size..], carry))
+  sign
 }
 
 // Replaces the number with `number * factor + addend`, and returns the limb that overflows.

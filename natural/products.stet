@@ -1,7 +1,7 @@
 // Multiplication and powers.
 
 import ./columns
-import ./limbs { Carry, Limb, limb_bits, max_limb }
+import ./limbs { Limb, Sign }
 
 // Below this many limbs in the shorter factor, vectors aren't worth setting up.
 const min_vector_size = 6
@@ -91,55 +91,31 @@ fn karatsuba(edit out: [Limb], a: [Limb], b: [Limb], edit scratch: [Limb]) {
   whole = 2 * half
 
   // The differences borrow `out`, which has no other use yet.
-  a_sign = set_distance(edit out[..half], a[..half], a[half..])
-  b_sign = set_distance(edit out[half..whole], b[..half], b[half..])
+  a_sign = limbs.set_distance(edit out[..half], a[..half], a[half..])
+  b_sign = limbs.set_distance(edit out[half..whole], b[..half], b[half..])
   multiply(edit scratch[..whole], out[..half], out[half..whole], edit scratch[whole..])
 
   multiply(edit out[..whole], a[..half], b[..half], edit scratch[whole..])
   multiply(edit out[whole..], a[half..], b[half..], edit scratch[whole..])
-  add_middle_term(edit out, half, scratch[..whole], -a_sign * b_sign)
-}
-
-type Sign = Int where -1 <= it <= 1
-
-// Sets `out` to |a - b|, and returns the sign of a - b, or 1 if they're equal.
-fn set_distance(edit out: [Limb], a: [Limb], b: [Limb]) -> Sign {
-  require out.size == a.size, b.size <= a.size
-
-  sign: Sign = if limbs.compare(a, b) < 0 { -1 } else { 1 }
-  var carry: Carry = 0
-  for i in 0..b.size {
-    difference = sign * (a[i] - b[i]) + carry
-    out[i] = difference & max_limb
-    carry = difference >> limb_bits
-  }
-
-  // If b is the larger, these limbs of a are zeros and nothing is carried into them.
-  out[b.size..].copy_from(a[b.size..])
-  limbs.assert_fits(limbs.add_carry(edit out[b.size..], carry))
-  sign
+  add_middle_term(edit out, half, edit scratch[..whole], -a_sign * b_sign)
 }
 
 // `out` holds a0 * b0 and then a1 * b1. This adds (a0 * b0 + a1 * b1 + sign * cross) * B^half to
-// it.
-//
-// Both of out's middle quarters are rewritten in one pass, each with a carry of its own. They share
-// a sum, and the processor can work on both carries at once.
-fn add_middle_term(edit out: [Limb], half: Size, cross: [Limb], sign: Sign) {
+// it, and uses `cross` up.
+simd fn add_middle_term(edit out: [Limb], half: Size, edit cross: [Limb], sign: Sign) {
   require cross.size == 2 * half, 3 * half <= out.size <= 4 * half
 
-  var low_carry: Carry = 0, high_carry: Carry = 0
-  for i in 0..half {
-    in_both = out[half + i] + out[2 * half + i]
-    top = if 3 * half + i < out.size { out[3 * half + i] } else { 0 }
-    low = in_both + out[i] + sign * cross[i] + low_carry
-    high = in_both + top + sign * cross[half + i] + high_carry
-    (out[half + i], low_carry) = (low & max_limb, low >> limb_bits)
-    (out[2 * half + i], high_carry) = (high & max_limb, high >> limb_bits)
-  }
+  (low, high) = (out[..cross.size], out[cross.size..])
+  shared_carry = limbs.set_sums(edit cross[..high.size], (i, limb) => {
+    low[i] + high[i] + if sign < 0 { -limb } else { limb }
+  })
 
-  // The whole product fits, so together the two carries leave nothing over.
-  low_overflow = limbs.add_carry(edit out[2 * half..], low_carry)
-  high_overflow = limbs.add_carry(edit out[3 * half..], high_carry)
-  limbs.assert_fits(low_overflow + high_overflow)
+  rest = low[high.size..]
+  var carry = limbs.set_sums(edit cross[high.size..], (i, limb) => {
+    rest[i] + if sign < 0 { -limb } else { limb }
+  })
+
+  carry += limbs.add_carry(edit cross[high.size..], shared_carry)
+  carry += limbs.add(edit out[half..3 * half], cross)
+  limbs.assert_fits(limbs.add_carry(edit out[3 * half..], carry))
 }

@@ -1,0 +1,24 @@
+// Rows, which are small arrays that the compiler keeps in vectors. A row's items are its lanes.
+
+pub const lanes = 8
+
+pub type Row<T> = [T; lanes]
+
+// Makes a row from the value of each lane. In a `simd fn`, that's done for all lanes at once.
+pub inline fn row<T: Plain>(value_in: fn(Int) -> T) -> Row<T> {
+  var result = [value_in(0); lanes]
+  for lane in 0..lanes { result[lane] = value_in(lane) }
+  result
+}
+
+// Moves each value up a lane. The first lane gets the last value of the row before.
+pub inline fn moved_up<T: Plain>(before: Row<T>, values: Row<T>) -> Row<T> {
+  row(lane => if lane == 0 { before[lanes - 1] } else { values[lane - 1] })
+}
+
+// Like `any`, but with no early exit, so that it's one test of a vector.
+pub inline fn in_any_lane(holds: fn(Int) -> Bool) -> Bool {
+  var found = false
+  for lane in 0..lanes { found = found | holds(lane) }
+  found
+}
