@@ -22,3 +22,6 @@ pub inline fn in_any_lane(holds: fn(Int) -> Bool) -> Bool {
   for lane in 0..lanes { found = found | holds(lane) }
   found
 }
+
+// Multiplies the low 32 bits of each word, which is the widest product that vectors do quickly.
+pub inline fn narrow_product(a: u64, b: u64) -> u64 { (a & 0xffff_ffff) * (b & 0xffff_ffff) }
