@@ -1,5 +1,4 @@
-// Schoolbook multiplication on vectors, where large products and conversions spend most of their
-// time.
+// Schoolbook multiplication on vectors, for factors that are too short to cut into quarters.
 //
 // Vectors multiply 32-bit numbers, so each limb is cut into two halves of 28 bits. A column of the
 // product then needs the sums of low * low, of high * high, and of the cross terms. The last comes
@@ -11,7 +10,7 @@ import ./rows { lanes }
 
 // The most limbs that a factor may have. A column's cross terms add up to less than 2^57 for each
 // limb, so this can't be more than 128.
-pub const max_size = 96
+pub const max_size = 32
 
 const half_bits = limb_bits / 2
 const half_mask: u64 = (1 << half_bits) - 1

@@ -7,6 +7,7 @@ import ./digits
 import ./division
 import ./limbs { Limb, limb_bits }
 import ./products
+import ./quarters { Workspace }
 
 // Up to this many digits are converted the schoolbook way. It has to be a multiple of `limb_bits`.
 const leaf_digits = 4 * limb_bits
@@ -42,7 +43,11 @@ fn powers_below(powers: [Power], digit_count: Size) -> [Power] {
 }
 
 // What's kept from one conversion to the next. Both lists only grow.
-pub type Cache { powers: List<Power> = [], scratch: List<Limb> = [] }
+pub type Cache {
+  powers: List<Power> = [],
+  scratch: List<Limb> = [],
+  workspace: Workspace = Workspace(),
+}
 
 pub fn Cache.new() -> Cache { Cache {} }
 
@@ -62,9 +67,10 @@ pub fn Cache.read(edit self, text: [u8]) -> List<Limb> {
   @add_powers_below(text.size)
   powers = powers_below(@powers, text.size)
   @scratch.grow_to(scratch_for_reading(powers), 0)
+  if powers.last() is some(top) { products.make_room(edit @workspace, top.limb_count()) }
 
   var number = limbs.zeros(digits.room_for(text.size))
-  read_halves(edit number, text, powers, edit @scratch)
+  read_halves(edit number, text, powers, edit @scratch, edit @workspace)
   number
 }
 
@@ -76,7 +82,13 @@ fn scratch_for_reading(powers: [Power]) -> Int {
 }
 
 // Sets `out` to high * power + low, where high and low are the two halves of the text.
-fn read_halves(edit out: [Limb], text: [u8], all_powers: [Power], edit scratch: [Limb]) {
+fn read_halves(
+  edit out: [Limb],
+  text: [u8],
+  all_powers: [Power],
+  edit scratch: [Limb],
+  edit workspace: Workspace,
+) {
   require out.size >= digits.room_for(text.size)
   claim never allocates
   decreases text.size
@@ -87,7 +99,7 @@ fn read_halves(edit out: [Limb], text: [u8], all_powers: [Power], edit scratch: 
   room = digits.room_for(power.digit_count)
 
   // allow(deep-input): each level is cut at a power half as long, so there are fewer than 56.
-  read_halves(edit scratch[..room], text[..cut], powers, edit scratch[room..])
+  read_halves(edit scratch[..room], text[..cut], powers, edit scratch[room..], edit workspace)
   high_size = limbs.used_size(scratch[..room])
   out.fill(0)
   edit product = out[power.zero_limbs()..power.limb_count() + high_size]
@@ -96,9 +108,10 @@ fn read_halves(edit out: [Limb], text: [u8], all_powers: [Power], edit scratch: 
     scratch[..room][..high_size],
     power.odd_part,
     edit scratch[room..],
+    edit workspace,
   )
 
-  read_halves(edit scratch[..room], text[cut..], powers, edit scratch[room..])
+  read_halves(edit scratch[..room], text[cut..], powers, edit scratch[room..], edit workspace)
   limbs.assert_fits(limbs.add(edit out, scratch[..room]))
 }
 
@@ -109,10 +122,11 @@ pub fn Cache.write(edit self, edit out: [u8], number: [Limb]) {
   powers = powers_below(@powers, out.size)
   size = number.size + 1
   @scratch.grow_to(size + scratch_for_writing(powers), 0)
+  if powers.last() is some(top) { products.make_room(edit @workspace, top.limb_count()) }
 
   @scratch[..number.size].copy_from(number)
   @scratch[number.size] = 0
-  write_halves(edit out, edit @scratch[..size], powers, edit @scratch[size..])
+  write_halves(edit out, edit @scratch[..size], powers, edit @scratch[size..], edit @workspace)
 }
 
 fn Cache.add_reciprocals_below(edit self, digit_count: Size) {
@@ -133,7 +147,13 @@ fn scratch_for_writing(powers: [Power]) -> Int {
 // Writes number / power as the first half of `out`, and the remainder as the second. Each half is
 // padded to its exact width, which is what keeps the zeros where they meet. This uses the number
 // up.
-fn write_halves(edit out: [u8], edit number: [Limb], all_powers: [Power], edit scratch: [Limb]) {
+fn write_halves(
+  edit out: [u8],
+  edit number: [Limb],
+  all_powers: [Power],
+  edit scratch: [Limb],
+  edit workspace: Workspace,
+) {
   require number.last() == 0  // Division needs a zero on top.
   claim never allocates
   decreases out.size
@@ -154,15 +174,22 @@ fn write_halves(edit out: [u8], edit number: [Limb], all_powers: [Power], edit s
       power.odd_part,
       power.reciprocal,
       edit scratch[quotient_size..],
+      edit workspace,
     )
 
     high_size = quotient_size + 1
     scratch[quotient_size] = 0
 
     // allow(deep-input): each level is cut at a power half as long, so there are fewer than 56.
-    write_halves(edit out[..cut], edit scratch[..high_size], powers, edit scratch[high_size..])
+    write_halves(
+      edit out[..cut],
+      edit scratch[..high_size],
+      powers,
+      edit scratch[high_size..],
+      edit workspace,
+    )
   }
 
   low_size = min(size, power.limb_count() + 1)
-  write_halves(edit out[cut..], edit number[..low_size], powers, edit scratch)
+  write_halves(edit out[cut..], edit number[..low_size], powers, edit scratch, edit workspace)
 }

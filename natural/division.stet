@@ -4,6 +4,7 @@
 import ./limbs { Limb }
 import ./long_division
 import ./products
+import ./quarters { Workspace }
 import ./reciprocals
 
 // A reciprocal pays for itself if the shorter and the longer of the divisor and the quotient have
@@ -26,7 +27,9 @@ pub fn quotient_and_remainder(dividend: [Limb], divisor: [Limb]) -> (List<Limb>,
   } else {
     reciprocal = reciprocal_for(divisor, quotient.size)
     var scratch = limbs.zeros(scratch_size(divisor.size, reciprocal.size))
-    divide(edit quotient, edit rest, divisor, reciprocal, edit scratch)
+    var workspace = Workspace()
+    products.make_room(edit workspace, max(divisor.size, reciprocal.size))
+    divide(edit quotient, edit rest, divisor, reciprocal, edit scratch, edit workspace)
   }
 
   // A small remainder shouldn't hold on to the memory of a large dividend.
@@ -58,6 +61,7 @@ pub fn divide(
   divisor: [Limb],
   reciprocal: [Limb],
   edit scratch: [Limb],
+  edit workspace: Workspace,
 ) {
   require divisor.size >= 2, rest.size == quotient.size + divisor.size
   require reciprocal.size > guard_limbs, scratch.size >= scratch_size(divisor.size, reciprocal.size)
@@ -67,8 +71,8 @@ pub fn divide(
     start = max(0, end - (reciprocal.size - guard_limbs))
     edit block = quotient[start..end]
     edit window = rest[start..end + divisor.size]
-    estimate_block(edit block, window, reciprocal, edit scratch)
-    subtract_product(edit window, block, divisor, edit scratch)
+    estimate_block(edit block, window, reciprocal, edit scratch, edit workspace)
+    subtract_product(edit window, block, divisor, edit scratch, edit workspace)
     shortfall = long_division.finish(edit window[..divisor.size + 1], divisor)
     limbs.assert_fits(limbs.add_carry(edit block, shortfall))
     end = start
@@ -77,23 +81,36 @@ pub fn divide(
 
 // Sets `block` to the window's quotient, or 1 less. Both factors are cut short, and so rounded
 // down, but the guard limbs keep what that loses to a few parts in B.
-fn estimate_block(edit block: [Limb], window: [Limb], reciprocal: [Limb], edit scratch: [Limb]) {
+fn estimate_block(
+  edit block: [Limb],
+  window: [Limb],
+  reciprocal: [Limb],
+  edit scratch: [Limb],
+  edit workspace: Workspace,
+) {
   size = block.size + guard_limbs
   products.multiply(
     edit scratch[..2 * size],
     window.last_items(size),
     reciprocal.last_items(size),
     edit scratch[2 * size..],
+    edit workspace,
   )
   block.copy_from(scratch[size + 1..2 * size - 1])
 }
 
 // Subtracts block * divisor from the window. What's left is less than twice the divisor, so it can
 // be found from the low limbs alone.
-fn subtract_product(edit window: [Limb], block: [Limb], divisor: [Limb], edit scratch: [Limb]) {
+fn subtract_product(
+  edit window: [Limb],
+  block: [Limb],
+  divisor: [Limb],
+  edit scratch: [Limb],
+  edit workspace: Workspace,
+) {
   size = block.size + divisor.size
   kept = divisor.size + 1
-  products.multiply(edit scratch[..size], block, divisor, edit scratch[size..])
+  products.multiply(edit scratch[..size], block, divisor, edit scratch[size..], edit workspace)
   _ = limbs.subtract(edit window[..kept], scratch[..kept])
   window[kept..].fill(0)
 }

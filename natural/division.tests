@@ -53,7 +53,8 @@ test "division by a reciprocal of any precision agrees with long division" (seed
 
     var quotient = samples.largest(quotient_size), rest = copy dividend
     var scratch = samples.largest(scratch_size(divisor_size, reciprocal.size))
-    divide(edit quotient, edit rest, divisor, reciprocal, edit scratch)
+    var workspace = Workspace()
+    divide(edit quotient, edit rest, divisor, reciprocal, edit scratch, edit workspace)
     expect quotient == expected_quotient and rest == expected_rest
   }
 }

@@ -32,6 +32,13 @@ pub fn used_size(number: [Limb]) -> Size {
 
 pub fn trimmed(number: [Limb]) -> [Limb] { number[..used_size(number)] }
 
+// The row of limbs that starts at this index. A number's limbs above its top are zeros.
+pub inline fn row_at(number: [Limb], at: Size) -> Row<Limb> {
+  if at + lanes <= number.size { return row<Limb>(lane => number[at + lane]) }
+  if at >= number.size { return [0; lanes] }
+  row<Limb>(lane => if at + lane < number.size { number[at + lane] } else { 0 })
+}
+
 // Whether the number is positive, and has no zeros on top.
 pub fn is_full(number: [Limb]) -> Bool { number.size > 0 and number[number.size - 1] != 0 }
 

@@ -2,14 +2,20 @@
 
 import ./columns
 import ./limbs { Limb, Sign }
+import ./quarters { Workspace }
 
 // Below this many limbs in the shorter factor, vectors aren't worth setting up.
 const min_vector_size = 6
 
+// Above this many limbs, `quarters` would work outside the processor's cache.
+const max_quarters_size = 4096
+
 // Returns a * b, with no zeros on top.
 pub fn product(a: [Limb], b: [Limb]) -> List<Limb> {
   var out = limbs.zeros(a.size + b.size), scratch = limbs.zeros(scratch_size(a.size, b.size))
-  multiply(edit out, a, b, edit scratch)
+  var workspace = Workspace()
+  make_room(edit workspace, max(a.size, b.size))
+  multiply(edit out, a, b, edit scratch, edit workspace)
   out.truncate(limbs.used_size(out))
   out
 }
@@ -35,8 +41,19 @@ pub fn scratch_size(a_size: Int, b_size: Int) -> Int {
   if long <= columns.max_size { 0 } else { 3 * min(long, 2 * short) }
 }
 
+// Makes the workspace large enough for factors of up to this size.
+pub fn make_room(edit workspace: Workspace, size: Size) {
+  if size > columns.max_size { workspace.make_room(min(size, max_quarters_size)) }
+}
+
 // Sets `out` to a * b.
-pub fn multiply(edit out: [Limb], a: [Limb], b: [Limb], edit scratch: [Limb]) {
+pub fn multiply(
+  edit out: [Limb],
+  a: [Limb],
+  b: [Limb],
+  edit scratch: [Limb],
+  edit workspace: Workspace,
+) {
   require out.size == a.size + b.size, scratch.size >= scratch_size(a.size, b.size)
   claim never allocates
   decreases (out.size, 1)
@@ -48,9 +65,11 @@ pub fn multiply(edit out: [Limb], a: [Limb], b: [Limb], edit scratch: [Limb]) {
     columns.multiply(edit out, long, short)
   } else if short.size <= long.size.ceil_div(2) {
     // allow(deep-input): every level at least halves the longer factor, or ends the recursion.
-    multiply_in_pieces(edit out, long, short, edit scratch)
+    multiply_in_pieces(edit out, long, short, edit scratch, edit workspace)
+  } else if long.size <= max_quarters_size {
+    multiply_by_quarters(edit out, long, short, edit scratch, edit workspace)
   } else {
-    karatsuba(edit out, long, short, edit scratch)
+    karatsuba(edit out, long, short, edit scratch, edit workspace)
   }
 }
 
@@ -64,7 +83,13 @@ fn multiply_by_rows(edit out: [Limb], long: [Limb], short: [Limb]) {
 }
 
 // Cuts a lopsided product into square ones.
-fn multiply_in_pieces(edit out: [Limb], long: [Limb], short: [Limb], edit scratch: [Limb]) {
+fn multiply_in_pieces(
+  edit out: [Limb],
+  long: [Limb],
+  short: [Limb],
+  edit scratch: [Limb],
+  edit workspace: Workspace,
+) {
   require out.size == long.size + short.size, long.size > max(short.size, columns.max_size)
   decreases (out.size, 0)
 
@@ -76,14 +101,38 @@ fn multiply_in_pieces(edit out: [Limb], long: [Limb], short: [Limb], edit scratc
 
     // This piece's product overwrites the top of the last one's, which is put aside and added back.
     scratch[..short.size].copy_from(target[..short.size])
-    multiply(edit target, piece, short, edit scratch[short.size..])
+    multiply(edit target, piece, short, edit scratch[short.size..], edit workspace)
     limbs.assert_fits(limbs.add(edit target, scratch[..short.size]))
   }
 }
 
+fn multiply_by_quarters(
+  edit out: [Limb],
+  long: [Limb],
+  short: [Limb],
+  edit scratch: [Limb],
+  edit workspace: Workspace,
+) {
+  require out.size == long.size + short.size, short.size <= long.size
+  decreases (out.size, 0)
+
+  top = 3 * quarters.quarter_size(long.size)
+  if short.size > top {
+    multiply(edit out[2 * top..], long[top..], short[top..], edit scratch, edit workspace)
+  }
+
+  quarters.multiply(edit out, long, short, edit workspace)
+}
+
 // With a = a0 + a1 * B^half, and b split alike, the product's middle term a0 * b1 + a1 * b0 equals
 // a0 * b0 + a1 * b1 - (a0 - a1) * (b0 - b1). So three products of half the size are enough.
-fn karatsuba(edit out: [Limb], a: [Limb], b: [Limb], edit scratch: [Limb]) {
+fn karatsuba(
+  edit out: [Limb],
+  a: [Limb],
+  b: [Limb],
+  edit scratch: [Limb],
+  edit workspace: Workspace,
+) {
   require out.size == a.size + b.size, a.size.ceil_div(2) < b.size <= a.size
   decreases (out.size, 0)
 
@@ -93,10 +142,16 @@ fn karatsuba(edit out: [Limb], a: [Limb], b: [Limb], edit scratch: [Limb]) {
   // The differences borrow `out`, which has no other use yet.
   a_sign = limbs.set_distance(edit out[..half], a[..half], a[half..])
   b_sign = limbs.set_distance(edit out[half..whole], b[..half], b[half..])
-  multiply(edit scratch[..whole], out[..half], out[half..whole], edit scratch[whole..])
+  multiply(
+    edit scratch[..whole],
+    out[..half],
+    out[half..whole],
+    edit scratch[whole..],
+    edit workspace,
+  )
 
-  multiply(edit out[..whole], a[..half], b[..half], edit scratch[whole..])
-  multiply(edit out[whole..], a[half..], b[half..], edit scratch[whole..])
+  multiply(edit out[..whole], a[..half], b[..half], edit scratch[whole..], edit workspace)
+  multiply(edit out[whole..], a[half..], b[half..], edit scratch[whole..], edit workspace)
   add_middle_term(edit out, half, edit scratch[..whole], -a_sign * b_sign)
 }
 

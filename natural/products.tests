@@ -5,7 +5,9 @@ import ./schoolbook
 fn expect_schoolbook_product(a: [Limb], b: [Limb]) {
   var out = samples.largest(a.size + b.size)
   var scratch = samples.largest(scratch_size(a.size, b.size))
-  multiply(edit out, a, b, edit scratch)
+  var workspace = Workspace()
+  make_room(edit workspace, max(a.size, b.size))
+  multiply(edit out, a, b, edit scratch, edit workspace)
   expect limbs.trimmed(out) == schoolbook.multiply(a, b)
 }
 
@@ -22,7 +24,7 @@ test "small products agree with schoolbook arithmetic" (seed: Int) {
 
 test "large products agree with schoolbook arithmetic" (seed: Int) {
   var rng = random.new(seed)
-  (a_size, b_size) = (rng.below(5 * columns.max_size), rng.below(5 * columns.max_size))
+  (a_size, b_size) = (rng.below(600), rng.below(600))
   expect_schoolbook_product(
     samples.any_limbs(edit rng, a_size),
     samples.any_limbs(edit rng, b_size),
@@ -32,9 +34,18 @@ test "large products agree with schoolbook arithmetic" (seed: Int) {
 test "products are right on both sides of each change of method" {
   limit = columns.max_size
   long = each(limit, limit + 1, limit + 2, 2 * limit + 1)
-  half = long.ceil_div(2)
-  short = each(0, min_vector_size - 1, min_vector_size, half, half + 1, long)
+  (half, top) = (long.ceil_div(2), 3 * quarters.quarter_size(long))
+  short = each(0, min_vector_size - 1, min_vector_size, half, half + 1, top, top + 1, long)
   expect_schoolbook_product(samples.largest(long), samples.largest(short))
+}
+
+test "so are products on both sides of the largest that's cut into quarters" {
+  var rng = random.new(1)
+  size = max_quarters_size + each(0, 1)
+  expect_schoolbook_product(
+    samples.any_limbs(edit rng, size),
+    samples.any_limbs(edit rng, size * 2 / 3),
+  )
 }
 
 // Tiny factors make rare carries common, such as one that runs through a whole quarter.
@@ -46,7 +57,8 @@ test "one step of Karatsuba's method is right at any size" (seed: Int) {
     b_size = a_size - rng.below(a_size / 2)
     b = samples.any_limbs(edit rng, b_size)
     var out = samples.largest(a_size + b_size), scratch = samples.largest(a_size + 1)
-    karatsuba(edit out, a, b, edit scratch)
+    var workspace = Workspace()
+    karatsuba(edit out, a, b, edit scratch, edit workspace)
     expect limbs.trimmed(out) == schoolbook.multiply(a, b)
   }
 }

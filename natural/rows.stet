@@ -25,3 +25,26 @@ pub inline fn in_any_lane(holds: fn(Int) -> Bool) -> Bool {
 
 // Multiplies the low 32 bits of each word, which is the widest product that vectors do quickly.
 pub inline fn narrow_product(a: u64, b: u64) -> u64 { (a & 0xffff_ffff) * (b & 0xffff_ffff) }
+
+// Swaps a square's rows with its columns.
+pub inline fn transposed<T: Plain>(square: [Row<T>]) -> [Row<T>; lanes] {
+  require square.size == lanes
+
+  var result = [square[0]; lanes]
+  for i in 0..lanes { result[i] = square[i] }
+  dealt(dealt(dealt(result)))
+}
+
+// Puts the square's even items before its odd ones, which moves each index's lowest bit to its top.
+inline fn dealt<T: Plain>(square: [Row<T>; lanes]) -> [Row<T>; lanes] {
+  var result = square
+  for i in 0..lanes {
+    (first, second) = (square[2 * i % lanes], square[2 * i % lanes + 1])
+    result[i] = row(lane => {
+      item = 2 * lane + 2 * i / lanes
+      if item < lanes { first[item] } else { second[item - lanes] }
+    })
+  }
+
+  result
+}
