@@ -9,8 +9,8 @@ import ./limbs { Limb, limb_bits }
 import ./products
 import ./quarters { Workspace }
 
-// Up to this many digits are converted the schoolbook way. It has to be a multiple of `limb_bits`.
-const leaf_digits = 4 * limb_bits
+// Up to this many digits are converted by tables. It has to be a multiple of `limb_bits`.
+const leaf_digits = digits.max_size
 
 type DigitCount = Size where it >= leaf_digits
 
@@ -159,7 +159,7 @@ fn write_halves(
   decreases out.size
 
   powers = powers_below(all_powers, out.size)
-  power = powers.last() else return digits.write(edit out, edit number)
+  power = powers.last() else return digits.write(edit out, number)
   cut = out.size - power.digit_count
   size = limbs.used_size(number) + 1
 

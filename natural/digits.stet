@@ -1,11 +1,20 @@
-// Schoolbook conversion between limbs and decimal digits. Its time grows with the square of the
-// size, so it's for short numbers.
+// Conversion of short numbers between limbs and decimal digits, with vector instructions.
+//
+// Digits are taken in groups of eight, one to a lane. Tables hold what each limb is worth in
+// groups, and what each group is worth in limbs, so converting either way is a sum of rows of a
+// table. Its time grows with the square of the size.
 
-import ./limbs { Limb, limb_bits }
+import ./limbs { Limb, Sum, limb_bits, max_limb }
+import ./rows { Row, lanes, narrow_product, row }
 
-// Digits are converted in groups, of as many as always fit in a limb.
-const group_size = 16
-const group_base = 10.pow(group_size)
+// The most digits that are converted at once.
+pub const max_size = 8 * limb_bits
+
+const group_size = 8
+const group_base: u64 = 100_000_000
+
+// A row of groups is a block.
+const block_size = group_size * lanes
 
 // At least as many digits as the number has. log10(2) is just under 0.30103.
 pub fn max_count(number: [Limb]) -> Int {
@@ -18,48 +27,191 @@ pub fn max_count(number: [Limb]) -> Int {
 // 19 / 320 of a limb.
 pub fn room_for(digit_count: Size) -> Size { digit_count * 19 / 320 + 2 }
 
-// Fills `out` with the number's digits, padded with zeros in front. This uses the number up.
-pub fn write(edit out: [u8], edit number: [Limb]) {
-  var end = out.size, size = limbs.used_size(number)
-  while size > 0 {
-    if end == 0 { panic("a number has more digits than were set aside for it") }
-    group = limbs.divide_by_limb(edit number[..size], group_base)
-    size = limbs.used_size(number[..size])
-    start = max(0, end - group_size)
-    write_group(edit out[start..end], group)
-    end = start
+// How many limbs a number of `max_size` digits can have.
+const max_limb_count = 27
+
+// The count of a number's digits is an estimate, so printing needs one block to spare.
+const printed_blocks = max_size / block_size + 1
+const printed_size = printed_blocks * block_size
+
+// A limb is multiplied in two parts: its low 32 bits, and the rest.
+type LimbWeights { low: Row<u64>, high: Row<u64> }
+
+// Item [block][i] has that block of the digits of B^i, and of B^i * 2^32.
+const limb_weights = all_limb_weights()
+
+fn all_limb_weights() -> [[LimbWeights; max_limb_count]; printed_blocks] {
+  var weights =
+    [[LimbWeights { low: [0; lanes], high: [0; lanes] }; max_limb_count]; printed_blocks]
+  var power = [u64(0); printed_blocks * lanes]
+  power[0] = 1
+  for i in 0..max_limb_count {
+    for at, group in power { weights[at / lanes][i].low[at % lanes] = group }
+    shift_groups(edit power, 32)
+    for at, group in power { weights[at / lanes][i].high[at % lanes] = group }
+    shift_groups(edit power, limb_bits - 32)
   }
 
-  out[..end].fill('0')
+  weights
 }
 
-fn write_group(edit out: [u8], group: Limb) {
-  var rest = u64(group)
-  for i in reverse 0..out.size {
-    out[i] = '0' + u8(rest % 10)
-    rest /= 10
+fn shift_groups(edit groups: [u64], bits: Int) {
+  var carry: u64 = 0
+  for edit group in groups {
+    sum = (group << bits) + carry
+    (carry, group) = (sum / group_base, sum % group_base)
+  }
+}
+
+// Fills `out` with the number's digits, padded with zeros in front.
+pub simd fn write(edit out: [u8], padded_number: [Limb]) {
+  require out.size <= max_size
+
+  number = limbs.trimmed(padded_number)
+  if number.size > max_limb_count { panic("a number has more digits than were set aside for it") }
+
+  digit_count = max_count(number)
+  var text = [u8('0'); printed_size], carries = Carries {}
+  for block in 0..digit_count.ceil_div(block_size) {
+    groups = carries.settle(block_sums(number, block))
+    start = printed_size - (block + 1) * block_size
+    spelled = row(lane => spelling(groups[lanes - 1 - lane]))
+    for lane in 0..lanes { text.store_le64(start + group_size * lane, spelled[lane]) }
   }
 
-  if rest != 0 { panic("a number has more digits than were set aside for it") }
+  // The estimate is at most 1 too high, so one digit shows whether the rest fit.
+  start = printed_size - out.size
+  if digit_count > out.size + 1 or text[start - 1] != '0' {
+    panic("a number has more digits than were set aside for it")
+  }
+
+  out.copy_from(text[start..])
+}
+
+// One block of the number's groups, with nothing carried. A limb adds less than 2^59 to each, so
+// `+%` never wraps.
+inline fn block_sums(number: [Limb], block: Size) -> Row<u64> {
+  require number.size <= max_limb_count, block < printed_blocks
+
+  // A block's digits take over 212 bits, so the limbs before this one don't reach it.
+  first = (212 * block + limb_bits - 32) / limb_bits
+  var sums = [u64(0); lanes]
+  for i in first..number.size {
+    (parts, weights) = ([u64(number[i]); lanes], limb_weights[block][i])
+    sums = row(lane => {
+      low = narrow_product(parts[lane], weights.low[lane])
+      sums[lane] +% (low +% narrow_product(parts[lane] >> 32, weights.high[lane]))
+    })
+  }
+
+  sums
+}
+
+// What one block of groups carries to the next. Vectors can't divide, so it's found in two rounds
+// that each multiply by a reciprocal, and may fall a little short.
+type Carries { rough: Row<u64> = [0; lanes], fine: Row<u64> = [0; lanes] }
+
+const base_reciprocal: u64 = (1 << 58) / group_base
+
+// Turns a block's sums into its groups.
+inline fn Carries.settle(edit self, sums: Row<u64>) -> Row<u64> {
+  rough = row(lane => narrow_product(sums[lane] >> 32, base_reciprocal) >> 26)
+  rough_in = rows.moved_up(@rough, rough)
+  rests = row(lane => sums[lane] - rough[lane] * group_base + rough_in[lane])
+
+  fine = row(lane => narrow_product(rests[lane] >> 6, base_reciprocal) >> 52)
+  fine_in = rows.moved_up(@fine, fine)
+  groups = row(lane => rests[lane] - fine[lane] * group_base + fine_in[lane])
+  (@rough, @fine) = (rough, fine)
+  if not rows.in_any_lane(lane => groups[lane] >= group_base) { return groups }
+
+  // That usually takes a run of zeros.
+  var settled = groups, carry: u64 = 0
+  for lane in 0..lanes {
+    sum = groups[lane] + carry
+    (carry, settled[lane]) = (sum / group_base, sum % group_base)
+  }
+
+  @fine = [fine[lanes - 1] + carry; lanes]
+  settled
+}
+
+// The group's eight digits, with the first in the lowest byte. Each step cuts every field of the
+// word in two, and divides by multiplying.
+inline fn spelling(group: u64) -> u64 {
+  high_four = narrow_product(group, 109_951_163) >> 40
+  fours = high_four | ((group -% narrow_product(high_four, 10_000)) <<% 32)
+  high_twos = ((fours *% 10_486) >> 20) & 0x0000_007f_0000_007f
+  twos = high_twos | ((fours -% high_twos *% 100) <<% 16)
+  tens = ((twos *% 103) >> 10) & 0x000f_000f_000f_000f
+  tens | ((twos -% tens *% 10) <<% 8) | 0x3030_3030_3030_3030
+}
+
+const max_group_count = max_size / group_size
+const limb_row_count = (max_limb_count + lanes - 1) / lanes
+
+const half_bits = limb_bits / 2
+const half_mask: u64 = (1 << half_bits) - 1
+
+// Item [r][i] has row r of the limbs of 10^(8 * i), with each limb's high half moved to bit 32.
+const group_weights = all_group_weights()
+
+fn all_group_weights() -> [[Row<u64>; max_group_count]; limb_row_count] {
+  var weights = [[[u64(0); lanes]; max_group_count]; limb_row_count]
+  var power = limbs.zeros(limb_row_count * lanes)
+  power[0] = 1
+  for i in 0..max_group_count {
+    for at, limb in power {
+      weights[at / lanes][i][at % lanes] =
+        (u64(limb) & half_mask) | ((u64(limb) >> half_bits) << 32)
+    }
+
+    _ = limbs.scale(edit power, Int(group_base), 0)
+  }
+
+  weights
 }
 
 // Sets `out` to the number that the digits spell.
-pub fn read(edit out: [Limb], digits: [u8]) {
-  require out.size >= room_for(digits.size)
+pub simd fn read(edit out: [Limb], digits: [u8]) {
+  require digits.size <= max_size, out.size >= room_for(digits.size)
 
-  var size = 0, start = 0
-  while start < digits.size {
-    // Only the first group can be short, and there's nothing before it to scale.
-    end = start + (digits.size - start - 1) % group_size + 1
-    group = digits[start..end].parse_digits(10) else panic("the caller has checked the digits")
-    overflow = limbs.scale(edit out[..size], group_base, group)
-    if overflow != 0 {
-      out[size] = overflow
-      size += 1
-    }
-
-    start = end
+  var text = [u8('0'); max_size], groups = [u64(0); max_group_count]
+  text[max_size - digits.size..].copy_from(digits)
+  for block in 0..digits.size.ceil_div(block_size) {
+    start = max_size - (block + 1) * block_size
+    values = row(lane => value_of(text.load_le64(start + group_size * lane)))
+    for lane in 0..lanes { groups[lanes * block + lane] = values[lanes - 1 - lane] }
   }
 
+  size = room_for(digits.size) - 1
+  var sums: [Sum; limb_row_count * lanes] = [0; limb_row_count * lanes], before = [u64(0); lanes]
+  for at in 0..size by lanes {
+    // A group takes less than half a limb, so the groups before this one don't reach the row. One
+    // adds less than 2^55 to each sum, so `+%` never wraps.
+    var lows = [u64(0); lanes], highs = [u64(0); lanes]
+    for i in 2 * at..digits.size.ceil_div(group_size) {
+      weights = group_weights[at / lanes][i]
+      lows = row(lane => lows[lane] +% narrow_product(groups[i], weights[lane]))
+      highs = row(lane => highs[lane] +% narrow_product(groups[i], weights[lane] >> 32))
+    }
+
+    // Half of each high part belongs to the next limb.
+    next = row(lane => highs[lane] >> half_bits)
+    moved = rows.moved_up(before, next)
+    own = row(lane => lows[lane] + ((highs[lane] & half_mask) << half_bits) + moved[lane])
+    for lane in 0..lanes { sums[at + lane] = Int(own[lane]) }
+    before = next
+  }
+
+  limbs.assert_fits(limbs.set_sums(edit out[..size], (i, _) => sums[i]))
   out[size..].fill(0)
+}
+
+// Undoes `spelling`. Each step joins neighboring fields.
+inline fn value_of(spelled: u64) -> u64 {
+  ones = spelled & 0x0f0f_0f0f_0f0f_0f0f
+  twos = (ones * 10 + (ones >> 8)) & 0x00ff_00ff_00ff_00ff
+  fours = (twos * 100 + (twos >> 16)) & 0x0000_ffff_0000_ffff
+  narrow_product(fours, 10_000) + (fours >> 32)
 }
