@@ -3,7 +3,7 @@
 // Row i of a factor holds limb i of all its numbers. Lanes never meet, so a carry goes from one row
 // to the next, and every instruction does the work of a whole row.
 
-import ./limbs { Carry, Limb, limb_bits, max_limb }
+import ./limbs { Carry, Limb, half_bits, half_mask, limb_bits, max_limb }
 import ./polynomials { Words, lower_half }
 import ./rows { Row, lanes, row }
 
@@ -132,9 +132,6 @@ pub inline fn carried(sums: Row<Int>) -> (Row<Carry>, Limbs) {
 inline fn row_or_zeros(numbers: [Limbs], i: Size) -> Limbs {
   if i < numbers.size { numbers[i] } else { [0; lanes] }
 }
-
-const half_bits = limb_bits / 2
-const half_mask: u64 = (1 << half_bits) - 1
 
 // A limb is too wide to multiply, so one more step of the method cuts it into a low and a high
 // half. The lows, the highs and their sums are then multiplied as polynomials.

@@ -1,73 +1,77 @@
-// Schoolbook multiplication on vectors, for factors that are too short to cut into quarters.
+// Schoolbook multiplication on vectors, for factors that are too short to cut into quarters, and
+// for products of which only a part is wanted.
 //
 // Vectors multiply 32-bit numbers, so each limb is cut into two halves of 28 bits. A column of the
 // product then needs the sums of low * low, of high * high, and of the cross terms. The last comes
 // from (low + high) * (low + high), as in Karatsuba's method, which makes three multiplies and not
 // four. Each lane adds up one column, and nothing is carried until the column is complete.
 
-import ./limbs { Limb, limb_bits, max_limb }
-import ./rows { lanes }
+import ./limbs { Carry, Limb, half_bits, half_mask, limb_bits, max_limb }
+import ./rows { Row, lanes, plus_multiples, row }
 
-// The most limbs that a factor may have. A column's cross terms add up to less than 2^57 for each
-// limb, so this can't be more than 128.
-pub const max_size = 32
+// The most limbs that a factor may have. Each adds nearly 2^57 to a column, so this has to be less
+// than 128.
+pub const max_size = 96
 
-const half_bits = limb_bits / 2
-const half_mask: u64 = (1 << half_bits) - 1
+// Arrays are zeroed where they're declared, so factors of up to this size get smaller ones.
+const max_small_size = 32
 
-// A factor's halves have `lanes` zeros on either side, so that a vector can hang over their ends.
-const padded_size = max_size + 2 * lanes
+// Sets `out` to the limbs of a * b from index `first` on. Nothing is carried in from the columns
+// below that one.
+pub fn multiply(edit out: [Limb], a: [Limb], b: [Limb], first: Size = 0) {
+  require a.size <= max_size, b.size <= max_size, first + out.size <= a.size + b.size
 
-type Halves = [u32; padded_size]
-
-inline fn split(number: [Limb], edit low: Halves, edit high: Halves, edit both: Halves) {
-  require number.size <= max_size
-
-  for i in 0..number.size {
-    low_half = u32(u64(number[i]) & half_mask)
-    high_half = u32(u64(number[i]) >> half_bits)
-    low[lanes + i] = low_half
-    high[lanes + i] = high_half
-    both[lanes + i] = low_half + high_half
+  if max(a.size, b.size) <= max_small_size {
+    multiply_within<max_small_size>(edit out, a, b, first)
+  } else {
+    multiply_within<max_size>(edit out, a, b, first)
   }
 }
 
-// Sets `out` to a * b.
-pub simd fn multiply(edit out: [Limb], a: [Limb], b: [Limb]) {
-  require a.size <= max_size, b.size <= max_size, out.size == a.size + b.size
+simd fn multiply_within<capacity>(edit out: [Limb], a: [Limb], b: [Limb], first: Size) {
+  require a.size <= capacity, b.size <= capacity, first + out.size <= a.size + b.size
 
-  // These are separate arrays because a loop that fills a record's fields isn't vectorized.
-  var a_low = [u32(0); padded_size], a_high = [u32(0); padded_size], a_both = [u32(0); padded_size]
-  var b_low = [u32(0); padded_size], b_high = [u32(0); padded_size], b_both = [u32(0); padded_size]
-  split(a, edit a_low, edit a_high, edit a_both)
-  split(b, edit b_low, edit b_high, edit b_both)
+  // The halves of `a` have zeros on either side, so that a vector can hang over their ends. These
+  // are separate arrays because a loop that fills a record's fields isn't vectorized.
+  var a_low = [u64(0); capacity + 2 * lanes], a_high = [u64(0); capacity + 2 * lanes]
+  var b_low = [u64(0); capacity], b_high = [u64(0); capacity], b_both = [u64(0); capacity]
+  for i, limb in a { (a_low[lanes + i], a_high[lanes + i]) = limbs.halves(limb) }
+  for i, limb in b {
+    (low, high) = limbs.halves(limb)
+    (b_low[i], b_high[i], b_both[i]) = (low, high, low + high)
+  }
 
-  var carry: u64 = 0
-  for first in 0..out.size by lanes {
+  var carries: Row<Carry> = [0; lanes], parts_before = [u64(0); lanes]
+  for at in 0..out.size by lanes {
     // `boths` can wrap, which does no harm, since the cross terms that are taken from it fit. The
     // other sums can't, and use `+%` to keep overflow guards out of the vector loops.
     var lows = [u64(0); lanes], highs = [u64(0); lanes], boths = [u64(0); lanes]
-    for j in max(0, first + 1 - a.size)..min(first + lanes, b.size) {
-      (in_a, in_b) = (lanes + first - j, lanes + j)
-      for k in 0..lanes {
-        lows[k] = lows[k] +% u64(a_low[in_a + k]) * u64(b_low[in_b])
-        highs[k] = highs[k] +% u64(a_high[in_a + k]) * u64(b_high[in_b])
-        boths[k] = boths[k] +% u64(a_both[in_a + k]) * u64(b_both[in_b])
-      }
+    column = first + at
+    for j in max(0, column + 1 - a.size)..min(column + lanes, b.size) {
+      in_a = lanes + column - j
+      (low, high) = (row(lane => a_low[in_a + lane]), row(lane => a_high[in_a + lane]))
+      lows = plus_multiples(lows, low, b_low[j])
+      highs = plus_multiples(highs, high, b_high[j])
+      boths = plus_multiples(boths, row(lane => low[lane] +% high[lane]), b_both[j])
     }
 
     // Each column gives a part to its own limb, and a part to the next.
-    var own = [u64(0); lanes], next = [u64(0); lanes]
-    for k in 0..lanes {
-      cross = boths[k] -% lows[k] -% highs[k]
-      own[k] = lows[k] +% ((cross & half_mask) << half_bits)
-      next[k] = highs[k] +% (cross >> half_bits)
-    }
+    cross = row(lane => boths[lane] -% lows[lane] -% highs[lane])
+    parts_out = row(lane => highs[lane] +% (cross[lane] >> half_bits))
+    parts_in = rows.moved_up(parts_before, parts_out)
+    sums = row(lane => lows[lane] +% ((cross[lane] & half_mask) << half_bits) +% parts_in[lane])
+    parts_before = parts_out
 
-    for k in 0..min(lanes, out.size - first) {
-      sum = own[k] +% carry
-      out[first + k] = Int(sum & max_limb)
-      carry = (sum >> limb_bits) +% next[k]
+    found = limbs.carry_along(
+      edit carries,
+      row<Carry>(lane => Int(sums[lane] >> limb_bits)),
+      row<Limb>(lane => Int(sums[lane] & max_limb)),
+    )
+
+    if at + lanes <= out.size {
+      for lane in 0..lanes { out[at + lane] = found[lane] }
+    } else {
+      for lane in 0..out.size - at { out[at + lane] = found[lane] }
     }
   }
 }

@@ -6,8 +6,7 @@
 import ./digits
 import ./division
 import ./limbs { Limb, limb_bits }
-import ./products
-import ./quarters { Workspace }
+import ./products { Workspace }
 
 // Up to this many digits are converted by tables. It has to be a multiple of `limb_bits`.
 const leaf_digits = digits.max_size
@@ -67,7 +66,7 @@ pub fn Cache.read(edit self, text: [u8]) -> List<Limb> {
   @add_powers_below(text.size)
   powers = powers_below(@powers, text.size)
   @scratch.grow_to(scratch_for_reading(powers), 0)
-  if powers.last() is some(top) { products.make_room(edit @workspace, top.limb_count()) }
+  if powers.last() is some(top) { @workspace.make_room(top.limb_count(), top.limb_count()) }
 
   var number = limbs.zeros(digits.room_for(text.size))
   read_halves(edit number, text, powers, edit @scratch, edit @workspace)
@@ -76,9 +75,7 @@ pub fn Cache.read(edit self, text: [u8]) -> List<Limb> {
 
 // Each level of the recursion holds one half, and multiplies in the space after it.
 fn scratch_for_reading(powers: [Power]) -> Int {
-  top = powers.last() else return 0
   powers.sum(power => digits.room_for(power.digit_count))
-    + products.scratch_size(top.limb_count(), top.odd_part.size)
 }
 
 // Sets `out` to high * power + low, where high and low are the two halves of the text.
@@ -103,13 +100,7 @@ fn read_halves(
   high_size = limbs.used_size(scratch[..room])
   out.fill(0)
   edit product = out[power.zero_limbs()..power.limb_count() + high_size]
-  products.multiply(
-    edit product,
-    scratch[..room][..high_size],
-    power.odd_part,
-    edit scratch[room..],
-    edit workspace,
-  )
+  workspace.multiply(edit product, scratch[..room][..high_size], power.odd_part)
 
   read_halves(edit scratch[..room], text[cut..], powers, edit scratch[room..], edit workspace)
   limbs.assert_fits(limbs.add(edit out, scratch[..room]))
@@ -122,7 +113,7 @@ pub fn Cache.write(edit self, edit out: [u8], number: [Limb]) {
   powers = powers_below(@powers, out.size)
   size = number.size + 1
   @scratch.grow_to(size + scratch_for_writing(powers), 0)
-  if powers.last() is some(top) { products.make_room(edit @workspace, top.limb_count()) }
+  if powers.last() is some(top) { @workspace.make_room(top.limb_count(), top.limb_count()) }
 
   @scratch[..number.size].copy_from(number)
   @scratch[number.size] = 0

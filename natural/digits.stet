@@ -4,8 +4,8 @@
 // groups, and what each group is worth in limbs, so converting either way is a sum of rows of a
 // table. Its time grows with the square of the size.
 
-import ./limbs { Limb, Sum, limb_bits, max_limb }
-import ./rows { Row, lanes, narrow_product, row }
+import ./limbs { Limb, Sum, half_bits, half_mask, limb_bits }
+import ./rows { Row, lanes, narrow_product, plus_multiples, row }
 
 // The most digits that are converted at once.
 pub const max_size = 8 * limb_bits
@@ -150,9 +150,6 @@ inline fn spelling(group: u64) -> u64 {
 const max_group_count = max_size / group_size
 const limb_row_count = (max_limb_count + lanes - 1) / lanes
 
-const half_bits = limb_bits / 2
-const half_mask: u64 = (1 << half_bits) - 1
-
 // Item [r][i] has row r of the limbs of 10^(8 * i), with each limb's high half moved to bit 32.
 const group_weights = all_group_weights()
 
@@ -188,12 +185,12 @@ pub simd fn read(edit out: [Limb], digits: [u8]) {
   var sums: [Sum; limb_row_count * lanes] = [0; limb_row_count * lanes], before = [u64(0); lanes]
   for at in 0..size by lanes {
     // A group takes less than half a limb, so the groups before this one don't reach the row. One
-    // adds less than 2^55 to each sum, so `+%` never wraps.
+    // adds less than 2^55 to each sum, so they never wrap.
     var lows = [u64(0); lanes], highs = [u64(0); lanes]
     for i in 2 * at..digits.size.ceil_div(group_size) {
       weights = group_weights[at / lanes][i]
-      lows = row(lane => lows[lane] +% narrow_product(groups[i], weights[lane]))
-      highs = row(lane => highs[lane] +% narrow_product(groups[i], weights[lane] >> 32))
+      lows = plus_multiples(lows, weights, groups[i])
+      highs = plus_multiples(highs, row(lane => weights[lane] >> 32), groups[i])
     }
 
     // Half of each high part belongs to the next limb.

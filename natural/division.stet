@@ -3,8 +3,7 @@
 
 import ./limbs { Limb }
 import ./long_division
-import ./products
-import ./quarters { Workspace }
+import ./products { Workspace }
 import ./reciprocals
 
 // A reciprocal pays for itself if the shorter and the longer of the divisor and the quotient have
@@ -28,7 +27,7 @@ pub fn quotient_and_remainder(dividend: [Limb], divisor: [Limb]) -> (List<Limb>,
     reciprocal = reciprocal_for(divisor, quotient.size)
     var scratch = limbs.zeros(scratch_size(divisor.size, reciprocal.size))
     var workspace = Workspace()
-    products.make_room(edit workspace, max(divisor.size, reciprocal.size))
+    workspace.make_room(max(divisor.size, reciprocal.size), reciprocal.size)
     divide(edit quotient, edit rest, divisor, reciprocal, edit scratch, edit workspace)
   }
 
@@ -50,8 +49,7 @@ pub fn reciprocal_for(divisor: [Limb], quotient_size: Size) -> List<Limb> {
 
 // How many limbs of scratch space `divide` needs.
 pub fn scratch_size(divisor_size: Int, reciprocal_size: Int) -> Int {
-  longest = max(divisor_size, reciprocal_size)
-  longest + reciprocal_size + products.scratch_size(longest, reciprocal_size)
+  max(divisor_size, reciprocal_size) + reciprocal_size
 }
 
 // Does what `long_division.divide` does, given a reciprocal of the divisor, and allocates nothing.
@@ -89,13 +87,7 @@ fn estimate_block(
   edit workspace: Workspace,
 ) {
   size = block.size + guard_limbs
-  products.multiply(
-    edit scratch[..2 * size],
-    window.last_items(size),
-    reciprocal.last_items(size),
-    edit scratch[2 * size..],
-    edit workspace,
-  )
+  workspace.multiply(edit scratch[..2 * size], window.last_items(size), reciprocal.last_items(size))
   block.copy_from(scratch[size + 1..2 * size - 1])
 }
 
@@ -110,7 +102,7 @@ fn subtract_product(
 ) {
   size = block.size + divisor.size
   kept = divisor.size + 1
-  products.multiply(edit scratch[..size], block, divisor, edit scratch[size..], edit workspace)
+  workspace.multiply(edit scratch[..size], block, divisor)
   _ = limbs.subtract(edit window[..kept], scratch[..kept])
   window[kept..].fill(0)
 }

@@ -12,8 +12,14 @@ pub const max_limb = (1 << limb_bits) - 1
 
 pub type Limb = Int where 0 <= it <= max_limb
 
+pub const half_bits = limb_bits / 2
+pub const half_mask: u64 = (1 << half_bits) - 1
+
+// A limb's low half, and its high half.
+pub inline fn halves(limb: Limb) -> (u64, u64) { (u64(limb) & half_mask, u64(limb) >> half_bits) }
+
 // What passes from one limb to the next. A borrow is a negative carry.
-pub type Carry = Int where -32 <= it <= 32
+pub type Carry = Int where -256 <= it <= 256
 
 // A sum or a difference of several limbs, from which nothing has been carried yet.
 pub type Sum = Int where -(31 << limb_bits) <= it <= 31 << limb_bits
@@ -67,33 +73,45 @@ pub fn add_carry(edit number: [Limb], first_carry: Carry) -> Carry {
 
 // Replaces each limb with `sum_at(index, limb)`, and carries what doesn't fit. Returns the carry
 // out of the top. Call it from a `simd fn`.
-//
-// A carry almost never goes further than the next limb, so a whole row is carried at once. A row in
-// which one does is done again, a limb at a time.
 pub inline fn set_sums(edit number: [Limb], sum_at: fn(Int, Limb) -> Sum) -> Carry {
-  var carries: Row<Carry> = [0; lanes], at: Size = 0
-  while at + lanes <= number.size {
-    decreases number.size - at
-
+  rows_end = number.size.round_down(lanes)
+  var carries: Row<Carry> = [0; lanes]
+  for at in 0..rows_end by lanes {
     sums = row(lane => sum_at(at + lane, number[at + lane]))
-    carries_out = row<Carry>(lane => sums[lane] >> limb_bits)
-    carries_in = rows.moved_up(carries, carries_out)
-    totals = row(lane => (sums[lane] & max_limb) + carries_in[lane])
-    if rows.in_any_lane(lane => totals[lane] >> limb_bits != 0) {
-      var carry: Carry = carries[lanes - 1]
-      for i in at..at + lanes { (carry, number[i]) = carried(sum_at(i, number[i]) + carry) }
-      carries = [carry; lanes]
-    } else {
-      for lane in 0..lanes { number[at + lane] = totals[lane] & max_limb }
-      carries = carries_out
-    }
+    found = carry_along(
+      edit carries,
+      row<Carry>(lane => sums[lane] >> limb_bits),
+      row<Limb>(lane => sums[lane] & max_limb),
+    )
 
-    at += lanes
+    for lane in 0..lanes { number[at + lane] = found[lane] }
   }
 
   var carry: Carry = carries[lanes - 1]
-  for i in at..number.size { (carry, number[i]) = carried(sum_at(i, number[i]) + carry) }
+  for i in rows_end..number.size { (carry, number[i]) = carried(sum_at(i, number[i]) + carry) }
   carry
+}
+
+// Adds the carry out of each lane to the limb in the next. The last of `carries` comes into the
+// row, and is replaced with what leaves it.
+pub inline fn carry_along(
+  edit carries: Row<Carry>,
+  carries_out: Row<Carry>,
+  limbs: Row<Limb>,
+) -> Row<Limb> {
+  carries_in = rows.moved_up(carries, carries_out)
+  totals = row(lane => limbs[lane] + carries_in[lane])
+  carries = carries_out
+
+  // A carry almost never goes any further, except through a run of zeros or of ones.
+  var found = row<Limb>(lane => totals[lane] & max_limb)
+  if rows.in_any_lane(lane => totals[lane] != found[lane]) {
+    var carry: Carry = 0
+    for lane in 0..lanes { (carry, found[lane]) = carried(totals[lane] + carry) }
+    carries = [carries_out[lanes - 1] + carry; lanes]
+  }
+
+  found
 }
 
 // Splits a sum into what's carried and what stays.

@@ -2,20 +2,22 @@
 
 import ./columns
 import ./limbs { Limb, Sign }
-import ./quarters { Workspace }
+import ./quarters { Space }
 
 // Below this many limbs in the shorter factor, vectors aren't worth setting up.
 const min_vector_size = 6
+
+// From this many limbs in the shorter factor, Karatsuba's method is quicker than schoolbook's.
+const min_quarters_size = 28
 
 // Above this many limbs, `quarters` would work outside the processor's cache.
 const max_quarters_size = 4096
 
 // Returns a * b, with no zeros on top.
 pub fn product(a: [Limb], b: [Limb]) -> List<Limb> {
-  var out = limbs.zeros(a.size + b.size), scratch = limbs.zeros(scratch_size(a.size, b.size))
-  var workspace = Workspace()
-  make_room(edit workspace, max(a.size, b.size))
-  multiply(edit out, a, b, edit scratch, edit workspace)
+  var out = limbs.zeros(a.size + b.size), workspace = Workspace()
+  workspace.make_room(a.size, b.size)
+  workspace.multiply(edit out, a, b)
   out.truncate(limbs.used_size(out))
   out
 }
@@ -33,43 +35,45 @@ pub fn power(base: [Limb], exponent: Int) -> List<Limb> {
   result
 }
 
-// How many limbs of scratch space `multiply` needs for factors of up to these sizes.
-pub fn scratch_size(a_size: Int, b_size: Int) -> Int {
+// The scratch space in which products are worked out.
+pub type Workspace { scratch: List<Limb> = [], space: Space = Space() }
+
+pub fn Workspace.new() -> Workspace { Workspace {} }
+
+// Makes room for factors of up to these sizes.
+pub fn Workspace.make_room(edit self, a_size: Size, b_size: Size) {
   (long, short) = (max(a_size, b_size), min(a_size, b_size))
+  if short < min_quarters_size { return @scratch.grow_to(short, 0) }
 
-  // Karatsuba's method keeps about n limbs, then n / 2, and so on, which stays well under 3 * n.
-  if long <= columns.max_size { 0 } else { 3 * min(long, 2 * short) }
-}
-
-// Makes the workspace large enough for factors of up to this size.
-pub fn make_room(edit workspace: Workspace, size: Size) {
-  if size > columns.max_size { workspace.make_room(min(size, max_quarters_size)) }
+  // A lopsided product is cut into pieces. Karatsuba's method keeps about n limbs, then n / 2, and
+  // so on, which stays well under 3 * n.
+  size = min(long, 2 * short)
+  @scratch.grow_to(3 * size, 0)
+  @space.make_room(min(size, max_quarters_size))
 }
 
 // Sets `out` to a * b.
-pub fn multiply(
-  edit out: [Limb],
-  a: [Limb],
-  b: [Limb],
-  edit scratch: [Limb],
-  edit workspace: Workspace,
-) {
-  require out.size == a.size + b.size, scratch.size >= scratch_size(a.size, b.size)
+pub fn Workspace.multiply(edit self, edit out: [Limb], a: [Limb], b: [Limb]) {
+  multiply(edit out, a, b, edit @scratch, edit @space)
+}
+
+fn multiply(edit out: [Limb], a: [Limb], b: [Limb], edit scratch: [Limb], edit space: Space) {
+  require out.size == a.size + b.size
   claim never allocates
   decreases (out.size, 1)
 
   (long, short) = if a.size < b.size { (b, a) } else { (a, b) }
   if short.size < min_vector_size {
     multiply_by_rows(edit out, long, short)
-  } else if long.size <= columns.max_size {
+  } else if short.size < min_quarters_size and long.size <= columns.max_size {
     columns.multiply(edit out, long, short)
   } else if short.size <= long.size.ceil_div(2) {
     // allow(deep-input): every level at least halves the longer factor, or ends the recursion.
-    multiply_in_pieces(edit out, long, short, edit scratch, edit workspace)
+    multiply_in_pieces(edit out, long, short, edit scratch, edit space)
   } else if long.size <= max_quarters_size {
-    multiply_by_quarters(edit out, long, short, edit scratch, edit workspace)
+    multiply_by_quarters(edit out, long, short, edit scratch, edit space)
   } else {
-    karatsuba(edit out, long, short, edit scratch, edit workspace)
+    karatsuba(edit out, long, short, edit scratch, edit space)
   }
 }
 
@@ -82,18 +86,24 @@ fn multiply_by_rows(edit out: [Limb], long: [Limb], short: [Limb]) {
   }
 }
 
-// Cuts a lopsided product into square ones.
+// Cuts a lopsided product into ones that are nearly square, or that `columns` can do.
 fn multiply_in_pieces(
   edit out: [Limb],
   long: [Limb],
   short: [Limb],
   edit scratch: [Limb],
-  edit workspace: Workspace,
+  edit space: Space,
 ) {
-  require out.size == long.size + short.size, long.size > max(short.size, columns.max_size)
+  require out.size == long.size + short.size, 0 < short.size < long.size
   decreases (out.size, 0)
 
-  piece_size = max(short.size, columns.max_size)
+  piece_count = if short.size < min_quarters_size {
+    long.size.ceil_div(columns.max_size)
+  } else {
+    (long.size + short.size / 2) / short.size
+  }
+
+  piece_size = long.size.ceil_div(max(2, piece_count))
   out[..short.size].fill(0)
   for start in 0..long.size by piece_size {
     piece = long[start..min(start + piece_size, long.size)]
@@ -101,7 +111,7 @@ fn multiply_in_pieces(
 
     // This piece's product overwrites the top of the last one's, which is put aside and added back.
     scratch[..short.size].copy_from(target[..short.size])
-    multiply(edit target, piece, short, edit scratch[short.size..], edit workspace)
+    multiply(edit target, piece, short, edit scratch[short.size..], edit space)
     limbs.assert_fits(limbs.add(edit target, scratch[..short.size]))
   }
 }
@@ -111,28 +121,22 @@ fn multiply_by_quarters(
   long: [Limb],
   short: [Limb],
   edit scratch: [Limb],
-  edit workspace: Workspace,
+  edit space: Space,
 ) {
   require out.size == long.size + short.size, short.size <= long.size
   decreases (out.size, 0)
 
   top = 3 * quarters.quarter_size(long.size)
   if short.size > top {
-    multiply(edit out[2 * top..], long[top..], short[top..], edit scratch, edit workspace)
+    multiply(edit out[2 * top..], long[top..], short[top..], edit scratch, edit space)
   }
 
-  quarters.multiply(edit out, long, short, edit workspace)
+  quarters.multiply(edit out, long, short, edit space)
 }
 
 // With a = a0 + a1 * B^half, and b split alike, the product's middle term a0 * b1 + a1 * b0 equals
 // a0 * b0 + a1 * b1 - (a0 - a1) * (b0 - b1). So three products of half the size are enough.
-fn karatsuba(
-  edit out: [Limb],
-  a: [Limb],
-  b: [Limb],
-  edit scratch: [Limb],
-  edit workspace: Workspace,
-) {
+fn karatsuba(edit out: [Limb], a: [Limb], b: [Limb], edit scratch: [Limb], edit space: Space) {
   require out.size == a.size + b.size, a.size.ceil_div(2) < b.size <= a.size
   decreases (out.size, 0)
 
@@ -142,16 +146,10 @@ fn karatsuba(
   // The differences borrow `out`, which has no other use yet.
   a_sign = limbs.set_distance(edit out[..half], a[..half], a[half..])
   b_sign = limbs.set_distance(edit out[half..whole], b[..half], b[half..])
-  multiply(
-    edit scratch[..whole],
-    out[..half],
-    out[half..whole],
-    edit scratch[whole..],
-    edit workspace,
-  )
+  multiply(edit scratch[..whole], out[..half], out[half..whole], edit scratch[whole..], edit space)
 
-  multiply(edit out[..whole], a[..half], b[..half], edit scratch[whole..], edit workspace)
-  multiply(edit out[whole..], a[half..], b[half..], edit scratch[whole..], edit workspace)
+  multiply(edit out[..whole], a[..half], b[..half], edit scratch[whole..], edit space)
+  multiply(edit out[whole..], a[half..], b[half..], edit scratch[whole..], edit space)
   add_middle_term(edit out, half, edit scratch[..whole], -a_sign * b_sign)
 }
 

@@ -4,10 +4,10 @@ import ./schoolbook
 
 fn expect_schoolbook_product(a: [Limb], b: [Limb]) {
   var out = samples.largest(a.size + b.size)
-  var scratch = samples.largest(scratch_size(a.size, b.size))
   var workspace = Workspace()
-  make_room(edit workspace, max(a.size, b.size))
-  multiply(edit out, a, b, edit scratch, edit workspace)
+  workspace.make_room(a.size, b.size)
+  workspace.scratch.fill(limbs.max_limb)
+  workspace.multiply(edit out, a, b)
   expect limbs.trimmed(out) == schoolbook.multiply(a, b)
 }
 
@@ -32,10 +32,21 @@ test "large products agree with schoolbook arithmetic" (seed: Int) {
 }
 
 test "products are right on both sides of each change of method" {
-  limit = columns.max_size
-  long = each(limit, limit + 1, limit + 2, 2 * limit + 1)
+  long = each(min_quarters_size, 2 * min_quarters_size, columns.max_size, 2 * columns.max_size)
+    + each(0, 1)
   (half, top) = (long.ceil_div(2), 3 * quarters.quarter_size(long))
-  short = each(0, min_vector_size - 1, min_vector_size, half, half + 1, top, top + 1, long)
+  short = each(
+    0,
+    min_vector_size - 1,
+    min_vector_size,
+    min_quarters_size - 1,
+    min_quarters_size,
+    half,
+    half + 1,
+    top,
+    top + 1,
+    long,
+  )
   expect_schoolbook_product(samples.largest(long), samples.largest(short))
 }
 
@@ -57,8 +68,8 @@ test "one step of Karatsuba's method is right at any size" (seed: Int) {
     b_size = a_size - rng.below(a_size / 2)
     b = samples.any_limbs(edit rng, b_size)
     var out = samples.largest(a_size + b_size), scratch = samples.largest(a_size + 1)
-    var workspace = Workspace()
-    karatsuba(edit out, a, b, edit scratch, edit workspace)
+    var space = Space()
+    karatsuba(edit out, a, b, edit scratch, edit space)
     expect limbs.trimmed(out) == schoolbook.multiply(a, b)
   }
 }

@@ -25,11 +25,11 @@ const in_lanes: [Limbs; 4] = [
 pub fn quarter_size(size: Size) -> Size { size.ceil_div(4) / 2 * 2 + 1 }
 
 // The scratch space for products whose factors have up to a given number of limbs.
-pub type Workspace { rows: List<Limbs> = [], words: List<Words> = [], sums: List<Int> = [] }
+pub type Space { rows: List<Limbs> = [], words: List<Words> = [], sums: List<Int> = [] }
 
-pub fn Workspace.new() -> Workspace { Workspace {} }
+pub fn Space.new() -> Space { Space {} }
 
-pub fn Workspace.make_room(edit self, size: Size) {
+pub fn Space.make_room(edit self, size: Size) {
   row_count = quarter_size(size) + 1
   @rows.grow_to(2 * row_count + padded(2 * row_count) + abreast.scratch_size(row_count), [0; lanes])
   @words.grow_to(abreast.word_count(row_count), [0; lanes])
@@ -40,7 +40,7 @@ fn padded(size: Size) -> Int { size.round_up(lanes) }
 
 // Sets `out` to a * b. From its seventh quarter on, it has to hold a3 * b3 already, if b has a
 // fourth quarter.
-pub fn multiply(edit out: [Limb], a: [Limb], b: [Limb], edit workspace: Workspace) {
+pub fn multiply(edit out: [Limb], a: [Limb], b: [Limb], edit space: Space) {
   require b.size <= a.size, out.size == a.size + b.size
 
   quarter = quarter_size(a.size)
@@ -48,21 +48,21 @@ pub fn multiply(edit out: [Limb], a: [Limb], b: [Limb], edit workspace: Workspac
   (factors_end, products_end) = (2 * size, 4 * size)
   padding_end = factors_end + padded(2 * size)
 
-  edit space = workspace.rows[..]
-  add_quarters(edit space[..size], a)
-  add_quarters(edit space[size..factors_end], b)
+  edit held = space.rows[..]
+  add_quarters(edit held[..size], a)
+  add_quarters(edit held[size..factors_end], b)
   abreast.multiply(
-    edit space[factors_end..padding_end][..2 * size],
-    space[..factors_end][..size],
-    space[..factors_end][size..],
-    edit space[padding_end..],
-    edit workspace.words,
+    edit held[factors_end..padding_end][..2 * size],
+    held[..factors_end][..size],
+    held[..factors_end][size..],
+    edit held[padding_end..],
+    edit space.words,
   )
 
-  space[products_end..padding_end].fill([0; lanes])
+  held[products_end..padding_end].fill([0; lanes])
   ninth = if b.size > 3 * quarter { out[6 * quarter..] } else { out[..0] }
-  add_products(edit workspace.sums, quarter, space[factors_end..padding_end], ninth)
-  carry_sums(edit out, workspace.sums[..out.size])
+  add_products(edit space.sums, quarter, held[factors_end..padding_end], ninth)
+  carry_sums(edit out, space.sums[..out.size])
 }
 
 // Sets each lane to its sum of the number's quarters.

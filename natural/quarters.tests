@@ -2,8 +2,8 @@ import random
 import ./samples
 import ./schoolbook
 
-// The workspace is shared, so each product finds what the one before left there.
-fn expect_schoolbook_product(a: [Limb], b: [Limb], edit workspace: Workspace) {
+// The space is shared, so each product finds what the one before left there.
+fn expect_schoolbook_product(a: [Limb], b: [Limb], edit space: Space) {
   var out = samples.largest(a.size + b.size)
   top = 3 * quarter_size(a.size)
   if b.size > top {
@@ -12,23 +12,23 @@ fn expect_schoolbook_product(a: [Limb], b: [Limb], edit workspace: Workspace) {
     out[2 * top..2 * top + ninth.size].copy_from(ninth)
   }
 
-  workspace.make_room(a.size)
-  multiply(edit out, a, b, edit workspace)
+  space.make_room(a.size)
+  multiply(edit out, a, b, edit space)
   expect limbs.trimmed(out) == schoolbook.multiply(a, b)
 }
 
 test "a product by quarters agrees with schoolbook arithmetic at any size" (seed: Int) {
-  var rng = random.new(seed), workspace = Workspace()
+  var rng = random.new(seed), space = Space()
   for _ in 0..10 {
     a_size = 1 + rng.below(100)
     b_size = a_size - rng.below(1 + rng.below(a_size))
     a = samples.any_limbs(edit rng, a_size)
-    expect_schoolbook_product(a, samples.any_limbs(edit rng, b_size), edit workspace)
+    expect_schoolbook_product(a, samples.any_limbs(edit rng, b_size), edit space)
   }
 }
 
 test "the largest sums of quarters fit" {
-  var workspace = Workspace()
+  var space = Space()
   largest = samples.largest(each(1..70))
-  expect_schoolbook_product(largest, largest, edit workspace)
+  expect_schoolbook_product(largest, largest, edit space)
 }

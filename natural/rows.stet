@@ -48,3 +48,9 @@ inline fn dealt<T: Plain>(square: [Row<T>; lanes]) -> [Row<T>; lanes] {
 
   result
 }
+
+// Adds the narrow product of each lane and a factor to its sum, modulo 2^64.
+pub inline fn plus_multiples(sums: Row<u64>, values: Row<u64>, factor: u64) -> Row<u64> {
+  factors = [factor; lanes]  // Without this row, the compiler picks a slower multiply.
+  row(lane => sums[lane] +% narrow_product(values[lane], factors[lane]))
+}
