@@ -3,6 +3,7 @@
 
 import ./limbs { Limb }
 import ./long_division
+import ./partial_products
 import ./products { Workspace }
 import ./reciprocals
 
@@ -27,7 +28,7 @@ pub fn quotient_and_remainder(dividend: [Limb], divisor: [Limb]) -> (List<Limb>,
     reciprocal = reciprocal_for(divisor, quotient.size)
     var scratch = limbs.zeros(scratch_size(divisor.size, reciprocal.size))
     var workspace = Workspace()
-    workspace.make_room(max(divisor.size, reciprocal.size), reciprocal.size)
+    workspace.make_room(divisor.size, divisor.size)
     divide(edit quotient, edit rest, divisor, reciprocal, edit scratch, edit workspace)
   }
 
@@ -48,8 +49,9 @@ pub fn reciprocal_for(divisor: [Limb], quotient_size: Size) -> List<Limb> {
 }
 
 // How many limbs of scratch space `divide` needs.
-pub fn scratch_size(divisor_size: Int, reciprocal_size: Int) -> Int {
-  max(divisor_size, reciprocal_size) + reciprocal_size
+pub fn scratch_size(divisor_size: Size, reciprocal_size: Size) -> Int {
+  for_estimate = reciprocal_size + 1 + partial_products.scratch_for_top_half(reciprocal_size)
+  max(for_estimate, partial_products.scratch_for_subtracting(divisor_size))
 }
 
 // Does what `long_division.divide` does, given a reciprocal of the divisor, and allocates nothing.
@@ -70,15 +72,15 @@ pub fn divide(
     edit block = quotient[start..end]
     edit window = rest[start..end + divisor.size]
     estimate_block(edit block, window, reciprocal, edit scratch, edit workspace)
-    subtract_product(edit window, block, divisor, edit scratch, edit workspace)
+    partial_products.subtract_multiple(edit window, block, divisor, edit scratch, edit workspace)
     shortfall = long_division.finish(edit window[..divisor.size + 1], divisor)
     limbs.assert_fits(limbs.add_carry(edit block, shortfall))
     end = start
   }
 }
 
-// Sets `block` to the window's quotient, or 1 less. Both factors are cut short, and so rounded
-// down, but the guard limbs keep what that loses to a few parts in B.
+// Sets `block` to the window's quotient, or 1 less. Both factors and their product are cut short,
+// and so rounded down, but the guard limbs keep what that loses far below 1.
 fn estimate_block(
   edit block: [Limb],
   window: [Limb],
@@ -87,22 +89,12 @@ fn estimate_block(
   edit workspace: Workspace,
 ) {
   size = block.size + guard_limbs
-  workspace.multiply(edit scratch[..2 * size], window.last_items(size), reciprocal.last_items(size))
-  block.copy_from(scratch[size + 1..2 * size - 1])
-}
-
-// Subtracts block * divisor from the window. What's left is less than twice the divisor, so it can
-// be found from the low limbs alone.
-fn subtract_product(
-  edit window: [Limb],
-  block: [Limb],
-  divisor: [Limb],
-  edit scratch: [Limb],
-  edit workspace: Workspace,
-) {
-  size = block.size + divisor.size
-  kept = divisor.size + 1
-  workspace.multiply(edit scratch[..size], block, divisor)
-  _ = limbs.subtract(edit window[..kept], scratch[..kept])
-  window[kept..].fill(0)
+  partial_products.top_half(
+    edit scratch[..size + 1],
+    window.last_items(size),
+    reciprocal.last_items(size),
+    edit scratch[size + 1..],
+    edit workspace,
+  )
+  block.copy_from(scratch[guard_limbs..size])
 }
