@@ -25,7 +25,9 @@ pub fn quotient_and_remainder(dividend: [Limb], divisor: [Limb]) -> (List<Limb>,
   if shorter < min_shorter_size or longer < min_longer_size {
     long_division.divide(edit quotient, edit rest, divisor)
   } else {
-    reciprocal = reciprocal_for(divisor, quotient.size)
+    // Two blocks cost about as much as one of twice the size, and need a far cheaper reciprocal.
+    block_count = max(2, quotient.size.ceil_div(divisor.size))
+    reciprocal = reciprocal_for(divisor, quotient.size.ceil_div(block_count))
     var scratch = limbs.zeros(scratch_size(divisor.size, reciprocal.size))
     var workspace = Workspace()
     workspace.make_room(divisor.size, divisor.size)
@@ -39,13 +41,11 @@ pub fn quotient_and_remainder(dividend: [Limb], divisor: [Limb]) -> (List<Limb>,
 // A reciprocal has this many limbs more than the blocks that it can find.
 const guard_limbs = 2
 
-// Returns a reciprocal for `divide`, of the precision that's quickest for a quotient of this size.
-pub fn reciprocal_for(divisor: [Limb], quotient_size: Size) -> List<Limb> {
-  require limbs.is_full(divisor), quotient_size > 0
+// Returns a reciprocal with which `divide` finds up to this many limbs of a quotient at a time.
+pub fn reciprocal_for(divisor: [Limb], block_size: Size) -> List<Limb> {
+  require limbs.is_full(divisor), block_size > 0
 
-  // Two blocks cost about as much as one of twice the size, and need a far cheaper reciprocal.
-  block_count = max(2, quotient_size.ceil_div(divisor.size))
-  reciprocals.reciprocal(divisor, quotient_size.ceil_div(block_count) + guard_limbs - 1)
+  reciprocals.reciprocal(divisor, block_size + guard_limbs - 1)
 }
 
 // How many limbs of scratch space `divide` needs.
@@ -67,8 +67,8 @@ pub fn divide(
   require reciprocal.size > guard_limbs, scratch.size >= scratch_size(divisor.size, reciprocal.size)
 
   var end = quotient.size
-  while end > 0 {
-    start = max(0, end - (reciprocal.size - guard_limbs))
+  for blocks_left in reverse 1..=quotient.size.ceil_div(reciprocal.size - guard_limbs) {
+    start = end - end / blocks_left
     edit block = quotient[start..end]
     edit window = rest[start..end + divisor.size]
     estimate_block(edit block, window, reciprocal, edit scratch, edit workspace)
