@@ -9,8 +9,9 @@ import ./rows { Row, lanes, row }
 
 pub type Limbs = Row<Limb>
 
-// Up to this many rows, a product is left to `polynomials`.
-const max_leaf_size = polynomials.max_size
+// Up to this many rows, a product is left to `polynomials`. It could take up to 64, but its work
+// wouldn't fit in the processor's first cache.
+const max_leaf_size = 40
 
 // How many rows of scratch space `multiply` needs. It keeps about n, then n / 2, and so on.
 pub fn scratch_size(size: Size) -> Int {
@@ -20,7 +21,7 @@ pub fn scratch_size(size: Size) -> Int {
 // How many rows of words `multiply` needs.
 pub fn word_count(size: Size) -> Int {
   leaf_size = min(size, max_leaf_size)
-  8 * leaf_size + polynomials.scratch_size(leaf_size)
+  6 * leaf_size + polynomials.scratch_size(leaf_size)
 }
 
 // Sets `out` to a * b, in each lane. The step is that of `products.karatsuba`.
@@ -133,36 +134,15 @@ inline fn row_or_zeros(numbers: [Limbs], i: Size) -> Limbs {
   if i < numbers.size { numbers[i] } else { [0; lanes] }
 }
 
-// A limb is too wide to multiply, so one more step of the method cuts it into a low and a high
-// half. The lows, the highs and their sums are then multiplied as polynomials.
+// A limb is too wide to multiply, so its halves become two coefficients of a polynomial.
 simd fn multiply_leaves(edit out: [Limbs], a: [Limbs], b: [Limbs], edit words: [Words]) {
   require 0 < a.size <= max_leaf_size, a.size % 2 == 0, b.size == a.size, out.size == 2 * a.size
   require words.size >= word_count(a.size)
 
-  size = out.size
-  multiply_parts(edit words, a, b, limb => limb & half_mask)
-  multiply_parts(edit words[size..], a, b, limb => limb >> half_bits)
-  multiply_parts(edit words[2 * size..], a, b, limb => (limb & half_mask) + (limb >> half_bits))
-
-  (lows, highs, boths) = (words[..size], words[size..2 * size], words[2 * size..3 * size])
-  var carries = [u64(0); lanes]
-  for i in 0..size {
-    (low, high, both) = (lows[i], highs[i], boths[i])
-    cross = row(lane => both[lane] -% low[lane] -% high[lane])
-    sums = row(lane => low[lane] +% ((cross[lane] & half_mask) << half_bits) +% carries[lane])
-    out[i] = row<Limb>(lane => Int(sums[lane] & max_limb))
-    carries = row(lane => (sums[lane] >> limb_bits) +% (high[lane] +% (cross[lane] >> half_bits)))
-  }
-}
-
-// Puts the product of one part of the limbs at the start of `words`, and works in the rest.
-inline fn multiply_parts(edit words: [Words], a: [Limbs], b: [Limbs], part_of: fn(u64) -> u64) {
-  require b.size == a.size, words.size >= 4 * a.size
-
-  (a_start, b_start, end) = (2 * a.size, 3 * a.size, 4 * a.size)
+  (a_start, b_start, end) = (4 * a.size, 5 * a.size, 6 * a.size)
   for i in 0..a.size {
-    words[a_start + i] = row(lane => part_of(u64(a[i][lane])))
-    words[b_start + i] = row(lane => part_of(u64(b[i][lane])))
+    words[a_start + i] = row(lane => packed_halves(a[i][lane]))
+    words[b_start + i] = row(lane => packed_halves(b[i][lane]))
   }
 
   polynomials.multiply(
@@ -171,4 +151,18 @@ inline fn multiply_parts(edit words: [Words], a: [Limbs], b: [Limbs], part_of: f
     words[b_start..end],
     edit words[end..],
   )
+
+  // A coefficient is less than 2^63, so `+%` never wraps.
+  var carries = [u64(0); lanes]
+  for i in 0..out.size {
+    (even, odd) = (words[2 * i], words[2 * i + 1])
+    sums = row(lane => even[lane] +% ((odd[lane] & half_mask) << half_bits) +% carries[lane])
+    out[i] = row<Limb>(lane => Int(sums[lane] & max_limb))
+    carries = row(lane => (sums[lane] >> limb_bits) + (odd[lane] >> half_bits))
+  }
+}
+
+inline fn packed_halves(limb: Limb) -> u64 {
+  (low, high) = limbs.halves(limb)
+  polynomials.packed(low, high)
 }

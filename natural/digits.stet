@@ -4,7 +4,7 @@
 // groups, and what each group is worth in limbs, so converting either way is a sum of rows of a
 // table. Its time grows with the square of the size.
 
-import ./limbs { Limb, Sum, half_bits, half_mask, limb_bits }
+import ./limbs { Limb, half_bits, half_mask, limb_bits }
 import ./rows { Row, lanes, narrow_product, plus_multiples, row }
 
 // The most digits that are converted at once.
@@ -182,7 +182,7 @@ pub simd fn read(edit out: [Limb], digits: [u8]) {
   }
 
   size = room_for(digits.size) - 1
-  var sums: [Sum; limb_row_count * lanes] = [0; limb_row_count * lanes], before = [u64(0); lanes]
+  var sums = [0; limb_row_count * lanes], before = [u64(0); lanes]
   for at in 0..size by lanes {
     // A group takes less than half a limb, so the groups before this one don't reach the row. One
     // adds less than 2^55 to each sum, so they never wrap.

@@ -21,9 +21,6 @@ pub inline fn halves(limb: Limb) -> (u64, u64) { (u64(limb) & half_mask, u64(lim
 // What passes from one limb to the next. A borrow is a negative carry.
 pub type Carry = Int where -256 <= it <= 256
 
-// A sum or a difference of several limbs, from which nothing has been carried yet.
-pub type Sum = Int where -(31 << limb_bits) <= it <= 31 << limb_bits
-
 pub fn zeros(size: Size) -> List<Limb> { List<Limb>.filled(size, 0) }
 
 // The size of the number without the zeros on top.
@@ -73,7 +70,7 @@ pub fn add_carry(edit number: [Limb], first_carry: Carry) -> Carry {
 
 // Replaces each limb with `sum_at(index, limb)`, and carries what doesn't fit. Returns the carry
 // out of the top. Call it from a `simd fn`.
-pub inline fn set_sums(edit number: [Limb], sum_at: fn(Int, Limb) -> Sum) -> Carry {
+pub inline fn set_sums(edit number: [Limb], sum_at: fn(Int, Limb) -> Int) -> Carry {
   rows_end = number.size.round_down(lanes)
   var carries: Row<Carry> = [0; lanes]
   for at in 0..rows_end by lanes {

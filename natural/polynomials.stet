@@ -1,33 +1,35 @@
 // Karatsuba's method on short polynomials, with a separate product in each lane. This is where
 // large products and conversions spend most of their time.
 //
-// Nothing is carried, and the arithmetic is modulo 2^64. Terms do wrap on the way, but a
-// coefficient of the product is exact as long as it fits by itself. The factors' coefficients have
-// to stay within the 32 bits that vectors can multiply, and each step of the method adds a bit to
-// them.
+// A factor has two coefficients in each word, and a product has one. Nothing is carried, and the
+// arithmetic is modulo 2^64. Terms do wrap on the way, but a coefficient of the product is exact as
+// long as it fits by itself. The factors' coefficients have to stay within the 32 bits that vectors
+// can multiply, and each step of the method adds a bit to them.
 
 import ./rows { Row, lanes, row }
 
 pub type Words = Row<u64>
 
-// Up to this size, a product takes one step and has no loops.
+// Up to this many words in a factor, a product takes two steps and has no loops.
 const max_unrolled_size = 16
 
-const max_steps = 3
+const max_steps = 4
 
-// The most coefficients that a factor may have, and the most bits that each of them may have.
-pub const max_size = max_unrolled_size << (max_steps - 1)
+// The most words that a factor may have, and the most bits that each coefficient may have.
+pub const max_size = max_unrolled_size << (max_steps - 2)
 pub const coefficient_bits = 32 - max_steps
+
+pub inline fn packed(even: u64, odd: u64) -> u64 { even | (odd << 32) }
 
 // Where a factor is cut in two. Sizes are always even, which halves the amount of unrolled code.
 pub fn lower_half(size: Size) -> Size { (size + 3) / 4 * 2 }
 
 // How many rows of scratch space `multiply` needs.
-pub fn scratch_size(size: Size) -> Size { 2 * size }
+pub fn scratch_size(size: Size) -> Size { 4 * size }
 
 // Sets `out` to a * b. Its last coefficient is always zero.
 pub simd fn multiply(edit out: [Words], a: [Words], b: [Words], edit scratch: [Words]) {
-  require 0 < a.size <= max_size, a.size % 2 == 0, b.size == a.size, out.size == 2 * a.size
+  require 0 < a.size <= max_size, a.size % 2 == 0, b.size == a.size, out.size == 4 * a.size
   decreases a.size
 
   match a.size {
@@ -44,20 +46,20 @@ pub simd fn multiply(edit out: [Words], a: [Words], b: [Words], edit scratch: [W
 
   // The sums borrow `out`, which has no other use yet.
   half = lower_half(a.size)
-  whole = 2 * half
+  (quarter, middle) = (2 * half, 4 * half)
   add_halves(edit out[..half], a[..half], a[half..])
-  add_halves(edit out[half..whole], b[..half], b[half..])
-  multiply(edit scratch[..whole], out[..half], out[half..whole], edit scratch[whole..])
+  add_halves(edit out[half..quarter], b[..half], b[half..])
+  multiply(edit scratch[..middle], out[..half], out[half..quarter], edit scratch[middle..])
 
-  multiply(edit out[..whole], a[..half], b[..half], edit scratch[whole..])
-  multiply(edit out[whole..], a[half..], b[half..], edit scratch[whole..])
+  multiply(edit out[..middle], a[..half], b[..half], edit scratch[middle..])
+  multiply(edit out[middle..], a[half..], b[half..], edit scratch[middle..])
   add_middle_term(
-    edit out[..half],
-    edit out[half..whole],
-    edit out[whole..whole + half],
-    out[whole + half..],
-    scratch[..half],
-    scratch[half..whole],
+    edit out[..quarter],
+    edit out[quarter..middle],
+    edit out[middle..middle + quarter],
+    out[middle + quarter..],
+    scratch[..quarter],
+    scratch[quarter..middle],
   )
 }
 
@@ -89,23 +91,56 @@ inline fn add_middle_term(
   }
 }
 
-// The same step as in `multiply`, over three schoolbook products.
+// This step splits each factor into its even and its odd coefficients.
 simd fn multiply_unrolled<half>(edit out: [Words], a: [Words], b: [Words]) {
-  require a.size == 2 * half, b.size == 2 * half, out.size == 4 * half
+  require a.size == 2 * half, b.size == 2 * half, out.size == 8 * half
 
-  var x = [[u64(0); lanes]; half], y = [[u64(0); lanes]; half]
-  for i in 0..half { (x[i], y[i]) = (a[i], b[i]) }
-  for i in 0..2 * half { out[i] = coefficient(x, y, i) }
-
-  for i in 0..half { (x[i], y[i]) = (a[half + i], b[half + i]) }
-  for i in 0..2 * half { out[2 * half + i] = coefficient(x, y, i) }
-
-  for i in 0..half { (x[i], y[i]) = (plus(x[i], a[i]), plus(y[i], b[i])) }
-  for i in 0..half {
-    in_both = minus(out[half + i], out[2 * half + i])
-    out[half + i] = plus(minus(coefficient(x, y, i), out[i]), in_both)
-    out[2 * half + i] = minus(minus(coefficient(x, y, half + i), out[3 * half + i]), in_both)
+  evens = product_of_parts<half>(a, b, word => word)
+  odds = product_of_parts<half>(a, b, word => word >> 32)
+  boths = product_of_parts<half>(a, b, word => word +% (word >> 32))
+  for i in 0..4 * half {
+    out[2 * i] = if i == 0 { evens[i] } else { plus(evens[i], odds[i - 1]) }
+    out[2 * i + 1] = minus(minus(boths[i], evens[i]), odds[i])
   }
+}
+
+// Multiplies the coefficients that `part_of` puts in each word's low 32 bits. It takes the same
+// step as `multiply`, over three schoolbook products.
+inline fn product_of_parts<half>(
+  a: [Words],
+  b: [Words],
+  part_of: fn(u64) -> u64,
+) -> [Words; 4 * half] {
+  require a.size == 2 * half, b.size == 2 * half
+
+  (a0, b0) = (parts<half>(a[..half], part_of), parts<half>(b[..half], part_of))
+  var out = [[u64(0); lanes]; 4 * half]
+  for i in 0..2 * half { out[i] = coefficient(a0, b0, i) }
+
+  (a1, b1) = (parts<half>(a[half..], part_of), parts<half>(b[half..], part_of))
+  for i in 0..2 * half { out[2 * half + i] = coefficient(a1, b1, i) }
+
+  var a_sum = copy a0, b_sum = copy b0
+  for i in 0..half {
+    (a_sum[i], b_sum[i]) = (plus(a0[i], a1[i]), plus(b0[i], b1[i]))
+  }
+
+  for i in 0..half {
+    (low, high) = (coefficient(a_sum, b_sum, i), coefficient(a_sum, b_sum, half + i))
+    in_both = minus(out[half + i], out[2 * half + i])
+    out[half + i] = plus(minus(low, out[i]), in_both)
+    out[2 * half + i] = minus(minus(high, out[3 * half + i]), in_both)
+  }
+
+  out
+}
+
+inline fn parts<size>(words: [Words], part_of: fn(u64) -> u64) -> [Words; size] {
+  require words.size == size
+
+  var result = [[u64(0); lanes]; size]
+  for i in 0..size { result[i] = row(lane => part_of(words[i][lane])) }
+  result
 }
 
 // One coefficient of a * b.

@@ -75,8 +75,9 @@ simd fn add_quarters(edit out: [Limbs], number: [Limb]) {
     var sums = row<Int>(lane => carries[lane])
     for part in 0..4 {
       at = part * quarter + i
-      limb: Limb = if at < number.size { number[at] } else { 0 }
-      sums = row(lane => sums[lane] + (limb & in_lanes[part][lane]))
+      if at < number.size {
+        sums = row(lane => sums[lane] + (number[at] & in_lanes[part][lane]))
+      }
     }
 
     (carries, out[i]) = abreast.carried(sums)
