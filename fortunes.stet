@@ -6,7 +6,8 @@ import ./natural/decimal
 import ./natural/digits
 import ./natural/division
 import ./natural/limbs { Limb, limb_bits, max_limb }
-import ./natural/products
+import ./natural/exponents
+import ./natural/teams
 
 // A whole number of any size, which may be negative. `Fortune(5)` makes one from an Int.
 pub type Fortune { is_negative: Bool, magnitude: List<Limb> }
@@ -79,14 +80,14 @@ fn Fortune.add_signed(take self, is_negative: Bool, amount: [Limb]) -> Fortune {
 pub fn Fortune.mul(self, other: Fortune) -> Fortune {
   claim terminates
 
-  signed(@is_negative != other.is_negative, products.product(@magnitude, other.magnitude))
+  signed(@is_negative != other.is_negative, teams.product(@magnitude, other.magnitude))
 }
 
 // Anything to the power of 0 is 1, including 0.
 pub fn Fortune.pow(self, exponent: Int) -> Fortune {
   require exponent >= 0
 
-  signed(@is_negative and exponent % 2 == 1, products.power(@magnitude, exponent))
+  signed(@is_negative and exponent % 2 == 1, exponents.power(@magnitude, exponent))
 }
 
 pub data Division { quotient: Fortune, remainder: Fortune }

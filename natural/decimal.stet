@@ -6,7 +6,9 @@
 import ./digits
 import ./division
 import ./limbs { Limb, limb_bits }
+import ./exponents
 import ./products { Workspace }
+import ./teams
 
 // Up to this many digits are converted by tables. It has to be a multiple of `limb_bits`.
 const leaf_digits = digits.max_size
@@ -33,11 +35,11 @@ fn Power.block_size(self) -> Int {
 }
 
 fn first_power() -> Power {
-  Power { digit_count: leaf_digits, odd_part: products.power([5], leaf_digits) }
+  Power { digit_count: leaf_digits, odd_part: exponents.power([5], leaf_digits) }
 }
 
 fn Power.squared(self) -> Power {
-  Power { digit_count: 2 * @digit_count, odd_part: products.product(@odd_part, @odd_part) }
+  Power { digit_count: 2 * @digit_count, odd_part: teams.product(@odd_part, @odd_part) }
 }
 
 // A cut takes at most two thirds of the digits, unless it's the smallest that there is.

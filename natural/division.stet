@@ -4,8 +4,9 @@
 import ./limbs { Limb }
 import ./long_division
 import ./partial_products
-import ./products { Workspace }
+import ./products { Multiplier }
 import ./reciprocals
+import ./teams { Team }
 
 // A reciprocal pays for itself if the shorter and the longer of the divisor and the quotient have
 // at least this many limbs.
@@ -29,9 +30,8 @@ pub fn quotient_and_remainder(dividend: [Limb], divisor: [Limb]) -> (List<Limb>,
     block_count = max(2, quotient.size.ceil_div(divisor.size))
     reciprocal = reciprocal_for(divisor, quotient.size.ceil_div(block_count))
     var scratch = limbs.zeros(scratch_size(divisor.size, reciprocal.size))
-    var workspace = Workspace()
-    workspace.make_room(divisor.size, divisor.size)
-    divide(edit quotient, edit rest, divisor, reciprocal, edit scratch, edit workspace)
+    var team = Team()
+    divide(edit quotient, edit rest, divisor, reciprocal, edit scratch, edit team)
   }
 
   // A small remainder shouldn't hold on to the memory of a large dividend.
@@ -61,7 +61,7 @@ pub fn divide(
   divisor: [Limb],
   reciprocal: [Limb],
   edit scratch: [Limb],
-  edit workspace: Workspace,
+  edit multiplier: any Multiplier,
 ) {
   require divisor.size >= 2, rest.size == quotient.size + divisor.size
   require reciprocal.size > guard_limbs, scratch.size >= scratch_size(divisor.size, reciprocal.size)
@@ -71,8 +71,8 @@ pub fn divide(
     start = end - end / blocks_left
     edit block = quotient[start..end]
     edit window = rest[start..end + divisor.size]
-    estimate_block(edit block, window, reciprocal, edit scratch, edit workspace)
-    partial_products.subtract_multiple(edit window, block, divisor, edit scratch, edit workspace)
+    estimate_block(edit block, window, reciprocal, edit scratch, edit multiplier)
+    partial_products.subtract_multiple(edit window, block, divisor, edit scratch, edit multiplier)
     shortfall = long_division.finish(edit window[..divisor.size + 1], divisor)
     limbs.assert_fits(limbs.add_carry(edit block, shortfall))
     end = start
@@ -86,7 +86,7 @@ fn estimate_block(
   window: [Limb],
   reciprocal: [Limb],
   edit scratch: [Limb],
-  edit workspace: Workspace,
+  edit multiplier: any Multiplier,
 ) {
   size = block.size + guard_limbs
   partial_products.top_half(
@@ -94,7 +94,7 @@ fn estimate_block(
     window.last_items(size),
     reciprocal.last_items(size),
     edit scratch[size + 1..],
-    edit workspace,
+    edit multiplier,
   )
   block.copy_from(scratch[guard_limbs..size])
 }

@@ -1,4 +1,5 @@
 import random { Rng }
+import ./products { Workspace }
 import ./samples
 import ./schoolbook
 

@@ -2,7 +2,7 @@
 
 import ./columns
 import ./limbs { Limb, max_limb }
-import ./products { Workspace }
+import ./products { Multiplier }
 import ./wrapped
 
 // How many limbs of scratch space `top_half` needs for factors of this size.
@@ -15,7 +15,7 @@ pub fn top_half(
   a: [Limb],
   b: [Limb],
   edit scratch: [Limb],
-  edit workspace: Workspace,
+  edit multiplier: any Multiplier,
 ) {
   require a.size > 0, b.size == a.size, out.size == a.size + 1
   decreases a.size
@@ -26,11 +26,11 @@ pub fn top_half(
   // cases of the same job (Mulders' method).
   corner = corner_size(a.size)
   rest = a.size - corner
-  workspace.multiply(edit scratch[..2 * rest], a[corner..], b[corner..])
+  multiplier.multiply(edit scratch[..2 * rest], a[corner..], b[corner..])
   out.copy_from(scratch[..2 * rest].last_items(out.size))
   for (top, bottom) in [(a[rest..], b[..corner]), (b[rest..], a[..corner])] {
     // allow(deep-input): every level has under a third of the size.
-    top_half(edit scratch[..corner + 1], top, bottom, edit scratch[corner + 1..], edit workspace)
+    top_half(edit scratch[..corner + 1], top, bottom, edit scratch[corner + 1..], edit multiplier)
     limbs.assert_fits(limbs.add(edit out, scratch[..corner + 1]))
   }
 }
@@ -50,7 +50,7 @@ pub fn subtract_multiple(
   factor: [Limb],
   divisor: [Limb],
   edit scratch: [Limb],
-  edit workspace: Workspace,
+  edit multiplier: any Multiplier,
 ) {
   require factor.size > 0, rest.size >= factor.size + divisor.size
 
@@ -60,9 +60,9 @@ pub fn subtract_multiple(
   if kept <= columns.max_size {
     columns.multiply(edit scratch[..kept], low, divisor)
   } else if factor.size <= size / 2 {
-    workspace.multiply(edit scratch[..factor.size + divisor.size], factor, divisor)
+    multiplier.multiply(edit scratch[..factor.size + divisor.size], factor, divisor)
   } else {
-    return subtract_wrapped(edit rest, size, factor, divisor, edit scratch, edit workspace)
+    return subtract_wrapped(edit rest, size, factor, divisor, edit scratch, edit multiplier)
   }
 
   _ = limbs.subtract(edit rest[..kept], scratch[..kept])
@@ -75,7 +75,7 @@ fn subtract_wrapped(
   factor: [Limb],
   divisor: [Limb],
   edit scratch: [Limb],
-  edit workspace: Workspace,
+  edit multiplier: any Multiplier,
 ) {
   require 0 < size <= rest.size
 
@@ -86,7 +86,7 @@ fn subtract_wrapped(
     scratch[size..2 * size][..short_size],
     divisor,
     edit scratch[2 * size..],
-    edit workspace,
+    edit multiplier,
   )
 
   wrapped.add(edit rest[..size], rest[size..])

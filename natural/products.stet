@@ -1,4 +1,4 @@
-// Multiplication and powers.
+// Multiplication on one core.
 
 import ./columns
 import ./limbs { Limb, Sign }
@@ -13,26 +13,10 @@ const min_quarters_size = 28
 // Above this many limbs, `quarters` would work outside the processor's cache.
 const max_quarters_size = 4096
 
-// Returns a * b, with no zeros on top.
-pub fn product(a: [Limb], b: [Limb]) -> List<Limb> {
-  var out = limbs.zeros(a.size + b.size), workspace = Workspace()
-  workspace.make_room(a.size, b.size)
-  workspace.multiply(edit out, a, b)
-  out.truncate(limbs.used_size(out))
-  out
-}
-
-// Returns base^exponent, with no zeros on top.
-pub fn power(base: [Limb], exponent: Int) -> List<Limb> {
-  require exponent >= 0
-
-  var result: List<Limb> = [1]
-  for bit in reverse 0..u64(exponent).bit_width() {
-    result = product(result, result)
-    if (exponent >> bit) & 1 == 1 { result = product(result, base) }
-  }
-
-  result
+// A way to multiply: a Workspace on one core, or a `teams.Team` on several.
+pub trait Multiplier {
+  // Sets `out` to a * b.
+  multiply(edit self, edit out: [Limb], a: [Limb], b: [Limb])
 }
 
 // The scratch space in which products are worked out.
@@ -52,9 +36,17 @@ pub fn Workspace.make_room(edit self, a_size: Size, b_size: Size) {
   @space.make_room(min(size, max_quarters_size))
 }
 
-// Sets `out` to a * b.
-pub fn Workspace.multiply(edit self, edit out: [Limb], a: [Limb], b: [Limb]) {
-  multiply(edit out, a, b, edit @scratch, edit @space)
+pub Workspace is Multiplier {
+  fn multiply(edit self, edit out: [Limb], a: [Limb], b: [Limb]) {
+    multiply(edit out, a, b, edit @scratch, edit @space)
+  }
+}
+
+// Sets `out` to a * b, in a workspace of its own.
+pub fn multiply_once(edit out: [Limb], a: [Limb], b: [Limb]) {
+  var workspace = Workspace()
+  workspace.make_room(a.size, b.size)
+  workspace.multiply(edit out, a, b)
 }
 
 fn multiply(edit out: [Limb], a: [Limb], b: [Limb], edit scratch: [Limb], edit space: Space) {
@@ -155,7 +147,7 @@ fn karatsuba(edit out: [Limb], a: [Limb], b: [Limb], edit scratch: [Limb], edit 
 
 // `out` holds a0 * b0 and then a1 * b1. This adds (a0 * b0 + a1 * b1 + sign * cross) * B^half to
 // it, and uses `cross` up.
-simd fn add_middle_term(edit out: [Limb], half: Size, edit cross: [Limb], sign: Sign) {
+pub simd fn add_middle_term(edit out: [Limb], half: Size, edit cross: [Limb], sign: Sign) {
   require cross.size == 2 * half, 3 * half <= out.size <= 4 * half
 
   (low, high) = (out[..cross.size], out[cross.size..])

@@ -6,7 +6,7 @@
 
 import ./limbs { Limb, max_limb }
 import ./long_division
-import ./products
+import ./teams
 
 // Up to this precision, long division is quicker than a step of Newton's method.
 const max_direct_precision = 12
@@ -53,7 +53,7 @@ fn by_newton_step(divisor: [Limb], precision: Size) -> List<Limb> {
 
   // This is B^(m + rough_precision) - divisor * rough. It's less than 3 * divisor, so the product's
   // low limbs are enough to find it.
-  var error = products.product(divisor, rough)
+  var error = teams.product(divisor, rough)
   error.truncate(divisor.size + 1)
   error.grow_to(divisor.size + 1, 0)
   limbs.negate(edit error)
@@ -62,7 +62,7 @@ fn by_newton_step(divisor: [Limb], precision: Size) -> List<Limb> {
   // it.
   scale = divisor.size + rough_precision - added_limbs
   ignored_limbs = max(0, scale - rough_precision - 2)
-  var correction = products.product(rough, error[ignored_limbs..])
+  var correction = teams.product(rough, error[ignored_limbs..])
   correction.grow_to(scale - ignored_limbs, 0)
 
   var estimate = limbs.zeros(added_limbs)

@@ -3,7 +3,7 @@
 // ones.
 
 import ./limbs { Carry, Limb, limb_bits }
-import ./products { Workspace }
+import ./products { Multiplier }
 
 // Below this size, a whole product is as quick.
 const min_halved_size = 96
@@ -48,13 +48,13 @@ pub fn multiply(
   a: [Limb],
   b: [Limb],
   edit scratch: [Limb],
-  edit workspace: Workspace,
+  edit multiplier: any Multiplier,
 ) {
   require out.size / 2 < a.size <= out.size, out.size / 2 < b.size <= out.size
   decreases out.size
 
   if not is_halved(out.size) {
-    workspace.multiply(edit scratch[..a.size + b.size], a, b)
+    multiplier.multiply(edit scratch[..a.size + b.size], a, b)
     return set(edit out, scratch[..a.size + b.size])
   }
 
@@ -64,12 +64,12 @@ pub fn multiply(
   set(edit out[half..], b)
 
   // allow(deep-input): every level halves the size.
-  multiply(edit scratch[..half], out[..half], out[half..], edit scratch[half..], edit workspace)
+  multiply(edit scratch[..half], out[..half], out[half..], edit scratch[half..], edit multiplier)
 
   a_sign = limbs.set_distance(edit out[..half], a[..half], a[half..])
   b_sign = limbs.set_distance(edit out[half..], b[..half], b[half..])
   edit product = scratch[half..3 * half]
-  workspace.multiply(edit product, out[..half], out[half..])
+  multiplier.multiply(edit product, out[..half], out[half..])
 
   (low, high) = (scratch[half..2 * half], scratch[2 * half..3 * half])
   (added, taken) = if a_sign == b_sign { (low, high) } else { (high, low) }

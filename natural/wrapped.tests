@@ -1,4 +1,5 @@
 import random
+import ./products { Workspace }
 import ./samples
 import ./schoolbook
 

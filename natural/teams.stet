@@ -1,0 +1,81 @@
+// Long products on several cores.
+//
+// The first steps of Karatsuba's method are shared out as jobs, which idle cores pick up. Jobs
+// can't share scratch space, so each sets aside its own, and reuses it through the rest of the
+// recursion.
+
+import parallel
+import ./limbs { Limb }
+import ./products { Multiplier, Workspace }
+
+// With fewer limbs than this in the shorter factor, a product is too quick to share.
+const min_shared_size = 1000
+
+// A share of the cores, which is about how many jobs a piece of work should be split into. There
+// are more jobs than cores, so that they finish together.
+pub type Team { job_count: Size = 16 }
+
+pub fn Team.new() -> Team { Team {} }
+
+pub fn Team.can_split(self) -> Bool { @job_count > 1 }
+
+// The team for a part of the work.
+pub fn Team.share(self, part: Size, whole: Size) -> Team {
+  require part < whole
+
+  Team { job_count: @job_count * part / whole }
+}
+
+pub Team is Multiplier {
+  fn multiply(edit self, edit out: [Limb], a: [Limb], b: [Limb]) { multiply(edit out, a, b, self) }
+}
+
+// Returns a * b, with no zeros on top.
+pub fn product(a: [Limb], b: [Limb], team: Team = Team()) -> List<Limb> {
+  var out = limbs.zeros(a.size + b.size)
+  multiply(edit out, a, b, team)
+  out.truncate(limbs.used_size(out))
+  out
+}
+
+fn multiply(edit out: [Limb], a: [Limb], b: [Limb], team: Team) {
+  require out.size == a.size + b.size
+
+  (long, short) = if a.size < b.size { (b, a) } else { (a, b) }
+  if short.size < min_shared_size or not team.can_split() {
+    return products.multiply_once(edit out, long, short)
+  }
+
+  half = long.size.ceil_div(2)
+  if short.size <= half {
+    (_, high) = parallel.both_complete(
+      () => multiply(edit out[..half + short.size], long[..half], short, team.share(1, 2)),
+      () => product(long[half..], short, team.share(1, 2)),
+    )
+
+    out[half + short.size..].fill(0)
+    return limbs.assert_fits(limbs.add(edit out[half..], high))
+  }
+
+  // The same step as `products.karatsuba`.
+  third = team.share(1, 3)
+  var cross = limbs.zeros(2 * half)
+  (_, sign) = parallel.both_complete(
+    () => parallel.parts(edit out, [0, 2 * half, out.size], (part, edit target) => {
+      if part == 0 {
+        multiply(edit target, long[..half], short[..half], third)
+      } else {
+        multiply(edit target, long[half..], short[half..], third)
+      }
+    }),
+    () => {
+      var a_distance = limbs.zeros(half), b_distance = limbs.zeros(half)
+      a_sign = limbs.set_distance(edit a_distance, long[..half], long[half..])
+      b_sign = limbs.set_distance(edit b_distance, short[..half], short[half..])
+      multiply(edit cross, a_distance, b_distance, third)
+      -a_sign * b_sign
+    },
+  )
+
+  products.add_middle_term(edit out, half, edit cross, sign)
+}
