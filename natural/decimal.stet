@@ -1,99 +1,81 @@
 // Decimal conversion of long numbers, by cutting them in two at a power of ten.
 //
-// The powers are 10^leaf_digits, its square, the square of that, and so on. A number is cut at the
-// one that's nearest its middle, so the same few powers serve numbers of every size.
+// The first few cuts of a very long number share its halves among the cores. Each job then converts
+// its part on one core, in scratch space that it reuses through the rest of the recursion.
 
+import parallel
 import ./digits
-import ./division
-import ./limbs { Limb, limb_bits }
-import ./exponents
+import ./limbs { Limb }
+import ./powers_of_ten { Power, leaf_digits, powers_for }
 import ./products { Workspace }
-import ./teams
+import ./teams { Team }
 
-// Up to this many digits are converted by tables. It has to be a multiple of `limb_bits`.
-const leaf_digits = digits.max_size
+// With fewer digits than this, a conversion is too quick to share.
+const min_shared_digits = 20_000
 
-type DigitCount = Size where it >= leaf_digits
-
-// 10^n is 5^n * 2^n, and here 2^n is a whole number of zero limbs. Those aren't stored, which takes
-// 30% off every multiplier and divisor.
-type Power {
-  digit_count: DigitCount,
-  odd_part: List<Limb>,
-  reciprocal: List<Limb> = [],  // Of the odd part. It's empty until printing needs it.
+fn is_shared(digit_count: Size, team: Team) -> Bool {
+  digit_count >= min_shared_digits and team.can_split()
 }
 
-fn Power.zero_limbs(self) -> Size { @digit_count / limb_bits }
-
-fn Power.limb_count(self) -> Int { @zero_limbs() + @odd_part.size }
-
-// How many limbs of a quotient are found at a time. A long quotient is as quick in two blocks as in
-// one, and then the reciprocal is half as long.
-fn Power.block_size(self) -> Int {
-  quotient_size = @limb_count() + 1
-  if quotient_size < 1000 { quotient_size } else { quotient_size.ceil_div(2) }
-}
-
-fn first_power() -> Power {
-  Power { digit_count: leaf_digits, odd_part: exponents.power([5], leaf_digits) }
-}
-
-fn Power.squared(self) -> Power {
-  Power { digit_count: 2 * @digit_count, odd_part: teams.product(@odd_part, @odd_part) }
-}
-
-// A cut takes at most two thirds of the digits, unless it's the smallest that there is.
-fn can_cut(cut: Size, digit_count: Size) -> Bool {
-  cut < digit_count and (cut == leaf_digits or 3 * cut <= 2 * digit_count)
-}
-
-// The powers at which a number of this many digits, or a part of it, can be cut.
-fn powers_for(powers: [Power], digit_count: Size) -> [Power] {
-  claim result.is_empty() or result[result.size - 1].digit_count < digit_count
-
-  largest = powers.find_last_where(power => can_cut(power.digit_count, digit_count)) else return []
-  powers[..largest + 1]
-}
-
-// What's kept from one conversion to the next. Both lists only grow.
-pub type Cache {
-  powers: List<Power> = [],
-  scratch: List<Limb> = [],
-  workspace: Workspace = Workspace(),
-}
+// What's kept from one conversion to the next. It only grows.
+pub type Cache { powers: List<Power> = [], scratch: Scratch = Scratch {} }
 
 pub fn Cache.new() -> Cache { Cache {} }
 
-fn Cache.add_powers_for(edit self, digit_count: Size) {
-  if @powers.is_empty() and leaf_digits < digit_count { @powers.push(first_power()) }
-  while @powers.last() is some(power) and can_cut(2 * power.digit_count, digit_count) {
-    decreases max(0, digit_count - @powers[@powers.size - 1].digit_count)
+// Returns the number that the digits spell, which may have zeros on top.
+pub fn Cache.read(edit self, text: [u8], team: Team = Team()) -> List<Limb> {
+  require every byte in text { '0' <= byte <= '9' }
 
-    @powers.push(power.squared())
+  powers_of_ten.add_powers(edit @powers, text.size)
+  if is_shared(text.size, team) {
+    read_shared(text, @powers, team)
+  } else {
+    @scratch.read(text, @powers)
   }
 }
 
-// Returns the number that the digits spell, which may have zeros on top.
-pub fn Cache.read(edit self, text: [u8]) -> List<Limb> {
-  require every byte in text { '0' <= byte <= '9' }
+// Fills `out` with the number's digits, padded with zeros in front.
+pub fn Cache.write(edit self, edit out: [u8], number: [Limb], team: Team = Team()) {
+  if out.size <= leaf_digits { return digits.write(edit out, number) }
 
-  @add_powers_for(text.size)
-  powers = powers_for(@powers, text.size)
-  @scratch.grow_to(scratch_for_halves(text.size), 0)
-  if powers.last() is some(top) {
-    @workspace.make_room(2 * top.limb_count(), 2 * top.limb_count())
+  powers_of_ten.add_powers(edit @powers, out.size)
+  powers_of_ten.add_reciprocals(edit @powers, out.size)
+  var rest = limbs.zeros(number.size + 1)
+  rest[..number.size].copy_from(number)
+  if is_shared(out.size, team) {
+    write_shared(edit out, edit rest, @powers, team)
+  } else {
+    @scratch.write(edit out, edit rest, @powers)
   }
+}
 
-  var number = limbs.zeros(digits.room_for(text.size))
-  read_halves(edit number, text, powers, edit @scratch, edit @workspace)
-  number
+// The space in which one core converts a number.
+type Scratch { limbs: List<Limb> = [], workspace: Workspace = Workspace() }
+
+fn Scratch.make_room(edit self, digit_count: Size, top: Power, for_dividing: Size) {
+  @limbs.grow_to(room_for_halves(digit_count) + for_dividing, 0)
+  @workspace.make_room(
+    max(top.limb_count(), digits.room_for(digit_count - top.digit_count)),
+    top.limb_count(),
+  )
 }
 
 // Each level of the recursion holds one half, which has at most two thirds of the digits.
-fn scratch_for_halves(digit_count: Size) -> Int {
-  if digit_count <= leaf_digits { return 0 }
-  half = max(2 * digit_count / 3, leaf_digits)
-  digits.room_for(half) + 1 + scratch_for_halves(half)
+fn room_for_halves(digit_count: Size) -> Int {
+  var room = 0, size = digit_count
+  while size > leaf_digits {
+    size = max(2 * size / 3, leaf_digits)
+    room += digits.room_for(size) + 1
+  }
+
+  room
+}
+
+fn Scratch.read(edit self, text: [u8], powers: [Power]) -> List<Limb> {
+  if powers_for(powers, text.size).last() is some(top) { @make_room(text.size, top, 0) }
+  var number = limbs.zeros(digits.room_for(text.size))
+  read_halves(edit number, text, powers, edit @limbs, edit @workspace)
+  number
 }
 
 // Sets `out` to high * power + low, where high and low are the two halves of the text.
@@ -111,51 +93,61 @@ fn read_halves(
   powers = powers_for(all_powers, text.size)
   power = powers.last() else return digits.read(edit out, text)
   cut = text.size - power.digit_count
-  room = digits.room_for(max(cut, power.digit_count))
+  (high_size, low_size) = (digits.room_for(cut), digits.room_for(power.digit_count))
 
   // allow(deep-input): each level has at most two thirds of the digits.
-  read_halves(edit scratch[..room], text[..cut], powers, edit scratch[room..], edit workspace)
-  high_size = limbs.used_size(scratch[..room])
-  out.fill(0)
-  edit product = out[power.zero_limbs()..power.limb_count() + high_size]
-  workspace.multiply(edit product, scratch[..room][..high_size], power.odd_part)
-
-  read_halves(edit scratch[..room], text[cut..], powers, edit scratch[room..], edit workspace)
+  read_halves(
+    edit scratch[..high_size],
+    text[..cut],
+    powers,
+    edit scratch[high_size..],
+    edit workspace,
+  )
+  power.multiply(edit out, scratch[..high_size], edit workspace)
+  read_halves(
+    edit scratch[..low_size],
+    text[cut..],
+    powers,
+    edit scratch[low_size..],
+    edit workspace,
+  )
   limbs.assert_fits(limbs.add(edit out, scratch[..power.limb_count()]))
 }
 
-// Fills `out` with the number's digits, padded with zeros in front.
-pub fn Cache.write(edit self, edit out: [u8], number: [Limb]) {
-  @add_powers_for(out.size)
-  @add_reciprocals_for(out.size)
-  powers = powers_for(@powers, out.size)
-  size = number.size + 1
-  @scratch.grow_to(size + scratch_for_halves(out.size) + scratch_for_dividing(powers), 0)
-  if powers.last() is some(top) {
-    @workspace.make_room(2 * top.limb_count(), 2 * top.limb_count())
+// Takes the same step as `read_halves`, with a job for each half.
+fn read_shared(text: [u8], powers: [Power], team: Team) -> List<Limb> {
+  if not is_shared(text.size, team) {
+    var scratch = Scratch {}
+    return scratch.read(text, powers)
   }
 
-  @scratch[..number.size].copy_from(number)
-  @scratch[number.size] = 0
-  write_halves(edit out, edit @scratch[..size], powers, edit @scratch[size..], edit @workspace)
+  power = powers_for(powers, text.size).last() else panic("a long number has a power to cut at")
+  cut = text.size - power.digit_count
+  var (number, low) = parallel.both_complete(
+    () => {
+      high = read_shared(text[..cut], powers, team.share(cut, text.size))
+      var product = limbs.zeros(digits.room_for(text.size)), multiplier = copy team
+      power.multiply(edit product, high, edit multiplier)
+      product
+    },
+    () => read_shared(text[cut..], powers, team.share(power.digit_count, text.size)),
+  )
+
+  limbs.assert_fits(limbs.add(edit number, low[..power.limb_count()]))
+  number
 }
 
-fn Cache.add_reciprocals_for(edit self, digit_count: Size) {
-  for edit power in @powers {
-    if can_cut(power.digit_count, digit_count) and power.reciprocal.is_empty() {
-      power.reciprocal = division.reciprocal_for(power.odd_part, power.block_size())
-    }
+fn Scratch.write(edit self, edit out: [u8], edit number: [Limb], powers: [Power]) {
+  if powers_for(powers, out.size).last() is some(top) {
+    @make_room(out.size, top, top.scratch_size())
   }
-}
 
-fn scratch_for_dividing(powers: [Power]) -> Int {
-  top = powers.last() else return 0
-  division.scratch_size(top.odd_part.size, top.reciprocal.size)
+  write_halves(edit out, edit number, powers, edit @limbs, edit @workspace)
 }
 
 // Writes number / power as the first half of `out`, and the remainder as the second. Each half is
 // padded to its exact width, which is what keeps the zeros where they meet. This uses the number
-// up.
+// up, and needs a zero on top of it.
 fn write_halves(
   edit out: [u8],
   edit number: [Limb],
@@ -163,42 +155,61 @@ fn write_halves(
   edit scratch: [Limb],
   edit workspace: Workspace,
 ) {
-  require number.last() == 0  // Division needs a zero on top.
   claim never allocates
   decreases out.size
 
   powers = powers_for(all_powers, out.size)
   power = powers.last() else return digits.write(edit out, number)
   cut = out.size - power.digit_count
-  size = limbs.used_size(number) + 1
+  (high_size, low_size) = (power.quotient_size(number), min(number.size, power.limb_count() + 1))
+  power.divide(edit scratch[..high_size], edit number, edit scratch[high_size..], edit workspace)
 
-  if size <= power.limb_count() {
-    out[..cut].fill('0')
-  } else {
-    quotient_size = size - power.limb_count()
-    edit rest = number[power.zero_limbs()..size]
-    division.divide(
-      edit scratch[..quotient_size],
-      edit rest,
-      power.odd_part,
-      power.reciprocal,
-      edit scratch[quotient_size..],
-      edit workspace,
-    )
+  // allow(deep-input): each level has at most two thirds of the digits.
+  write_halves(
+    edit out[..cut],
+    edit scratch[..high_size],
+    powers,
+    edit scratch[high_size..],
+    edit workspace,
+  )
+  write_halves(edit out[cut..], edit number[..low_size], powers, edit scratch, edit workspace)
+}
 
-    high_size = quotient_size + 1
-    scratch[quotient_size] = 0
-
-    // allow(deep-input): each level has at most two thirds of the digits.
-    write_halves(
-      edit out[..cut],
-      edit scratch[..high_size],
-      powers,
-      edit scratch[high_size..],
-      edit workspace,
-    )
+// Takes the same step as `write_halves`, with a job for each half.
+fn write_shared(edit out: [u8], edit number: [Limb], powers: [Power], team: Team) {
+  if not is_shared(out.size, team) {
+    var scratch = Scratch {}
+    return scratch.write(edit out, edit number, powers)
   }
 
-  low_size = min(size, power.limb_count() + 1)
-  write_halves(edit out[cut..], edit number[..low_size], powers, edit scratch, edit workspace)
+  power = powers_for(powers, out.size).last() else panic("a long number has a power to cut at")
+  cut = out.size - power.digit_count
+  var high = take_quotient(edit number, power, team)
+  edit low = number[..min(number.size, power.limb_count() + 1)]
+  write_both(edit out[..cut], edit high, edit out[cut..], edit low, powers, team)
+}
+
+fn write_both(
+  edit first: [u8],
+  edit high: [Limb],
+  edit second: [u8],
+  edit low: [Limb],
+  powers: [Power],
+  team: Team,
+) {
+  size = first.size + second.size
+  (first_team, second_team) = (team.share(first.size, size), team.share(second.size, size))
+  _ = parallel.both_complete(
+    () => write_shared(edit first, edit high, powers, first_team),
+    () => write_shared(edit second, edit low, powers, second_team),
+  )
+}
+
+// Leaves the remainder in `number`.
+fn take_quotient(edit number: [Limb], power: Power, team: Team) -> List<Limb> {
+  var quotient = limbs.zeros(power.quotient_size(number))
+  var scratch = limbs.zeros(power.scratch_size())
+  var multiplier = copy team
+  power.divide(edit quotient, edit number, edit scratch, edit multiplier)
+  quotient
 }

@@ -16,7 +16,7 @@ test "conversions agree with schoolbook arithmetic, whatever the cache did befor
   for _ in 0..4 {
     count = 1 + rng.below(leaf_digits << rng.below(6))
     expect_schoolbook_conversion(edit cache, samples.any_digits(edit rng, count))
-    cache.scratch.fill(limbs.max_limb)
+    cache.scratch.limbs.fill(limbs.max_limb)
   }
 }
 
@@ -44,8 +44,20 @@ test "reciprocals are only worked out for printing, and a second call adds nothi
   expect cache.powers.all(power => power.reciprocal.is_empty())
 
   cache.write(edit text, number)
-  (powers, scratch_size) = (copy cache.powers, cache.scratch.size)
+  (powers, scratch_size) = (copy cache.powers, cache.scratch.limbs.size)
   expect powers.all(power => not power.reciprocal.is_empty())
   expect_schoolbook_conversion(edit cache, text)
-  expect cache.powers == powers and cache.scratch.size == scratch_size
+  expect cache.powers == powers and cache.scratch.limbs.size == scratch_size
+}
+
+test "a number that's shared among jobs converts as it does on one core" (seed: Int) {
+  var rng = random.new(seed), cache = Cache()
+  count = min_shared_digits + rng.below(2 * min_shared_digits)
+  text = samples.any_digits(edit rng, count)
+  number = cache.read(text)
+  expect number == cache.read(text, Team().share(0, 1))
+
+  var written = List<u8>.filled(text.size, '?')
+  cache.write(edit written, limbs.trimmed(number))
+  expect written == text
 }
