@@ -174,7 +174,6 @@ pub fn Converter.parse(edit self, text: Str) -> Fortune fails ParseError {
   claim succeeds == is_whole_number(text)
   claim terminates
 
-  // allow(slow-guard): one more pass over the digits is small beside converting them.
   signed(text.starts_with("-"), @cache.read(significant_digits(text)))
 }
 
@@ -189,6 +188,10 @@ const decimal_digits = ascii_set("0123456789")
 
 // Checks the whole text, and returns what follows its sign and its leading zeros.
 fn significant_digits(text: [u8]) -> [u8] fails ParseError {
+  claim if succeeds {
+    every byte in result { '0' <= byte <= '9' }
+  }
+
   start = Int(text.starts_with("-") or text.starts_with("+"))
   end = text.skip(start, decimal_digits)
   if end < text.size { fail :not_a_digit(end) }

@@ -24,7 +24,7 @@ pub fn Cache.new() -> Cache { Cache {} }
 
 // Returns the number that the digits spell, which may have zeros on top.
 pub fn Cache.read(edit self, text: [u8], team: Team = Team()) -> List<Limb> {
-  require every byte in text { '0' <= byte <= '9' }
+  proved require every byte in text { '0' <= byte <= '9' }
 
   powers_of_ten.add_powers(edit @powers, text.size)
   if is_shared(text.size, team) {

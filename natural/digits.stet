@@ -136,15 +136,24 @@ inline fn Carries.settle(edit self, sums: Row<u64>) -> Row<u64> {
   settled
 }
 
-// The group's eight digits, with the first in the lowest byte. Each step cuts every field of the
-// word in two, and divides by multiplying.
+// The group's eight digits, with the first in the lowest byte. It divides by multiplying, and finds
+// all four pairs of digits side by side, so that no multiply waits long for another. None of this
+// can overflow, but guards would keep it out of the vectors.
 inline fn spelling(group: u64) -> u64 {
-  high_four = narrow_product(group, 109_951_163) >> 40
-  fours = high_four | ((group -% narrow_product(high_four, 10_000)) <<% 32)
-  high_twos = ((fours *% 10_486) >> 20) & 0x0000_007f_0000_007f
-  twos = high_twos | ((fours -% high_twos *% 100) <<% 16)
-  tens = ((twos *% 103) >> 10) & 0x000f_000f_000f_000f
-  tens | ((twos -% tens *% 10) <<% 8) | 0x3030_3030_3030_3030
+  first_two = narrow_product(group, 2_251_799_814) >> 51
+  first_four = narrow_product(group, 3_518_437_209) >> 45
+  first_six = narrow_product(group, 1_374_389_535) >> 37
+  second_two = first_four -% narrow_product(first_two, 100)
+  third_two = first_six -% narrow_product(first_four, 100)
+  last_two = group -% narrow_product(first_six, 100)
+  pairs_spelled(first_two, second_two) | (pairs_spelled(third_two, last_two) <<% 32)
+}
+
+// The four digits of two numbers that are below 100.
+inline fn pairs_spelled(first: u64, second: u64) -> u64 {
+  pairs = first | (second <<% 16)
+  tens = (narrow_product(pairs, 103) >> 10) & 0x000f_000f
+  (pairs <<% 8) +% 0x3030_3030 -% narrow_product(tens, 10 * 256 - 1)
 }
 
 const max_group_count = max_size / group_size

@@ -19,6 +19,11 @@ pub fn quotient_and_remainder(dividend: [Limb], divisor: [Limb]) -> (List<Limb>,
 
   var rest = copy dividend
   if dividend.size < divisor.size { return ([], rest) }
+  if divisor.size == 1 {
+    remainder = limbs.divide_by_limb(edit rest, divisor[0])
+    return (rest, [remainder])
+  }
+
   rest.push(0)
 
   var quotient = limbs.zeros(rest.size - divisor.size)

@@ -183,17 +183,31 @@ pub fn subtract_multiple(edit number: [Limb], amount: [Limb], factor: Limb) -> L
 }
 
 // Divides the number in place, and returns the remainder.
-pub fn divide_by_limb(edit number: [Limb], divisor: Limb) -> Limb {
-  require divisor > 0
+//
+// The processor's division is slow, and each one would wait for the last. So each limb of the
+// quotient is estimated from below with a reciprocal, which leaves less than 3 divisors over. The
+// next estimate goes on from that without waiting for the correction. The arithmetic is modulo
+// 2^64, in which what's left over is exact.
+pub fn divide_by_limb(edit number: [Limb], limb_divisor: Limb) -> Limb {
+  require limb_divisor > 0
 
-  var remainder: u64 = 0
+  // These are the whole part and 64 bits of the fraction of B / divisor, and nearly 2^64 / divisor.
+  (divisor, base) = (u64(limb_divisor), u64(1 << limb_bits))
+  (whole, fraction) = (base / divisor, (base % divisor).div_wide(0, divisor).0)
+  reciprocal = u64.max_value() / divisor
+
+  var rest: u64 = 0, shortfall: u64 = 0
   for i in reverse 0..number.size {
-    low_word = (remainder <<% limb_bits) | u64(number[i])
-    (quotient, rest) = (remainder >> (64 - limb_bits)).div_wide(low_word, u64(divisor))
-    (number[i], remainder) = (Int(quotient), rest)
+    limb = u64(number[i])
+    estimate = (rest *% whole +% limb.mul_high(reciprocal)) +% rest.mul_high(fraction)
+    rest = ((rest <<% limb_bits) +% limb) -% estimate *% divisor
+
+    // The estimate includes B times the last limb's shortfall, which the mask takes off.
+    shortfall = u64(rest >= divisor) + u64(rest >= 2 * divisor)
+    number[i] = Int((estimate +% shortfall) & max_limb)
   }
 
-  Int(remainder)
+  Int(rest - shortfall * divisor)
 }
 
 // Returns the high and the low limb of `a * b + addend`.

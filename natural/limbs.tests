@@ -25,3 +25,17 @@ test "sums and differences agree with schoolbook arithmetic, however far they ca
     expect schoolbook.multiply_add(distance, [1], smaller) == trimmed(larger)
   }
 }
+
+test "dividing by a limb undoes a schoolbook product" (seed: Int) {
+  var rng = random.new(seed)
+  for _ in 0..100 {
+    size = rng.below(12)
+    quotient = samples.any_limbs(edit rng, size)
+    divisor = max(1, samples.full_limbs(edit rng, 1)[0] >> (rng.below(2) * rng.below(limb_bits)))
+    for remainder in [0, divisor - 1, rng.below(divisor)] {
+      var number = schoolbook.multiply_add(quotient, [divisor], [remainder])
+      expect divide_by_limb(edit number, divisor) == remainder
+      expect trimmed(number) == trimmed(quotient)
+    }
+  }
+}
