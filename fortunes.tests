@@ -60,6 +60,16 @@ test "products and powers are exact" (seed: Int) {
   expect a.pow(exponent).as_big() == a.as_big().pow(exponent)
 }
 
+test "powers of one limb are exact, however many factors of two it has" {
+  base = Fortune(each(2, 3, 7, -10, 12, 255, 1 << 27, (1 << 28) + 1, 1 << 55, 3 << 54, max_limb))
+  var expected = Fortune(1)
+  for exponent in 0..130 {
+    expect base.pow(exponent) == expected
+    expect base.mul(expected).as_big() == base.as_big().mul(expected.as_big())
+    expected = expected.mul(base)
+  }
+}
+
 test "0, 1 and -1 take any exponent" {
   expect Fortune(0).pow(0) == Fortune(1)
   expect Fortune(0).pow(Int.max_value()) == Fortune(0)

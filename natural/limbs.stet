@@ -156,6 +156,16 @@ pub fn scale(edit number: [Limb], factor: Limb, addend: Limb) -> Limb {
   carry
 }
 
+// Returns number * factor, which may have a zero on top.
+pub fn multiple(number: [Limb], factor: Limb) -> List<Limb> {
+  var carry: Limb = 0
+  List<Limb>.filled_by(number.size + 1, i => {
+    (high, low) = if i < number.size { multiply_add(number[i], factor, carry) } else { (0, carry) }
+    carry = high
+    low
+  })
+}
+
 // Adds `amount * factor` to `number`, and returns the limb that overflows.
 pub fn add_multiple(edit number: [Limb], amount: [Limb], factor: Limb) -> Limb {
   require amount.size == number.size

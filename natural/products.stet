@@ -44,6 +44,9 @@ pub Workspace is Multiplier {
 
 // Sets `out` to a * b, in a workspace of its own.
 pub fn multiply_once(edit out: [Limb], a: [Limb], b: [Limb]) {
+  (long, short) = if a.size < b.size { (b, a) } else { (a, b) }
+  if is_schoolbook(long.size, short.size) { return multiply_directly(edit out, long, short) }
+
   var workspace = Workspace()
   workspace.make_room(a.size, b.size)
   workspace.multiply(edit out, a, b)
@@ -55,10 +58,8 @@ fn multiply(edit out: [Limb], a: [Limb], b: [Limb], edit scratch: [Limb], edit s
   decreases (out.size, 1)
 
   (long, short) = if a.size < b.size { (b, a) } else { (a, b) }
-  if short.size < min_vector_size {
-    multiply_by_rows(edit out, long, short)
-  } else if short.size < min_quarters_size and long.size <= columns.max_size {
-    columns.multiply(edit out, long, short)
+  if is_schoolbook(long.size, short.size) {
+    multiply_directly(edit out, long, short)
   } else if short.size <= long.size.ceil_div(2) {
     // allow(deep-input): every level at least halves the longer factor, or ends the recursion.
     multiply_in_pieces(edit out, long, short, edit scratch, edit space)
@@ -69,9 +70,15 @@ fn multiply(edit out: [Limb], a: [Limb], b: [Limb], edit scratch: [Limb], edit s
   }
 }
 
-fn multiply_by_rows(edit out: [Limb], long: [Limb], short: [Limb]) {
+fn is_schoolbook(long_size: Size, short_size: Size) -> Bool {
+  short_size < min_vector_size or (short_size < min_quarters_size and long_size <= columns.max_size)
+}
+
+// Multiplies the schoolbook way, which needs no scratch space.
+fn multiply_directly(edit out: [Limb], long: [Limb], short: [Limb]) {
   require out.size == long.size + short.size
 
+  if short.size >= min_vector_size { return columns.multiply(edit out, long, short) }
   out[..long.size].fill(0)
   for row, factor in short {
     out[row + long.size] = limbs.add_multiple(edit out[row..row + long.size], long, factor)

@@ -32,8 +32,15 @@ pub Team is Multiplier {
 
 // Returns a * b, with no zeros on top.
 pub fn product(a: [Limb], b: [Limb], team: Team = Team()) -> List<Limb> {
-  var out = limbs.zeros(a.size + b.size)
-  multiply(edit out, a, b, team)
+  (long, short) = if a.size < b.size { (b, a) } else { (a, b) }
+  var out = if short.size == 1 {
+    limbs.multiple(long, short[0])
+  } else {
+    var whole = limbs.zeros(a.size + b.size)
+    multiply(edit whole, long, short, team)
+    whole
+  }
+
   out.truncate(limbs.used_size(out))
   out
 }
