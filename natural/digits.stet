@@ -146,14 +146,13 @@ inline fn spelling(group: u64) -> u64 {
   second_two = first_four -% narrow_product(first_two, 100)
   third_two = first_six -% narrow_product(first_four, 100)
   last_two = group -% narrow_product(first_six, 100)
-  pairs_spelled(first_two, second_two) | (pairs_spelled(third_two, last_two) <<% 32)
-}
 
-// The four digits of two numbers that are below 100.
-inline fn pairs_spelled(first: u64, second: u64) -> u64 {
-  pairs = first | (second <<% 16)
-  tens = (narrow_product(pairs, 103) >> 10) & 0x000f_000f
-  (pairs <<% 8) +% 0x3030_3030 -% narrow_product(tens, 10 * 256 - 1)
+  // Each pair now gets 16 bits, and is cut into its tens and its ones.
+  (front, back) = (first_two | (second_two <<% 16), third_two | (last_two <<% 16))
+  tenths = (narrow_product(front, 103) >> 10) | (narrow_product(back, 103) <<% 22)
+  tens = tenths & 0x000f_000f_000f_000f
+  ones = (front | (back <<% 32)) -% (tens <<% 3) -% (tens <<% 1)
+  tens | (ones <<% 8) | 0x3030_3030_3030_3030
 }
 
 const max_group_count = max_size / group_size
@@ -205,7 +204,7 @@ pub simd fn read(edit out: [Limb], digits: [u8]) {
     // Half of each high part belongs to the next limb.
     next = row(lane => highs[lane] >> half_bits)
     moved = rows.moved_up(before, next)
-    own = row(lane => lows[lane] + ((highs[lane] & half_mask) << half_bits) + moved[lane])
+    own = row(lane => lows[lane] +% ((highs[lane] & half_mask) << half_bits) +% moved[lane])
     for lane in 0..lanes { sums[at + lane] = Int(own[lane]) }
     before = next
   }
@@ -217,7 +216,8 @@ pub simd fn read(edit out: [Limb], digits: [u8]) {
 // Undoes `spelling`. Each step joins neighboring fields.
 inline fn value_of(spelled: u64) -> u64 {
   ones = spelled & 0x0f0f_0f0f_0f0f_0f0f
-  twos = (ones * 10 + (ones >> 8)) & 0x00ff_00ff_00ff_00ff
-  fours = (twos * 100 + (twos >> 16)) & 0x0000_ffff_0000_ffff
-  narrow_product(fours, 10_000) + (fours >> 32)
+  twos = ((ones << 3) + (ones << 1) + (ones >> 8)) & 0x00ff_00ff_00ff_00ff
+  first_four = (narrow_product(twos, (100 << 16) + 1) >> 16) & 0xffff
+  last_four = (narrow_product(twos >> 32, (100 << 16) + 1) >> 16) & 0xffff
+  narrow_product(first_four, 10_000) + last_four
 }
