@@ -11,7 +11,7 @@ import ./products { Workspace }
 import ./teams { Team }
 
 // With fewer digits than this, a conversion is too quick to share.
-const min_shared_digits = 20_000
+const min_shared_digits = 12_000
 
 fn is_shared(digit_count: Size, team: Team) -> Bool {
   digit_count >= min_shared_digits and team.can_split()

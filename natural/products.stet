@@ -11,7 +11,7 @@ const min_vector_size = 6
 const min_quarters_size = 28
 
 // Above this many limbs, `quarters` would work outside the processor's cache.
-const max_quarters_size = 4096
+const max_quarters_size = 2048
 
 // A way to multiply: a Workspace on one core, or a `teams.Team` on several.
 pub trait Multiplier {

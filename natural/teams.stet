@@ -13,7 +13,7 @@ const min_shared_size = 1000
 
 // A share of the cores, which is about how many jobs a piece of work should be split into. There
 // are more jobs than cores, so that they finish together.
-pub type Team { job_count: Size = 16 }
+pub type Team { job_count: Size = 48 }
 
 pub fn Team.new() -> Team { Team {} }
 
