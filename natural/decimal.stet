@@ -1,10 +1,13 @@
 // Decimal conversion of long numbers, by cutting them in two at a power of ten.
 //
+// It works in place. Each part of the text has its own part of the limbs, with one limb for every
+// 16 digits, and scratch space is only needed while two halves are joined or split.
+//
 // The first few cuts of a very long number share its halves among the cores. Each job then converts
 // its part on one core, in scratch space that it reuses through the rest of the recursion.
 
 import parallel
-import ./digits
+import ./digits { room_for }
 import ./limbs { Limb }
 import ./powers_of_ten { Power, leaf_digits, powers_for }
 import ./products { Workspace }
@@ -26,12 +29,20 @@ pub fn Cache.new() -> Cache { Cache {} }
 pub fn Cache.read(edit self, text: [u8], team: Team = Team()) -> List<Limb> {
   proved require every byte in text { '0' <= byte <= '9' }
 
+  var number = limbs.zeros(room_for(text.size))
+  if text.size <= leaf_digits {
+    digits.read(edit number, text)
+    return number
+  }
+
   powers_of_ten.add_powers(edit @powers, text.size)
   if is_shared(text.size, team) {
-    read_shared(text, @powers, team)
+    read_shared(edit number, text, @powers, team)
   } else {
-    @scratch.read(text, @powers)
+    @scratch.read(edit number, text, @powers)
   }
+
+  number
 }
 
 // Fills `out` with the number's digits, padded with zeros in front.
@@ -40,8 +51,7 @@ pub fn Cache.write(edit self, edit out: [u8], number: [Limb], team: Team = Team(
 
   powers_of_ten.add_powers(edit @powers, out.size)
   powers_of_ten.add_reciprocals(edit @powers, out.size)
-  var rest = limbs.zeros(number.size + 1)
-  rest[..number.size].copy_from(number)
+  var rest = limbs.padded(limbs.trimmed(number), room_for(out.size) + 1)
   if is_shared(out.size, team) {
     write_shared(edit out, edit rest, @powers, team)
   } else {
@@ -49,33 +59,26 @@ pub fn Cache.write(edit self, edit out: [u8], number: [Limb], team: Team = Team(
   }
 }
 
-// The space in which one core converts a number.
+// The space in which one core converts a number. The first cut needs the most.
 type Scratch { limbs: List<Limb> = [], workspace: Workspace = Workspace() }
 
-fn Scratch.make_room(edit self, digit_count: Size, top: Power, for_dividing: Size) {
-  @limbs.grow_to(room_for_halves(digit_count) + for_dividing, 0)
-  @workspace.make_room(
-    max(top.limb_count(), digits.room_for(digit_count - top.digit_count)),
-    top.limb_count(),
-  )
-}
-
-// Each level of the recursion holds one half, which has at most two thirds of the digits.
-fn room_for_halves(digit_count: Size) -> Int {
-  var room = 0, size = digit_count
-  while size > leaf_digits {
-    size = max(2 * size / 3, leaf_digits)
-    room += digits.room_for(size) + 1
+fn Scratch.read(edit self, edit out: [Limb], text: [u8], powers: [Power]) {
+  if powers_for(powers, text.size).last() is some(top) {
+    @limbs.grow_to(out.size, 0)
+    @workspace.make_room(max(top.room(), out.size - top.room()), top.room())
   }
 
-  room
+  read_halves(edit out, text, powers, edit @limbs, edit @workspace)
 }
 
-fn Scratch.read(edit self, text: [u8], powers: [Power]) -> List<Limb> {
-  if powers_for(powers, text.size).last() is some(top) { @make_room(text.size, top, 0) }
-  var number = limbs.zeros(digits.room_for(text.size))
-  read_halves(edit number, text, powers, edit @limbs, edit @workspace)
-  number
+fn Scratch.write(edit self, edit out: [u8], edit number: [Limb], powers: [Power]) {
+  if powers_for(powers, out.size).last() is some(top) {
+    // A half that's cut at the next power down can have a quotient as long as this one.
+    @limbs.grow_to(top.scratch_size(max(number.size, 2 * top.room())), 0)
+    @workspace.make_room(top.room(), top.room())
+  }
+
+  write_halves(edit out, edit number, powers, edit @limbs, edit @workspace)
 }
 
 // Sets `out` to high * power + low, where high and low are the two halves of the text.
@@ -86,63 +89,56 @@ fn read_halves(
   edit scratch: [Limb],
   edit workspace: Workspace,
 ) {
-  require out.size >= digits.room_for(text.size)
+  require out.size == room_for(text.size)
   claim never allocates
   decreases text.size
 
   powers = powers_for(all_powers, text.size)
   power = powers.last() else return digits.read(edit out, text)
-  cut = text.size - power.digit_count
-  (high_size, low_size) = (digits.room_for(cut), digits.room_for(power.digit_count))
+  (cut, room) = (text.size - power.digit_count, power.room())
 
   // allow(deep-input): each level has at most two thirds of the digits.
-  read_halves(
-    edit scratch[..high_size],
-    text[..cut],
-    powers,
-    edit scratch[high_size..],
-    edit workspace,
-  )
-  power.multiply(edit out, scratch[..high_size], edit workspace)
-  read_halves(
-    edit scratch[..low_size],
-    text[cut..],
-    powers,
-    edit scratch[low_size..],
-    edit workspace,
-  )
-  limbs.assert_fits(limbs.add(edit out, scratch[..power.limb_count()]))
+  read_halves(edit out[room..], text[..cut], powers, edit scratch, edit workspace)
+  read_halves(edit out[..room], text[cut..], powers, edit scratch, edit workspace)
+
+  high = limbs.trimmed(out[room..])
+  edit product = scratch[..high.size + power.odd_part.size]
+  workspace.multiply(edit product, high, power.odd_part)
+  power.join(edit out, product)
 }
 
 // Takes the same step as `read_halves`, with a job for each half.
-fn read_shared(text: [u8], powers: [Power], team: Team) -> List<Limb> {
+fn read_shared(edit out: [Limb], text: [u8], powers: [Power], team: Team) {
   if not is_shared(text.size, team) {
     var scratch = Scratch {}
-    return scratch.read(text, powers)
+    return scratch.read(edit out, text, powers)
   }
 
   power = powers_for(powers, text.size).last() else panic("a long number has a power to cut at")
-  cut = text.size - power.digit_count
-  var (number, low) = parallel.both_complete(
-    () => {
-      high = read_shared(text[..cut], powers, team.share(cut, text.size))
-      var product = limbs.zeros(digits.room_for(text.size)), multiplier = copy team
-      power.multiply(edit product, high, edit multiplier)
-      product
-    },
-    () => read_shared(text[cut..], powers, team.share(power.digit_count, text.size)),
-  )
-
-  limbs.assert_fits(limbs.add(edit number, low[..power.limb_count()]))
-  number
+  room = power.room()
+  product = read_both(edit out[room..], edit out[..room], text, power, powers, team)
+  power.join(edit out, product)
 }
 
-fn Scratch.write(edit self, edit out: [u8], edit number: [Limb], powers: [Power]) {
-  if powers_for(powers, out.size).last() is some(top) {
-    @make_room(out.size, top, top.scratch_size())
-  }
+// Returns the high half times the power's odd part, which needn't wait for the low half.
+fn read_both(
+  edit high: [Limb],
+  edit low: [Limb],
+  text: [u8],
+  power: Power,
+  powers: [Power],
+  team: Team,
+) -> List<Limb> {
+  cut = text.size - power.digit_count
+  (product, _) = parallel.both_complete(
+    () => {
+      read_shared(edit high, text[..cut], powers, team.share(cut, text.size))
+      teams.product(limbs.trimmed(high), power.odd_part, team)
+    },
+    () => read_shared(edit low, text[cut..], powers, team.share(power.digit_count, text.size)),
+  )
 
-  write_halves(edit out, edit number, powers, edit @limbs, edit @workspace)
+  product
 }
 
 // Writes number / power as the first half of `out`, and the remainder as the second. Each half is
@@ -160,19 +156,12 @@ fn write_halves(
 
   powers = powers_for(all_powers, out.size)
   power = powers.last() else return digits.write(edit out, number)
-  cut = out.size - power.digit_count
-  (high_size, low_size) = (power.quotient_size(number), min(number.size, power.limb_count() + 1))
-  power.divide(edit scratch[..high_size], edit number, edit scratch[high_size..], edit workspace)
+  (cut, room) = (out.size - power.digit_count, power.room())
+  power.split(edit number, edit scratch, edit workspace)
 
   // allow(deep-input): each level has at most two thirds of the digits.
-  write_halves(
-    edit out[..cut],
-    edit scratch[..high_size],
-    powers,
-    edit scratch[high_size..],
-    edit workspace,
-  )
-  write_halves(edit out[cut..], edit number[..low_size], powers, edit scratch, edit workspace)
+  write_halves(edit out[..cut], edit number[room..], powers, edit scratch, edit workspace)
+  write_halves(edit out[cut..], edit number[..room], powers, edit scratch, edit workspace)
 }
 
 // Takes the same step as `write_halves`, with a job for each half.
@@ -183,10 +172,22 @@ fn write_shared(edit out: [u8], edit number: [Limb], powers: [Power], team: Team
   }
 
   power = powers_for(powers, out.size).last() else panic("a long number has a power to cut at")
-  cut = out.size - power.digit_count
-  var high = take_quotient(edit number, power, team)
-  edit low = number[..min(number.size, power.limb_count() + 1)]
-  write_both(edit out[..cut], edit high, edit out[cut..], edit low, powers, team)
+  (cut, room) = (out.size - power.digit_count, power.room())
+  split_shared(edit number, power, team)
+  write_both(
+    edit out[..cut],
+    edit number[room..],
+    edit out[cut..],
+    edit number[..room],
+    powers,
+    team,
+  )
+}
+
+// Its scratch space is freed before the halves are written.
+fn split_shared(edit number: [Limb], power: Power, team: Team) {
+  var scratch = limbs.zeros(power.scratch_size(number.size)), multiplier = copy team
+  power.split(edit number, edit scratch, edit multiplier)
 }
 
 fn write_both(
@@ -203,13 +204,4 @@ fn write_both(
     () => write_shared(edit first, edit high, powers, first_team),
     () => write_shared(edit second, edit low, powers, second_team),
   )
-}
-
-// Leaves the remainder in `number`.
-fn take_quotient(edit number: [Limb], power: Power, team: Team) -> List<Limb> {
-  var quotient = limbs.zeros(power.quotient_size(number))
-  var scratch = limbs.zeros(power.scratch_size())
-  var multiplier = copy team
-  power.divide(edit quotient, edit number, edit scratch, edit multiplier)
-  quotient
 }

@@ -23,9 +23,8 @@ pub fn max_count(number: [Limb]) -> Int {
   bits * 30_103 / 100_000 + 1
 }
 
-// Enough limbs for any number of this many digits, with one to spare. A digit takes just under
-// 19 / 320 of a limb.
-pub fn room_for(digit_count: Size) -> Size { digit_count * 19 / 320 + 2 }
+// Enough limbs for any number of this many digits, since a limb holds nearly 17.
+pub fn room_for(digit_count: Size) -> Size { digit_count.ceil_div(16) }
 
 // How many limbs a number of `max_size` digits can have.
 const max_limb_count = 27
@@ -156,7 +155,7 @@ inline fn spelling(group: u64) -> u64 {
 }
 
 const max_group_count = max_size / group_size
-const limb_row_count = (max_limb_count + lanes - 1) / lanes
+const limb_row_count = (max_size / 16 + lanes - 1) / lanes
 
 // Item [r][i] has row r of the limbs of 10^(8 * i), with each limb's high half moved to bit 32.
 const group_weights = all_group_weights()
@@ -179,7 +178,7 @@ fn all_group_weights() -> [[Row<u64>; max_group_count]; limb_row_count] {
 
 // Sets `out` to the number that the digits spell.
 pub simd fn read(edit out: [Limb], digits: [u8]) {
-  require digits.size <= max_size, out.size >= room_for(digits.size)
+  require digits.size <= max_size, out.size == room_for(digits.size)
 
   var text = [u8('0'); max_size], groups = [u64(0); max_group_count]
   text[max_size - digits.size..].copy_from(digits)
@@ -189,9 +188,8 @@ pub simd fn read(edit out: [Limb], digits: [u8]) {
     for lane in 0..lanes { groups[lanes * block + lane] = values[lanes - 1 - lane] }
   }
 
-  size = room_for(digits.size) - 1
   var sums = [0; limb_row_count * lanes], before = [u64(0); lanes]
-  for at in 0..size by lanes {
+  for at in 0..out.size by lanes {
     // A group takes less than half a limb, so the groups before this one don't reach the row. One
     // adds less than 2^55 to each sum, so they never wrap.
     var lows = [u64(0); lanes], highs = [u64(0); lanes]
@@ -209,8 +207,7 @@ pub simd fn read(edit out: [Limb], digits: [u8]) {
     before = next
   }
 
-  limbs.assert_fits(limbs.set_sums(edit out[..size], (i, _) => sums[i]))
-  out[size..].fill(0)
+  limbs.assert_fits(limbs.set_sums(edit out, (i, _) => sums[i]))
 }
 
 // Undoes `spelling`. Each step joins neighboring fields.

@@ -17,15 +17,14 @@ const min_longer_size = 32
 pub fn quotient_and_remainder(dividend: [Limb], divisor: [Limb]) -> (List<Limb>, List<Limb>) {
   require limbs.is_full(divisor)
 
-  var rest = copy dividend
-  if dividend.size < divisor.size { return ([], rest) }
+  if dividend.size < divisor.size { return ([], copy dividend) }
   if divisor.size == 1 {
-    remainder = limbs.divide_by_limb(edit rest, divisor[0])
-    return (rest, [remainder])
+    var number = copy dividend
+    remainder = limbs.divide_by_limb(edit number, divisor[0])
+    return (number, [remainder])
   }
 
-  rest.push(0)
-
+  var rest = limbs.padded(dividend, dividend.size + 1)
   var quotient = limbs.zeros(rest.size - divisor.size)
   (shorter, longer) = (min(quotient.size, divisor.size), max(quotient.size, divisor.size))
   if shorter < min_shorter_size or longer < min_longer_size {
@@ -56,7 +55,7 @@ pub fn reciprocal_for(divisor: [Limb], block_size: Size) -> List<Limb> {
 // How many limbs of scratch space `divide` needs.
 pub fn scratch_size(divisor_size: Size, reciprocal_size: Size) -> Int {
   for_estimate = reciprocal_size + 1 + partial_products.scratch_for_top_half(reciprocal_size)
-  max(for_estimate, partial_products.scratch_for_subtracting(divisor_size))
+  max(for_estimate, partial_products.scratch_for_subtracting(reciprocal_size, divisor_size))
 }
 
 // Does what `long_division.divide` does, given a reciprocal of the divisor, and allocates nothing.

@@ -23,6 +23,13 @@ pub type Carry = Int where -256 <= it <= 256
 
 pub fn zeros(size: Size) -> List<Limb> { List<Limb>.filled(size, 0) }
 
+// A copy of the number, with zeros on top up to this size.
+pub fn padded(number: [Limb], size: Size) -> List<Limb> {
+  require number.size <= size
+
+  List<Limb>.filled_by(size, i => if i < number.size { number[i] } else { 0 })
+}
+
 // The size of the number without the zeros on top.
 pub fn used_size(number: [Limb]) -> Size {
   claim result <= number.size

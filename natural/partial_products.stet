@@ -37,10 +37,11 @@ pub fn top_half(
 
 fn corner_size(size: Size) -> Size { 3 * size / 10 }
 
-// How many limbs of scratch space `subtract_multiple` needs for a divisor of this size.
-pub fn scratch_for_subtracting(divisor_size: Size) -> Int {
+// How many limbs of scratch space `subtract_multiple` needs for numbers of up to these sizes.
+pub fn scratch_for_subtracting(factor_size: Size, divisor_size: Size) -> Int {
   size = wrapped.good_size(divisor_size + 1)
-  2 * size + wrapped.scratch_size(size)
+  if factor_size <= size / 2 { return factor_size + divisor_size }
+  size + wrapped.scratch_size(size) + if factor_size > size { size } else { 0 }
 }
 
 // Subtracts factor * divisor from `rest`. That has to leave no more than a few times the divisor,
@@ -78,17 +79,23 @@ fn subtract_wrapped(
   edit multiplier: any Multiplier,
 ) {
   require 0 < size <= rest.size
+  decreases factor.size
 
-  short_size = min(factor.size, size)
-  wrapped.set(edit scratch[size..size + short_size], factor)
-  wrapped.multiply(
-    edit scratch[..size],
-    scratch[size..2 * size][..short_size],
-    divisor,
-    edit scratch[2 * size..],
-    edit multiplier,
-  )
+  if factor.size > size {
+    wrapped.set(edit scratch[..size], factor)
 
+    // allow(deep-input): the factor is now short enough, so this happens once.
+    return subtract_wrapped(
+      edit rest,
+      size,
+      scratch[..size],
+      divisor,
+      edit scratch[size..],
+      edit multiplier,
+    )
+  }
+
+  wrapped.multiply(edit scratch[..size], factor, divisor, edit scratch[size..], edit multiplier)
   wrapped.add(edit rest[..size], rest[size..])
   wrapped.subtract(edit rest[..size], scratch[..size])
   rest[size..].fill(0)

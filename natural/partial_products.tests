@@ -39,7 +39,7 @@ test "subtracting a multiple leaves the remainder, even if that's zero" (seed: I
     samples.any_limbs(edit rng, size),
   ] {
     var rest = schoolbook.multiply_add(factor, divisor, remainder)
-    var scratch = samples.largest(scratch_for_subtracting(size))
+    var scratch = samples.largest(scratch_for_subtracting(factor_size, size))
     rest.grow_to(factor_size + size + 1, 0)
     subtract_multiple(edit rest, factor, divisor, edit scratch, edit workspace)
     expect limbs.trimmed(rest) == limbs.trimmed(remainder)

@@ -19,54 +19,51 @@ type DigitCount = Size where it >= leaf_digits
 // 30% off every multiplier and divisor.
 pub type Power {
   pub readonly digit_count: DigitCount,
-  odd_part: List<Limb>,
+  pub readonly odd_part: List<Limb>,
   pub readonly reciprocal: List<Limb> = [],  // Of the odd part. It's empty until printing needs it.
 }
 
 fn Power.zero_limbs(self) -> Size { @digit_count / limb_bits }
 
-pub fn Power.limb_count(self) -> Int { @zero_limbs() + @odd_part.size }
+fn Power.limb_count(self) -> Int { @zero_limbs() + @odd_part.size }
 
-// Sets `out` to factor * power.
-pub fn Power.multiply(self, edit out: [Limb], factor: [Limb], edit multiplier: any Multiplier) {
-  used = limbs.trimmed(factor)
-  (start, end) = (@zero_limbs(), @limb_count() + used.size)
-  out[..start].fill(0)
-  multiplier.multiply(edit out[start..end], used, @odd_part)
-  out[end..].fill(0)
+// How many limbs the low half of a cut gets. That's always at least one more than it needs.
+pub fn Power.room(self) -> Size { digits.room_for(@digit_count) }
+
+// `number` starts with a low half. This sets it to high * power + low, given high * odd_part.
+pub fn Power.join(self, edit number: [Limb], product: [Limb]) {
+  number[@room()..].fill(0)
+  limbs.assert_fits(limbs.add(edit number[@zero_limbs()..], limbs.trimmed(product)))
 }
 
-// How many limbs of scratch space `divide` needs.
-pub fn Power.scratch_size(self) -> Int { division.scratch_size(@odd_part.size, @reciprocal.size) }
-
-// How many limbs `divide` needs for this number's quotient.
-pub fn Power.quotient_size(self, number: [Limb]) -> Size {
-  max(0, limbs.used_size(number) + 1 - @limb_count()) + 1
+// How many limbs of scratch space `split` needs for a number of up to this size.
+pub fn Power.scratch_size(self, size: Size) -> Int {
+  size - @limb_count() + division.scratch_size(@odd_part.size, @reciprocal.size)
 }
 
-// Sets `quotient` to number / power, and leaves the remainder in `number`. Division needs a zero on
-// top of the number, and leaves one on top of both results.
-pub fn Power.divide(
+// Undoes `join`: leaves number % power in the low half, and number / power in the high half.
+// Division needs a zero on top of the number, and each half gets one too.
+pub fn Power.split(
   self,
-  edit quotient: [Limb],
   edit number: [Limb],
   edit scratch: [Limb],
   edit multiplier: any Multiplier,
 ) {
-  require number.last() == 0, quotient.size > 0
+  require number.last() == 0
 
-  size = quotient.size - 1
-  quotient[size] = 0
-  if size == 0 { return }
-  edit rest = number[@zero_limbs()..@limb_count() + size]
+  size = limbs.used_size(number) + 1 - @limb_count()
+  if size <= 0 { return }
   division.divide(
-    edit quotient[..size],
-    edit rest,
+    edit scratch[..size],
+    edit number[@zero_limbs()..@limb_count() + size],
     @odd_part,
     @reciprocal,
-    edit scratch,
+    edit scratch[size..],
     edit multiplier,
   )
+
+  quotient = limbs.trimmed(scratch[..size])
+  number[@room()..@room() + quotient.size].copy_from(quotient)
 }
 
 // A cut takes at most two thirds of the digits, unless it's the smallest that there is.

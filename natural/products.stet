@@ -29,10 +29,10 @@ pub fn Workspace.make_room(edit self, a_size: Size, b_size: Size) {
   (long, short) = (max(a_size, b_size), min(a_size, b_size))
   if short < min_quarters_size { return @scratch.grow_to(short, 0) }
 
-  // A lopsided product is cut into pieces. Karatsuba's method keeps about n limbs, then n / 2, and
-  // so on, which stays well under 3 * n.
+  // A lopsided product is cut into pieces, and keeps fewer than n limbs. `karatsuba` keeps about n,
+  // then n / 2, and so on, which stays well under 3 * n.
   size = min(long, 2 * short)
-  @scratch.grow_to(3 * size, 0)
+  @scratch.grow_to(if size <= max_quarters_size { size } else { 3 * size }, 0)
   @space.make_room(min(size, max_quarters_size))
 }
 

@@ -55,18 +55,20 @@ fn multiply(edit out: [Limb], a: [Limb], b: [Limb], team: Team) {
 
   half = long.size.ceil_div(2)
   if short.size <= half {
-    (_, high) = parallel.both_complete(
+    var high = limbs.zeros(out.size - half)
+    _ = parallel.both_complete(
       () => multiply(edit out[..half + short.size], long[..half], short, team.share(1, 2)),
-      () => product(long[half..], short, team.share(1, 2)),
+      () => multiply(edit high, long[half..], short, team.share(1, 2)),
     )
 
     out[half + short.size..].fill(0)
     return limbs.assert_fits(limbs.add(edit out[half..], high))
   }
 
-  // The same step as `products.karatsuba`.
+  // The same step as `products.karatsuba`. Each core has its own heap, which stays as large as it
+  // has ever been, so the lists are made here and not in the jobs.
   third = team.share(1, 3)
-  var cross = limbs.zeros(2 * half)
+  var cross = limbs.zeros(2 * half), a_distance = limbs.zeros(half), b_distance = limbs.zeros(half)
   (_, sign) = parallel.both_complete(
     () => parallel.parts(edit out, [0, 2 * half, out.size], (part, edit target) => {
       if part == 0 {
@@ -76,7 +78,6 @@ fn multiply(edit out: [Limb], a: [Limb], b: [Limb], team: Team) {
       }
     }),
     () => {
-      var a_distance = limbs.zeros(half), b_distance = limbs.zeros(half)
       a_sign = limbs.set_distance(edit a_distance, long[..half], long[half..])
       b_sign = limbs.set_distance(edit b_distance, short[..half], short[half..])
       multiply(edit cross, a_distance, b_distance, third)
