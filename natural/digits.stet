@@ -180,6 +180,11 @@ fn all_group_weights() -> [[Row<u64>; max_group_count]; limb_row_count] {
 pub simd fn read(edit out: [Limb], digits: [u8]) {
   require digits.size <= max_size, out.size == room_for(digits.size)
 
+  if out.size == 1 {
+    out[0] = digits.parse_digits(10) else panic("the caller has checked the digits")
+    return
+  }
+
   var text = [u8('0'); max_size], groups = [u64(0); max_group_count]
   text[max_size - digits.size..].copy_from(digits)
   for block in 0..digits.size.ceil_div(block_size) {

@@ -33,7 +33,7 @@ pub fn divide(edit quotient: [Limb], edit rest: [Limb], divisor: [Limb]) {
 
 // Finishes a division whose quotient was estimated from below. Subtracts the divisor from `rest`
 // until what's left is smaller, and returns how many times it did.
-pub fn finish(edit rest: [Limb], divisor: [Limb]) -> Shortfall {
+pub inline fn finish(edit rest: [Limb], divisor: [Limb]) -> Shortfall {
   var shortfall: Shortfall = 0
   while limbs.compare(rest, divisor) >= 0 {
     limbs.assert_fits(limbs.subtract(edit rest, divisor))

@@ -4,8 +4,8 @@ import ./columns
 import ./limbs { Limb, Sign }
 import ./quarters { Space }
 
-// Below this many limbs in the shorter factor, vectors aren't worth setting up.
-const min_vector_size = 6
+// With fewer pairs of limbs than this to multiply, vectors aren't worth setting up.
+const min_vector_work = 32
 
 // From this many limbs in the shorter factor, Karatsuba's method is quicker than schoolbook's.
 const min_quarters_size = 28
@@ -71,14 +71,17 @@ fn multiply(edit out: [Limb], a: [Limb], b: [Limb], edit scratch: [Limb], edit s
 }
 
 fn is_schoolbook(long_size: Size, short_size: Size) -> Bool {
-  short_size < min_vector_size or (short_size < min_quarters_size and long_size <= columns.max_size)
+  short_size <= 1 or (short_size < min_quarters_size and long_size <= columns.max_size)
 }
 
 // Multiplies the schoolbook way, which needs no scratch space.
 fn multiply_directly(edit out: [Limb], long: [Limb], short: [Limb]) {
   require out.size == long.size + short.size
 
-  if short.size >= min_vector_size { return columns.multiply(edit out, long, short) }
+  if short.size > 1 and long.size * short.size >= min_vector_work {
+    return columns.multiply(edit out, long, short)
+  }
+
   out[..long.size].fill(0)
   for row, factor in short {
     out[row + long.size] = limbs.add_multiple(edit out[row..row + long.size], long, factor)

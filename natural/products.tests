@@ -35,18 +35,8 @@ test "products are right on both sides of each change of method" {
   long = each(min_quarters_size, 2 * min_quarters_size, columns.max_size, 2 * columns.max_size)
     + each(0, 1)
   (half, top) = (long.ceil_div(2), 3 * quarters.quarter_size(long))
-  short = each(
-    0,
-    min_vector_size - 1,
-    min_vector_size,
-    min_quarters_size - 1,
-    min_quarters_size,
-    half,
-    half + 1,
-    top,
-    top + 1,
-    long,
-  )
+  short =
+    each(0, 1, 2, min_quarters_size - 1, min_quarters_size, half, half + 1, top, top + 1, long)
   expect_schoolbook_product(samples.largest(long), samples.largest(short))
 }
 

@@ -9,7 +9,7 @@ import ./limbs { Limb }
 import ./products { Multiplier, Workspace }
 
 // With fewer limbs than this in the shorter factor, a product is too quick to share.
-const min_shared_size = 1000
+const min_shared_size = 600
 
 // A share of the cores, which is about how many jobs a piece of work should be split into. There
 // are more jobs than cores, so that they finish together.
