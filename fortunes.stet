@@ -78,8 +78,6 @@ fn Fortune.add_signed(take self, is_negative: Bool, amount: [Limb]) -> Fortune {
 }
 
 pub fn Fortune.mul(self, other: Fortune) -> Fortune {
-  claim terminates
-
   signed(@is_negative != other.is_negative, teams.product(@magnitude, other.magnitude))
 }
 
@@ -102,7 +100,6 @@ DivisionByZero is Shown {
 // sign of the dividend, unless it's zero.
 pub fn Fortune.div_rem(self, divisor: Fortune) -> Division fails DivisionByZero {
   claim fails == divisor.is_zero()
-  claim terminates
   tested claim if succeeds { result.quotient.mul(divisor).add(result.remainder) == self }
   tested claim if succeeds { result.remainder.abs().compare(divisor.abs()) < 0 }
 
@@ -158,8 +155,6 @@ pub fn Converter.new() -> Converter { Converter { cache: decimal.Cache() } }
 
 // Returns every digit, after a "-" if the fortune is negative.
 pub fn Converter.print(edit self, fortune: Fortune) -> Text {
-  claim terminates
-
   sign_size = Int(fortune.is_negative)
   var bytes = List<u8>.filled(sign_size + digits.max_count(fortune.magnitude), '-')
   @cache.write(edit bytes[sign_size..], fortune.magnitude)
@@ -172,7 +167,6 @@ pub fn Converter.print(edit self, fortune: Fortune) -> Text {
 // Accepts an optional "+" or "-", and then one or more of the digits 0 to 9.
 pub fn Converter.parse(edit self, text: Str) -> Fortune fails ParseError {
   claim succeeds == is_whole_number(text)
-  claim terminates
 
   signed(text.starts_with("-"), @cache.read(significant_digits(text)))
 }

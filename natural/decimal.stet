@@ -91,6 +91,7 @@ fn read_halves(
 ) {
   require out.size == room_for(text.size)
   claim never allocates
+  claim terminates
   decreases text.size
 
   powers = powers_for(all_powers, text.size)
@@ -109,6 +110,8 @@ fn read_halves(
 
 // Takes the same step as `read_halves`, with a job for each half.
 fn read_shared(edit out: [Limb], text: [u8], powers: [Power], team: Team) {
+  decreases (text.size, 1)
+
   if not is_shared(text.size, team) {
     var scratch = Scratch {}
     return scratch.read(edit out, text, powers)
@@ -116,6 +119,8 @@ fn read_shared(edit out: [Limb], text: [u8], powers: [Power], team: Team) {
 
   power = powers_for(powers, text.size).last() else panic("a long number has a power to cut at")
   room = power.room()
+
+  // allow(deep-input): each level has at most two thirds of the digits.
   product = read_both(edit out[room..], edit out[..room], text, power, powers, team)
   power.join(edit out, product)
 }
@@ -129,6 +134,9 @@ fn read_both(
   powers: [Power],
   team: Team,
 ) -> List<Limb> {
+  require power.digit_count < text.size
+  decreases (text.size, 0)
+
   cut = text.size - power.digit_count
   (product, _) = parallel.both_complete(
     () => {
@@ -152,6 +160,7 @@ fn write_halves(
   edit workspace: Workspace,
 ) {
   claim never allocates
+  claim terminates
   decreases out.size
 
   powers = powers_for(all_powers, out.size)
@@ -166,6 +175,8 @@ fn write_halves(
 
 // Takes the same step as `write_halves`, with a job for each half.
 fn write_shared(edit out: [u8], edit number: [Limb], powers: [Power], team: Team) {
+  decreases (out.size, 0)
+
   if not is_shared(out.size, team) {
     var scratch = Scratch {}
     return scratch.write(edit out, edit number, powers)
@@ -174,6 +185,8 @@ fn write_shared(edit out: [u8], edit number: [Limb], powers: [Power], team: Team
   power = powers_for(powers, out.size).last() else panic("a long number has a power to cut at")
   (cut, room) = (out.size - power.digit_count, power.room())
   split_shared(edit number, power, team)
+
+  // allow(deep-input): each level has at most two thirds of the digits.
   write_both(
     edit out[..cut],
     edit number[room..],
@@ -198,6 +211,8 @@ fn write_both(
   powers: [Power],
   team: Team,
 ) {
+  decreases (max(first.size, second.size), 1)
+
   size = first.size + second.size
   (first_team, second_team) = (team.share(first.size, size), team.share(second.size, size))
   _ = parallel.both_complete(

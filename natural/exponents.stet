@@ -3,7 +3,7 @@
 import ./limbs { Limb, limb_bits }
 import ./teams
 
-// Returns base^exponent, which may have zeros on top.
+// Returns base^exponent, with no zeros on top.
 pub fn power(base: [Limb], exponent: Int) -> List<Limb> {
   require exponent >= 0
 
@@ -20,6 +20,7 @@ pub fn power(base: [Limb], exponent: Int) -> List<Limb> {
   var shifted = limbs.zeros(zero_limbs + odd_power.size + 1)
   shifted[zero_limbs..zero_limbs + odd_power.size].copy_from(odd_power)
   _ = limbs.scale(edit shifted[zero_limbs..], 1 << bits, 0)
+  shifted.truncate(limbs.used_size(shifted))
   shifted
 }
 

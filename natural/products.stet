@@ -55,6 +55,7 @@ pub fn multiply_once(edit out: [Limb], a: [Limb], b: [Limb]) {
 fn multiply(edit out: [Limb], a: [Limb], b: [Limb], edit scratch: [Limb], edit space: Space) {
   require out.size == a.size + b.size
   claim never allocates
+  claim terminates
   decreases (out.size, 1)
 
   (long, short) = if a.size < b.size { (b, a) } else { (a, b) }

@@ -1,4 +1,4 @@
-// Runs numbers of a million digits through the package, and holds each conversion to a time limit.
+// Runs numbers of a million digits through the package, and holds each call to a time limit.
 // The expected hashes were worked out with Python's `decimal` module.
 
 import codec
@@ -34,7 +34,10 @@ fn check_text(edit converter: Converter, what: Str, fortune: Fortune, text: Str)
 fn check_arithmetic(edit converter: Converter) {
   a = Fortune(3).pow(2_095_903)  // This has exactly a million digits.
   b = Fortune(7).pow(500_000)
+  start = Clock.monotonic()
+  product = a.mul(b)
   Division { quotient, remainder } = a.div_rem(b)
+  check("the time to multiply and divide", Clock.monotonic() - start < time_limit)
 
   check_hash(
     edit converter,
@@ -45,7 +48,7 @@ fn check_arithmetic(edit converter: Converter) {
   check_hash(
     edit converter,
     "a * b",
-    a.mul(b),
+    product,
     "c165d3009906625236b22fc5fc71715d2a5f87673f20acf564b143cded14d99b",
   )
   check_hash(
