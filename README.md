@@ -1,7 +1,7 @@
 # fortunes
 
 Exact integers of any size for idle games, with fast decimal conversion in both directions. A
-million digits print or parse in about a tenth of a second.
+million digits print or parse in a few hundredths of a second.
 
 Add it to your program with `stet add PATH/TO/THIS/FOLDER idle/fortunes`, and then:
 
@@ -38,24 +38,37 @@ demo/main.stet is a small game that grows a hoard to a million digits. To play i
 | `converter.parse(text)` | Reads an optional `+` or `-` and then digits, or fails with a `ParseError`. |
 | `"{a}"`, `a.text()`, `Fortune.parse(text)` | The same, with nothing cached. JSON saves a Fortune this way, as a string. |
 
-A Converter keeps the powers of ten, reciprocals and scratch space that its longest number needed,
-until you drop it. Only memory limits a number's size, so check the size of a text or an exponent
-that comes from a stranger.
+A Converter keeps the powers of ten and reciprocals that its longest number needed, and a little
+scratch space, until you drop it. Only memory limits a number's size, so check the size of a text or
+an exponent that comes from a stranger.
+
+From about 10,000 digits, conversions, products, powers and divisions use any idle cores. The answers
+are the same on any number of them. `STET_CORES=1` keeps a program to one, which takes less memory.
 
 ## Speed
 
-Measured on one core of an AMD EPYC with AVX-512. With only AVX2, allow 30% more.
+Measured on an Intel Xeon with AVX-512, whose four virtual cores do about 2.4 times the work of one.
+With only AVX2, allow 50% more.
 
-| | 1,000,000 digits | 10,000,000 digits |
-|-|-:|-:|
-| Print: first call, later calls | 125 ms, 80 ms | 4.2 s, 3.0 s |
-| Parse: first call, later calls | 57 ms, 44 ms | 2.0 s, 1.6 s |
-| Multiply two | 47 ms | 1.8 s |
-| Divide their product by one of them | 120 ms | 4.6 s |
-| Peak memory for all of those | 14 MB | 104 MB |
+| | 1,000,000 digits | On one core | 10,000,000 digits |
+|-|-:|-:|-:|
+| Print: first call, later calls | 27 ms, 22 ms | 61 ms, 50 ms | 0.70 s, 0.59 s |
+| Parse: first call, later calls | 14 ms, 13 ms | 40 ms, 32 ms | 0.37 s, 0.35 s |
+| Multiply two | 13 ms | 31 ms | 0.42 s |
+| Divide their product by one of them | 37 ms | 79 ms | 1.1 s |
+| Peak memory for all of those | 17 MB | 12 MB | 123 MB |
 
 To measure your own machine, run `stet build bench/main.stet -o tmp/bench && tmp/bench 1000000`.
 A development build is ten or more times slower.
+
+bench/session.stet plays a long game. Each round adds, takes 15%, compares, prints and parses, and
+every tenth also raises to a power, multiplies and divides.
+
+| Rounds | Digits | Time | On one core |
+|-:|-|-:|-:|
+| 500,000 | 10 to 300 | 0.27 s | 0.28 s |
+| 2,000 | 1,000 to 30,000 | 0.34 s | 0.38 s |
+| 30 | 100,000 to 1,000,000 | 0.74 s | 1.8 s |
 
 ## How it works
 
@@ -63,14 +76,23 @@ fortunes.stet has the signs and the public calls. The rest is in natural/, on li
 
 | File | Its job |
 |-|-|
-| decimal.stet | Cuts a number in two at a cached power of ten, down to 224 digits |
-| digits.stet | Converts those short pieces |
-| products.stet | Karatsuba's method, above 96 limbs, and powers |
-| columns.stet | Smaller products, with vector instructions |
+| decimal.stet | Converts by halves, down to 448 digits |
+| powers_of_ten.stet | The cached powers and reciprocals, which split and join the halves |
+| digits.stet | Converts the short pieces, with tables |
+| teams.stet | Shares Karatsuba's first steps among the cores, from 600 limbs |
+| products.stet | Chooses how one core multiplies, and takes Karatsuba's steps above 2,048 limbs |
+| quarters.stet | From 28 limbs, takes two steps at once, which gives nine smaller products |
+| abreast.stet | Goes on with eight of those at once, one in each lane of a vector |
+| polynomials.stet | The last steps, in which nothing is carried |
+| columns.stet | Schoolbook products, with vector instructions |
+| exponents.stet | Powers |
 | division.stet | Divides by multiplying with a reciprocal |
 | reciprocals.stet | Newton's method |
+| partial_products.stet | The top or the bottom of a product, which is all that division needs |
+| wrapped.stet | Products whose top wraps around, from which a remainder is found |
 | long_division.stet | Small divisions |
 | limbs.stet | Sums, differences and other single passes |
+| rows.stet | Helpers for vectors |
 
 ## What's proved, and what's tested
 
@@ -79,9 +101,9 @@ fortunes.stet has the signs and the public calls. The rest is in natural/, on li
   `ParseError` for such a text. Which fortune it returns is only tested.
 - Division fails with `DivisionByZero` when the divisor is zero, and only then.
 - A fortune is never stored as a negative zero, or with a zero limb on top.
-- `Converter.print`, `Converter.parse`, `mul` and `div_rem` never loop forever.
-- The recursions that print, parse and multiply allocate nothing: they use only the scratch space
-  that's set aside before they start.
+- The recursions that print, parse and multiply on one core never loop forever, and allocate
+  nothing: they use only the scratch space that's set aside before they start. The first few steps
+  on a long number, which share it among the cores, do allocate, and that they end is only tested.
 
 **Only tested:** that the answers are right.
 - Products, reciprocals, divisions and conversions are compared with plain schoolbook arithmetic,
@@ -89,7 +111,10 @@ fortunes.stet has the signs and the public calls. The rest is in natural/, on li
   change, and runs of zeros and nines where the halves meet.
 - Printing and parsing give the same number back, whatever the converter did before.
 - Quotient times divisor plus remainder rebuilds the dividend, with a smaller remainder.
-- Million-digit results match Python's, and each converts either way within 3 seconds.
+- Million-digit results match Python's. Each converts either way within 3 seconds, and multiplying
+  and dividing take no longer.
+- A built program converts, multiplies and divides 1,000 pairs of up to 260,000 digits, on all cores
+  and on one, and checks the answers modulo a prime.
 
 **Checked at run time:** that indexes are in range, that a result fits the space set aside for it,
 and that an estimated quotient is close enough to correct. These aren't all proved, so a bug there

@@ -146,9 +146,9 @@ pub Fortune is Shown, FromText {
   }
 }
 
-// Converts fortunes to and from decimal text. It keeps the powers of ten, their reciprocals and the
-// scratch space that its longest number needed, so later calls are quicker. Drop it to get that
-// memory back.
+// Converts fortunes to and from decimal text. It keeps the powers of ten and their reciprocals that
+// its longest number needed, and some scratch space, so later calls are quicker. Drop it to get
+// that memory back.
 pub type Converter { cache: decimal.Cache }
 
 pub fn Converter.new() -> Converter { Converter { cache: decimal.Cache() } }

@@ -45,6 +45,7 @@ pub fn product(a: [Limb], b: [Limb], team: Team = Team()) -> List<Limb> {
   out
 }
 
+// allow(may-not-terminate): every level halves the longer factor.
 fn multiply(edit out: [Limb], a: [Limb], b: [Limb], team: Team) {
   require out.size == a.size + b.size
 
@@ -57,7 +58,6 @@ fn multiply(edit out: [Limb], a: [Limb], b: [Limb], team: Team) {
   if short.size <= half {
     var high = limbs.zeros(out.size - half)
     _ = parallel.both_complete(
-      // allow(may-not-terminate): every level halves the longer factor.
       () => multiply(edit out[..half + short.size], long[..half], short, team.share(1, 2)),
       () => multiply(edit high, long[half..], short, team.share(1, 2)),
     )
