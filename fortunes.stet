@@ -8,6 +8,7 @@ import ./natural/division
 import ./natural/limbs { Limb, limb_bits, max_limb }
 import ./natural/exponents
 import ./natural/teams
+import ./natural/values
 
 // A whole number of any size, which may be negative. `Fortune(5)` makes one from an Int.
 pub type Fortune { is_negative: Bool, magnitude: List<Limb> }
@@ -16,59 +17,146 @@ pub type Fortune { is_negative: Bool, magnitude: List<Limb> }
 
 Fortune is Equal
 
+// The whole number that a fortune stands for. The claims below are about this.
+pub spec fn Fortune.worth(self) -> Int { with_sign(@is_negative, values.value(@magnitude)) }
+
+spec fn with_sign(is_negative: Bool, size: Int) -> Int {
+  if is_negative { -size } else { size }
+}
+
+// A fortune's fields show its sign.
+proof fn sign_shows(fortune: Fortune) {
+  claim values.value(fortune.magnitude) >= 0
+  claim fortune.magnitude.is_empty() == (values.value(fortune.magnitude) == 0)
+
+  values.few_limbs(fortune.magnitude)
+  if fortune.magnitude.size > 0 {
+    values.at_least_limb(fortune.magnitude, fortune.magnitude.size - 1)
+  }
+}
+
+// Fortunes are `==` just when they're worth the same.
+pub proof fn equal_worth_is_equal(a: Fortune, b: Fortune) {
+  claim (a == b) == (a.worth() == b.worth())
+
+  sign_shows(a)
+  sign_shows(b)
+  if a.worth() == b.worth() { values.one_form(a.magnitude, b.magnitude) }
+}
+
 fn signed(is_negative: Bool, take magnitude: List<Limb>) -> Fortune {
+  claim result.worth() == with_sign(is_negative, values.value(old magnitude))
+  claim never panics
+
   magnitude.truncate(limbs.used_size(magnitude))
   Fortune { is_negative: is_negative and not magnitude.is_empty(), magnitude }
 }
 
 pub fn Fortune.new(value: Int) -> Fortune {
+  claim result.worth() == value
+
   size = i128(value).abs()
-  signed(value < 0, [Int(size & max_limb), Int(size >> limb_bits)])
+  magnitude: List<Limb> = [Int(size & max_limb), Int(size >> limb_bits)]
+  proof values.few_limbs(magnitude)
+  signed(value < 0, magnitude)
 }
 
 // Returns none if the fortune doesn't fit in an Int.
 pub fn Fortune.to_int(self) -> Int? {
+  claim if Int.min_value() <= @worth() <= Int.max_value() {
+    result is some(n) and n == @worth()
+  } else {
+    result is none
+  }
+
+  claim never panics
+
+  proof {
+    values.few_limbs(@magnitude)
+    if @magnitude.size > 2 {
+      values.at_least_limb(@magnitude, @magnitude.size - 1)
+      values.weights_grow(2, @magnitude.size - 1)
+    }
+  }
+
   if @magnitude.size > 2 { return none }
   var size: i128 = 0
   for limb in reverse @magnitude { size = (size << limb_bits) + limb }
   Int.of(size * @sign())
 }
 
-pub fn Fortune.is_zero(self) -> Bool { @magnitude.is_empty() }
+pub fn Fortune.is_zero(self) -> Bool {
+  claim result == (@worth() == 0) by { sign_shows(self) }
+
+  @magnitude.is_empty()
+}
 
 // Returns -1, 0 or 1.
 pub fn Fortune.sign(self) -> Int {
+  claim result == @worth().sign() by { sign_shows(self) }
+
   if @is_negative { -1 } else if @is_zero() { 0 } else { 1 }
 }
 
 // Returns -1, 0 or 1 as this fortune is less than, equal to or greater than the other.
 pub fn Fortune.compare(self, other: Fortune) -> Int {
+  claim result == (@worth() - other.worth()).sign()
+  claim never panics
+
   if @sign() != other.sign() { return (@sign() - other.sign()).sign() }
   @sign() * limbs.compare(@magnitude, other.magnitude)
 }
 
-pub fn Fortune.neg(take self) -> Fortune { signed(not @is_negative, take @magnitude) }
+pub fn Fortune.neg(take self) -> Fortune {
+  claim result.worth() == -(old self).worth()
 
-pub fn Fortune.abs(take self) -> Fortune { signed(false, take @magnitude) }
+  signed(not @is_negative, take @magnitude)
+}
+
+pub fn Fortune.abs(take self) -> Fortune {
+  claim result.worth() == (old self).worth().abs() by { sign_shows(old self) }
+
+  signed(false, take @magnitude)
+}
 
 // `total = total.add(income)` works in place, so its cost usually depends only on the income's
 // size.
 pub fn Fortune.add(take self, other: Fortune) -> Fortune {
+  claim result.worth() == (old self).worth() + other.worth()
+  claim never panics
+
   @add_signed(other.is_negative, other.magnitude)
 }
 
 // Like `add`, this works in place if the caller has no more use for the old value.
 pub fn Fortune.sub(take self, other: Fortune) -> Fortune {
+  claim result.worth() == (old self).worth() - other.worth()
+  claim never panics
+
   @add_signed(not other.is_negative, other.magnitude)
 }
 
 fn Fortune.add_signed(take self, is_negative: Bool, amount: [Limb]) -> Fortune {
+  claim result.worth() == (old self).worth() + with_sign(is_negative, values.value(amount))
+  claim never panics
+
   was_negative = @is_negative
   var magnitude = take @magnitude
   magnitude.grow_to(amount.size, 0)
+  proof {
+    values.zeros_on_top(magnitude, (old self).magnitude.size)
+    values.in_range(magnitude)
+    values.in_range(amount)
+    values.weights_grow(amount.size, magnitude.size)
+  }
+
   if is_negative == was_negative {
     carry = limbs.add(edit magnitude, amount)
-    if carry != 0 { magnitude.push(carry) }
+    if carry != 0 {
+      magnitude.push(carry)
+      proof values.next_limb(magnitude, magnitude.size - 1)
+    }
+
     return signed(is_negative, magnitude)
   }
 

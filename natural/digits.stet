@@ -212,7 +212,7 @@ pub simd fn read(edit out: [Limb], digits: [u8]) {
     before = next
   }
 
-  limbs.assert_fits(limbs.set_sums(edit out, (i, _) => sums[i]))
+  limbs.assert_fits(limbs.set_sums(edit out, proof_only(sums[..out.size]), (i, _) => sums[i]))
 }
 
 // Undoes `spelling`. Each step joins neighboring fields.

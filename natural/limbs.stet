@@ -4,6 +4,7 @@
 // otherwise. Comments in this folder write B for the base, 2^56.
 
 import ./rows { Row, lanes, row }
+import ./values { base, combined, row_base, row_value, value, weight }
 
 // 56 bits leave room in a word to add several limbs before carrying. They also split into two
 // halves whose products vector instructions can add up without overflow.
@@ -21,11 +22,21 @@ pub inline fn halves(limb: Limb) -> (u64, u64) { (u64(limb) & half_mask, u64(lim
 // What passes from one limb to the next. A borrow is a negative carry.
 pub type Carry = Int where -256 <= it <= 256
 
-pub fn zeros(size: Size) -> List<Limb> { List<Limb>.filled(size, 0) }
+pub fn zeros(size: Size) -> List<Limb> {
+  claim result.size == size, every limb in result { limb == 0 }
+  claim value(result) == 0 by { values.zeros_are_nothing(result) }
+
+  List<Limb>.filled(size, 0)
+}
 
 // A copy of the number, with zeros on top up to this size.
 pub fn padded(number: [Limb], size: Size) -> List<Limb> {
   require number.size <= size
+  claim result.size == size, every i in number.size..size { result[i] == 0 }
+  claim value(result) == value(number) by {
+    values.zeros_on_top(result, number.size)
+    prove result[..number.size] == number
+  }
 
   List<Limb>.filled_by(size, i => if i < number.size { number[i] } else { 0 })
 }
@@ -34,6 +45,12 @@ pub fn padded(number: [Limb], size: Size) -> List<Limb> {
 pub fn used_size(number: [Limb]) -> Size {
   claim result <= number.size
   claim result == 0 or number[result - 1] != 0
+  claim every i in result..number.size { number[i] == 0 }
+  claim value(number[..result]) == value(number) by { values.zeros_on_top(number, result) }
+  claim value(number) < weight(result) by { values.in_range(number[..result]) }
+  claim result == 0 or weight(result - 1) <= value(number) by {
+    if result > 0 { values.at_least_limb(number, result - 1) }
+  }
 
   var size: Size = number.size
   while size > 0 and number[size - 1] == 0 { size -= 1 }
@@ -54,10 +71,26 @@ pub fn is_full(number: [Limb]) -> Bool { number.size > 0 and number[number.size 
 
 // Returns -1, 0 or 1 as a is less than, equal to or greater than b.
 pub fn compare(a: [Limb], b: [Limb]) -> Int {
+  claim result == (value(a) - value(b)).sign()
+
   size = used_size(a)
   other_size = used_size(b)
+  proof {
+    if size < other_size { values.weights_grow(size, other_size - 1) }
+    if other_size < size { values.weights_grow(other_size, size - 1) }
+  }
+
   if size != other_size { return (size - other_size).sign() }
   for i in reverse 0..size {
+    invariant value(a) - value(b) == value(a[..i]) - value(b[..i])
+
+    proof {
+      values.next_limb(a, i)
+      values.next_limb(b, i)
+      values.in_range(a[..i])
+      values.in_range(b[..i])
+    }
+
     if a[i] != b[i] { return (a[i] - b[i]).sign() }
   }
 
@@ -66,21 +99,40 @@ pub fn compare(a: [Limb], b: [Limb]) -> Int {
 
 // Adds a carry to the number, and returns the carry out of its top.
 pub fn add_carry(edit number: [Limb], first_carry: Carry) -> Carry {
+  claim value(number) + result * weight(number.size) == value(old number) + first_carry
+
   var carry: Carry = first_carry
-  for edit limb in number {
+  for i in 0..number.size {
+    invariant value(number) + carry * weight(i) == value(old number) + first_carry
+
     if carry == 0 { break }
-    (carry, limb) = carried(limb + carry)
+    spec before = number
+    (carry, number[i]) = carried(number[i] + carry)
+    proof values.changed_limb(before, number, i)
   }
 
   carry
 }
 
 // Replaces each limb with `sum_at(index, limb)`, and carries what doesn't fit. Returns the carry
-// out of the top. Call it from a `simd fn`.
-pub inline fn set_sums(edit number: [Limb], sum_at: fn(Int, Limb) -> Int) -> Carry {
+// out of the top. Call it from a `simd fn`. `totals` lists those sums, for the proof.
+pub inline fn set_sums(
+  edit number: [Limb],
+  totals: ProofOnly<[Int]>,
+  sum_at: fn(Int, Limb) -> Int,
+) -> Carry {
+  proved require totals.size == number.size
+  proved require every i in 0..number.size { sum_at(i, number[i]) == totals[i] }
+  claim value(number) + result * weight(number.size) == value(totals)
+
   rows_end = number.size.round_down(lanes)
   var carries: Row<Carry> = [0; lanes]
   for at in 0..rows_end by lanes {
+    invariant at <= rows_end, number[at..] == (old number)[at..]
+    invariant value(number[..at]) + carries[lanes - 1] * weight(at) == value(totals[..at])
+
+    spec before = number
+    spec carry_in = carries[lanes - 1]
     sums = row(lane => sum_at(at + lane, number[at + lane]))
     found = carry_along(
       edit carries,
@@ -89,10 +141,26 @@ pub inline fn set_sums(edit number: [Limb], sum_at: fn(Int, Limb) -> Int) -> Car
     )
 
     for lane in 0..lanes { number[at + lane] = found[lane] }
+    proof {
+      prove number[..at] == before[..at]
+      values.next_row(number, at, found)
+      values.next_row(totals, at, sums)
+      prove row_value(found) + carries[lanes - 1] * row_base() == row_value(sums) + carry_in
+    }
   }
 
   var carry: Carry = carries[lanes - 1]
-  for i in rows_end..number.size { (carry, number[i]) = carried(sum_at(i, number[i]) + carry) }
+  for i in rows_end..number.size {
+    invariant number[i..] == (old number)[i..]
+    invariant value(number[..i]) + carry * weight(i) == value(totals[..i])
+
+    (carry, number[i]) = carried(sum_at(i, number[i]) + carry)
+    proof {
+      values.next_limb(number, i)
+      values.next_limb(totals, i)
+    }
+  }
+
   carry
 }
 
@@ -103,6 +171,11 @@ pub inline fn carry_along(
   carries_out: Row<Carry>,
   limbs: Row<Limb>,
 ) -> Row<Limb> {
+  proved require every carry in carries_out { -256 < carry < 256 }
+  claim row_value(result) + carries[lanes - 1] * row_base()
+    == row_value(limbs) + base * row_value(carries_out) + (old carries)[lanes - 1]
+  claim never panics
+
   carries_in = rows.moved_up(carries, carries_out)
   totals = row(lane => limbs[lane] + carries_in[lane])
   carries = carries_out
@@ -124,62 +197,173 @@ inline fn carried(sum: Int) -> (Carry, Limb) { (sum >> limb_bits, sum & max_limb
 // Adds `amount` to `number`, and returns the carry out of its top.
 pub simd fn add(edit number: [Limb], amount: [Limb]) -> Carry {
   require amount.size <= number.size
+  claim value(number) + result * weight(number.size) == value(old number) + value(amount)
+  claim 0 <= result <= 1
+  claim never panics
 
-  carry = set_sums(edit number[..amount.size], (i, limb) => limb + amount[i])
-  add_carry(edit number[amount.size..], carry)
+  carry = set_sums(
+    edit number[..amount.size],
+    proof_only(combined(1, number[..amount.size], 1, amount)),
+    (i, limb) => limb + amount[i],
+  )
+
+  carry_out = add_carry(edit number[amount.size..], carry)
+  proof carried_on(old number, number, amount, carry_out)
+  carry_out
 }
 
 // Subtracts `amount` from `number`, and returns the carry out of its top, which is -1 if the
 // result wrapped around.
 pub simd fn subtract(edit number: [Limb], amount: [Limb]) -> Carry {
   require amount.size <= number.size
+  claim value(number) + result * weight(number.size) == value(old number) - value(amount)
+  claim result == if value(old number) < value(amount) { -1 } else { 0 }
+  claim never panics
 
-  carry = set_sums(edit number[..amount.size], (i, limb) => limb - amount[i])
-  add_carry(edit number[amount.size..], carry)
+  carry = set_sums(
+    edit number[..amount.size],
+    proof_only(combined(1, number[..amount.size], -1, amount)),
+    (i, limb) => limb - amount[i],
+  )
+
+  carry_out = add_carry(edit number[amount.size..], carry)
+  proof carried_on(old number, number, amount, carry_out)
+  carry_out
+}
+
+// What `add` and `subtract` both need to know, to join the part that the amount reaches to the
+// rest.
+proof fn carried_on(before: [Limb], after: [Limb], amount: [Limb], carry: Int) {
+  require amount.size <= before.size, after.size == before.size
+
+  spec (low, size) = (amount.size, before.size)
+  spec total = value(after) + carry * weight(size)
+  claim value(before) == value(before[..low]) + weight(low) * value(before[low..])
+  claim value(after) == value(after[..low]) + weight(low) * value(after[low..])
+  claim weight(size) == weight(low) * weight(size - low)
+  claim 0 <= value(before) < weight(size), 0 <= value(amount) < weight(size)
+  claim (carry < 0) == (total < 0), (carry > 0) == (total >= weight(size))
+  claim (carry < -1) == (total < -weight(size)), (carry > 1) == (total >= 2 * weight(size))
+
+  values.cut_at(before, low)
+  values.cut_at(after, low)
+  values.weights_multiply(low, size - low)
+  values.in_range(before)
+  values.in_range(amount)
+  values.weights_grow(low, size)
+  values.carry_shows_range(after, carry)
 }
 
 // Replaces the number with its negative, modulo B^size.
-pub simd fn negate(edit number: [Limb]) { _ = set_sums(edit number, (_, limb) => -limb) }
+pub simd fn negate(edit number: [Limb]) {
+  claim value(number)
+    == if value(old number) == 0 { 0 } else { weight(number.size) - value(old number) }
+  claim never panics
+
+  _carry = set_sums(edit number, proof_only(combined(-1, number, 0, number)), (_, limb) => -limb)
+  proof {
+    values.in_range(old number)
+    values.carry_shows_range(number, _carry)
+  }
+}
 
 pub type Sign = Int where -1 <= it <= 1
 
 // Sets `out` to |a - b|, and returns the sign of a - b, or 1 if they're equal.
 pub simd fn set_distance(edit out: [Limb], a: [Limb], b: [Limb]) -> Sign {
   require out.size == a.size, b.size <= a.size
+  claim result == if value(a) < value(b) { -1 } else { 1 }
+  claim value(out) == result * (value(a) - value(b))
+  claim never panics
 
   // If b is the larger, the rest of a's limbs are zeros and nothing is borrowed from them.
   sign: Sign = if compare(a, b) < 0 { -1 } else { 1 }
   (larger, smaller) = if sign < 0 { (b, a[..b.size]) } else { (a[..b.size], b) }
-  carry = set_sums(edit out[..b.size], (i, _) => larger[i] - smaller[i])
+  carry = set_sums(
+    edit out[..b.size],
+    proof_only(combined(1, larger, -1, smaller)),
+    (i, _) => larger[i] - smaller[i],
+  )
+
   out[b.size..].copy_from(a[b.size..])
-  assert_fits(add_carry(edit out[b.size..], carry))
+  prove out[b.size..] == a[b.size..]
+  carry_out = add_carry(edit out[b.size..], carry)
+  proof {
+    carried_on(a, out, b, carry_out)
+    values.in_range(b)
+    if sign < 0 {
+      values.fits_in(a, b.size)
+      values.zeros_are_nothing(a[b.size..])
+    }
+
+    prove value(out) + carry_out * weight(a.size) == sign * (value(a) - value(b))
+  }
+
+  assert_fits(carry_out)
   sign
 }
 
 // Replaces the number with `number * factor + addend`, and returns the limb that overflows.
 pub fn scale(edit number: [Limb], factor: Limb, addend: Limb) -> Limb {
+  claim value(number) + result * weight(number.size) == value(old number) * factor + addend
+
   var carry: Limb = addend
-  for edit limb in number { (carry, limb) = multiply_add(limb, factor, carry) }
+  for i in 0..number.size {
+    invariant value(number[..i]) + carry * weight(i) == value((old number)[..i]) * factor + addend
+    invariant number[i..] == (old number)[i..]
+
+    (carry, number[i]) = multiply_add(number[i], factor, carry)
+    proof {
+      values.next_limb(number, i)
+      values.next_limb(old number, i)
+    }
+  }
+
   carry
 }
 
 // Returns number * factor, which may have a zero on top.
 pub fn multiple(number: [Limb], factor: Limb) -> List<Limb> {
+  claim result.size == number.size + 1, value(result) == value(number) * factor
+  claim never panics
+
   var carry: Limb = 0
-  List<Limb>.filled_by(number.size + 1, i => {
+  spec var found = number[..0]
+  product = List<Limb>.filled_by(number.size + 1, i => {
+    invariant found.size == i, i <= number.size or carry == 0
+    invariant value(found) + carry * weight(i) == value(number[..min(i, number.size)]) * factor
+
     (high, low) = if i < number.size { multiply_add(number[i], factor, carry) } else { (0, carry) }
     carry = high
+    spec found = found + [low]
+    proof {
+      values.next_limb(found, i)
+      if i < number.size { values.next_limb(number, i) }
+    }
+
     low
   })
+
+  prove product == found
+  product
 }
 
 // Adds `amount * factor` to `number`, and returns the limb that overflows.
 pub fn add_multiple(edit number: [Limb], amount: [Limb], factor: Limb) -> Limb {
   require amount.size == number.size
+  claim value(number) + result * weight(number.size) == value(old number) + value(amount) * factor
+  claim never panics
 
   var carry: Limb = 0
   for i in 0..amount.size {
+    invariant value(number) + carry * weight(i) == value(old number) + value(amount[..i]) * factor
+
+    spec before = number
     (carry, number[i]) = multiply_add(amount[i], factor, number[i] + carry)
+    proof {
+      values.changed_limb(before, number, i)
+      values.next_limb(amount, i)
+    }
   }
 
   carry
@@ -188,12 +372,21 @@ pub fn add_multiple(edit number: [Limb], amount: [Limb], factor: Limb) -> Limb {
 // Subtracts `amount * factor` from `number`, and returns the limb that it has to borrow.
 pub fn subtract_multiple(edit number: [Limb], amount: [Limb], factor: Limb) -> Limb {
   require amount.size == number.size
+  claim value(number) - result * weight(number.size) == value(old number) - value(amount) * factor
+  claim never panics
 
   // Flipping a number's bits before and after a sum turns the sum into a difference.
   var borrow: Limb = 0
   for i in 0..amount.size {
+    invariant value(number) - borrow * weight(i) == value(old number) - value(amount[..i]) * factor
+
+    spec before = number
     (high, low) = multiply_add(amount[i], factor, max_limb - number[i] + borrow)
     (borrow, number[i]) = (high, max_limb - low)
+    proof {
+      values.changed_limb(before, number, i)
+      values.next_limb(amount, i)
+    }
   }
 
   borrow
@@ -209,7 +402,7 @@ pub fn divide_by_limb(edit number: [Limb], limb_divisor: Limb) -> Limb {
   require limb_divisor > 0
 
   // These are the whole part and 64 bits of the fraction of B / divisor, and nearly 2^64 / divisor.
-  (divisor, base) = (u64(limb_divisor), u64(1 << limb_bits))
+  divisor = u64(limb_divisor)
   (whole, fraction) = (base / divisor, (base % divisor).div_wide(0, divisor).0)
   reciprocal = u64.max_value() / divisor
 
@@ -230,6 +423,8 @@ pub fn divide_by_limb(edit number: [Limb], limb_divisor: Limb) -> Limb {
 // Returns the high and the low limb of `a * b + addend`.
 inline fn multiply_add(a: Limb, b: Limb, addend: Int) -> (Limb, Limb) {
   require 0 <= addend <= 2 * max_limb
+  claim result.0 * base + result.1 == a * b + addend
+  claim never panics
 
   // The addend only meets the product's low limb, so a loop's carry doesn't wait for a multiply.
   high = Int((u64(a) << (64 - limb_bits)).mul_high(u64(b)))

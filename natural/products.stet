@@ -3,6 +3,7 @@
 import ./columns
 import ./limbs { Limb, Sign }
 import ./quarters { Space }
+import ./values { combined }
 
 // With fewer pairs of limbs than this to multiply, vectors aren't worth setting up.
 const min_vector_work = 32
@@ -162,12 +163,15 @@ pub simd fn add_middle_term(edit out: [Limb], half: Size, edit cross: [Limb], si
   require cross.size == 2 * half, 3 * half <= out.size <= 4 * half
 
   (low, high) = (out[..cross.size], out[cross.size..])
-  shared_carry = limbs.set_sums(edit cross[..high.size], (i, limb) => {
+  spec factor = if sign < 0 { -1 } else { 1 }
+  spec shared = combined(1, combined(1, low[..high.size], 1, high), factor, cross[..high.size])
+  shared_carry = limbs.set_sums(edit cross[..high.size], proof_only(shared), (i, limb) => {
     low[i] + high[i] + if sign < 0 { -limb } else { limb }
   })
 
   rest = low[high.size..]
-  var carry = limbs.set_sums(edit cross[high.size..], (i, limb) => {
+  spec unshared = combined(1, rest, factor, cross[high.size..])
+  var carry = limbs.set_sums(edit cross[high.size..], proof_only(unshared), (i, limb) => {
     rest[i] + if sign < 0 { -limb } else { limb }
   })
 

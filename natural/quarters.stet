@@ -122,5 +122,5 @@ inline fn add_row(edit sums: [Int], at: Size, amount_in: fn(Int) -> Int) {
 simd fn carry_sums(edit out: [Limb], sums: [Int]) {
   require sums.size == out.size
 
-  _ = limbs.set_sums(edit out, (i, _) => sums[i])
+  _ = limbs.set_sums(edit out, proof_only(sums), (i, _) => sums[i])
 }

@@ -4,6 +4,7 @@
 
 import ./limbs { Carry, Limb, limb_bits }
 import ./products { Multiplier }
+import ./values { combined }
 
 // Below this size, a whole product is as quick.
 const min_halved_size = 96
@@ -89,8 +90,12 @@ pub fn set(edit out: [Limb], number: [Limb]) {
 simd fn join(edit out: [Limb], x: [Limb], added: [Limb], taken: [Limb]) {
   require x.size > 0, out.size == 2 * x.size, added.size == x.size, taken.size == x.size
 
-  low_carry = limbs.set_sums(edit out[..x.size], (i, _) => x[i] + added[i] - taken[i])
-  var carry = limbs.set_sums(edit out[x.size..], (i, _) => x[i] - added[i] + taken[i])
+  spec y = combined(1, added, -1, taken)
+  spec (sum, difference) = (combined(1, x, 1, y), combined(1, x, -1, y))
+  low_carry =
+    limbs.set_sums(edit out[..x.size], proof_only(sum), (i, _) => x[i] + added[i] - taken[i])
+  var carry =
+    limbs.set_sums(edit out[x.size..], proof_only(difference), (i, _) => x[i] - added[i] + taken[i])
   carry += limbs.add_carry(edit out[x.size..], low_carry)
   carry_around(edit out, carry)
 

@@ -1,0 +1,206 @@
+// What a list of limbs is worth. Every claim about an answer is stated in these terms.
+//
+// Nothing here is compiled, and a proof's numbers have no limit.
+
+import ./rows { lanes }
+
+pub const base = 1 << 56
+
+// B^index, which is what a 1 in this limb is worth.
+pub spec fn weight(index: Int) -> Int {
+  opaque
+
+  claim result >= 1
+
+  if index <= 0 { 1 } else { base * weight(index - 1) }
+}
+
+// The number that these limbs stand for. They may also be sums that haven't been carried yet.
+pub spec fn value(limbs: [Int]) -> Int {
+  opaque
+
+  top = limbs.size - 1
+  if top < 0 { 0 } else { value(limbs[..top]) + limbs[top] * weight(top) }
+}
+
+pub spec fn are_limbs(limbs: [Int]) -> Bool {
+  every limb in limbs { 0 <= limb < base }
+}
+
+pub proof fn weights_multiply(m: Int, n: Int) {
+  require m >= 0, n >= 0
+  claim weight(m + n) == weight(m) * weight(n)
+}
+
+pub proof fn weights_grow(m: Int, n: Int) {
+  require m <= n
+  claim weight(m) <= weight(n)
+  claim if 0 <= m < n { base * weight(m) <= weight(n) }
+}
+
+// Takes in one more limb from the bottom up, as a loop does.
+pub proof fn next_limb(limbs: [Int], i: Int) {
+  require 0 <= i < limbs.size
+  claim value(limbs[..i + 1]) == value(limbs[..i]) + limbs[i] * weight(i)
+  claim weight(i + 1) == base * weight(i)
+}
+
+pub proof fn cut_at(limbs: [Int], at: Int) {
+  require 0 <= at <= limbs.size
+  claim value(limbs) == value(limbs[..at]) + weight(at) * value(limbs[at..])
+  decreases limbs.size
+
+  if at < limbs.size {
+    cut_at(limbs[..limbs.size - 1], at)
+    weights_multiply(at, limbs.size - 1 - at)
+    next_limb(limbs, limbs.size - 1)
+    next_limb(limbs[at..], limbs.size - 1 - at)
+  }
+}
+
+pub proof fn in_range(limbs: [Int]) {
+  require are_limbs(limbs)
+  claim 0 <= value(limbs) < weight(limbs.size)
+}
+
+pub proof fn zeros_are_nothing(limbs: [Int]) {
+  require every limb in limbs { limb == 0 }
+  claim value(limbs) == 0
+}
+
+pub proof fn changed_limb(before: [Int], after: [Int], i: Int) {
+  require 0 <= i < before.size, after == before.with_item_at(i, after[i])
+  claim value(after) == value(before) + (after[i] - before[i]) * weight(i)
+  claim weight(i + 1) == base * weight(i)
+}
+
+// The carry out of a sum or a difference shows on which side of the limbs' range it fell.
+pub proof fn carry_shows_range(limbs: [Int], carry: Int) {
+  require are_limbs(limbs)
+
+  spec total = value(limbs) + carry * weight(limbs.size)
+  claim (carry < 0) == (total < 0), (carry > 0) == (total >= weight(limbs.size))
+  claim (carry < -1) == (total < -weight(limbs.size))
+  claim (carry > 1) == (total >= 2 * weight(limbs.size))
+
+  in_range(limbs)
+}
+
+// Zeros on top add nothing.
+pub proof fn zeros_on_top(limbs: [Int], from: Int) {
+  require 0 <= from <= limbs.size, every i in from..limbs.size { limbs[i] == 0 }
+  claim value(limbs) == value(limbs[..from])
+
+  cut_at(limbs, from)
+  zeros_are_nothing(limbs[from..])
+}
+
+// A number is at least what any one of its limbs is worth.
+pub proof fn at_least_limb(limbs: [Int], i: Int) {
+  require are_limbs(limbs), 0 <= i < limbs.size
+  claim value(limbs) >= limbs[i] * weight(i)
+  claim if limbs[i] != 0 { value(limbs) >= weight(i) }
+
+  cut_at(limbs, i + 1)
+  next_limb(limbs, i)
+  in_range(limbs[..i])
+  in_range(limbs[i + 1..])
+}
+
+// A number that's less than B^size needs no more limbs than that.
+pub proof fn fits_in(limbs: [Int], size: Int) {
+  require are_limbs(limbs), 0 <= size <= limbs.size, value(limbs) < weight(size)
+  claim every i in size..limbs.size { limbs[i] == 0 }
+  claim value(limbs[..size]) == value(limbs)
+
+  prove every i in size..limbs.size { limbs[i] == 0 } by {
+    at_least_limb(limbs, i)
+    weights_grow(size, i)
+  }
+
+  zeros_on_top(limbs, size)
+}
+
+pub proof fn few_limbs(limbs: [Int]) {
+  claim if limbs.size == 0 { value(limbs) == 0 }
+  claim if limbs.size == 1 { value(limbs) == limbs[0] }
+  claim if limbs.size == 2 { value(limbs) == limbs[0] + base * limbs[1] }
+  claim weight(0) == 1, weight(1) == base, weight(2) == base * base
+}
+
+// Takes in one more limb from the top down.
+pub proof fn next_limb_down(limbs: [Int], i: Int) {
+  require 0 <= i < limbs.size
+  claim value(limbs[i..]) == limbs[i] + base * value(limbs[i + 1..])
+
+  cut_at(limbs[i..], 1)
+  few_limbs(limbs[i..i + 1])
+}
+
+// x * a + y * b, limb by limb and with nothing carried.
+pub spec fn combined(x: Int, a: [Int], y: Int, b: [Int]) -> [Int] {
+  opaque
+
+  require a.size == b.size
+  claim result.size == a.size, every i in 0..a.size { result[i] == x * a[i] + y * b[i] }
+  claim value(result) == x * value(a) + y * value(b)
+
+  top = a.size - 1
+  if top < 0 {
+    []
+  } else {
+    combined(x, a[..top], y, b[..top]) + [x * a[top] + y * b[top]]
+  }
+}
+
+// The value of one row of limbs. It's written out, so that a row's carries are plain algebra.
+pub spec fn row_value(row: [Int]) -> Int {
+  require row.size == lanes
+
+  upper = row[4] + base * (row[5] + base * (row[6] + base * row[7]))
+  row[0] + base * (row[1] + base * (row[2] + base * (row[3] + base * upper)))
+}
+
+pub spec fn row_base() -> Int { base * base * base * base * base * base * base * base }
+
+// Takes in one more row from the bottom up.
+pub proof fn next_row(limbs: [Int], at: Int, row: [Int]) {
+  require 0 <= at <= limbs.size - lanes, row.size == lanes
+  require every lane in 0..lanes { limbs[at + lane] == row[lane] }
+  claim value(limbs[..at + lanes]) == value(limbs[..at]) + weight(at) * row_value(row)
+  claim weight(at + lanes) == row_base() * weight(at)
+
+  next_limb(limbs, at)
+  next_limb(limbs, at + 1)
+  next_limb(limbs, at + 2)
+  next_limb(limbs, at + 3)
+  next_limb(limbs, at + 4)
+  next_limb(limbs, at + 5)
+  next_limb(limbs, at + 6)
+  next_limb(limbs, at + 7)
+}
+
+// With no zeros on top, a number can be written in just one way.
+pub proof fn one_form(a: [Int], b: [Int]) {
+  require are_limbs(a), are_limbs(b), value(a) == value(b)
+  require a.size == 0 or a[a.size - 1] != 0, b.size == 0 or b[b.size - 1] != 0
+  claim a == b
+
+  in_range(a)
+  in_range(b)
+  if a.size < b.size { fits_in(b, a.size) }
+  if b.size < a.size { fits_in(a, b.size) }
+  same_limbs(a, b)
+}
+
+pub proof fn same_limbs(a: [Int], b: [Int]) {
+  require are_limbs(a), are_limbs(b), a.size == b.size, value(a) == value(b)
+  claim a == b
+  decreases a.size
+
+  if a.size > 0 {
+    next_limb_down(a, 0)
+    next_limb_down(b, 0)
+    same_limbs(a[1..], b[1..])
+  }
+}
