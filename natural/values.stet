@@ -180,6 +180,21 @@ pub proof fn next_row(limbs: [Int], at: Int, row: [Int]) {
   next_limb(limbs, at + 7)
 }
 
+// If a row of limbs and its carries match a row of sums, so does everything up to that row.
+pub proof fn row_carried(found: [Int], row: [Int], sums: [Int], carry_in: Int, carry_out: Int) {
+  spec at = found.size
+
+  require row.size == lanes, sums.size == at + lanes
+  require value(found) + carry_in * weight(at) == value(sums[..at])
+  require row_value(row) + carry_out * row_base() == row_value(sums[at..]) + carry_in
+
+  claim value(found + row) + carry_out * weight(at + lanes) == value(sums)
+
+  prove (found + row)[..at] == found
+  next_row(found + row, at, row)
+  next_row(sums, at, sums[at..])
+}
+
 // With no zeros on top, a number can be written in just one way.
 pub proof fn one_form(a: [Int], b: [Int]) {
   require are_limbs(a), are_limbs(b), value(a) == value(b)
@@ -203,4 +218,47 @@ pub proof fn same_limbs(a: [Int], b: [Int]) {
     next_limb_down(b, 0)
     same_limbs(a[1..], b[1..])
   }
+}
+
+pub proof fn not_negative(sums: [Int]) {
+  require every sum in sums { sum >= 0 }
+  claim value(sums) >= 0
+}
+
+pub proof fn product_fits(a: [Int], b: [Int]) {
+  require are_limbs(a), are_limbs(b)
+  claim 0 <= value(a) * value(b) < weight(a.size + b.size)
+
+  in_range(a)
+  in_range(b)
+  weights_multiply(a.size, b.size)
+}
+
+// Whether x and y differ by a multiple of the modulus.
+pub spec fn congruent(x: Int, y: Int, modulus: Int) -> Bool {
+  opaque
+
+  modulus > 0 and x - y == (x - y) / modulus * modulus
+}
+
+pub proof fn differ_by(x: Int, y: Int, modulus: Int, times: Int) {
+  require modulus > 0, x - y == times * modulus
+  claim congruent(x, y, modulus)
+}
+
+// How many times the modulus x is above y.
+pub spec fn times_apart(x: Int, y: Int, modulus: Int) -> Int {
+  opaque
+
+  require congruent(x, y, modulus)
+  claim modulus > 0, x - y == result * modulus
+
+  (x - y) / modulus
+}
+
+pub proof fn close_and_congruent(x: Int, y: Int, modulus: Int) {
+  require congruent(x, y, modulus), -modulus < x - y < modulus
+  claim x == y
+
+  prove times_apart(x, y, modulus) == 0
 }
