@@ -59,7 +59,7 @@ pub proof fn column_in_range(a: [Int], b: [Int], k: Int, largest: Int) {
   }
 }
 
-// The list, moved up by `by` places and cut or padded to a size.
+// The list, moved up by some places and cut or padded to a size.
 spec fn moved(items: [Int], places: Int, size: Int) -> [Int] {
   opaque
 
@@ -113,5 +113,129 @@ pub proof fn lower_columns_are_small(a: [Int], b: [Int], first: Int) {
     values.next_limb(columns(a, b, 0, first), first - 1)
     prove columns(a, b, 0, first)[..first - 1] == columns(a, b, 0, first - 1)
     mul_monotonic(column(a, b, first - 1), b.size * ((base - 1) * (base - 1)), weight(first - 1))
+  }
+}
+
+// Whether each item is the sum of two others. The second list may be shorter.
+pub spec fn is_sum(sums: [Int], x: [Int], y: [Int]) -> Bool {
+  y.size <= x.size and sums.size == x.size and every i in 0..x.size { sums[i] == x[i] + at(y, i) }
+}
+
+proof fn sum_on_left(sums: [Int], x: [Int], y: [Int], b: [Int], k: Int) {
+  require is_sum(sums, x, y)
+  claim column(sums, b, k) == column(x, b, k) + column(y, b, k)
+  decreases b.size
+
+  if b.size > 0 {
+    sum_on_left(sums, x, y, b[..b.size - 1], k)
+    prove at(sums, k - (b.size - 1)) == at(x, k - (b.size - 1)) + at(y, k - (b.size - 1))
+  }
+}
+
+proof fn sum_on_right(a: [Int], sums: [Int], x: [Int], y: [Int], k: Int) {
+  require is_sum(sums, x, y)
+  claim column(a, sums, k) == column(a, x, k) + column(a, y, k)
+  decreases x.size
+
+  if x.size > 0 {
+    top = x.size - 1
+    sum_on_right(a, sums[..top], x[..top], y[..min(top, y.size)], k)
+    next_term(a, sums, top, k)
+    next_term(a, x, top, k)
+    if top < y.size { next_term(a, y, top, k) }
+  }
+}
+
+pub proof fn product_of_sums(
+  a: [Int],
+  a0: [Int],
+  a1: [Int],
+  b: [Int],
+  b0: [Int],
+  b1: [Int],
+  k: Int,
+) {
+  require is_sum(a, a0, a1), is_sum(b, b0, b1)
+  claim column(a, b, k)
+    == column(a0, b0, k) + column(a0, b1, k) + column(a1, b0, k) + column(a1, b1, k)
+
+  sum_on_right(a, b, b0, b1, k)
+  sum_on_left(a, a0, a1, b0, k)
+  sum_on_left(a, a0, a1, b1, k)
+}
+
+proof fn cut_left(a: [Int], b: [Int], cut: Int, k: Int) {
+  require 0 <= cut <= a.size
+  claim column(a, b, k) == column(a[..cut], b, k) + column(a[cut..], b, k - cut)
+  decreases b.size
+
+  if b.size > 0 {
+    top = b.size - 1
+    cut_left(a, b[..top], cut, k)
+    prove at(a, k - top) == at(a[..cut], k - top) + at(a[cut..], k - cut - top)
+  }
+}
+
+proof fn cut_right(a: [Int], b: [Int], cut: Int, k: Int) {
+  require 0 <= cut <= b.size
+  claim column(a, b, k) == column(a, b[..cut], k) + column(a, b[cut..], k - cut)
+  decreases b.size
+
+  if cut < b.size {
+    top = b.size - 1
+    cut_right(a, b[..top], cut, k)
+    next_term(a, b, top, k)
+    next_term(a, b[cut..], top - cut, k - cut)
+  }
+}
+
+// Karatsuba's method: three products of half the size give the whole one.
+pub proof fn karatsuba(a: [Int], b: [Int], a_sum: [Int], b_sum: [Int], k: Int) {
+  spec half = a_sum.size
+
+  require half <= a.size, half <= b.size
+
+  spec (a0, a1, b0, b1) = (a[..half], a[half..], b[..half], b[half..])
+
+  require is_sum(a_sum, a0, a1), is_sum(b_sum, b0, b1)
+
+  spec middle = column(a_sum, b_sum, k - half) - column(a0, b0, k - half) - column(a1, b1, k - half)
+  claim column(a, b, k) == column(a0, b0, k) + middle + column(a1, b1, k - 2 * half)
+
+  cut_right(a, b, half, k)
+  cut_left(a, b0, half, k)
+  cut_left(a, b1, half, k - half)
+  product_of_sums(a_sum, a0, a1, b_sum, b0, b1, k - half)
+}
+
+pub spec fn interleaves(all: [Int], evens: [Int], odds: [Int]) -> Bool {
+  all.size == 2 * evens.size
+    and odds.size == evens.size
+    and every i in 0..evens.size { evens[i] == all[2 * i] and odds[i] == all[2 * i + 1] }
+}
+
+// A product's columns, from the products of its factors' even and odd items.
+pub proof fn even_and_odd(a: [Int], a0: [Int], a1: [Int], b: [Int], b0: [Int], b1: [Int], k: Int) {
+  require interleaves(a, a0, a1), interleaves(b, b0, b1)
+  claim column(a, b, 2 * k) == column(a0, b0, k) + column(a1, b1, k - 1)
+  claim column(a, b, 2 * k + 1) == column(a0, b1, k) + column(a1, b0, k)
+  decreases b.size
+
+  if b0.size > 0 {
+    top = b0.size - 1
+    i = k - top
+    even_and_odd(a, a0, a1, b[..2 * top], b0[..top], b1[..top], k)
+    prove at(a, 2 * i) == at(a0, i),
+      at(a, 2 * i + 1) == at(a1, i),
+      at(a, 2 * i - 1) == at(a1, i - 1)
+    prove b0[top] == b[2 * top], b1[top] == b[2 * top + 1]
+    next_term(a, b, 2 * top, 2 * k)
+    next_term(a, b, 2 * top + 1, 2 * k)
+    next_term(a, b, 2 * top, 2 * k + 1)
+    next_term(a, b, 2 * top + 1, 2 * k + 1)
+    next_term(a0, b0, top, k)
+    next_term(a1, b1, top, k - 1)
+    next_term(a0, b1, top, k)
+    next_term(a1, b0, top, k)
   }
 }
