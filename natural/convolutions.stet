@@ -59,18 +59,51 @@ pub proof fn column_in_range(a: [Int], b: [Int], k: Int, largest: Int) {
   }
 }
 
-// The list, moved up by some places and cut or padded to a size.
-spec fn moved(items: [Int], places: Int, size: Int) -> [Int] {
+// This many items from `start` on, with zeros where the list has none.
+pub spec fn window(items: [Int], start: Int, size: Int) -> [Int] {
   opaque
 
-  require places >= 0, size >= 0
-  claim result.size == size, every i in 0..size { result[i] == at(items, i - places) }
+  require size >= 0
+  claim result.size == size, every i in 0..size { result[i] == at(items, start + i) }
 
   if size == 0 {
     []
   } else {
-    moved(items, places, size - 1) + [at(items, size - 1 - places)]
+    window(items, start, size - 1) + [at(items, start + size - 1)]
   }
+}
+
+pub proof fn window_cut(items: [Int], start: Int, low_size: Int, high_size: Int) {
+  require low_size >= 0, high_size >= 0
+
+  spec (low, high) = (window(items, start, low_size), window(items, start + low_size, high_size))
+  claim value(window(items, start, low_size + high_size))
+    == value(low) + weight(low_size) * value(high)
+  claim if high_size == 1 { value(high) == at(items, start + low_size) }
+
+  all = window(items, start, low_size + high_size)
+  values.cut_at(all, low_size)
+  values.few_limbs(high)
+  prove all[..low_size] == low, all[low_size..] == high
+}
+
+pub proof fn window_to_top(items: [Int], start: Int, size: Int) {
+  require start >= 0, size >= 0, start + size >= items.size
+
+  spec rest = items[min(start, items.size)..]
+  claim value(window(items, start, size)) == value(rest)
+
+  values.zeros_on_top(window(items, start, size), rest.size)
+  prove window(items, start, size)[..rest.size] == rest
+}
+
+pub proof fn window_moves_up(items: [Int], places: Int, size: Int) {
+  require places >= 0, size >= places + items.size
+  claim value(window(items, -places, size)) == weight(places) * value(items)
+
+  window_cut(items, -places, places, size - places)
+  values.zeros_are_nothing(window(items, -places, places))
+  window_to_top(items, 0, size - places)
 }
 
 // The columns add up to the product.
@@ -85,19 +118,30 @@ pub proof fn columns_make_product(a: [Int], b: [Int], count: Int) {
     values.few_limbs(b)
   } else {
     top = b.size - 1
-    row = moved(a, top, count)
+    row = window(a, -top, count)
     columns_make_product(a, b[..top], count)
     prove every k in 0..count { column(a, b, k) == column(a, b[..top], k) + row[k] * b[top] } by {
       next_term(a, b, top, k)
     }
 
     prove columns(a, b, 0, count) == combined(1, columns(a, b[..top], 0, count), b[top], row)
-    values.cut_at(row, top)
-    values.zeros_are_nothing(row[..top])
-    values.zeros_on_top(row[top..], a.size)
-    prove row[top..][..a.size] == a
+    window_moves_up(a, top, count)
     values.next_limb(b, top)
   }
+}
+
+// The top column is empty, so there's room to move them all up by one.
+pub proof fn moved_columns_make_product(a: [Int], b: [Int]) {
+  claim value(columns(a, b, -1, a.size + b.size)) == base * (value(a) * value(b))
+
+  size = a.size + b.size
+  all = columns(a, b, -1, size + 1)
+  outside_is_zero(a, b, -1)
+  outside_is_zero(a, b, size - 1)
+  columns_make_product(a, b, size)
+  values.next_limb_down(all, 0)
+  values.zeros_on_top(all, size)
+  prove all[1..] == columns(a, b, 0, size), all[..size] == columns(a, b, -1, size)
 }
 
 // What the columns below `first` would carry into it is less than b.size * B.
