@@ -11,9 +11,6 @@ const min_vector_work = 32
 // From this many limbs in the shorter factor, Karatsuba's method is quicker than schoolbook's.
 const min_quarters_size = 28
 
-// Above this many limbs, `quarters` would work outside the processor's cache.
-const max_quarters_size = 2048
-
 // A way to multiply: a Workspace on one core, or a `teams.Team` on several.
 pub trait Multiplier {
   // Sets `out` to a * b.
@@ -33,8 +30,8 @@ pub fn Workspace.make_room(edit self, a_size: Size, b_size: Size) {
   // A lopsided product is cut into pieces, and keeps fewer than n limbs. `karatsuba` keeps about n,
   // then n / 2, and so on, which stays well under 3 * n.
   size = min(long, 2 * short)
-  @scratch.grow_to(if size <= max_quarters_size { size } else { 3 * size }, 0)
-  @space.make_room(min(size, max_quarters_size))
+  @scratch.grow_to(if size <= quarters.max_size { size } else { 3 * size }, 0)
+  @space.make_room(min(size, quarters.max_size))
 }
 
 pub Workspace is Multiplier {
@@ -65,7 +62,7 @@ fn multiply(edit out: [Limb], a: [Limb], b: [Limb], edit scratch: [Limb], edit s
   } else if short.size <= long.size.ceil_div(2) {
     // allow(deep-input): every level at least halves the longer factor, or ends the recursion.
     multiply_in_pieces(edit out, long, short, edit scratch, edit space)
-  } else if long.size <= max_quarters_size {
+  } else if long.size <= quarters.max_size {
     multiply_by_quarters(edit out, long, short, edit scratch, edit space)
   } else {
     karatsuba(edit out, long, short, edit scratch, edit space)

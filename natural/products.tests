@@ -42,7 +42,7 @@ test "products are right on both sides of each change of method" {
 
 test "so are products on both sides of the largest that's cut into quarters" {
   var rng = random.new(1)
-  size = max_quarters_size + each(0, 1)
+  size = quarters.max_size + each(0, 1)
   expect_schoolbook_product(
     samples.any_limbs(edit rng, size),
     samples.any_limbs(edit rng, size * 2 / 3),

@@ -7,10 +7,17 @@
 //
 //     a0,  a1,  a0 + a1,  a2,  a2 + a3,  a0 + a2,  a1 + a3,  a0 + a1 + a2 + a3
 
-import ./abreast { Limbs }
+part proofs/quarters
+
+import ./abreast { Limbs, lane_value }
+import ./convolutions { window }
 import ./limbs { Carry, Limb, max_limb }
-import ./polynomials { Words }
+import ./polynomials { Words, wraps_to }
 import ./rows { Row, lanes, row }
+import ./values { base, combined, value, weight }
+
+// Above this many limbs, the work wouldn't stay in the processor's cache.
+pub const max_size = 2048
 
 // For each quarter, a mask of the lanes whose sums it's in.
 const in_lanes: [Limbs; 4] = [
@@ -24,17 +31,42 @@ const in_lanes: [Limbs; 4] = [
 // which has one more limb, takes an even number of rows.
 pub fn quarter_size(size: Size) -> Size { size.ceil_div(4) / 2 * 2 + 1 }
 
-// The scratch space for products whose factors have up to a given number of limbs.
-pub type Space { rows: List<Limbs> = [], words: List<Words> = [], sums: List<Int> = [] }
+pub type Room = Size where it <= max_size
 
-pub fn Space.new() -> Space { Space {} }
-
-pub fn Space.make_room(edit self, size: Size) {
-  row_count = quarter_size(size) + 1
-  @rows.grow_to(2 * row_count + padded(2 * row_count) + abreast.scratch_size(row_count), [0; lanes])
-  @words.grow_to(abreast.word_count(row_count), [0; lanes])
-  @sums.grow_to(6 * row_count + padded(2 * row_count), 0)
+// The scratch space for products whose factors have up to `room` limbs.
+pub type Space {
+  pub readonly room: Room = 0,
+  rows: List<Limbs> = [],
+  words: List<Words> = [],
+  sums: List<Int> = [],
 }
+  claim @room == 0 or (@rows.size >= row_count(@room) and @sums.size >= sum_count(@room))
+  claim @room == 0 or @words.size >= abreast.word_count(quarter_size(@room) + 1)
+
+pub fn Space.new() -> Space {
+  claim result.room == 0
+
+  Space {}
+}
+
+pub fn Space.make_room(edit self, size: Room) {
+  claim @room == max(old @room, size)
+  claim never panics
+
+  if size <= @room { return }
+  @rows.grow_to(row_count(size), [0; lanes])
+  @words.grow_to(abreast.word_count(quarter_size(size) + 1), [0; lanes])
+  @sums.grow_to(sum_count(size), 0)
+  @room = size
+}
+
+// Both factors, their products, and the scratch space for finding those.
+fn row_count(size: Size) -> Int {
+  sum_size = quarter_size(size) + 1
+  2 * sum_size + padded(2 * sum_size) + abreast.scratch_size(sum_size)
+}
+
+fn sum_count(size: Size) -> Int { 6 * quarter_size(size) + padded(2 * quarter_size(size) + 2) }
 
 fn padded(size: Size) -> Int { size.round_up(lanes) }
 
@@ -42,15 +74,24 @@ fn padded(size: Size) -> Int { size.round_up(lanes) }
 // fourth quarter.
 pub fn multiply(edit out: [Limb], a: [Limb], b: [Limb], edit space: Space) {
   require b.size <= a.size, out.size == a.size + b.size
+  spec top = 3 * quarter_size(a.size)
+  proved require 0 < a.size <= space.room
+  proved require b.size <= top or value(out[2 * top..]) == value(a[top..]) * value(b[top..])
+  claim value(out) == value(a) * value(b)
+  claim space.room == old space.room
+  claim never panics except ["deep recursion"]
 
   quarter = quarter_size(a.size)
   size = quarter + 1
   (factors_end, products_end) = (2 * size, 4 * size)
   padding_end = factors_end + padded(2 * size)
 
+  prove quarter <= quarter_size(space.room)
   edit held = space.rows[..]
   add_quarters(edit held[..size], a)
   add_quarters(edit held[size..factors_end], b)
+  spec (a_sums, b_sums) = (held[..factors_end][..size], held[..factors_end][size..])
+  prove has_sums(a_sums, a), has_sums(b_sums, b)
   abreast.multiply(
     edit held[factors_end..padding_end][..2 * size],
     held[..factors_end][..size],
@@ -59,68 +100,145 @@ pub fn multiply(edit out: [Limb], a: [Limb], b: [Limb], edit space: Space) {
     edit space.words,
   )
 
+  spec found = held[factors_end..padding_end][..2 * size]
   held[products_end..padding_end].fill([0; lanes])
+  spec products = held[factors_end..padding_end]
+  prove products[..2 * size] == found
   ninth = if b.size > 3 * quarter { out[6 * quarter..] } else { out[..0] }
+  proof lanes_make_product(products, a_sums, b_sums, ninth, a, b, quarter)
   add_products(edit space.sums, quarter, held[factors_end..padding_end], ninth)
-  carry_sums(edit out, space.sums[..out.size])
+  _carry = carry_sums(edit out, space.sums[..out.size])
+  proof top_cancels(out, _carry, space.sums[..6 * quarter + products.size], a, b)
 }
 
 // Sets each lane to its sum of the number's quarters.
 simd fn add_quarters(edit out: [Limbs], number: [Limb]) {
   require out.size > 0, number.size <= 4 * (out.size - 1)
+  claim has_sums(out, number)
+  claim never panics
 
   quarter = out.size - 1
   var carries: Row<Carry> = [0; lanes]
+  proof nothing_summed(out, number, quarter)
   for i in 0..quarter {
+    invariant every lane in 0..lanes {
+      0 <= carries[lane] and is_summed_to(out[..i], carries[lane], number, quarter, lane)
+    }
+
+    spec (before, carries_in) = (out, carries)
     var sums = row<Int>(lane => carries[lane])
     for part in 0..4 {
+      invariant every lane in 0..lanes {
+        sums[lane] == carries[lane] + limb_sum(number, quarter, part, i, lane)
+      }
+
       at = part * quarter + i
       if at < number.size {
         sums = row(lane => sums[lane] + (number[at] & in_lanes[part][lane]))
       }
+
+      prove every lane in 0..lanes {
+        sums[lane] == carries[lane] + limb_sum(number, quarter, part + 1, i, lane)
+      } by {
+        prove in_lanes[part][lane] == 0 or in_lanes[part][lane] == max_limb
+        unfold limb_sum(number, quarter, part + 1, i, lane)
+      }
     }
 
     (carries, out[i]) = abreast.carried(sums)
+    prove out[..i] == before[..i]
+    prove every lane in 0..lanes {
+      0 <= carries[lane] and is_summed_to(out[..i + 1], carries[lane], number, quarter, lane)
+    } by {
+      next_sum(out, i, carries_in[lane], carries[lane], number, quarter, lane)
+    }
   }
 
+  spec found = out[..quarter]
   out[quarter] = row<Limb>(lane => carries[lane])
+  prove out[..quarter] == found
+  prove every lane in 0..lanes {
+    lane_value(out, lane) == lane_sum(number, quarter, quarter, lane)
+  } by {
+    unfold is_summed_to(found, carries[lane], number, quarter, lane)
+    abreast.next_row(out, quarter, lane)
+  }
 }
 
 // Sets `sums` to the whole product, with nothing carried.
 simd fn add_products(edit sums: [Int], quarter: Size, products: [Limbs], ninth: [Limb]) {
   require products.size % lanes == 0, sums.size >= 6 * quarter + products.size
+  proved require ninth.size <= products.size
+  claim value(sums[..6 * quarter + products.size])
+    == polynomial(lane_values(products), value(ninth), weight(quarter))
+  claim every k in 0..6 * quarter + products.size { -64 * base <= sums[k] <= 64 * base }
+  claim never panics
 
   sums[..6 * quarter + products.size].fill(0)
+  proof first_row(sums, products, ninth, quarter)
   for at in 0..products.size by lanes {
+    invariant at <= products.size, is_added_to(sums, products, ninth, quarter, at, 0)
+
     // Each of these is a row of limbs from one product, named for the quarters in its factors.
     [p0, p1, p01, p2, p23, p02, p13, p0123] = rows.transposed(products[at..at + lanes])
     p3 = limbs.row_at(ninth, at)
+    prove every lane in 0..lanes {
+      products[at + lane]
+          == [p0[lane], p1[lane], p01[lane], p2[lane], p23[lane], p02[lane], p13[lane], p0123[lane]]
+        and p3[lane] == convolutions.at(ninth, at + lane)
+    }
 
     // The inner step gives three products of halves, and the outer one adds those up.
     low = row(lane => p01[lane] - p0[lane] - p1[lane])
     high = row(lane => p23[lane] - p2[lane] - p3[lane])
     both = row(lane => p0123[lane] - p02[lane] - p13[lane])
-    add_row(edit sums, at, lane => p0[lane])
-    add_row(edit sums, at + quarter, lane => low[lane])
-    add_row(edit sums, at + 2 * quarter, lane => p1[lane] + p02[lane] - p0[lane] - p2[lane])
-    add_row(edit sums, at + 3 * quarter, lane => both[lane] - low[lane] - high[lane])
-    add_row(edit sums, at + 4 * quarter, lane => p2[lane] + p13[lane] - p1[lane] - p3[lane])
-    add_row(edit sums, at + 5 * quarter, lane => high[lane])
-    add_row(edit sums, at + 6 * quarter, lane => p3[lane])
+    found: ProofOnly<Products> = proof_only(Products { products, ninth })
+    add_row(edit sums, quarter, at, 0, found, lane => p0[lane])
+    add_row(edit sums, quarter, at, 1, found, lane => low[lane])
+    add_row(edit sums, quarter, at, 2, found, lane => p1[lane] + p02[lane] - p0[lane] - p2[lane])
+    add_row(edit sums, quarter, at, 3, found, lane => both[lane] - low[lane] - high[lane])
+    add_row(edit sums, quarter, at, 4, found, lane => p2[lane] + p13[lane] - p1[lane] - p3[lane])
+    add_row(edit sums, quarter, at, 5, found, lane => high[lane])
+    add_row(edit sums, quarter, at, 6, found, lane => p3[lane])
+    proof next_row(sums, products, ninth, quarter, at)
   }
+
+  proof all_rows_added(sums, products, ninth, quarter)
 }
 
-// No sum has more than 17 limbs in it, so `+%` never wraps. It keeps a guard out of the loop.
-inline fn add_row(edit sums: [Int], at: Size, amount_in: fn(Int) -> Int) {
-  require at + lanes <= sums.size
+// Adds a row to the sums, moved up by `place` quarters. No sum has more than 17 limbs in it, so
+// `+%` never wraps. It keeps a guard out of the loop.
+inline fn add_row(
+  edit sums: [Int],
+  quarter: Size,
+  at: Size,
+  place: Size,
+  found: ProofOnly<Products>,
+  amount_in: fn(Int) -> Int,
+) {
+  require place < 7, at + place * quarter + lanes <= sums.size
+  spec products = found.products
+  spec ninth = found.ninth
+  proved require at + lanes <= products.size, is_added_to(sums, products, ninth, quarter, at, place)
+  proved require every lane in 0..lanes {
+    amount_in(lane) == terms(products, ninth, place)[at + lane]
+  }
 
-  totals = row(lane => sums[at + lane] +% amount_in(lane))
-  for lane in 0..lanes { sums[at + lane] = totals[lane] }
+  claim is_added_to(sums, products, ninth, quarter, at, place + 1) by {
+    row_added(sums, old sums, products, ninth, quarter, at, place)
+  }
+
+  start = at + place * quarter
+  totals = row(lane => sums[start + lane] +% amount_in(lane))
+  for lane in 0..lanes { sums[start + lane] = totals[lane] }
 }
 
 // The product fits, so what this carries out of its top cancels any sums above it.
-simd fn carry_sums(edit out: [Limb], sums: [Int]) {
+simd fn carry_sums(edit out: [Limb], sums: [Int]) -> Carry {
   require sums.size == out.size
+  proved require every sum in sums { -64 * base <= sum <= 64 * base }
+  claim never panics
+  claim value(out) + result * weight(out.size) == value(sums)
 
-  _ = limbs.set_sums(edit out, proof_only(sums), (i, _) => sums[i])
+  limbs.set_sums(edit out, proof_only(sums), (i, _) => sums[i])
 }

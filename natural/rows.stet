@@ -29,6 +29,9 @@ pub inline fn narrow_product(a: u64, b: u64) -> u64 { (a & 0xffff_ffff) * (b & 0
 // Swaps a square's rows with its columns.
 pub inline fn transposed<T: Plain>(square: [Row<T>]) -> [Row<T>; lanes] {
   require square.size == lanes
+  claim every i in 0..lanes {
+    every lane in 0..lanes { result[i][lane] == square[lane][i] }
+  }
 
   var result = [square[0]; lanes]
   for i in 0..lanes { result[i] = square[i] }

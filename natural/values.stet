@@ -32,17 +32,6 @@ pub proof fn weights_multiply(m: Int, n: Int) {
   claim weight(m + n) == weight(m) * weight(n)
 }
 
-pub proof fn weight_of_multiple(size: Int, count: Int) {
-  require size >= 0, count >= 0
-  claim weight(count * size) == weight(size).power(count)
-  decreases count
-
-  if count > 0 {
-    weight_of_multiple(size, count - 1)
-    weights_multiply(size, (count - 1) * size)
-  }
-}
-
 pub proof fn weights_grow(m: Int, n: Int) {
   require m <= n
   claim weight(m) <= weight(n)
