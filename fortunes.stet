@@ -166,6 +166,10 @@ fn Fortune.add_signed(take self, is_negative: Bool, amount: [Limb]) -> Fortune {
 }
 
 pub fn Fortune.mul(self, other: Fortune) -> Fortune {
+  claim result.worth() == @worth() * other.worth()
+  claim never panics except ["deep recursion"]
+  claim terminates
+
   signed(@is_negative != other.is_negative, teams.product(@magnitude, other.magnitude))
 }
 

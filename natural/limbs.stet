@@ -100,10 +100,13 @@ pub fn compare(a: [Limb], b: [Limb]) -> Int {
 // Adds a carry to the number, and returns the carry out of its top.
 pub fn add_carry(edit number: [Limb], first_carry: Carry) -> Carry {
   claim value(number) + result * weight(number.size) == value(old number) + first_carry
+  claim result.abs() <= first_carry.abs()
+  claim never panics
 
   var carry: Carry = first_carry
   for i in 0..number.size {
     invariant value(number) + carry * weight(i) == value(old number) + first_carry
+    invariant carry.abs() <= first_carry.abs()
 
     if carry == 0 { break }
     spec before = number

@@ -6,14 +6,19 @@
 
 import parallel
 import ./limbs { Limb }
-import ./products { Multiplier, Workspace }
+import ./products { Multiplier }
+import ./values { value, weight }
 
 // With fewer limbs than this in the shorter factor, a product is too quick to share.
 const min_shared_size = 600
 
+const max_job_count = 48
+
+type JobCount = Size where it <= max_job_count
+
 // A share of the cores, which is about how many jobs a piece of work should be split into. There
 // are more jobs than cores, so that they finish together.
-pub type Team { job_count: Size = 48 }
+pub type Team { job_count: JobCount = max_job_count }
 
 pub fn Team.new() -> Team { Team {} }
 
@@ -22,16 +27,25 @@ pub fn Team.can_split(self) -> Bool { @job_count > 1 }
 // The team for a part of the work.
 pub fn Team.share(self, part: Size, whole: Size) -> Team {
   require part < whole
+  claim never panics
 
   Team { job_count: @job_count * part / whole }
 }
 
 pub Team is Multiplier {
+  // Its jobs set aside whatever they need.
+  fn room(self) -> Size { Size.max_items() }
+
   fn multiply(edit self, edit out: [Limb], a: [Limb], b: [Limb]) { multiply(edit out, a, b, self) }
 }
 
 // Returns a * b, with no zeros on top.
 pub fn product(a: [Limb], b: [Limb], team: Team = Team()) -> List<Limb> {
+  claim value(result) == value(a) * value(b)
+  claim result.is_empty() or limbs.is_full(result)
+  claim never panics except ["deep recursion"]
+  claim terminates
+
   (long, short) = if a.size < b.size { (b, a) } else { (a, b) }
   var out = if short.size == 1 {
     limbs.multiple(long, short[0])
@@ -45,9 +59,12 @@ pub fn product(a: [Limb], b: [Limb], team: Team = Team()) -> List<Limb> {
   out
 }
 
-// allow(may-not-terminate): every level halves the longer factor.
 fn multiply(edit out: [Limb], a: [Limb], b: [Limb], team: Team) {
   require out.size == a.size + b.size
+  claim value(out) == value(a) * value(b)
+  claim never panics except ["deep recursion"]
+  claim terminates
+  decreases out.size
 
   (long, short) = if a.size < b.size { (b, a) } else { (a, b) }
   if short.size < min_shared_size or not team.can_split() {
@@ -57,13 +74,36 @@ fn multiply(edit out: [Limb], a: [Limb], b: [Limb], team: Team) {
   half = long.size.ceil_div(2)
   if short.size <= half {
     var high = limbs.zeros(out.size - half)
+
+    // allow(deep-input): every level halves the longer factor.
     _ = parallel.both_complete(
       () => multiply(edit out[..half + short.size], long[..half], short, team.share(1, 2)),
       () => multiply(edit high, long[half..], short, team.share(1, 2)),
     )
 
+    spec low = out[..half + short.size]
     out[half + short.size..].fill(0)
-    return limbs.assert_fits(limbs.add(edit out[half..], high))
+    spec before = out
+    prove before[..half + short.size] == low
+    carry = limbs.add(edit out[half..], high)
+    proof {
+      values.zeros_on_top(before, low.size)
+      values.cut_at(before, half)
+      values.cut_at(long, half)
+      values.parts_carried(
+        out,
+        half,
+        value(before[..half]),
+        value(before[half..]) + value(high),
+        0,
+        carry,
+      )
+      prove value(out) + carry * weight(out.size) == value(long) * value(short)
+      values.product_fits(long, short)
+      values.carry_shows_range(out, carry)
+    }
+
+    return limbs.assert_fits(carry)
   }
 
   // The same step as `products.karatsuba`. Each core has its own heap, which stays as large as it
@@ -86,5 +126,6 @@ fn multiply(edit out: [Limb], a: [Limb], b: [Limb], team: Team) {
     },
   )
 
+  proof products.three_products(out, half, cross, sign, long, short)
   products.add_middle_term(edit out, half, edit cross, sign)
 }

@@ -86,6 +86,39 @@ pub proof fn carry_shows_range(limbs: [Int], carry: Int) {
   in_range(limbs)
 }
 
+// Sums of up to three limbs, with either sign, carry out no more than 3.
+pub proof fn carry_is_small(limbs: [Int], carry: Int, sums: [Int]) {
+  require are_limbs(limbs),
+    sums.size == limbs.size,
+    every sum in sums { -3 * (base - 1) <= sum <= 3 * (base - 1) }
+  require value(limbs) + carry * weight(limbs.size) == value(sums)
+  claim -3 <= carry <= 3
+
+  in_range(limbs)
+  sums_are_small(sums)
+}
+
+proof fn sums_are_small(sums: [Int]) {
+  require every sum in sums { -3 * (base - 1) <= sum <= 3 * (base - 1) }
+  claim -3 * (weight(sums.size) - 1) <= value(sums) <= 3 * (weight(sums.size) - 1)
+  decreases sums.size
+
+  if sums.size > 0 {
+    sums_are_small(sums[..sums.size - 1])
+    next_limb(sums, sums.size - 1)
+  }
+}
+
+// A carry out of the limbs below `at`, once it's added to the rest, becomes one out of the whole.
+pub proof fn parts_carried(limbs: [Int], at: Int, low: Int, high: Int, low_carry: Int, carry: Int) {
+  require 0 <= at <= limbs.size, value(limbs[..at]) + low_carry * weight(at) == low
+  require value(limbs[at..]) + carry * weight(limbs.size - at) == high + low_carry
+  claim value(limbs) + carry * weight(limbs.size) == low + weight(at) * high
+
+  cut_at(limbs, at)
+  weights_multiply(at, limbs.size - at)
+}
+
 // Zeros on top add nothing.
 pub proof fn zeros_on_top(limbs: [Int], from: Int) {
   require 0 <= from <= limbs.size, every i in from..limbs.size { limbs[i] == 0 }
