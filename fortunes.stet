@@ -176,6 +176,11 @@ pub fn Fortune.mul(self, other: Fortune) -> Fortune {
 // Anything to the power of 0 is 1, including 0.
 pub fn Fortune.pow(self, exponent: Int) -> Fortune {
   require exponent >= 0
+  claim result.worth() == @worth().power(exponent) by {
+    values.power_of_negative(values.value(@magnitude), exponent)
+  }
+
+  claim terminates
 
   signed(@is_negative and exponent % 2 == 1, exponents.power(@magnitude, exponent))
 }

@@ -1,11 +1,21 @@
 // Raising to a power.
 
+part proofs/exponents
+
 import ./limbs { Limb, limb_bits }
 import ./teams
+import ./values { value, weight }
 
 // Returns base^exponent, with no zeros on top.
 pub fn power(base: [Limb], exponent: Int) -> List<Limb> {
   require exponent >= 0
+  claim value(result) == value(base).power(exponent)
+  claim terminates
+
+  proof {
+    values.few_limbs([1])
+    values.few_limbs(base)
+  }
 
   if base.size != 1 or base[0] == 0 {
     return by_squaring([1], base, exponent, u64(exponent).bit_width())
@@ -14,32 +24,74 @@ pub fn power(base: [Limb], exponent: Int) -> List<Limb> {
   // The base's factors of two only shift the result.
   twos = base[0].trailing_zeros()
   odd_power = power_of_limb(base[0] >> twos, exponent)
+  prove base[0] == (base[0] >> twos) * (1 << twos)
   if twos == 0 { return odd_power }
 
   (zero_limbs, bits) = (twos * exponent / limb_bits, twos * exponent % limb_bits)
   var shifted = limbs.zeros(zero_limbs + odd_power.size + 1)
   shifted[zero_limbs..zero_limbs + odd_power.size].copy_from(odd_power)
-  _ = limbs.scale(edit shifted[zero_limbs..], 1 << bits, 0)
+  proof {
+    prove shifted[zero_limbs..][..odd_power.size] == odd_power
+    values.zeros_on_top(shifted[zero_limbs..], odd_power.size)
+  }
+
+  _overflow = limbs.scale(edit shifted[zero_limbs..], 1 << bits, 0)
+  proof {
+    values.in_range(odd_power)
+    values.next_limb(shifted[zero_limbs..], odd_power.size)
+    prove value(odd_power) * (1 << bits) < weight(odd_power.size + 1) by {
+      mul_monotonic(1 << bits, values.base, value(odd_power))
+    }
+
+    values.carry_shows_range(shifted[zero_limbs..], _overflow)
+    values.cut_at(shifted, zero_limbs)
+    values.zeros_are_nothing(shifted[..zero_limbs])
+    twos_only_shift(base[0] >> twos, twos, exponent, zero_limbs, bits)
+  }
+
   shifted.truncate(limbs.used_size(shifted))
   shifted
 }
 
-// The exponent's leading bits give a power that fits in one limb.
-fn power_of_limb(base: Limb, exponent: Int) -> List<Limb> {
+// Returns base^exponent, with no zeros on top. The exponent's leading bits give a power that fits
+// in one limb.
+pub fn power_of_limb(base: Limb, exponent: Int) -> List<Limb> {
   require base > 0, exponent >= 0
+  claim value(result) == base.power(exponent), limbs.is_full(result)
+  claim never panics except ["deep recursion"]
+  claim terminates
 
   fitting_bits = u64(limb_bits / u64(base).bit_width() + 1).bit_width() - 1
   bits_left = max(0, u64(exponent).bit_width() - fitting_bits)
+  proof {
+    prove exponent < 1 << u64(exponent).bit_width()
+    prove 0 <= fitting_bits <= 5, (1 << fitting_bits) <= limb_bits / u64(base).bit_width() + 1
+    prove exponent >> bits_left < 1 << fitting_bits
+    power_fits_in_limb(base, exponent >> bits_left)
+    values.few_limbs([base])
+    values.few_limbs([base.power(exponent >> bits_left)])
+  }
+
   by_squaring([base.pow(exponent >> bits_left)], [base], exponent, bits_left)
 }
 
 // Goes on from the power for all but the lowest bits of the exponent.
 fn by_squaring(take start: List<Limb>, base: [Limb], exponent: Int, bits_left: Int) -> List<Limb> {
-  var result = start
+  proved require exponent >= 0, 0 <= bits_left < 64, limbs.is_full(start)
+  proved require value(start) == value(base).power(exponent >> bits_left)
+  claim value(result) == value(base).power(exponent)
+  claim result.is_empty() or limbs.is_full(result)
+  claim never panics except ["deep recursion"]
+
+  var found = start
   for bit in reverse 0..bits_left {
-    result = teams.product(result, result)
-    if (exponent >> bit) & 1 == 1 { result = teams.product(result, base) }
+    invariant value(found) == value(base).power(exponent >> bit)
+    invariant found.is_empty() or limbs.is_full(found)
+
+    found = teams.product(found, found)
+    if (exponent >> bit) & 1 == 1 { found = teams.product(found, base) }
+    proof next_bit(value(base), exponent, bit)
   }
 
-  result
+  found
 }

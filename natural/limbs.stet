@@ -309,6 +309,7 @@ pub simd fn set_distance(edit out: [Limb], a: [Limb], b: [Limb]) -> Sign {
 // Replaces the number with `number * factor + addend`, and returns the limb that overflows.
 pub fn scale(edit number: [Limb], factor: Limb, addend: Limb) -> Limb {
   claim value(number) + result * weight(number.size) == value(old number) * factor + addend
+  claim never panics
 
   var carry: Limb = addend
   for i in 0..number.size {

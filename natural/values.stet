@@ -32,6 +32,18 @@ pub proof fn weights_multiply(m: Int, n: Int) {
   claim weight(m + n) == weight(m) * weight(n)
 }
 
+pub proof fn weight_in_bits(index: Int) {
+  require index >= 0
+  claim weight(index) == Int(2).power(index * 56)
+  decreases index
+
+  if index > 0 {
+    weight_in_bits(index - 1)
+    power_of_sum(2, (index - 1) * 56, 56)
+    shift_is_power(56)
+  }
+}
+
 pub proof fn weights_grow(m: Int, n: Int) {
   require m <= n
   claim weight(m) <= weight(n)
@@ -294,4 +306,10 @@ pub proof fn close_and_congruent(x: Int, y: Int, modulus: Int) {
   claim x == y
 
   prove times_apart(x, y, modulus) == 0
+}
+
+pub proof fn power_of_negative(size: Int, exponent: Int) {
+  require exponent >= 0
+  claim (-size).power(exponent)
+    == if exponent % 2 == 1 { -size.power(exponent) } else { size.power(exponent) }
 }

@@ -1,0 +1,44 @@
+part of exponents
+
+// Squaring doubles the exponent, and the next bit says whether it gains 1.
+proof fn next_bit(base: Int, exponent: Int, bit: Int) {
+  require exponent >= 0, 0 <= bit < 63
+
+  spec half = base.power(exponent >> (bit + 1))
+  claim base.power(exponent >> bit)
+    == half * half * if (exponent >> bit) & 1 == 1 { base } else { 1 }
+
+  prove exponent >> bit == 2 * (exponent >> (bit + 1)) + ((exponent >> bit) & 1) by { cases bit }
+  power_of_sum(base, exponent >> (bit + 1), exponent >> (bit + 1))
+}
+
+proof fn power_fits_in_limb(base: Limb, exponent: Int) {
+  require exponent >= 0, exponent * u64(base).bit_width() <= limb_bits, base > 0
+  claim 0 < base.power(exponent) <= limbs.max_limb
+
+  width = u64(base).bit_width()
+  prove base < 1 << width
+  if exponent > 0 {
+    power_grows_with_base(base, 1 << width, exponent - 1)
+    shift_is_power(width)
+    power_of_power(2, width, exponent)
+    power_grows_with_exponent(2, width * exponent, limb_bits)
+    prove base.power(exponent) < (1 << width).power(exponent)
+    shift_is_power(limb_bits)
+  }
+}
+
+// Splits a power into that of the base's odd part, some bits, and some zero limbs.
+proof fn twos_only_shift(odd: Int, twos: Int, exponent: Int, zero_limbs: Int, bits: Int) {
+  require twos >= 0, exponent >= 0, zero_limbs >= 0, bits >= 0
+  require twos * exponent == zero_limbs * limb_bits + bits
+  claim (odd * (1 << twos)).power(exponent)
+    == weight(zero_limbs) * (odd.power(exponent) * (1 << bits))
+
+  shift_is_power(twos)
+  shift_is_power(bits)
+  power_of_product(odd, 1 << twos, exponent)
+  power_of_power(2, twos, exponent)
+  power_of_sum(2, zero_limbs * limb_bits, bits)
+  values.weight_in_bits(zero_limbs)
+}
