@@ -3,6 +3,8 @@
 // The least significant limb comes first. A slice may have zeros on top unless a function says
 // otherwise. Comments in this folder write B for the base, 2^56.
 
+part proofs/limbs
+
 import ./rows { Row, lanes, row }
 import ./values { base, combined, row_base, row_value, value, weight }
 
@@ -234,29 +236,6 @@ pub simd fn subtract(edit number: [Limb], amount: [Limb]) -> Carry {
   carry_out
 }
 
-// What `add` and `subtract` both need to know, to join the part that the amount reaches to the
-// rest.
-proof fn carried_on(before: [Limb], after: [Limb], amount: [Limb], carry: Int) {
-  require amount.size <= before.size, after.size == before.size
-
-  spec (low, size) = (amount.size, before.size)
-  spec total = value(after) + carry * weight(size)
-  claim value(before) == value(before[..low]) + weight(low) * value(before[low..])
-  claim value(after) == value(after[..low]) + weight(low) * value(after[low..])
-  claim weight(size) == weight(low) * weight(size - low)
-  claim 0 <= value(before) < weight(size), 0 <= value(amount) < weight(size)
-  claim (carry < 0) == (total < 0), (carry > 0) == (total >= weight(size))
-  claim (carry < -1) == (total < -weight(size)), (carry > 1) == (total >= 2 * weight(size))
-
-  values.cut_at(before, low)
-  values.cut_at(after, low)
-  values.weights_multiply(low, size - low)
-  values.in_range(before)
-  values.in_range(amount)
-  values.weights_grow(low, size)
-  values.carry_shows_range(after, carry)
-}
-
 // Replaces the number with its negative, modulo B^size.
 pub simd fn negate(edit number: [Limb]) {
   claim value(number)
@@ -404,6 +383,8 @@ pub fn subtract_multiple(edit number: [Limb], amount: [Limb], factor: Limb) -> L
 // 2^64, in which what's left over is exact.
 pub fn divide_by_limb(edit number: [Limb], limb_divisor: Limb) -> Limb {
   require limb_divisor > 0
+  claim value(number) * limb_divisor + result == value(old number), result < limb_divisor
+  claim never panics
 
   // These are the whole part and 64 bits of the fraction of B / divisor, and nearly 2^64 / divisor.
   divisor = u64(limb_divisor)
@@ -411,14 +392,33 @@ pub fn divide_by_limb(edit number: [Limb], limb_divisor: Limb) -> Limb {
   reciprocal = u64.max_value() / divisor
 
   var rest: u64 = 0, shortfall: u64 = 0
+  proof values.few_limbs(number[number.size..])
   for i in reverse 0..number.size {
+    spec remainder = rest - shortfall * divisor
+
+    invariant shortfall <= 2, 0 <= remainder < divisor, number[..i] == (old number)[..i]
+    invariant value(number[i..]) * divisor + remainder == value((old number)[i..])
+
+    spec (before, rest_in, shortfall_in) = (number, rest, shortfall)
     limb = u64(number[i])
+    spec exact = rest * whole + limb.mul_high(reciprocal) + rest.mul_high(fraction)
+    proof estimate_is_close(rest, limb, divisor, whole, fraction, reciprocal)
     estimate = (rest *% whole +% limb.mul_high(reciprocal)) +% rest.mul_high(fraction)
     rest = ((rest <<% limb_bits) +% limb) -% estimate *% divisor
+    proof {
+      prove estimate == exact % (1 << 64)
+      rest_is_exact(rest_in, limb, divisor, exact, estimate)
+    }
 
     // The estimate includes B times the last limb's shortfall, which the mask takes off.
     shortfall = u64(rest >= divisor) + u64(rest >= 2 * divisor)
     number[i] = Int((estimate +% shortfall) & max_limb)
+    proof {
+      limb_is_exact(rest_in, shortfall_in, rest, shortfall, limb, divisor, exact, estimate)
+      prove number[i + 1..] == before[i + 1..]
+      values.next_limb_down(number, i)
+      values.next_limb_down(old number, i)
+    }
   }
 
   Int(rest - shortfall * divisor)
