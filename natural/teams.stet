@@ -42,7 +42,7 @@ pub Team is Multiplier {
 // Returns a * b, with no zeros on top.
 pub fn product(a: [Limb], b: [Limb], team: Team = Team()) -> List<Limb> {
   claim value(result) == value(a) * value(b)
-  claim result.is_empty() or limbs.is_full(result)
+  claim result.size <= a.size + b.size, result.is_empty() or limbs.is_full(result)
   claim never panics except ["deep recursion"]
   claim terminates
 

@@ -86,6 +86,19 @@ pub proof fn changed_limb(before: [Int], after: [Int], i: Int) {
   claim weight(i + 1) == base * weight(i)
 }
 
+pub proof fn largest_number(limbs: [Int]) {
+  require are_limbs(limbs)
+  claim (value(limbs) == weight(limbs.size) - 1) == every limb in limbs { limb == base - 1 }
+  decreases limbs.size
+
+  few_limbs(limbs)
+  if limbs.size > 0 {
+    largest_number(limbs[..limbs.size - 1])
+    in_range(limbs[..limbs.size - 1])
+    next_limb(limbs, limbs.size - 1)
+  }
+}
+
 // The carry out of a sum or a difference shows on which side of the limbs' range it fell.
 pub proof fn carry_shows_range(limbs: [Int], carry: Int) {
   require are_limbs(limbs)
