@@ -2,15 +2,23 @@
 // bottom. A product then costs half as much as a whole one. Zero has two forms: all zeros, and all
 // ones.
 
+part proofs/wrapped
+
 import ./limbs { Carry, Limb, limb_bits }
 import ./products { Multiplier }
-import ./values { combined }
+import ./values { base, combined, congruent, differ_by, times_apart, value, weight }
 
 // Below this size, a whole product is as quick.
 const min_halved_size = 96
 
+// Whether x and y are the same modulo B^size - 1.
+pub spec fn wraps_to(x: Int, y: Int, size: Int) -> Bool { congruent(x, y, weight(size) - 1) }
+
 // A size that's a little above this one, and can be halved as often as pays.
 pub fn good_size(least: Size) -> Int {
+  claim least <= result < least + 32
+  claim never panics
+
   least.round_up(1 << min(5, u64(least / min_halved_size).bit_width()))
 }
 
@@ -24,22 +32,63 @@ fn is_halved(size: Size) -> Bool { size >= min_halved_size and size % 2 == 0 }
 // Adds a number of any size.
 pub fn add(edit number: [Limb], amount: [Limb]) {
   require number.size > 0
+  claim wraps_to(value(number), value(old number) + value(amount), number.size)
+  claim never panics
 
-  for piece in amount.chunks(number.size) {
-    carry_around(edit number, limbs.add(edit number, piece))
+  proof {
+    values.few_limbs(amount[..0])
+    wraps_to_itself(value(number), number.size)
+    wraps_to_itself(1, number.size)
+  }
+
+  for start in 0..amount.size by number.size {
+    spec done = amount[..min(start, amount.size)]
+
+    invariant wraps_to(value(number), value(old number) + value(done), number.size)
+    invariant wraps_to(weight(start), 1, number.size)
+
+    spec before = value(number)
+    end = min(start + number.size, amount.size)
+    carry = limbs.add(edit number, amount[start..end])
+    carry_around(edit number, carry)
+    proof piece_added(value(number), before, value(old number), amount, start, end, number.size)
   }
 }
 
 pub fn subtract(edit number: [Limb], amount: [Limb]) {
-  require amount.size <= number.size
+  require number.size > 0, amount.size <= number.size
+  claim wraps_to(value(number), value(old number) - value(amount), number.size)
+  claim never panics
 
   carry_around(edit number, limbs.subtract(edit number, amount))
 }
 
 // A carry that goes all the way around leaves too small or too large a number to do so again.
 fn carry_around(edit number: [Limb], carry: Carry) {
+  require number.size > 0
+  spec whole = value(old number) + carry * weight(number.size)
+  claim wraps_to(value(number), whole, number.size)
+  claim never panics
+
+  proof {
+    values.in_range(number)
+    values.weights_grow(0, number.size)
+  }
+
   second_carry = limbs.add_carry(edit number, carry)
-  limbs.assert_fits(limbs.add_carry(edit number, second_carry))
+  proof {
+    values.carry_shows_range(number, second_carry)
+    prove -1 <= second_carry <= 1
+  }
+
+  third_carry = limbs.add_carry(edit number, second_carry)
+  proof {
+    values.carry_shows_range(number, third_carry)
+    prove third_carry == 0 by { cases second_carry }
+    differ_by(value(number), whole, weight(number.size) - 1, -carry - second_carry)
+  }
+
+  limbs.assert_fits(third_carry)
 }
 
 // Sets `out` to a * b. With h for half the size, that follows from the product modulo B^h - 1,
@@ -52,6 +101,10 @@ pub fn multiply(
   edit multiplier: any Multiplier,
 ) {
   require out.size / 2 < a.size <= out.size, out.size / 2 < b.size <= out.size
+  proved require scratch.size >= scratch_size(out.size), multiplier.room() >= out.size
+  claim wraps_to(value(out), value(a) * value(b), out.size)
+  claim multiplier.room() == (old multiplier).room()
+  claim never panics except ["deep recursion"]
   decreases out.size
 
   if not is_halved(out.size) {
@@ -66,6 +119,8 @@ pub fn multiply(
 
   // allow(deep-input): every level halves the size.
   multiply(edit scratch[..half], out[..half], out[half..], edit scratch[half..], edit multiplier)
+  spec x = value(scratch[..half])
+  proof factors_wrap(x, value(out[..half]), value(out[half..]), value(a), value(b), half)
 
   a_sign = limbs.set_distance(edit out[..half], a[..half], a[half..])
   b_sign = limbs.set_distance(edit out[half..], b[..half], b[half..])
@@ -74,12 +129,16 @@ pub fn multiply(
 
   (low, high) = (scratch[half..2 * half], scratch[2 * half..3 * half])
   (added, taken) = if a_sign == b_sign { (low, high) } else { (high, low) }
+  proof distances_multiplied(scratch[half..3 * half], a, b, half, a_sign * b_sign)
   join(edit out, scratch[..half], added, taken)
+  proof remainders_joined(value(out), x, value(added) - value(taken), value(a) * value(b), half)
 }
 
 // Sets `out` to a number that's at least as long.
 pub fn set(edit out: [Limb], number: [Limb]) {
   require 0 < out.size <= number.size
+  claim wraps_to(value(out), value(number), out.size) by { top_wraps(number, out.size, value(out)) }
+  claim never panics
 
   out.copy_from(number[..out.size])
   add(edit out, number[out.size..])
@@ -89,6 +148,24 @@ pub fn set(edit out: [Limb], number: [Limb]) {
 // (x + y) + (x - y) * B^h.
 simd fn join(edit out: [Limb], x: [Limb], added: [Limb], taken: [Limb]) {
   require x.size > 0, out.size == 2 * x.size, added.size == x.size, taken.size == x.size
+  spec whole = doubled(value(x), value(added) - value(taken), x.size)
+  claim wraps_to(2 * value(out), whole, out.size)
+  claim never panics
+
+  carry = set_doubled(edit out, x, added, taken)
+  carry_around(edit out, carry)
+  spec unhalved = value(out)
+  halve(edit out)
+  proof wraps_on(2 * value(out), unhalved, whole, 0, out.size)
+}
+
+// Sets `out` to (x + y) + (x - y) * B^h, and returns the carry out of its top.
+inline fn set_doubled(edit out: [Limb], x: [Limb], added: [Limb], taken: [Limb]) -> Int {
+  require out.size == 2 * x.size, added.size == x.size, taken.size == x.size
+  claim value(out) + result * weight(out.size)
+    == doubled(value(x), value(added) - value(taken), x.size)
+  claim -6 <= result <= 6
+  claim never panics
 
   spec y = combined(1, added, -1, taken)
   spec (sum, difference) = (combined(1, x, 1, y), combined(1, x, -1, y))
@@ -96,13 +173,46 @@ simd fn join(edit out: [Limb], x: [Limb], added: [Limb], taken: [Limb]) {
     limbs.set_sums(edit out[..x.size], proof_only(sum), (i, _) => x[i] + added[i] - taken[i])
   var carry =
     limbs.set_sums(edit out[x.size..], proof_only(difference), (i, _) => x[i] - added[i] + taken[i])
-  carry += limbs.add_carry(edit out[x.size..], low_carry)
-  carry_around(edit out, carry)
+  proof {
+    values.carry_is_small(out[..x.size], low_carry, sum)
+    values.carry_is_small(out[x.size..], carry, difference)
+  }
 
-  // Halving moves the lowest bit around to the top.
-  (bottom, last) = (out[0], out.size - 1)
-  for i in 0..last { out[i] = halved(out[i], out[i + 1]) }
-  out[last] = halved(out[last], bottom)
+  carry += limbs.add_carry(edit out[x.size..], low_carry)
+  proof values.parts_carried(out, x.size, value(sum), value(difference), low_carry, carry)
+  carry
 }
 
-inline fn halved(limb: Limb, next: Limb) -> Limb { (limb >> 1) + ((next & 1) << (limb_bits - 1)) }
+// Halving moves the lowest bit around to the top.
+inline fn halve(edit number: [Limb]) {
+  require number.size > 0
+  claim wraps_to(2 * value(number), value(old number), number.size)
+  claim never panics
+
+  (bottom, last) = (number[0], number.size - 1)
+  proof values.few_limbs(number[..0])
+  for i in 0..last {
+    invariant number[i..] == (old number)[i..]
+    invariant 2 * value(number[..i]) + (bottom & 1)
+      == value((old number)[..i]) + ((old number)[i] & 1) * weight(i)
+
+    number[i] = halved(number[i], number[i + 1])
+    proof {
+      values.next_limb(number, i)
+      values.next_limb(old number, i)
+    }
+  }
+
+  number[last] = halved(number[last], bottom)
+  proof {
+    values.next_limb(number, last)
+    values.next_limb(old number, last)
+    differ_by(2 * value(number), value(old number), weight(number.size) - 1, bottom & 1)
+  }
+}
+
+inline fn halved(limb: Limb, next: Limb) -> Limb {
+  claim 2 * result + (limb & 1) == limb + (next & 1) * base
+
+  (limb >> 1) + ((next & 1) << (limb_bits - 1))
+}
