@@ -197,11 +197,29 @@ DivisionByZero is Shown {
 // sign of the dividend, unless it's zero.
 pub fn Fortune.div_rem(self, divisor: Fortune) -> Division fails DivisionByZero {
   claim fails == divisor.is_zero()
-  tested claim if succeeds { result.quotient.mul(divisor).add(result.remainder) == self }
-  tested claim if succeeds { result.remainder.abs().compare(divisor.abs()) < 0 }
+  claim if succeeds { result.quotient.worth() == @worth() / divisor.worth() }
+  claim if succeeds { result.remainder.worth() == @worth() % divisor.worth() }
+  claim if succeeds {
+    result.quotient.worth() * divisor.worth() + result.remainder.worth() == @worth()
+  }
+
+  claim if succeeds { result.remainder.worth().abs() < divisor.worth().abs() }
+  claim never panics except ["deep recursion"]
+  claim terminates
 
   if divisor.is_zero() { fail DivisionByZero {} }
   (quotient, remainder) = division.quotient_and_remainder(@magnitude, divisor.magnitude)
+  proof {
+    values.in_range(quotient)
+    values.in_range(remainder)
+    values.division_is_unique(
+      values.value(@magnitude),
+      values.value(divisor.magnitude),
+      values.value(quotient),
+      values.value(remainder),
+    )
+  }
+
   Division {
     quotient: signed(@is_negative != divisor.is_negative, quotient),
     remainder: signed(@is_negative, remainder),

@@ -1,12 +1,15 @@
 // Division of numbers of any size. A large one multiplies by the divisor's reciprocal, which finds
 // a whole block of the quotient's limbs at a time (Barrett's method).
 
+part proofs/division
+
 import ./limbs { Limb }
-import ./long_division
+import ./long_division { is_divided_to }
 import ./partial_products
 import ./products { Multiplier }
-import ./reciprocals
+import ./reciprocals { is_reciprocal }
 import ./teams { Team }
+import ./values { base, value, weight }
 
 // A reciprocal pays for itself if the shorter and the longer of the divisor and the quotient have
 // at least this many limbs.
@@ -16,16 +19,30 @@ const min_longer_size = 32
 // Either result may have zeros on top.
 pub fn quotient_and_remainder(dividend: [Limb], divisor: [Limb]) -> (List<Limb>, List<Limb>) {
   require limbs.is_full(divisor)
+  claim value(result.0) * value(divisor) + value(result.1) == value(dividend)
+  claim value(result.1) < value(divisor)
+  claim never panics except ["deep recursion"]
+  claim terminates
+
+  proof {
+    values.few_limbs([])
+    values.few_limbs(divisor)
+    values.in_range(dividend)
+    values.at_least_limb(divisor, divisor.size - 1)
+    if dividend.size < divisor.size { values.weights_grow(dividend.size, divisor.size - 1) }
+  }
 
   if dividend.size < divisor.size { return ([], copy dividend) }
   if divisor.size == 1 {
     var number = copy dividend
     remainder = limbs.divide_by_limb(edit number, divisor[0])
+    proof values.few_limbs([remainder])
     return (number, [remainder])
   }
 
   var rest = limbs.padded(dividend, dividend.size + 1)
   var quotient = limbs.zeros(rest.size - divisor.size)
+  proof quotient_fits(rest, divisor)
   (shorter, longer) = (min(quotient.size, divisor.size), max(quotient.size, divisor.size))
   if shorter < min_shorter_size or longer < min_longer_size {
     long_division.divide(edit quotient, edit rest, divisor)
@@ -39,6 +56,11 @@ pub fn quotient_and_remainder(dividend: [Limb], divisor: [Limb]) -> (List<Limb>,
   }
 
   // A small remainder shouldn't hold on to the memory of a large dividend.
+  proof {
+    values.in_range(divisor)
+    values.fits_in(rest, divisor.size)
+  }
+
   (quotient, copy rest[..divisor.size])
 }
 
@@ -47,7 +69,8 @@ const guard_limbs = 2
 
 // Returns a reciprocal with which `divide` finds up to this many limbs of a quotient at a time.
 pub fn reciprocal_for(divisor: [Limb], block_size: Size) -> List<Limb> {
-  require limbs.is_full(divisor), block_size > 0
+  require limbs.is_full(divisor), 0 < block_size <= Size.max_items() + 1
+  claim result.size == block_size + guard_limbs, is_reciprocal(result, divisor)
 
   reciprocals.reciprocal(divisor, block_size + guard_limbs - 1)
 }
@@ -58,7 +81,16 @@ pub fn scratch_size(divisor_size: Size, reciprocal_size: Size) -> Int {
   max(for_estimate, partial_products.scratch_for_subtracting(reciprocal_size, divisor_size))
 }
 
-// Does what `long_division.divide` does, given a reciprocal of the divisor, and allocates nothing.
+// How much room its multiplier needs.
+pub spec fn room_needed(divisor_size: Int, reciprocal_size: Int) -> Int {
+  max(
+    partial_products.room_for_top_half(reciprocal_size),
+    partial_products.room_for_subtracting(divisor_size),
+  )
+}
+
+// Does what `long_division.divide` does, given a reciprocal of the divisor. Only the multiplier may
+// allocate: a Team does, and a Workspace doesn't.
 pub fn divide(
   edit quotient: [Limb],
   edit rest: [Limb],
@@ -69,29 +101,73 @@ pub fn divide(
 ) {
   require divisor.size >= 2, rest.size == quotient.size + divisor.size
   require reciprocal.size > guard_limbs, scratch.size >= scratch_size(divisor.size, reciprocal.size)
+  proved require is_reciprocal(reciprocal, divisor),
+    multiplier.room() >= room_needed(divisor.size, reciprocal.size)
+  proved require value(rest) < value(divisor) * weight(quotient.size)
+  claim value(quotient) * value(divisor) + value(rest) == value(old rest),
+    value(rest) < value(divisor)
+  claim multiplier.room() == (old multiplier).room()
+  claim never panics except ["deep recursion"]
 
+  longest = reciprocal.size - guard_limbs
   var end = quotient.size
-  for blocks_left in reverse 1..=quotient.size.ceil_div(reciprocal.size - guard_limbs) {
-    start = end - end / blocks_left
-    edit block = quotient[start..end]
-    edit window = rest[start..end + divisor.size]
-    estimate_block(edit block, window, reciprocal, edit scratch, edit multiplier)
-    partial_products.subtract_multiple(edit window, block, divisor, edit scratch, edit multiplier)
-    shortfall = long_division.finish(edit window[..divisor.size + 1], divisor)
-    limbs.assert_fits(limbs.add_carry(edit block, shortfall))
+  proof long_division.nothing_divided(quotient, rest, divisor)
+  for blocks_below in reverse 0..quotient.size.ceil_div(longest) {
+    invariant blocks_below <= end <= blocks_below * longest, end <= quotient.size
+    invariant is_divided_to(quotient, rest, divisor, end, value(old rest))
+    invariant multiplier.room() == (old multiplier).room()
+
+    proof even_blocks(end, blocks_below + 1, longest)
+    start = end - end / (blocks_below + 1)
+    spec (old_quotient, old_rest) = (quotient, rest)
+    proof long_division.next_window(quotient, rest, divisor, start, end, value(old rest))
+    divide_block(
+      edit quotient[start..end],
+      edit rest[start..end + divisor.size],
+      divisor,
+      reciprocal,
+      edit scratch,
+      edit multiplier,
+    )
+    proof long_division.window_divided(
+      quotient,
+      rest,
+      old_quotient,
+      old_rest,
+      divisor,
+      start,
+      end,
+      value(old rest),
+    )
     end = start
   }
+
+  proof long_division.all_divided(quotient, rest, divisor, value(old rest))
 }
 
-// Sets `block` to the window's quotient, or 1 less. Both factors and their product are cut short,
-// and so rounded down, but the guard limbs keep what that loses far below 1.
-fn estimate_block(
+// Sets `block` to window / divisor, and leaves the remainder in the window.
+fn divide_block(
   edit block: [Limb],
-  window: [Limb],
+  edit window: [Limb],
+  divisor: [Limb],
   reciprocal: [Limb],
   edit scratch: [Limb],
   edit multiplier: any Multiplier,
 ) {
+  proved require divisor.size >= 2,
+    window.size == block.size + divisor.size,
+    0 < block.size <= reciprocal.size - guard_limbs
+  proved require scratch.size >= scratch_size(divisor.size, reciprocal.size)
+  proved require is_reciprocal(reciprocal, divisor),
+    multiplier.room() >= room_needed(divisor.size, reciprocal.size)
+  proved require value(window) < value(divisor) * weight(block.size)
+  claim value(block) * value(divisor) + value(window) == value(old window),
+    value(window) < value(divisor)
+  claim multiplier.room() == (old multiplier).room()
+  claim never panics except ["deep recursion"]
+
+  // The estimate is the quotient, or 1 less. Both factors and their product are cut short, and so
+  // rounded down, but the guard limbs keep what that loses far below 1.
   size = block.size + guard_limbs
   partial_products.top_half(
     edit scratch[..size + 1],
@@ -100,5 +176,28 @@ fn estimate_block(
     edit scratch[size + 1..],
     edit multiplier,
   )
+
+  proof estimate_is_close(scratch[..size + 1], window, reciprocal, divisor)
   block.copy_from(scratch[guard_limbs..size])
+  prove 0 <= value(window) - value(block) * value(divisor) < 2 * value(divisor)
+  partial_products.subtract_multiple(edit window, block, divisor, edit scratch, edit multiplier)
+
+  kept = divisor.size + 1
+  proof {
+    values.in_range(divisor)
+    values.weights_grow(divisor.size, kept)
+    values.fits_in(window, kept)
+  }
+
+  shortfall = long_division.finish(edit window[..kept], divisor)
+  proof {
+    values.zeros_on_top(window, kept)
+    values.in_range(window)
+    values.in_range(block)
+    long_division.quotient_is_below(value(block) + shortfall, value(divisor), weight(block.size))
+  }
+
+  carry = limbs.add_carry(edit block, shortfall)
+  proof values.carry_shows_range(block, carry)
+  limbs.assert_fits(carry)
 }

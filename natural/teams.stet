@@ -34,7 +34,7 @@ pub fn Team.share(self, part: Size, whole: Size) -> Team {
 
 pub Team is Multiplier {
   // Its jobs set aside whatever they need.
-  fn room(self) -> Size { Size.max_items() }
+  fn room(self) -> Size { 2 * Size.max_items() }
 
   fn multiply(edit self, edit out: [Limb], a: [Limb], b: [Limb]) { multiply(edit out, a, b, self) }
 }

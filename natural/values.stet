@@ -326,3 +326,12 @@ pub proof fn power_of_negative(size: Int, exponent: Int) {
   claim (-size).power(exponent)
     == if exponent % 2 == 1 { -size.power(exponent) } else { size.power(exponent) }
 }
+
+// Only one quotient leaves a remainder that's smaller than the divisor.
+pub proof fn division_is_unique(dividend: Int, divisor: Int, quotient: Int, remainder: Int) {
+  require quotient >= 0, 0 <= remainder < divisor, dividend == quotient * divisor + remainder
+  claim dividend / divisor == quotient, dividend % divisor == remainder
+  claim -dividend / divisor == -quotient, -dividend % divisor == -remainder
+  claim dividend / -divisor == -quotient, dividend % -divisor == remainder
+  claim -dividend / -divisor == quotient, -dividend % -divisor == -remainder
+}
