@@ -4,8 +4,12 @@
 // groups, and what each group is worth in limbs, so converting either way is a sum of rows of a
 // table. Its time grows with the square of the size.
 
+part proofs/digits_read
+
 import ./limbs { Limb, half_bits, half_mask, limb_bits }
+import ./numerals { are_digits, spelled_by }
 import ./rows { Row, lanes, narrow_product, plus_multiples, row }
+import ./values { base, row_base, row_value, value, weight }
 
 // The most digits that are converted at once.
 pub const max_size = 8 * limb_bits
@@ -179,44 +183,168 @@ fn all_group_weights() -> [[Row<u64>; max_group_count]; limb_row_count] {
 // Sets `out` to the number that the digits spell.
 pub simd fn read(edit out: [Limb], digits: [u8]) {
   require digits.size <= max_size, out.size == room_for(digits.size)
+  proved require are_digits(digits)
+  claim value(out) == spelled_by(digits)
+  claim never panics
+
+  proof {
+    numerals.in_range(digits)
+    numerals.digits_fit(digits.size, out.size)
+  }
 
   if out.size == 1 {
+    proof {
+      values.few_limbs(out)
+      unfold spelled_by(digits)
+    }
+
     out[0] = digits.parse_digits(10) else panic("the caller has checked the digits")
+    proof values.few_limbs(out)
     return
   }
 
-  var text = [u8('0'); max_size], groups = [u64(0); max_group_count]
-  text[max_size - digits.size..].copy_from(digits)
-  for block in 0..digits.size.ceil_div(block_size) {
-    start = max_size - (block + 1) * block_size
-    values = row(lane => value_of(text.load_le64(start + group_size * lane)))
-    for lane in 0..lanes { groups[lanes * block + lane] = values[lanes - 1 - lane] }
-  }
+  var groups = [u64(0); max_group_count]
+  set_groups(edit groups, digits)
+  count = digits.size.ceil_div(group_size)
 
   var sums = [0; limb_row_count * lanes], before = [u64(0); lanes]
+  spec var done = 0
+  proof nothing_read(sums, groups[..count])
   for at in 0..out.size by lanes {
-    // A group takes less than half a limb, so the groups before this one don't reach the row. One
-    // adds less than 2^55 to each sum, so they never wrap.
-    var lows = [u64(0); lanes], highs = [u64(0); lanes]
-    for i in 2 * at..digits.size.ceil_div(group_size) {
-      weights = group_weights[at / lanes][i]
-      lows = plus_multiples(lows, weights, groups[i])
-      highs = plus_multiples(highs, row(lane => weights[lane] >> 32), groups[i])
-    }
+    invariant done == at,
+      done <= sums.size,
+      before[lanes - 1] < 1 << 40,
+      every sum in sums { 0 <= sum < 1 << 62 }
+    invariant is_read_to(sums[..done], before[lanes - 1], groups[..count])
 
-    // Half of each high part belongs to the next limb.
-    next = row(lane => highs[lane] >> half_bits)
-    moved = rows.moved_up(before, next)
-    own = row(lane => lows[lane] +% ((highs[lane] & half_mask) << half_bits) +% moved[lane])
+    spec (old_sums, carry_in) = (sums, before[lanes - 1])
+    own = row_sums(edit before, groups, count, at)
     for lane in 0..lanes { sums[at + lane] = Int(own[lane]) }
-    before = next
+    spec done = at + lanes
+    proof {
+      prove sums[..at] == old_sums[..at]
+      row_read(sums, at, own, carry_in, before[lanes - 1], groups[..count])
+    }
   }
 
-  limbs.assert_fits(limbs.set_sums(edit out, proof_only(sums[..out.size]), (i, _) => sums[i]))
+  proof all_read(sums[..done], before[lanes - 1], groups[..count], out.size)
+  carry = limbs.set_sums(edit out, proof_only(sums[..out.size]), (i, _) => sums[i])
+  proof values.carry_shows_range(out, carry)
+  limbs.assert_fits(carry)
+}
+
+// Cuts the digits into groups, with the least significant first.
+inline fn set_groups(edit groups: [u64; max_group_count], digits: [u8]) {
+  require digits.size <= max_size
+  proved require are_digits(digits)
+  spec count = digits.size.ceil_div(group_size)
+  claim grouped(groups[..count]) == spelled_by(digits),
+    every i in 0..count { groups[i] < group_base }
+  claim never panics
+
+  var text = [u8('0'); max_size]
+  text[max_size - digits.size..].copy_from(digits)
+  prove are_digits(text), text[max_size - digits.size..] == digits
+  for block in 0..digits.size.ceil_div(block_size) {
+    invariant every i in 0..lanes * block { is_group(groups[i], text, i) }
+
+    start = max_size - (block + 1) * block_size
+    found = row(lane => group_at(text, start + group_size * lane))
+    prove every lane in 0..lanes {
+      is_group(found[lanes - 1 - lane], text, lanes * block + lane)
+    }
+
+    for lane in 0..lanes {
+      invariant every i in 0..lanes * block + lane { is_group(groups[i], text, i) }
+
+      groups[lanes * block + lane] = found[lanes - 1 - lane]
+    }
+  }
+
+  proof {
+    prove every i in 0..count { groups[i] < group_base } by { unfold is_group(groups[i], text, i) }
+    groups_spell(groups[..count], text)
+    numerals.zeros_in_front(text[max_size - group_size * count..], group_size * count - digits.size)
+  }
+}
+
+inline fn group_at(text: [u8], start: Size) -> u64 {
+  require start + group_size <= text.size
+  proved require are_digits(text)
+  claim result == spelled_by(text[start..start + group_size]), result < group_base
+
+  word = text.load_le64(start)
+  proof group_is_spelled(text, start, word)
+  value_of(word)
+}
+
+// One row of the number's limbs, from index `at`, with nothing carried. `before` passes what
+// belongs to the next row.
+inline fn row_sums(
+  edit before: Row<u64>,
+  groups: [u64; max_group_count],
+  count: Size,
+  at: Size,
+) -> Row<u64> {
+  require count <= max_group_count, at < limb_row_count * lanes
+  proved require at % lanes == 0,
+    2 * at <= count,
+    before[lanes - 1] < 1 << 40,
+    every i in 0..count { groups[i] < group_base }
+  claim row_value(result) + before[lanes - 1] * row_base()
+    == row_value(limb_sums(groups[..count], at / lanes)) + (old before)[lanes - 1]
+  claim before[lanes - 1] < 1 << 40, every sum in result { sum < 1 << 62 }
+  claim never panics
+
+  // A group takes less than half a limb, so the groups before this one don't reach the row. One
+  // adds less than 2^55 to each sum, so they never wrap.
+  var lows = [u64(0); lanes], highs = [u64(0); lanes]
+  prove every lane in 0..lanes { has_limb_sum(0, 0, groups[..2 * at], at / lanes, lane) } by {
+    early_groups_add_nothing(groups[..2 * at], at / lanes, lane)
+  }
+
+  for i in 2 * at..count {
+    invariant every lane in 0..lanes {
+      has_limb_sum(lows[lane], highs[lane], groups[..i], at / lanes, lane)
+    }
+
+    spec (old_lows, old_highs) = (lows, highs)
+    weights = group_weights[at / lanes][i]
+    lows = plus_multiples(lows, weights, groups[i])
+    highs = plus_multiples(highs, row(lane => weights[lane] >> 32), groups[i])
+    prove every lane in 0..lanes {
+      has_limb_sum(lows[lane], highs[lane], groups[..i + 1], at / lanes, lane)
+    } by {
+      next_group(old_lows[lane], old_highs[lane], groups, i, at / lanes, lane)
+    }
+  }
+
+  prove every lane in 0..lanes {
+    lows[lane] < 1 << 61
+      and highs[lane] < 1 << 61
+      and lows[lane] + (highs[lane] << half_bits) == limb_sum(groups[..count], at / lanes, lane)
+  } by {
+    unfold has_limb_sum(lows[lane], highs[lane], groups[..count], at / lanes, lane)
+  }
+
+  // Half of each high part belongs to the next limb.
+  next = row(lane => highs[lane] >> half_bits)
+  moved = rows.moved_up(before, next)
+  own = row(lane => lows[lane] +% ((highs[lane] & half_mask) << half_bits) +% moved[lane])
+  prove every lane in 0..lanes {
+    own[lane] < 1 << 62
+      and own[lane] + next[lane] * base == limb_sum(groups[..count], at / lanes, lane) + moved[lane]
+  }
+
+  before = next
+  own
 }
 
 // Undoes `spelling`. Each step joins neighboring fields.
 inline fn value_of(spelled: u64) -> u64 {
+  claim if has_digits(spelled) { result == group_in(spelled) }
+  claim never panics
+
   ones = spelled & 0x0f0f_0f0f_0f0f_0f0f
   twos = ((ones << 3) + (ones << 1) + (ones >> 8)) & 0x00ff_00ff_00ff_00ff
   first_four = (narrow_product(twos, (100 << 16) + 1) >> 16) & 0xffff
