@@ -4,7 +4,7 @@
 // groups, and what each group is worth in limbs, so converting either way is a sum of rows of a
 // table. Its time grows with the square of the size.
 
-part proofs/digits_read
+part proofs/digits_read, proofs/digits_write
 
 import ./limbs { Limb, half_bits, half_mask, limb_bits }
 import ./numerals { are_digits, spelled_by }
@@ -20,11 +20,21 @@ const group_base: u64 = 100_000_000
 // A row of groups is a block.
 const block_size = group_size * lanes
 
-// At least as many digits as the number has. log10(2) is just under 0.30103.
+// At least as many digits as the number has. log10(2) is just under 146 / 485.
 pub fn max_count(number: [Limb]) -> Int {
+  claim value(number) < pow10(result), 1 <= result <= 17 * number.size + 1
+  claim if limbs.is_full(number) and 2 <= result <= printed_size {
+    pow10(result - 2) <= value(number)
+  }
+
+  claim never panics
+
+  proof values.few_limbs(number)
   top = number.last() else return 1
   bits = (number.size - 1) * limb_bits + u64(top).bit_width()
-  bits * 30_103 / 100_000 + 1
+  count = bits * 146 / 485 + 1
+  proof count_is_close(number, bits, count)
+  count
 }
 
 // Enough limbs for any number of this many digits, since a limb holds nearly 17.
@@ -36,6 +46,8 @@ const max_limb_count = 27
 // The count of a number's digits is an estimate, so printing needs one block to spare.
 const printed_blocks = max_size / block_size + 1
 const printed_size = printed_blocks * block_size
+
+type Block = Size where it < printed_blocks
 
 // A limb is multiplied in two parts: its low 32 bits, and the rest.
 type LimbWeights { low: Row<u64>, high: Row<u64> }
@@ -69,17 +81,37 @@ fn shift_groups(edit groups: [u64], bits: Int) {
 // Fills `out` with the number's digits, padded with zeros in front.
 pub simd fn write(edit out: [u8], padded_number: [Limb]) {
   require out.size <= max_size
+  proved require value(padded_number) < pow10(out.size)
+  claim are_digits(out), spelled_by(out) == value(padded_number)
+  claim never panics
 
   number = limbs.trimmed(padded_number)
+  proof {
+    numerals.digits_fit(out.size, max_limb_count)
+    if number.size > max_limb_count { values.weights_grow(max_limb_count, number.size - 1) }
+  }
+
   if number.size > max_limb_count { panic("a number has more digits than were set aside for it") }
 
   digit_count = max_count(number)
+  block_count = digit_count.ceil_div(block_size)
   var text = [u8('0'); printed_size], carries = Carries {}
-  for block in 0..digit_count.ceil_div(block_size) {
+  proof nothing_written(text, number)
+  for block in 0..block_count {
+    invariant carries.are_small(), is_written_to(text, block, carries.total(), number)
+
+    spec (before, carry_in) = (text, carries.total())
     groups = carries.settle(block_sums(number, block))
     start = printed_size - (block + 1) * block_size
-    spelled = row(lane => spelling(groups[lanes - 1 - lane]))
-    for lane in 0..lanes { text.store_le64(start + group_size * lane, spelled[lane]) }
+    spell_block(edit text[start..start + block_size], groups)
+    proof block_written(text, before, block, carry_in, carries.total(), number)
+  }
+
+  proof {
+    pow10_grows(digit_count, block_count * block_size)
+    all_written(text, block_count, carries.total(), number)
+    numerals.zeros_in_front(text, printed_size - out.size)
+    if digit_count > out.size + 1 { pow10_grows(out.size, digit_count - 2) }
   }
 
   // The estimate is at most 1 too high, so one digit shows whether the rest fit.
@@ -91,20 +123,64 @@ pub simd fn write(edit out: [u8], padded_number: [Limb]) {
   out.copy_from(text[start..])
 }
 
+inline fn spell_block(edit text: [u8], groups: Row<u64>) {
+  require text.size == block_size
+  proved require every group in groups { group < group_base }
+  claim are_digits(text), spelled_by(text) == block_value(groups)
+  claim never panics
+
+  spelled = row(lane => spelling(groups[lanes - 1 - lane]))
+  for lane in 0..lanes {
+    invariant every done in 0..lane { has_group(text, group_size * done, groups[lanes - 1 - done]) }
+
+    spec before = text
+    text.store_le64(group_size * lane, spelled[lane])
+    proof {
+      group_is_spelled(text, group_size * lane, spelled[lane])
+      prove every done in 0..lane {
+        text[group_size * done..group_size * done + group_size]
+          == before[group_size * done..group_size * done + group_size]
+      }
+    }
+  }
+
+  proof block_is_spelled(text, groups)
+}
+
+// A block's digits take over 212 bits, so the limbs before this one don't reach it.
+inline fn first_limb(block: Block) -> Int { (212 * block + limb_bits - 32) / limb_bits }
+
 // One block of the number's groups, with nothing carried. A limb adds less than 2^59 to each, so
 // `+%` never wraps.
-inline fn block_sums(number: [Limb], block: Size) -> Row<u64> {
-  require number.size <= max_limb_count, block < printed_blocks
+inline fn block_sums(number: [Limb], block: Block) -> Row<u64> {
+  require number.size <= max_limb_count
+  claim result == group_sums(number, block),
+    every sum in result { sum <= max_limb_count * max_term() }
+  claim never panics
 
-  // A block's digits take over 212 bits, so the limbs before this one don't reach it.
-  first = (212 * block + limb_bits - 32) / limb_bits
+  first = min(first_limb(block), number.size)
   var sums = [u64(0); lanes]
+  prove every lane in 0..lanes { group_sum(number[..first], block, lane) == 0 } by {
+    early_limbs_add_nothing(number[..first], block, lane)
+  }
+
   for i in first..number.size {
+    invariant every lane in 0..lanes {
+      sums[lane] <= i * max_term() and sums[lane] == group_sum(number[..i], block, lane)
+    }
+
+    spec before = sums
     (parts, weights) = ([u64(number[i]); lanes], limb_weights[block][i])
     sums = row(lane => {
       low = narrow_product(parts[lane], weights.low[lane])
       sums[lane] +% (low +% narrow_product(parts[lane] >> 32, weights.high[lane]))
     })
+
+    prove every lane in 0..lanes {
+      sums[lane] <= (i + 1) * max_term() and sums[lane] == group_sum(number[..i + 1], block, lane)
+    } by {
+      next_term(before[lane], number, i, block, lane)
+    }
   }
 
   sums
@@ -114,18 +190,32 @@ inline fn block_sums(number: [Limb], block: Size) -> Row<u64> {
 // that each multiply by a reciprocal, and may fall a little short.
 type Carries { rough: Row<u64> = [0; lanes], fine: Row<u64> = [0; lanes] }
 
+spec fn Carries.total(self) -> Int { Int(@rough[lanes - 1]) + @fine[lanes - 1] }
+
+spec fn Carries.are_small(self) -> Bool {
+  @rough[lanes - 1] < 120_000_000_000 and @fine[lanes - 1] <= 2000
+}
+
 const base_reciprocal: u64 = (1 << 58) / group_base
 
 // Turns a block's sums into its groups.
 inline fn Carries.settle(edit self, sums: Row<u64>) -> Row<u64> {
-  rough = row(lane => narrow_product(sums[lane] >> 32, base_reciprocal) >> 26)
+  proved require @are_small(), every sum in sums { sum <= max_limb_count * max_term() }
+  claim block_value(result) + @total() * block_base() == block_value(sums) + (old self).total()
+  claim @are_small(), every group in result { group < group_base }
+  claim never panics
+
+  rough = row(lane => rough_quotient(sums[lane]))
   rough_in = rows.moved_up(@rough, rough)
   rests = row(lane => sums[lane] - rough[lane] * group_base + rough_in[lane])
+  prove every rest in rests { rest < 1 << 37 }
 
-  fine = row(lane => narrow_product(rests[lane] >> 6, base_reciprocal) >> 52)
+  fine = row(lane => fine_quotient(rests[lane]))
   fine_in = rows.moved_up(@fine, fine)
   groups = row(lane => rests[lane] - fine[lane] * group_base + fine_in[lane])
   (@rough, @fine) = (rough, fine)
+  prove every group in groups { group < group_base + 3000 }
+  prove block_value(groups) + @total() * block_base() == block_value(sums) + (old self).total()
   if not rows.in_any_lane(lane => groups[lane] >= group_base) { return groups }
 
   // That usually takes a run of zeros.
@@ -135,14 +225,30 @@ inline fn Carries.settle(edit self, sums: Row<u64>) -> Row<u64> {
     (carry, settled[lane]) = (sum / group_base, sum % group_base)
   }
 
+  prove carry <= 1, block_value(settled) + carry * block_base() == block_value(groups)
   @fine = [fine[lanes - 1] + carry; lanes]
   settled
+}
+
+inline fn rough_quotient(sum: u64) -> u64 {
+  claim result * group_base <= sum, sum - result * group_base < 1 << 33
+
+  narrow_product(sum >> 32, base_reciprocal) >> 26
+}
+
+inline fn fine_quotient(rest: u64) -> u64 {
+  claim if rest < 1 << 37 { 0 <= rest - result * group_base < group_base + 100 }
+
+  narrow_product(rest >> 6, base_reciprocal) >> 52
 }
 
 // The group's eight digits, with the first in the lowest byte. It divides by multiplying, and finds
 // all four pairs of digits side by side, so that no multiply waits long for another. None of this
 // can overflow, but guards would keep it out of the vectors.
 inline fn spelling(group: u64) -> u64 {
+  claim if group < group_base { has_digits(result) and group_in(result) == group }
+  claim never panics
+
   first_two = narrow_product(group, 2_251_799_814) >> 51
   first_four = narrow_product(group, 3_518_437_209) >> 45
   first_six = narrow_product(group, 1_374_389_535) >> 37
@@ -150,7 +256,22 @@ inline fn spelling(group: u64) -> u64 {
   third_two = first_six -% narrow_product(first_four, 100)
   last_two = group -% narrow_product(first_six, 100)
 
-  // Each pair now gets 16 bits, and is cut into its tens and its ones.
+  prove if group < group_base {
+    first_two == group / 1_000_000 and first_four == group / 10_000 and first_six == group / 100
+  }
+
+  spelled_pairs(first_two, second_two, third_two, last_two)
+}
+
+// Each pair of digits gets 16 bits, and is cut into its tens and its ones.
+inline fn spelled_pairs(first_two: u64, second_two: u64, third_two: u64, last_two: u64) -> u64 {
+  claim if first_two < 100 and second_two < 100 and third_two < 100 and last_two < 100 {
+    has_pair(result, 0, first_two)
+      and has_pair(result, 2, second_two)
+      and has_pair(result, 4, third_two)
+      and has_pair(result, 6, last_two)
+  }
+
   (front, back) = (first_two | (second_two <<% 16), third_two | (last_two <<% 16))
   tenths = (narrow_product(front, 103) >> 10) | (narrow_product(back, 103) <<% 22)
   tens = tenths & 0x000f_000f_000f_000f
