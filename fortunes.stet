@@ -7,6 +7,7 @@ import ./natural/digits
 import ./natural/division
 import ./natural/limbs { Limb, limb_bits, max_limb }
 import ./natural/exponents
+import ./natural/numerals { are_digits, spelled_by }
 import ./natural/teams
 import ./natural/values
 
@@ -241,6 +242,12 @@ ParseError is Shown {
 // Parses one text. For more than one that's long, a Converter is quicker.
 pub fn Fortune.parse(text: Str) -> Fortune fails ParseError {
   claim succeeds == is_whole_number(text)
+  claim if succeeds {
+    parsed_int(text) is some(number) and result.worth() == number
+  }
+
+  claim never panics except ["deep recursion"]
+  claim terminates
 
   var converter = Converter()
   converter.parse(text)
@@ -251,11 +258,18 @@ pub Fortune is Shown, FromText {
   misfit = "must be a whole number"
 
   fn read(text: Str) -> Fortune? {
+    claim (result is not none) == is_whole_number(text)
+    claim if result is some(fortune) { parsed_int(text) == fortune.worth() }
+
     Fortune.parse(text) catch _ { none }
   }
 
   // Prints one fortune. For more than one that's long, a Converter is quicker.
   fn text(self) -> Text {
+    claim result.bytes == signed_decimal(@worth())
+    claim never panics except ["deep recursion"]
+    claim terminates
+
     var converter = Converter()
     converter.print(self)
   }
@@ -270,18 +284,37 @@ pub fn Converter.new() -> Converter { Converter { cache: decimal.Cache() } }
 
 // Returns every digit, after a "-" if the fortune is negative.
 pub fn Converter.print(edit self, fortune: Fortune) -> Text {
+  claim result.bytes == signed_decimal(fortune.worth())
+  claim never panics except ["deep recursion"]
+  claim terminates
+
   sign_size = Int(fortune.is_negative)
   var bytes = List<u8>.filled(sign_size + digits.max_count(fortune.magnitude), '-')
   @cache.write(edit bytes[sign_size..], fortune.magnitude)
 
   // The count of digits was an estimate, so there may be a zero in front. The last digit stays.
-  bytes.remove_range(sign_size, bytes[..bytes.size - 1].skip(sign_size, "0"))
+  first = bytes[..bytes.size - 1].skip(sign_size, "0")
+  spec written = bytes[sign_size..]
+  proof {
+    sign_shows(fortune)
+    numerals.shortest_spelling(written, first - sign_size)
+  }
+
+  bytes.remove_range(sign_size, first)
+  prove bytes[sign_size..] == written[first - sign_size..]
+  prove bytes == signed_decimal(fortune.worth()), every byte in bytes { byte < 128 }
   bytes.into_text() else panic("a sign and digits are ASCII")
 }
 
 // Accepts an optional "+" or "-", and then one or more of the digits 0 to 9.
 pub fn Converter.parse(edit self, text: Str) -> Fortune fails ParseError {
   claim succeeds == is_whole_number(text)
+  claim if succeeds {
+    parsed_int(text) is some(number) and result.worth() == number
+  }
+
+  claim never panics except ["deep recursion"]
+  claim terminates
 
   signed(text.starts_with("-"), @cache.read(significant_digits(text)))
 }
@@ -297,13 +330,22 @@ const decimal_digits = ascii_set("0123456789")
 
 // Checks the whole text, and returns what follows its sign and its leading zeros.
 fn significant_digits(text: [u8]) -> [u8] fails ParseError {
+  claim succeeds == is_whole_number(text)
   claim if succeeds {
-    every byte in result { '0' <= byte <= '9' }
+    are_digits(result) and parsed_int(text) == with_sign(text.starts_with("-"), spelled_by(result))
   }
+
+  claim never panics
 
   start = Int(text.starts_with("-") or text.starts_with("+"))
   end = text.skip(start, decimal_digits)
   if end < text.size { fail :not_a_digit(end) }
   if end == start { fail :no_digits }
-  text[text.skip(start, "0")..]
+  first = text.skip(start, "0")
+  proof {
+    numerals.zeros_in_front(text[start..], first - start)
+    unfold spelled_by(text[start..])
+  }
+
+  text[first..]
 }

@@ -6,15 +6,25 @@
 // The first few cuts of a very long number share its halves among the cores. Each job then converts
 // its part on one core, in scratch space that it reuses through the rest of the recursion.
 
+part proofs/decimal
+
 import parallel
 import ./digits { room_for }
 import ./limbs { Limb }
-import ./powers_of_ten { Power, leaf_digits, powers_for }
+import ./long_division
+import ./numerals { are_digits, spelled_by }
+import ./powers_of_ten { Power, can_print, can_read, leaf_digits, powers_for }
 import ./products { Workspace }
 import ./teams { Team }
+import ./values { value, weight }
 
 // With fewer digits than this, a conversion is too quick to share.
 const min_shared_digits = 12_000
+
+// How many times a number may be cut for sharing. Each cut leaves at most two thirds of a team's
+// jobs, so they run out by then. It's counted in a type parameter because the prover can't follow a
+// `proved require` through a parallel loop that's part of a recursion.
+const max_shared_cuts = 8
 
 fn is_shared(digit_count: Size, team: Team) -> Bool {
   digit_count >= min_shared_digits and team.can_split()
@@ -22,12 +32,16 @@ fn is_shared(digit_count: Size, team: Team) -> Bool {
 
 // What's kept from one conversion to the next. It only grows.
 pub type Cache { powers: List<Power> = [], scratch: Scratch = Scratch {} }
+  claim can_read(@powers, 0)
 
 pub fn Cache.new() -> Cache { Cache {} }
 
 // Returns the number that the digits spell, which may have zeros on top.
 pub fn Cache.read(edit self, text: [u8], team: Team = Team()) -> List<Limb> {
-  proved require every byte in text { '0' <= byte <= '9' }
+  proved require are_digits(text)
+  claim value(result) == spelled_by(text)
+  claim never panics except ["deep recursion"]
+  claim terminates
 
   var number = limbs.zeros(room_for(text.size))
   if text.size <= leaf_digits {
@@ -37,7 +51,7 @@ pub fn Cache.read(edit self, text: [u8], team: Team = Team()) -> List<Limb> {
 
   powers_of_ten.add_powers(edit @powers, text.size)
   if is_shared(text.size, team) {
-    read_shared(edit number, text, @powers, team)
+    read_shared<max_shared_cuts>(edit number, text, @powers, team)
   } else {
     @scratch.read(edit number, text, @powers)
   }
@@ -47,35 +61,65 @@ pub fn Cache.read(edit self, text: [u8], team: Team = Team()) -> List<Limb> {
 
 // Fills `out` with the number's digits, padded with zeros in front.
 pub fn Cache.write(edit self, edit out: [u8], number: [Limb], team: Team = Team()) {
+  proved require value(number) < pow10(out.size)
+  claim are_digits(out), spelled_by(out) == value(number)
+  claim never panics except ["deep recursion"]
+  claim terminates
+
   if out.size <= leaf_digits { return digits.write(edit out, number) }
 
   powers_of_ten.add_powers(edit @powers, out.size)
   powers_of_ten.add_reciprocals(edit @powers, out.size)
-  var rest = limbs.padded(limbs.trimmed(number), room_for(out.size) + 1)
+  used = limbs.trimmed(number)
+  proof {
+    numerals.digits_fit(out.size, room_for(out.size))
+    if used.size > room_for(out.size) { values.weights_grow(room_for(out.size), used.size - 1) }
+  }
+
+  var rest = limbs.padded(used, room_for(out.size) + 1)
   if is_shared(out.size, team) {
-    write_shared(edit out, edit rest, @powers, team)
+    write_shared<max_shared_cuts>(edit out, edit rest, @powers, team)
   } else {
     @scratch.write(edit out, edit rest, @powers)
   }
 }
 
-// The space in which one core converts a number. The first cut needs the most.
+// The space in which one core converts a number.
 type Scratch { limbs: List<Limb> = [], workspace: Workspace = Workspace() }
 
 fn Scratch.read(edit self, edit out: [Limb], text: [u8], powers: [Power]) {
-  if powers_for(powers, text.size).last() is some(top) {
-    @limbs.grow_to(out.size, 0)
-    @workspace.make_room(max(top.room(), out.size - top.room()), top.room())
+  require out.size == room_for(text.size)
+  proved require are_digits(text), can_read(powers, text.size)
+  claim value(out) == spelled_by(text)
+  claim never panics except ["deep recursion"]
+
+  // The largest power needs the most, so it goes first.
+  @limbs.grow_to(out.size, 0)
+  for i in reverse 0..powers.size {
+    invariant has_room_to_read(@limbs, @workspace, powers[i..], out.size, text.size)
+
+    power = powers[i]
+    if power.cuts(text.size) {
+      @workspace.make_room(out.size - power.room(), power.odd_part.size)
+    }
   }
 
   read_halves(edit out, text, powers, edit @limbs, edit @workspace)
 }
 
 fn Scratch.write(edit self, edit out: [u8], edit number: [Limb], powers: [Power]) {
-  if powers_for(powers, out.size).last() is some(top) {
-    // A half that's cut at the next power down can have a quotient as long as this one.
-    @limbs.grow_to(top.scratch_size(max(number.size, 2 * top.room())), 0)
-    @workspace.make_room(top.room(), top.room())
+  proved require can_write(number, out.size), can_print(powers, out.size)
+  claim are_digits(out), spelled_by(out) == value(old number)
+  claim never panics except ["deep recursion"]
+
+  for i in reverse 0..powers.size {
+    invariant has_room_to_write(@limbs, @workspace, powers[i..], number.size, out.size)
+
+    power = powers[i]
+    if power.cuts(out.size) {
+      @limbs.grow_to(power.scratch_size(number.size), 0)
+      @workspace.make_room(power.room(), power.room())
+    }
   }
 
   write_halves(edit out, edit number, powers, edit @limbs, edit @workspace)
@@ -90,6 +134,11 @@ fn read_halves(
   edit workspace: Workspace,
 ) {
   require out.size == room_for(text.size)
+  proved require are_digits(text), can_read(all_powers, text.size)
+  proved require has_room_to_read(scratch, workspace, all_powers, out.size, text.size)
+  claim value(out) == spelled_by(text)
+  claim workspace.room() == (old workspace).room()
+  claim never panics except ["deep recursion"]
   claim never allocates
   claim terminates
   decreases text.size
@@ -105,28 +154,34 @@ fn read_halves(
   high = limbs.trimmed(out[room..])
   edit product = scratch[..high.size + power.odd_part.size]
   workspace.multiply(edit product, high, power.odd_part)
+  proof can_join(out, product, text, power)
   power.join(edit out, product)
 }
 
 // Takes the same step as `read_halves`, with a job for each half.
-fn read_shared(edit out: [Limb], text: [u8], powers: [Power], team: Team) {
-  decreases (text.size, 1)
+fn read_shared<cuts>(edit out: [Limb], text: [u8], powers: [Power], team: Team) {
+  require out.size == room_for(text.size)
+  proved require are_digits(text), can_read(powers, text.size)
+  claim value(out) == spelled_by(text)
+  claim never panics except ["deep recursion"]
+  claim terminates
 
-  if not is_shared(text.size, team) {
-    var scratch = Scratch {}
-    return scratch.read(edit out, text, powers)
+  if cuts > 0 {
+    if is_shared(text.size, team) {
+      power = powers_for(powers, text.size).last() else panic("a long number has a power to cut at")
+      room = power.room()
+      product = read_both<cuts - 1>(edit out[room..], edit out[..room], text, power, powers, team)
+      proof can_join(out, product, text, power)
+      return power.join(edit out, product)
+    }
   }
 
-  power = powers_for(powers, text.size).last() else panic("a long number has a power to cut at")
-  room = power.room()
-
-  // allow(deep-input): each level has at most two thirds of the digits.
-  product = read_both(edit out[room..], edit out[..room], text, power, powers, team)
-  power.join(edit out, product)
+  var scratch = Scratch {}
+  scratch.read(edit out, text, powers)
 }
 
 // Returns the high half times the power's odd part, which needn't wait for the low half.
-fn read_both(
+fn read_both<cuts>(
   edit high: [Limb],
   edit low: [Limb],
   text: [u8],
@@ -135,15 +190,26 @@ fn read_both(
   team: Team,
 ) -> List<Limb> {
   require power.digit_count < text.size
-  decreases (text.size, 0)
+  require high.size == room_for(text.size - power.digit_count), low.size == power.room()
+  spec high_digits = text[..text.size - power.digit_count]
+  proved require are_digits(text), can_read(powers, text.size)
+  claim value(low) == spelled_by(text[high_digits.size..])
+  claim value(result) == spelled_by(high_digits) * value(power.odd_part)
+  claim never panics except ["deep recursion"]
+  claim terminates
 
   cut = text.size - power.digit_count
   (product, _) = parallel.both_complete(
     () => {
-      read_shared(edit high, text[..cut], powers, team.share(cut, text.size))
+      read_shared<cuts>(edit high, text[..cut], powers, team.share(cut, text.size))
       teams.product(limbs.trimmed(high), power.odd_part, team)
     },
-    () => read_shared(edit low, text[cut..], powers, team.share(power.digit_count, text.size)),
+    () => read_shared<cuts>(
+      edit low,
+      text[cut..],
+      powers,
+      team.share(power.digit_count, text.size),
+    ),
   )
 
   product
@@ -159,6 +225,11 @@ fn write_halves(
   edit scratch: [Limb],
   edit workspace: Workspace,
 ) {
+  proved require can_write(number, out.size), can_print(all_powers, out.size)
+  proved require has_room_to_write(scratch, workspace, all_powers, number.size, out.size)
+  claim are_digits(out), spelled_by(out) == value(old number)
+  claim workspace.room() == (old workspace).room()
+  claim never panics except ["deep recursion"]
   claim never allocates
   claim terminates
   decreases out.size
@@ -166,44 +237,61 @@ fn write_halves(
   powers = powers_for(all_powers, out.size)
   power = powers.last() else return digits.write(edit out, number)
   (cut, room) = (out.size - power.digit_count, power.room())
+  proof can_split(number, out.size, power)
   power.split(edit number, edit scratch, edit workspace)
+  proof can_write_halves(number, old number, out.size, power)
 
   // allow(deep-input): each level has at most two thirds of the digits.
   write_halves(edit out[..cut], edit number[room..], powers, edit scratch, edit workspace)
   write_halves(edit out[cut..], edit number[..room], powers, edit scratch, edit workspace)
+  proof halves_written(out, cut)
 }
 
 // Takes the same step as `write_halves`, with a job for each half.
-fn write_shared(edit out: [u8], edit number: [Limb], powers: [Power], team: Team) {
-  decreases (out.size, 0)
+fn write_shared<cuts>(edit out: [u8], edit number: [Limb], powers: [Power], team: Team) {
+  proved require can_write(number, out.size), can_print(powers, out.size)
+  claim are_digits(out), spelled_by(out) == value(old number)
+  claim never panics except ["deep recursion"]
+  claim terminates
 
-  if not is_shared(out.size, team) {
-    var scratch = Scratch {}
-    return scratch.write(edit out, edit number, powers)
+  if cuts > 0 {
+    if is_shared(out.size, team) {
+      power = powers_for(powers, out.size).last() else panic("a long number has a power to cut at")
+      (cut, room) = (out.size - power.digit_count, power.room())
+      proof can_split(number, out.size, power)
+      split_shared(edit number, power, team)
+      proof can_write_halves(number, old number, out.size, power)
+      write_both<cuts - 1>(
+        edit out[..cut],
+        edit number[room..],
+        edit out[cut..],
+        edit number[..room],
+        powers,
+        team,
+      )
+      proof halves_written(out, cut)
+      return
+    }
   }
 
-  power = powers_for(powers, out.size).last() else panic("a long number has a power to cut at")
-  (cut, room) = (out.size - power.digit_count, power.room())
-  split_shared(edit number, power, team)
-
-  // allow(deep-input): each level has at most two thirds of the digits.
-  write_both(
-    edit out[..cut],
-    edit number[room..],
-    edit out[cut..],
-    edit number[..room],
-    powers,
-    team,
-  )
+  var scratch = Scratch {}
+  scratch.write(edit out, edit number, powers)
 }
 
 // Its scratch space is freed before the halves are written.
 fn split_shared(edit number: [Limb], power: Power, team: Team) {
+  proved require power.room() < number.size,
+    number[number.size - 1] == 0,
+    not power.reciprocal.is_empty()
+  proved require value(number) < pow10(power.digit_count) * weight(number.size - power.room())
+  claim power.is_split(number, value(old number))
+  claim never panics except ["deep recursion"]
+
   var scratch = limbs.zeros(power.scratch_size(number.size)), multiplier = copy team
   power.split(edit number, edit scratch, edit multiplier)
 }
 
-fn write_both(
+fn write_both<cuts>(
   edit first: [u8],
   edit high: [Limb],
   edit second: [u8],
@@ -211,12 +299,17 @@ fn write_both(
   powers: [Power],
   team: Team,
 ) {
-  decreases (max(first.size, second.size), 1)
+  proved require first.size > 0, can_write(high, first.size), can_print(powers, first.size)
+  proved require second.size > 0, can_write(low, second.size), can_print(powers, second.size)
+  claim are_digits(first), spelled_by(first) == value(old high)
+  claim are_digits(second), spelled_by(second) == value(old low)
+  claim never panics except ["deep recursion"]
+  claim terminates
 
   size = first.size + second.size
   (first_team, second_team) = (team.share(first.size, size), team.share(second.size, size))
   _ = parallel.both_complete(
-    () => write_shared(edit first, edit high, powers, first_team),
-    () => write_shared(edit second, edit low, powers, second_team),
+    () => write_shared<cuts>(edit first, edit high, powers, first_team),
+    () => write_shared<cuts>(edit second, edit low, powers, second_team),
   )
 }

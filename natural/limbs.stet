@@ -43,6 +43,17 @@ pub fn padded(number: [Limb], size: Size) -> List<Limb> {
   List<Limb>.filled_by(size, i => if i < number.size { number[i] } else { 0 })
 }
 
+// Sets the limbs from `start` up to zero.
+pub inline fn clear_from(edit number: [Limb], start: Size) {
+  require start <= number.size
+  claim value(number) == value((old number)[..start]) by {
+    values.zeros_on_top(number, start)
+    prove number[..start] == (old number)[..start]
+  }
+
+  number[start..].fill(0)
+}
+
 // The size of the number without the zeros on top.
 pub fn used_size(number: [Limb]) -> Size {
   claim result <= number.size

@@ -70,6 +70,17 @@ proof fn only_zeros_spell_zero(text: [u8]) {
   }
 }
 
+// Without its leading zeros, a run of digits is the one way to write its number.
+pub proof fn shortest_spelling(text: [u8], first: Int) {
+  require are_digits(text), 0 <= first < text.size, every i in 0..first { text[i] == '0' }
+  require first == text.size - 1 or text[first] != '0'
+  claim text[first..] == signed_decimal(spelled_by(text))
+
+  zeros_in_front(text, first)
+  unfold spelled_by(text[first..])
+  one_decimal(text[first..])
+}
+
 pub proof fn pow10_is_power(n: Int) { claim pow10(n) == Int(10).power(n) }
 
 // If x^p is at most y^q, then x^a is at most y^b whenever b / a is at least q / p.

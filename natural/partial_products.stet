@@ -136,7 +136,7 @@ pub fn subtract_multiple(
 
   _borrow = limbs.subtract(edit rest[..kept], scratch[..kept])
   proof low_limbs_are_enough(rest[..kept], _borrow, old rest, value(scratch[..kept]), product)
-  clear_from(edit rest, kept)
+  limbs.clear_from(edit rest, kept)
 }
 
 fn subtract_wrapped(
@@ -202,15 +202,5 @@ fn subtract_wrapped(
   // What's left is far smaller than all ones, so those are the other form of zero.
   is_zero = rest[..size].all(limb => limb == max_limb)
   proof values.few_limbs(rest[..0])
-  clear_from(edit rest, if is_zero { 0 } else { size })
-}
-
-inline fn clear_from(edit number: [Limb], start: Size) {
-  require start <= number.size
-  claim value(number) == value((old number)[..start]) by {
-    values.zeros_on_top(number, start)
-    prove number[..start] == (old number)[..start]
-  }
-
-  number[start..].fill(0)
+  limbs.clear_from(edit rest, if is_zero { 0 } else { size })
 }

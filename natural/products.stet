@@ -50,7 +50,7 @@ fn space_size(room: Size) -> quarters.Room {
 
 // Makes room for factors of up to these sizes.
 pub fn Workspace.make_room(edit self, a_size: Size, b_size: Size) {
-  claim @room() >= room_needed(a_size, b_size)
+  claim @room() == max((old self).room(), room_needed(a_size, b_size))
   claim never panics
 
   largest = max(@largest, room_needed(a_size, b_size))
