@@ -55,6 +55,7 @@ fn signed(is_negative: Bool, take magnitude: List<Limb>) -> Fortune {
 
 pub fn Fortune.new(value: Int) -> Fortune {
   claim result.worth() == value
+  claim never panics
 
   size = i128(value).abs()
   magnitude: List<Limb> = [Int(size & max_limb), Int(size >> limb_bits)]
@@ -110,12 +111,14 @@ pub fn Fortune.compare(self, other: Fortune) -> Int {
 
 pub fn Fortune.neg(take self) -> Fortune {
   claim result.worth() == -(old self).worth()
+  claim never panics
 
   signed(not @is_negative, take @magnitude)
 }
 
 pub fn Fortune.abs(take self) -> Fortune {
   claim result.worth() == (old self).worth().abs() by { sign_shows(old self) }
+  claim never panics
 
   signed(false, take @magnitude)
 }
@@ -326,6 +329,22 @@ pub spec fn is_whole_number(text: [u8]) -> Bool {
   }
 }
 
+// Whether this is what's wrong with the text. A bad byte has to be the first one.
+pub spec fn is_first_problem(problem: ParseError, text: [u8]) -> Bool {
+  match problem {
+    :no_digits => text == "" or text == "+" or text == "-"
+    :not_a_digit(offset) => 0 <= offset < text.size
+      and not is_in_place(text, offset)
+      and every i in 0..offset { is_in_place(text, i) }
+  }
+}
+
+spec fn is_in_place(text: [u8], i: Int) -> Bool {
+  require 0 <= i < text.size
+
+  '0' <= text[i] <= '9' or (i == 0 and (text[i] == '+' or text[i] == '-'))
+}
+
 const decimal_digits = ascii_set("0123456789")
 
 // Checks the whole text, and returns what follows its sign and its leading zeros.
@@ -335,6 +354,7 @@ fn significant_digits(text: [u8]) -> [u8] fails ParseError {
     are_digits(result) and parsed_int(text) == with_sign(text.starts_with("-"), spelled_by(result))
   }
 
+  claim if fails problem { is_first_problem(problem, text) }
   claim never panics
 
   start = Int(text.starts_with("-") or text.starts_with("+"))
