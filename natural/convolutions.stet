@@ -233,6 +233,28 @@ proof fn cut_right(a: [Int], b: [Int], cut: Int, k: Int) {
   }
 }
 
+pub proof fn either_order(a: [Int], b: [Int], k: Int) {
+  claim column(a, b, k) == column(b, a, k)
+  decreases b.size
+
+  top = b.size - 1
+  if top < 0 {
+    one_item(b, a, k)
+  } else {
+    either_order(a, b[..top], k)
+    cut_left(b, a, top, k)
+    one_item(b[top..], a, k - top)
+  }
+}
+
+proof fn one_item(a: [Int], b: [Int], k: Int) {
+  require a.size <= 1
+  claim column(a, b, k) == at(a, 0) * at(b, k)
+  decreases b.size
+
+  if b.size > 0 { one_item(a, b[..b.size - 1], k) }
+}
+
 // Karatsuba's method: three products of half the size give the whole one.
 pub proof fn karatsuba(a: [Int], b: [Int], a_sum: [Int], b_sum: [Int], k: Int) {
   spec half = a_sum.size

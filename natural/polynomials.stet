@@ -333,15 +333,15 @@ inline fn parts<size>(words: [Words], part: Part) -> [Words; size] {
 
 // One coefficient of a * b.
 inline fn coefficient<size>(a: [Words; size], b: [Words; size], degree: Int) -> Words {
-  claim is_narrow_column(result, a, b, degree)
+  claim is_narrow_column(result, a, b, degree) by { factors_swapped(result, a, b, degree) }
 
   var sum = [u64(0); lanes]
-  proof no_terms_yet(a, b, degree)
-  for j in 0..size {
-    invariant is_narrow_column(sum, a, b[..j], degree)
+  proof no_terms_yet(b, a, degree)
+  for i in 0..size {
+    invariant is_narrow_column(sum, b, a[..i], degree)
 
-    proof next_narrow_term(sum, a, b, j, degree)
-    if 0 <= degree - j < size { sum = plus(sum, times(a[degree - j], b[j])) }
+    proof next_narrow_term(sum, b, a, i, degree)
+    if 0 <= degree - i < size { sum = plus(sum, times(a[i], b[degree - i])) }
   }
 
   sum

@@ -59,6 +59,7 @@ pub fn product(a: [Limb], b: [Limb], team: Team = Team()) -> List<Limb> {
   out
 }
 
+// allow(deep-input): every level halves the longer factor.
 fn multiply(edit out: [Limb], a: [Limb], b: [Limb], team: Team) {
   require out.size == a.size + b.size
   claim value(out) == value(a) * value(b)
@@ -74,8 +75,6 @@ fn multiply(edit out: [Limb], a: [Limb], b: [Limb], team: Team) {
   half = long.size.ceil_div(2)
   if short.size <= half {
     var high = limbs.zeros(out.size - half)
-
-    // allow(deep-input): every level halves the longer factor.
     _ = parallel.both_complete(
       () => multiply(edit out[..half + short.size], long[..half], short, team.share(1, 2)),
       () => multiply(edit high, long[half..], short, team.share(1, 2)),

@@ -215,7 +215,7 @@ proof fn no_terms_yet(a: [Words], b: [Words], k: Int) {
 proof fn next_narrow_term(sum: Words, a: [Words], b: [Words], j: Int, k: Int) {
   require 0 <= j < b.size, is_narrow_column(sum, a, b[..j], k)
 
-  spec next = if 0 <= k - j < a.size { plus(sum, times(a[k - j], b[j])) } else { sum }
+  spec next = if 0 <= k - j < a.size { plus(sum, times(b[j], a[k - j])) } else { sum }
   claim is_narrow_column(next, a, b[..j + 1], k)
 
   prove every lane in 0..lanes {
@@ -228,6 +228,17 @@ proof fn next_narrow_term(sum: Words, a: [Words], b: [Words], j: Int, k: Int) {
       Int(sum[lane]) + convolutions.at(narrowed(a, lane), k - j) * narrowed(b, lane)[j],
       next[lane],
     )
+  }
+}
+
+proof fn factors_swapped(sum: Words, a: [Words], b: [Words], k: Int) {
+  require is_narrow_column(sum, b, a, k)
+  claim is_narrow_column(sum, a, b, k)
+
+  prove every lane in 0..lanes {
+    wraps_to(column(narrowed(a, lane), narrowed(b, lane), k), sum[lane])
+  } by {
+    convolutions.either_order(narrowed(a, lane), narrowed(b, lane), k)
   }
 }
 
