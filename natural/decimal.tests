@@ -61,3 +61,20 @@ test "a number that's shared among jobs converts as it does on one core" (seed: 
   cache.write(edit written, limbs.trimmed(number))
   expect written == text
 }
+
+test "a team runs out of jobs before it runs out of shared cuts" {
+  var team = Team()
+  for _ in 0..max_shared_cuts { team = team.share(2, 3) }
+  expect not team.can_split()
+}
+
+// The proofs leave the choice of power open, but both the speed and the depth of the recursion
+// depend on it.
+test "a number is cut in its middle third" {
+  var powers = List<Power>()
+  powers_of_ten.add_powers(edit powers, 24 * leaf_digits + 1)
+  for count in 3 * leaf_digits / 2..=24 * leaf_digits + 1 {
+    power = powers_for(powers, count).last() else panic("it's too long for the tables")
+    expect count < 3 * power.digit_count <= 2 * count
+  }
+}

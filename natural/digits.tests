@@ -43,3 +43,8 @@ test "every four digits are spelled and read back, in either half of a group" {
     }
   }
 }
+
+test "the estimate of a long number's digits is only a few too high" {
+  // 2^(56 * 59_320) has 999,998 digits.
+  expect 999_998 <= max_count(samples.largest(59_320)) <= 1_000_002
+}

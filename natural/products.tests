@@ -49,7 +49,8 @@ test "so are products on both sides of the largest that's cut into quarters" {
   )
 }
 
-// Tiny factors make rare carries common, such as one that runs through a whole quarter.
+// Tiny factors make rare carries common, such as one that runs through a whole quarter. They're
+// outside the step's `proved require`, which is only there to bound the scratch space of long ones.
 test "one step of Karatsuba's method is right at any size" (seed: Int) {
   var rng = random.new(seed)
   for _ in 0..100 {
