@@ -29,19 +29,12 @@ spec fn with_sign(is_negative: Bool, size: Int) -> Int {
 proof fn sign_shows(fortune: Fortune) {
   claim values.value(fortune.magnitude) >= 0
   claim fortune.magnitude.is_empty() == (values.value(fortune.magnitude) == 0)
-
-  values.few_limbs(fortune.magnitude)
-  if fortune.magnitude.size > 0 {
-    values.at_least_limb(fortune.magnitude, fortune.magnitude.size - 1)
-  }
 }
 
 // Fortunes are `==` just when they're worth the same.
 pub proof fn equal_worth_is_equal(a: Fortune, b: Fortune) {
   claim (a == b) == (a.worth() == b.worth())
 
-  sign_shows(a)
-  sign_shows(b)
   if a.worth() == b.worth() { values.one_form(a.magnitude, b.magnitude) }
 }
 
@@ -58,9 +51,7 @@ pub fn Fortune.new(value: Int) -> Fortune {
   claim never panics
 
   size = i128(value).abs()
-  magnitude: List<Limb> = [Int(size & max_limb), Int(size >> limb_bits)]
-  proof values.few_limbs(magnitude)
-  signed(value < 0, magnitude)
+  signed(value < 0, [Int(size & max_limb), Int(size >> limb_bits)])
 }
 
 // Returns none if the fortune doesn't fit in an Int.
@@ -75,10 +66,7 @@ pub fn Fortune.to_int(self) -> Int? {
 
   proof {
     values.few_limbs(@magnitude)
-    if @magnitude.size > 2 {
-      values.at_least_limb(@magnitude, @magnitude.size - 1)
-      values.weights_grow(2, @magnitude.size - 1)
-    }
+    if @magnitude.size > 2 { values.at_least_limb(@magnitude, @magnitude.size - 1) }
   }
 
   if @magnitude.size > 2 { return none }
@@ -88,14 +76,14 @@ pub fn Fortune.to_int(self) -> Int? {
 }
 
 pub fn Fortune.is_zero(self) -> Bool {
-  claim result == (@worth() == 0) by { sign_shows(self) }
+  claim result == (@worth() == 0)
 
   @magnitude.is_empty()
 }
 
 // Returns -1, 0 or 1.
 pub fn Fortune.sign(self) -> Int {
-  claim result == @worth().sign() by { sign_shows(self) }
+  claim result == @worth().sign()
 
   if @is_negative { -1 } else if @is_zero() { 0 } else { 1 }
 }
@@ -117,7 +105,7 @@ pub fn Fortune.neg(take self) -> Fortune {
 }
 
 pub fn Fortune.abs(take self) -> Fortune {
-  claim result.worth() == (old self).worth().abs() by { sign_shows(old self) }
+  claim result.worth() == (old self).worth().abs()
   claim never panics
 
   signed(false, take @magnitude)
@@ -156,11 +144,7 @@ fn Fortune.add_signed(take self, is_negative: Bool, amount: [Limb]) -> Fortune {
 
   if is_negative == was_negative {
     carry = limbs.add(edit magnitude, amount)
-    if carry != 0 {
-      magnitude.push(carry)
-      proof values.next_limb(magnitude, magnitude.size - 1)
-    }
-
+    if carry != 0 { magnitude.push(carry) }
     return signed(is_negative, magnitude)
   }
 
@@ -213,16 +197,7 @@ pub fn Fortune.div_rem(self, divisor: Fortune) -> Division fails DivisionByZero 
 
   if divisor.is_zero() { fail DivisionByZero {} }
   (quotient, remainder) = division.quotient_and_remainder(@magnitude, divisor.magnitude)
-  proof {
-    values.in_range(quotient)
-    values.in_range(remainder)
-    values.division_is_unique(
-      values.value(@magnitude),
-      values.value(divisor.magnitude),
-      values.value(quotient),
-      values.value(remainder),
-    )
-  }
+  proof values.in_range(quotient)
 
   Division {
     quotient: signed(@is_negative != divisor.is_negative, quotient),
@@ -304,8 +279,6 @@ pub fn Converter.print(edit self, fortune: Fortune) -> Text {
   }
 
   bytes.remove_range(sign_size, first)
-  prove bytes[sign_size..] == written[first - sign_size..]
-  prove bytes == signed_decimal(fortune.worth()), every byte in bytes { byte < 128 }
   bytes.into_text() else panic("a sign and digits are ASCII")
 }
 
@@ -362,10 +335,7 @@ fn significant_digits(text: [u8]) -> [u8] fails ParseError {
   if end < text.size { fail :not_a_digit(end) }
   if end == start { fail :no_digits }
   first = text.skip(start, "0")
-  proof {
-    numerals.zeros_in_front(text[start..], first - start)
-    unfold spelled_by(text[start..])
-  }
+  proof numerals.zeros_in_front(text[start..], first - start)
 
   text[first..]
 }

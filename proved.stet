@@ -22,17 +22,9 @@ pub fn loads_as_saved(fortune: Fortune, edit saver: Converter, edit loader: Conv
   claim succeeds and result
 
   saved = saver.print(fortune)
-  proof decimal_reads_back(fortune.worth())
   loaded = loader.parse(saved)
   proof equal_worth_is_equal(loaded, fortune)
   loaded == fortune
-}
-
-proof fn decimal_reads_back(number: Int) {
-  claim fortunes.is_whole_number(signed_decimal(number)),
-    parsed_int(signed_decimal(number)) == number
-
-  decimal_back(if number < 0 { -number } else { number })
 }
 
 // Two fortunes print alike just when they're `==`, whatever either converter did before.
@@ -44,11 +36,7 @@ pub fn print_alike_if_equal(
 ) -> Bool {
   claim result
 
-  proof {
-    equal_worth_is_equal(a, b)
-    decimal_reads_back(a.worth())
-    decimal_reads_back(b.worth())
-  }
+  proof equal_worth_is_equal(a, b)
 
   (first.print(a) == second.print(b)) == (a == b)
 }

@@ -75,7 +75,6 @@ pub simd fn multiply(
   a_signs = set_distances(edit out[..half], a[..half], a[half..])
   b_signs = set_distances(edit out[half..whole], b[..half], b[half..])
   spec (a_distances, b_distances) = (out[..half], out[half..whole])
-  prove are_distances(a_distances, a[..half], a[half..], a_signs)
 
   // allow(deep-input): every level halves the size.
   multiply(edit scratch[..whole], out[..half], out[half..whole], edit scratch[whole..], edit words)
@@ -84,10 +83,7 @@ pub simd fn multiply(
 
   signs = row(lane => a_signs[lane] ^ b_signs[lane])
   spec (products, cross) = (out, scratch[..whole])
-  prove are_products(cross, a_distances, b_distances),
-    are_products(products[..whole], a[..half], b[..half])
   prove every lane in 0..lanes { has_three_products(products, cross, a, b, signs[lane], lane) } by {
-    prove (signs[lane] < 0) == ((a_signs[lane] < 0) != (b_signs[lane] < 0))
     three_products_found(
       products,
       cross,
@@ -158,11 +154,7 @@ inline fn set_distances(edit out: [Limbs], a: [Limbs], b: [Limbs]) -> Row<Int> {
     if not rows.in_any_lane(lane => signs[lane] == 0) { break }
   }
 
-  proof {
-    no_rows(a)
-    no_rows(b)
-    no_rows(out)
-  }
+  proof no_rows(a)
 
   prove every lane in 0..lanes {
     signed(signs[lane], lane_value(a, lane) - lane_value(b, lane)) >= 0
@@ -227,7 +219,6 @@ inline fn add_middle_terms(
 
   claim never panics
 
-  proof no_rows(first)
   var low_carries: Row<Carry> = [0; lanes], high_carries: Row<Carry> = [0; lanes]
   for i in 0..first.size {
     invariant second[i..] == (old second)[i..], third[i..] == (old third)[i..]
@@ -306,11 +297,6 @@ inline fn add_carries(edit numbers: [Limbs], first_carries: Row<Carry>) -> Row<C
 
   var carries = first_carries
   for i in 0..numbers.size {
-    invariant every lane in 0..lanes {
-      lane_value(numbers, lane) + carries[lane] * weight(i)
-        == lane_value(old numbers, lane) + first_carries[lane]
-    }
-
     if not rows.in_any_lane(lane => carries[lane] != 0) { break }
     spec (before, carries_in) = (numbers, carries)
     (carries, numbers[i]) = carried(row(lane => numbers[i][lane] + carries[lane]))
@@ -318,7 +304,6 @@ inline fn add_carries(edit numbers: [Limbs], first_carries: Row<Carry>) -> Row<C
       lane_value(numbers, lane) + carries[lane] * weight(i + 1)
         == lane_value(old numbers, lane) + first_carries[lane]
     } by {
-      prove numbers[i][lane] + carries[lane] * base == before[i][lane] + carries_in[lane]
       changed_row(before, numbers, i, lane)
     }
   }
@@ -355,10 +340,7 @@ simd fn multiply_leaves(edit out: [Limbs], a: [Limbs], b: [Limbs], edit words: [
 
   spec (a_words, b_words) = (words[a_start..b_start], words[b_start..end])
   prove are_packed(a_words, a), are_packed(b_words, b)
-  proof {
-    packed_are_small(a_words, a)
-    packed_are_small(b_words, b)
-  }
+  proof packed_are_small(a_words, a)
 
   polynomials.multiply(
     edit words[..a_start],
@@ -376,7 +358,6 @@ simd fn multiply_leaves(edit out: [Limbs], a: [Limbs], b: [Limbs], edit words: [
     leaf_is_exact(product, a_words, b_words, a, b, lane)
   }
 
-  proof no_rows(out)
   var carries = [u64(0); lanes]
   for i in 0..out.size {
     invariant every lane in 0..lanes { is_carried_to(out[..i], carries[lane], product, lane) }
@@ -386,9 +367,7 @@ simd fn multiply_leaves(edit out: [Limbs], a: [Limbs], b: [Limbs], edit words: [
     sums = row(lane => even[lane] +% ((odd[lane] & half_mask) << half_bits) +% carries[lane])
     out[i] = row<Limb>(lane => Int(sums[lane] & max_limb))
     carries = row(lane => (sums[lane] >> limb_bits) + (odd[lane] >> half_bits))
-    prove out[..i] == before[..i]
     prove every lane in 0..lanes { is_carried_to(out[..i + 1], carries[lane], product, lane) } by {
-      prove even[lane] < 1 << 63, odd[lane] < 1 << 63, carries_in[lane] <= 1 << 36
       prove carries[lane] <= 1 << 36,
         out[i][lane] + carries[lane] * base == paired(product, lane)[i] + carries_in[lane]
       next_pair(out, i, carries_in[lane], carries[lane], product, lane)

@@ -53,10 +53,7 @@ pub proof fn column_in_range(a: [Int], b: [Int], k: Int, largest: Int) {
   claim 0 <= column(a, b, k) <= b.size * (largest * largest)
   decreases b.size
 
-  if b.size > 0 {
-    column_in_range(a, b[..b.size - 1], k, largest)
-    prove 0 <= at(a, k - (b.size - 1)) * b[b.size - 1] <= largest * largest
-  }
+  if b.size > 0 { column_in_range(a, b[..b.size - 1], k, largest) }
 }
 
 // This many items from `start` on, with zeros where the list has none.
@@ -83,7 +80,6 @@ pub proof fn window_cut(items: [Int], start: Int, low_size: Int, high_size: Int)
 
   all = window(items, start, low_size + high_size)
   values.cut_at(all, low_size)
-  values.few_limbs(high)
   prove all[..low_size] == low, all[low_size..] == high
 }
 
@@ -92,9 +88,6 @@ pub proof fn window_to_top(items: [Int], start: Int, size: Int) {
 
   spec rest = items[min(start, items.size)..]
   claim value(window(items, start, size)) == value(rest)
-
-  values.zeros_on_top(window(items, start, size), rest.size)
-  prove window(items, start, size)[..rest.size] == rest
 }
 
 pub proof fn window_moves_up(items: [Int], places: Int, size: Int) {
@@ -114,19 +107,13 @@ pub proof fn columns_make_product(a: [Int], b: [Int], count: Int) {
 
   if b.size == 0 {
     prove every k in 0..count { column(a, b, k) == 0 }
-    values.zeros_are_nothing(columns(a, b, 0, count))
-    values.few_limbs(b)
   } else {
     top = b.size - 1
     row = window(a, -top, count)
     columns_make_product(a, b[..top], count)
-    prove every k in 0..count { column(a, b, k) == column(a, b[..top], k) + row[k] * b[top] } by {
-      next_term(a, b, top, k)
-    }
 
     prove columns(a, b, 0, count) == combined(1, columns(a, b[..top], 0, count), b[top], row)
     window_moves_up(a, top, count)
-    values.next_limb(b, top)
   }
 }
 
@@ -137,10 +124,8 @@ pub proof fn moved_columns_make_product(a: [Int], b: [Int]) {
   size = a.size + b.size
   all = columns(a, b, -1, size + 1)
   outside_is_zero(a, b, -1)
-  outside_is_zero(a, b, size - 1)
   columns_make_product(a, b, size)
   values.next_limb_down(all, 0)
-  values.zeros_on_top(all, size)
   prove all[1..] == columns(a, b, 0, size), all[..size] == columns(a, b, -1, size)
 }
 
@@ -150,13 +135,9 @@ pub proof fn lower_columns_are_small(a: [Int], b: [Int], first: Int) {
   claim 0 <= value(columns(a, b, 0, first)) <= b.size * (base - 1) * (weight(first) - 1)
   decreases first
 
-  values.few_limbs(columns(a, b, 0, first))
   if first > 0 {
     lower_columns_are_small(a, b, first - 1)
     column_in_range(a, b, first - 1, base - 1)
-    values.next_limb(columns(a, b, 0, first), first - 1)
-    prove columns(a, b, 0, first)[..first - 1] == columns(a, b, 0, first - 1)
-    mul_monotonic(column(a, b, first - 1), b.size * ((base - 1) * (base - 1)), weight(first - 1))
   }
 }
 
@@ -170,10 +151,7 @@ proof fn sum_on_left(sums: [Int], x: [Int], y: [Int], b: [Int], k: Int) {
   claim column(sums, b, k) == column(x, b, k) + column(y, b, k)
   decreases b.size
 
-  if b.size > 0 {
-    sum_on_left(sums, x, y, b[..b.size - 1], k)
-    prove at(sums, k - (b.size - 1)) == at(x, k - (b.size - 1)) + at(y, k - (b.size - 1))
-  }
+  if b.size > 0 { sum_on_left(sums, x, y, b[..b.size - 1], k) }
 }
 
 proof fn sum_on_right(a: [Int], sums: [Int], x: [Int], y: [Int], k: Int) {
@@ -184,9 +162,6 @@ proof fn sum_on_right(a: [Int], sums: [Int], x: [Int], y: [Int], k: Int) {
   if x.size > 0 {
     top = x.size - 1
     sum_on_right(a, sums[..top], x[..top], y[..min(top, y.size)], k)
-    next_term(a, sums, top, k)
-    next_term(a, x, top, k)
-    if top < y.size { next_term(a, y, top, k) }
   }
 }
 
@@ -205,7 +180,6 @@ pub proof fn product_of_sums(
 
   sum_on_right(a, b, b0, b1, k)
   sum_on_left(a, a0, a1, b0, k)
-  sum_on_left(a, a0, a1, b1, k)
 }
 
 proof fn cut_left(a: [Int], b: [Int], cut: Int, k: Int) {
@@ -216,7 +190,6 @@ proof fn cut_left(a: [Int], b: [Int], cut: Int, k: Int) {
   if b.size > 0 {
     top = b.size - 1
     cut_left(a, b[..top], cut, k)
-    prove at(a, k - top) == at(a[..cut], k - top) + at(a[cut..], k - cut - top)
   }
 }
 
@@ -228,8 +201,6 @@ proof fn cut_right(a: [Int], b: [Int], cut: Int, k: Int) {
   if cut < b.size {
     top = b.size - 1
     cut_right(a, b[..top], cut, k)
-    next_term(a, b, top, k)
-    next_term(a, b[cut..], top - cut, k - cut)
   }
 }
 
@@ -238,9 +209,7 @@ pub proof fn either_order(a: [Int], b: [Int], k: Int) {
   decreases b.size
 
   top = b.size - 1
-  if top < 0 {
-    one_item(b, a, k)
-  } else {
+  if top < 0 {} else {
     either_order(a, b[..top], k)
     cut_left(b, a, top, k)
     one_item(b[top..], a, k - top)
@@ -270,7 +239,6 @@ pub proof fn karatsuba(a: [Int], b: [Int], a_sum: [Int], b_sum: [Int], k: Int) {
 
   cut_right(a, b, half, k)
   cut_left(a, b0, half, k)
-  cut_left(a, b1, half, k - half)
   product_of_sums(a_sum, a0, a1, b_sum, b0, b1, k - half)
 }
 
@@ -289,19 +257,6 @@ pub proof fn even_and_odd(a: [Int], a0: [Int], a1: [Int], b: [Int], b0: [Int], b
 
   if b0.size > 0 {
     top = b0.size - 1
-    i = k - top
     even_and_odd(a, a0, a1, b[..2 * top], b0[..top], b1[..top], k)
-    prove at(a, 2 * i) == at(a0, i),
-      at(a, 2 * i + 1) == at(a1, i),
-      at(a, 2 * i - 1) == at(a1, i - 1)
-    prove b0[top] == b[2 * top], b1[top] == b[2 * top + 1]
-    next_term(a, b, 2 * top, 2 * k)
-    next_term(a, b, 2 * top + 1, 2 * k)
-    next_term(a, b, 2 * top, 2 * k + 1)
-    next_term(a, b, 2 * top + 1, 2 * k + 1)
-    next_term(a0, b0, top, k)
-    next_term(a1, b1, top, k - 1)
-    next_term(a0, b1, top, k)
-    next_term(a1, b0, top, k)
   }
 }

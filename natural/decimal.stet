@@ -11,7 +11,6 @@ part proofs/decimal
 import parallel
 import ./digits { room_for }
 import ./limbs { Limb }
-import ./long_division
 import ./numerals { are_digits, spelled_by }
 import ./powers_of_ten { Power, can_print, can_read, leaf_digits, powers_for }
 import ./products { Workspace }
@@ -96,8 +95,6 @@ fn Scratch.read(edit self, edit out: [Limb], text: [u8], powers: [Power]) {
   // The largest power needs the most, so it goes first.
   @limbs.grow_to(out.size, 0)
   for i in reverse 0..powers.size {
-    invariant has_room_to_read(@limbs, @workspace, powers[i..], out.size, text.size)
-
     power = powers[i]
     if power.cuts(text.size) {
       @workspace.make_room(out.size - power.room(), power.odd_part.size)

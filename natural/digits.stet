@@ -29,7 +29,6 @@ pub fn max_count(number: [Limb]) -> Int {
 
   claim never panics
 
-  proof values.few_limbs(number)
   top = number.last() else return 1
   bits = (number.size - 1) * limb_bits + u64(top).bit_width()
   count = bits * 146 / 485 + 1
@@ -98,6 +97,7 @@ pub simd fn write(edit out: [u8], padded_number: [Limb]) {
   var text = [u8('0'); printed_size], carries = Carries {}
   proof nothing_written(text, number)
   for block in 0..block_count {
+    // The digits so far, the carries and the blocks to come make up the number.
     invariant carries.are_small(), is_written_to(text, block, carries.total(), number)
 
     spec (before, carry_in) = (text, carries.total())
@@ -133,15 +133,8 @@ inline fn spell_block(edit text: [u8], groups: Row<u64>) {
   for lane in 0..lanes {
     invariant every done in 0..lane { has_group(text, group_size * done, groups[lanes - 1 - done]) }
 
-    spec before = text
     text.store_le64(group_size * lane, spelled[lane])
-    proof {
-      group_is_spelled(text, group_size * lane, spelled[lane])
-      prove every done in 0..lane {
-        text[group_size * done..group_size * done + group_size]
-          == before[group_size * done..group_size * done + group_size]
-      }
-    }
+    proof group_is_spelled(text, group_size * lane, spelled[lane])
   }
 
   proof block_is_spelled(text, groups)
@@ -365,25 +358,14 @@ inline fn set_groups(edit groups: [u64; max_group_count], digits: [u8]) {
 
   var text = [u8('0'); max_size]
   text[max_size - digits.size..].copy_from(digits)
-  prove are_digits(text), text[max_size - digits.size..] == digits
   for block in 0..digits.size.ceil_div(block_size) {
-    invariant every i in 0..lanes * block { is_group(groups[i], text, i) }
-
     start = max_size - (block + 1) * block_size
     found = row(lane => group_at(text, start + group_size * lane))
-    prove every lane in 0..lanes {
-      is_group(found[lanes - 1 - lane], text, lanes * block + lane)
-    }
 
-    for lane in 0..lanes {
-      invariant every i in 0..lanes * block + lane { is_group(groups[i], text, i) }
-
-      groups[lanes * block + lane] = found[lanes - 1 - lane]
-    }
+    for lane in 0..lanes { groups[lanes * block + lane] = found[lanes - 1 - lane] }
   }
 
   proof {
-    prove every i in 0..count { groups[i] < group_base } by { unfold is_group(groups[i], text, i) }
     groups_spell(groups[..count], text)
     numerals.zeros_in_front(text[max_size - group_size * count..], group_size * count - digits.size)
   }

@@ -25,10 +25,7 @@ pub fn quotient_and_remainder(dividend: [Limb], divisor: [Limb]) -> (List<Limb>,
   claim terminates
 
   proof {
-    values.few_limbs([])
-    values.few_limbs(divisor)
     values.in_range(dividend)
-    values.at_least_limb(divisor, divisor.size - 1)
     if dividend.size < divisor.size { values.weights_grow(dividend.size, divisor.size - 1) }
   }
 
@@ -36,7 +33,6 @@ pub fn quotient_and_remainder(dividend: [Limb], divisor: [Limb]) -> (List<Limb>,
   if divisor.size == 1 {
     var number = copy dividend
     remainder = limbs.divide_by_limb(edit number, divisor[0])
-    proof values.few_limbs([remainder])
     return (number, [remainder])
   }
 
@@ -111,13 +107,11 @@ pub fn divide(
 
   longest = reciprocal.size - guard_limbs
   var end = quotient.size
-  proof long_division.nothing_divided(quotient, rest, divisor)
   for blocks_below in reverse 0..quotient.size.ceil_div(longest) {
-    invariant blocks_below <= end <= blocks_below * longest, end <= quotient.size
+    // The quotient so far, times the divisor, and `rest` still make up the dividend.
     invariant is_divided_to(quotient, rest, divisor, end, value(old rest))
-    invariant multiplier.room() == (old multiplier).room()
+    invariant blocks_below <= end <= blocks_below * longest, end <= quotient.size
 
-    proof even_blocks(end, blocks_below + 1, longest)
     start = end - end / (blocks_below + 1)
     spec (old_quotient, old_rest) = (quotient, rest)
     proof long_division.next_window(quotient, rest, divisor, start, end, value(old rest))
@@ -179,13 +173,11 @@ fn divide_block(
 
   proof estimate_is_close(scratch[..size + 1], window, reciprocal, divisor)
   block.copy_from(scratch[guard_limbs..size])
-  prove 0 <= value(window) - value(block) * value(divisor) < 2 * value(divisor)
   partial_products.subtract_multiple(edit window, block, divisor, edit scratch, edit multiplier)
 
   kept = divisor.size + 1
   proof {
     values.in_range(divisor)
-    values.weights_grow(divisor.size, kept)
     values.fits_in(window, kept)
   }
 

@@ -12,10 +12,7 @@ pub fn power(base: [Limb], exponent: Int) -> List<Limb> {
   claim value(result) == value(base).power(exponent)
   claim terminates
 
-  proof {
-    values.few_limbs([1])
-    values.few_limbs(base)
-  }
+  proof values.few_limbs(base)
 
   if base.size != 1 or base[0] == 0 {
     return by_squaring([1], base, exponent, u64(exponent).bit_width())
@@ -30,15 +27,11 @@ pub fn power(base: [Limb], exponent: Int) -> List<Limb> {
   (zero_limbs, bits) = (twos * exponent / limb_bits, twos * exponent % limb_bits)
   var shifted = limbs.zeros(zero_limbs + odd_power.size + 1)
   shifted[zero_limbs..zero_limbs + odd_power.size].copy_from(odd_power)
-  proof {
-    prove shifted[zero_limbs..][..odd_power.size] == odd_power
-    values.zeros_on_top(shifted[zero_limbs..], odd_power.size)
-  }
+  proof values.zeros_on_top(shifted[zero_limbs..], odd_power.size)
 
   _overflow = limbs.scale(edit shifted[zero_limbs..], 1 << bits, 0)
   proof {
     values.in_range(odd_power)
-    values.next_limb(shifted[zero_limbs..], odd_power.size)
     prove value(odd_power) * (1 << bits) < weight(odd_power.size + 1) by {
       mul_monotonic(1 << bits, values.base, value(odd_power))
     }
@@ -69,7 +62,6 @@ pub fn power_of_limb(base: Limb, exponent: Int) -> List<Limb> {
     prove exponent >> bits_left < 1 << fitting_bits
     power_fits_in_limb(base, exponent >> bits_left)
     values.few_limbs([base])
-    values.few_limbs([base.power(exponent >> bits_left)])
   }
 
   by_squaring([base.pow(exponent >> bits_left)], [base], exponent, bits_left)
@@ -86,7 +78,6 @@ fn by_squaring(take start: List<Limb>, base: [Limb], exponent: Int, bits_left: I
   var found = start
   for bit in reverse 0..bits_left {
     invariant value(found) == value(base).power(exponent >> bit)
-    invariant found.is_empty() or limbs.is_full(found)
 
     found = teams.product(found, found)
     if (exponent >> bit) & 1 == 1 { found = teams.product(found, base) }

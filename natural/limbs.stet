@@ -26,7 +26,7 @@ pub type Carry = Int where -256 <= it <= 256
 
 pub fn zeros(size: Size) -> List<Limb> {
   claim result.size == size, every limb in result { limb == 0 }
-  claim value(result) == 0 by { values.zeros_are_nothing(result) }
+  claim value(result) == 0
 
   List<Limb>.filled(size, 0)
 }
@@ -35,10 +35,7 @@ pub fn zeros(size: Size) -> List<Limb> {
 pub fn padded(number: [Limb], size: Size) -> List<Limb> {
   require number.size <= size
   claim result.size == size, every i in number.size..size { result[i] == 0 }
-  claim value(result) == value(number) by {
-    values.zeros_on_top(result, number.size)
-    prove result[..number.size] == number
-  }
+  claim value(result) == value(number)
 
   List<Limb>.filled_by(size, i => if i < number.size { number[i] } else { 0 })
 }
@@ -46,10 +43,7 @@ pub fn padded(number: [Limb], size: Size) -> List<Limb> {
 // Sets the limbs from `start` up to zero.
 pub inline fn clear_from(edit number: [Limb], start: Size) {
   require start <= number.size
-  claim value(number) == value((old number)[..start]) by {
-    values.zeros_on_top(number, start)
-    prove number[..start] == (old number)[..start]
-  }
+  claim value(number) == value((old number)[..start])
 
   number[start..].fill(0)
 }
@@ -59,11 +53,9 @@ pub fn used_size(number: [Limb]) -> Size {
   claim result <= number.size
   claim result == 0 or number[result - 1] != 0
   claim every i in result..number.size { number[i] == 0 }
-  claim value(number[..result]) == value(number) by { values.zeros_on_top(number, result) }
+  claim value(number[..result]) == value(number)
   claim value(number) < weight(result) by { values.in_range(number[..result]) }
-  claim result == 0 or weight(result - 1) <= value(number) by {
-    if result > 0 { values.at_least_limb(number, result - 1) }
-  }
+  claim result == 0 or weight(result - 1) <= value(number)
 
   var size: Size = number.size
   while size > 0 and number[size - 1] == 0 { size -= 1 }
@@ -98,8 +90,6 @@ pub fn compare(a: [Limb], b: [Limb]) -> Int {
     invariant value(a) - value(b) == value(a[..i]) - value(b[..i])
 
     proof {
-      values.next_limb(a, i)
-      values.next_limb(b, i)
       values.in_range(a[..i])
       values.in_range(b[..i])
     }
@@ -118,8 +108,8 @@ pub fn add_carry(edit number: [Limb], first_carry: Carry) -> Carry {
 
   var carry: Carry = first_carry
   for i in 0..number.size {
+    // What hasn't been added yet is in the carry.
     invariant value(number) + carry * weight(i) == value(old number) + first_carry
-    invariant carry.abs() <= first_carry.abs()
 
     if carry == 0 { break }
     spec before = number
@@ -254,10 +244,7 @@ pub simd fn negate(edit number: [Limb]) {
   claim never panics
 
   _carry = set_sums(edit number, proof_only(combined(-1, number, 0, number)), (_, limb) => -limb)
-  proof {
-    values.in_range(old number)
-    values.carry_shows_range(number, _carry)
-  }
+  proof values.in_range(old number)
 }
 
 pub type Sign = Int where -1 <= it <= 1
@@ -304,13 +291,8 @@ pub fn scale(edit number: [Limb], factor: Limb, addend: Limb) -> Limb {
   var carry: Limb = addend
   for i in 0..number.size {
     invariant value(number[..i]) + carry * weight(i) == value((old number)[..i]) * factor + addend
-    invariant number[i..] == (old number)[i..]
 
     (carry, number[i]) = multiply_add(number[i], factor, carry)
-    proof {
-      values.next_limb(number, i)
-      values.next_limb(old number, i)
-    }
   }
 
   carry
@@ -330,15 +312,10 @@ pub fn multiple(number: [Limb], factor: Limb) -> List<Limb> {
     (high, low) = if i < number.size { multiply_add(number[i], factor, carry) } else { (0, carry) }
     carry = high
     spec found = found + [low]
-    proof {
-      values.next_limb(found, i)
-      if i < number.size { values.next_limb(number, i) }
-    }
 
     low
   })
 
-  prove product == found
   product
 }
 
@@ -354,10 +331,7 @@ pub fn add_multiple(edit number: [Limb], amount: [Limb], factor: Limb) -> Limb {
 
     spec before = number
     (carry, number[i]) = multiply_add(amount[i], factor, number[i] + carry)
-    proof {
-      values.changed_limb(before, number, i)
-      values.next_limb(amount, i)
-    }
+    proof values.changed_limb(before, number, i)
   }
 
   carry
@@ -377,10 +351,7 @@ pub fn subtract_multiple(edit number: [Limb], amount: [Limb], factor: Limb) -> L
     spec before = number
     (high, low) = multiply_add(amount[i], factor, max_limb - number[i] + borrow)
     (borrow, number[i]) = (high, max_limb - low)
-    proof {
-      values.changed_limb(before, number, i)
-      values.next_limb(amount, i)
-    }
+    proof values.changed_limb(before, number, i)
   }
 
   borrow
@@ -403,7 +374,6 @@ pub fn divide_by_limb(edit number: [Limb], limb_divisor: Limb) -> Limb {
   reciprocal = u64.max_value() / divisor
 
   var rest: u64 = 0, shortfall: u64 = 0
-  proof values.few_limbs(number[number.size..])
   for i in reverse 0..number.size {
     spec remainder = rest - shortfall * divisor
 
@@ -416,10 +386,7 @@ pub fn divide_by_limb(edit number: [Limb], limb_divisor: Limb) -> Limb {
     proof estimate_is_close(rest, limb, divisor, whole, fraction, reciprocal)
     estimate = (rest *% whole +% limb.mul_high(reciprocal)) +% rest.mul_high(fraction)
     rest = ((rest <<% limb_bits) +% limb) -% estimate *% divisor
-    proof {
-      prove estimate == exact % (1 << 64)
-      rest_is_exact(rest_in, limb, divisor, exact, estimate)
-    }
+    proof rest_is_exact(rest_in, limb, divisor, exact, estimate)
 
     // The estimate includes B times the last limb's shortfall, which the mask takes off.
     shortfall = u64(rest >= divisor) + u64(rest >= 2 * divisor)

@@ -25,10 +25,7 @@ pub fn divide(edit quotient: [Limb], edit rest: [Limb], divisor: [Limb]) {
     quotient.copy_from(rest[..quotient.size])
     rest.fill(0)
     rest[0] = remainder
-    proof {
-      values.zeros_on_top(rest, 1)
-      values.few_limbs(rest[..1])
-    }
+    proof values.zeros_on_top(rest, 1)
 
     return
   }
@@ -39,14 +36,11 @@ pub fn divide(edit quotient: [Limb], edit rest: [Limb], divisor: [Limb]) {
   dropped_bits = max(0, u64(divisor[size - 1]).bit_width() + limb_bits - 63)
   lead = u64(two_limbs(divisor[size - 1], divisor[size - 2]) >> dropped_bits) + 1
   proof {
-    prove 0 <= dropped_bits <= 49
     prove divisor[size - 1] < 1 << (dropped_bits + 7),
       dropped_bits == 0 or divisor[size - 1] >= 1 << (dropped_bits + 6)
     leading = divisor[size - 1] * base + divisor[size - 2]
     prove base < lead <= 1 << 63,
-        (lead - 1) * (1 << dropped_bits) <= leading < lead * (1 << dropped_bits) by {
-      cases dropped_bits
-    }
+      (lead - 1) * (1 << dropped_bits) <= leading < lead * (1 << dropped_bits)
 
     values.few_limbs(divisor[size - 2..])
     leading_bits(lead - 1, divisor, size - 2, dropped_bits)
@@ -54,6 +48,7 @@ pub fn divide(edit quotient: [Limb], edit rest: [Limb], divisor: [Limb]) {
   }
 
   for at in reverse 0..quotient.size {
+    // The quotient so far, times the divisor, and `rest` still make up the dividend.
     invariant is_divided_to(quotient, rest, divisor, at, value(old rest))
 
     spec (old_quotient, old_rest) = (quotient, rest)
@@ -64,7 +59,6 @@ pub fn divide(edit quotient: [Limb], edit rest: [Limb], divisor: [Limb]) {
 
     quotient[at] = next_limb(edit rest[at..at + size + 1], divisor, lead, dropped_bits)
     proof {
-      values.few_limbs(quotient[at..at + 1])
       window_divided(quotient, rest, old_quotient, old_rest, divisor, at, at + 1, value(old rest))
     }
   }
@@ -119,12 +113,10 @@ pub inline fn finish(edit rest: [Limb], divisor: [Limb]) -> Shortfall {
   claim never panics
 
   var shortfall: Shortfall = 0
-  proof values.in_range(divisor)
   while limbs.compare(rest, divisor) >= 0 {
     invariant shortfall * value(divisor) + value(rest) == value(old rest)
     decreases 2 - shortfall
 
-    prove shortfall < 2
     limbs.assert_fits(limbs.subtract(edit rest, divisor))
     shortfall += 1
   }

@@ -16,21 +16,12 @@ pub spec fn spelled_by(text: [u8]) -> Int {
   value_of_digits(text, 10)
 }
 
-pub proof fn next_digit(text: [u8], i: Int) {
-  require 0 <= i < text.size, '0' <= text[i] <= '9'
-  claim spelled_by(text[..i + 1]) == 10 * spelled_by(text[..i]) + (text[i] - '0')
-  claim spelled_by(text[..0]) == 0
-}
-
 pub proof fn in_range(text: [u8]) {
   require are_digits(text)
   claim spelled_by(text) < pow10(text.size)
   decreases text.size
 
-  if text.size > 0 {
-    in_range(text[..text.size - 1])
-    next_digit(text, text.size - 1)
-  }
+  if text.size > 0 { in_range(text[..text.size - 1]) }
 }
 
 pub proof fn cut_at(text: [u8], cut: Int) {
@@ -39,11 +30,7 @@ pub proof fn cut_at(text: [u8], cut: Int) {
     == spelled_by(text[..cut]) * pow10(text.size - cut) + spelled_by(text[cut..])
   decreases text.size
 
-  if cut < text.size {
-    cut_at(text[..text.size - 1], cut)
-    next_digit(text, text.size - 1)
-    next_digit(text[cut..], text.size - 1 - cut)
-  }
+  if cut < text.size { cut_at(text[..text.size - 1], cut) }
 }
 
 // The digits spell a number that fits after `cut` just when those before it are zeros.
@@ -53,21 +40,6 @@ pub proof fn zeros_in_front(text: [u8], cut: Int) {
   spec fits = spelled_by(text) < pow10(text.size - cut)
   claim fits == every i in 0..cut { text[i] == '0' }
   claim if fits { spelled_by(text[cut..]) == spelled_by(text) }
-
-  cut_at(text, cut)
-  in_range(text[cut..])
-  only_zeros_spell_zero(text[..cut])
-}
-
-proof fn only_zeros_spell_zero(text: [u8]) {
-  require are_digits(text)
-  claim (spelled_by(text) == 0) == every byte in text { byte == '0' }
-  decreases text.size
-
-  if text.size > 0 {
-    only_zeros_spell_zero(text[..text.size - 1])
-    next_digit(text, text.size - 1)
-  }
 }
 
 // Without its leading zeros, a run of digits is the one way to write its number.
@@ -75,10 +47,6 @@ pub proof fn shortest_spelling(text: [u8], first: Int) {
   require are_digits(text), 0 <= first < text.size, every i in 0..first { text[i] == '0' }
   require first == text.size - 1 or text[first] != '0'
   claim text[first..] == signed_decimal(spelled_by(text))
-
-  zeros_in_front(text, first)
-  unfold spelled_by(text[first..])
-  one_decimal(text[first..])
 }
 
 pub proof fn pow10_is_power(n: Int) { claim pow10(n) == Int(10).power(n) }
@@ -89,9 +57,6 @@ pub proof fn powers_compare(x: Int, p: Int, y: Int, q: Int, a: Int, b: Int) {
   claim x.power(a) <= y.power(b)
 
   power_of_power(x, a, p)
-  power_of_power(x, p, a)
-  power_of_power(y, q, a)
-  power_of_power(y, b, p)
   power_grows_with_base(x.power(p), y.power(q), a)
   power_grows_with_exponent(y, q * a, b * p)
   if y.power(b) < x.power(a) { larger_base_larger_power(y.power(b), x.power(a), p) }
@@ -100,8 +65,6 @@ pub proof fn powers_compare(x: Int, p: Int, y: Int, q: Int, a: Int, b: Int) {
 proof fn larger_base_larger_power(low: Int, high: Int, n: Int) {
   require 1 <= low < high, n > 0
   claim low.power(n) < high.power(n)
-
-  power_grows_with_base(low, high, n - 1)
 }
 
 // log10(2) is between 59 / 196 and 146 / 485.

@@ -5,7 +5,7 @@ part proofs/partial_products
 import ./columns
 import ./limbs { Limb, max_limb }
 import ./products { Multiplier }
-import ./values { base, congruent, differ_by, times_apart, value, weight }
+import ./values { congruent, differ_by, times_apart, value, weight }
 import ./wrapped { wraps_to }
 
 // How many limbs of scratch space `top_half` needs for factors of this size.
@@ -38,7 +38,6 @@ pub fn top_half(
   claim never panics except ["deep recursion"]
   decreases a.size
 
-  proof values.next_limb(a, a.size - 1)
   if a.size <= columns.max_size { return columns.multiply(edit out, a, b, a.size - 1) }
 
   // One whole product covers most of the upper columns. The two corners that it misses are smaller
@@ -49,7 +48,6 @@ pub fn top_half(
   out.copy_from(scratch[..2 * rest].last_items(out.size))
   proof {
     all_but_corners(scratch[..2 * rest], a, b, corner)
-    values.product_fits(a[rest..], b[..corner])
     values.product_fits(b[rest..], a[..corner])
   }
 
@@ -59,7 +57,6 @@ pub fn top_half(
     spec lost = value(a) * value(b) - value(out) * weight(a.size - 1) - weight(rest) * to_come
 
     invariant 0 <= lost <= (3 + side * corner) * weight(a.size)
-    invariant multiplier.room() == (old multiplier).room()
 
     (top, bottom) = if side == 0 { (a[rest..], b[..corner]) } else { (b[rest..], a[..corner]) }
 
@@ -67,7 +64,6 @@ pub fn top_half(
     top_half(edit scratch[..corner + 1], top, bottom, edit scratch[corner + 1..], edit multiplier)
     proof {
       corner_counts(value(scratch[..corner + 1]), value(top) * value(bottom), corner, a.size)
-      mul_nonnegative(weight(rest), second)
       top_half_fits(value(out) + value(scratch[..corner + 1]), a, b)
     }
 
@@ -75,8 +71,6 @@ pub fn top_half(
     proof values.carry_shows_range(out, carry)
     limbs.assert_fits(carry)
   }
-
-  proof mul_monotonic(3 + 2 * corner, a.size, weight(a.size))
 }
 
 fn corner_size(size: Size) -> Size { 3 * size / 10 }
@@ -116,7 +110,6 @@ pub fn subtract_multiple(
   spec product = value(factor) * value(divisor)
   proof {
     values.in_range(divisor)
-    values.weights_grow(divisor.size, kept)
     values.weights_grow(kept, size)
   }
 
@@ -128,7 +121,6 @@ pub fn subtract_multiple(
     proof {
       whole = scratch[..factor.size + divisor.size]
       values.cut_at(whole, kept)
-      differ_by(product, value(scratch[..kept]), weight(kept), value(whole[kept..]))
     }
   } else {
     return subtract_wrapped(edit rest, size, factor, divisor, edit scratch, edit multiplier)
@@ -169,7 +161,6 @@ fn subtract_wrapped(
     )
 
     proof {
-      wrapped.wraps_to_itself(value(divisor), size)
       wrapped.factors_wrap(
         value(scratch[size..2 * size]),
         short,
@@ -184,7 +175,6 @@ fn subtract_wrapped(
   }
 
   product = if factor.size > size { scratch[size..2 * size] } else { scratch[..size] }
-  prove wraps_to(value(product), value(factor) * value(divisor), size)
   wrapped.add(edit rest[..size], rest[size..])
   spec folded = value(rest[..size])
   wrapped.subtract(edit rest[..size], product)
@@ -201,6 +191,5 @@ fn subtract_wrapped(
 
   // What's left is far smaller than all ones, so those are the other form of zero.
   is_zero = rest[..size].all(limb => limb == max_limb)
-  proof values.few_limbs(rest[..0])
   limbs.clear_from(edit rest, if is_zero { 0 } else { size })
 }

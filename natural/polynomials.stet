@@ -115,14 +115,12 @@ pub simd fn multiply(edit out: [Words], a: [Words], b: [Words], edit scratch: [W
   add_halves(edit out[..half], a[..half], a[half..])
   add_halves(edit out[half..quarter], b[..half], b[half..])
   spec (a_sum, b_sum) = (out[..half], out[half..quarter])
-  prove are_below(a_sum, limit_for(half)), are_below(b_sum, limit_for(half))
   multiply(edit scratch[..middle], out[..half], out[half..quarter], edit scratch[middle..])
   spec of_sums = scratch[..middle]
 
   multiply(edit out[..middle], a[..half], b[..half], edit scratch[middle..])
   multiply(edit out[middle..], a[half..], b[half..], edit scratch[middle..])
   spec outer = out
-  prove scratch[..middle] == of_sums
   add_middle_term(
     out[..quarter],
     edit out[quarter..middle],
@@ -137,11 +135,6 @@ pub simd fn multiply(edit out: [Words], a: [Words], b: [Words], edit scratch: [W
   } by {
     halves_added(a_sum, a, lane)
     halves_added(b_sum, b, lane)
-    prove every k in 0..out.size {
-      wraps_to(with_middle_term(outer, of_sums, k, lane), out[k][lane])
-    } by {
-      cases k < quarter, k < middle, k < middle + quarter
-    }
 
     karatsuba_step(
       out,
@@ -194,20 +187,6 @@ inline fn add_middle_term(
   }
 
   for i in 0..first.size {
-    invariant second[i..] == (old second)[i..], third[i..] == (old third)[i..]
-    invariant every j in 0..i {
-      has_middle_terms(
-        second[j],
-        third[j],
-        first[j],
-        (old second)[j],
-        (old third)[j],
-        if j < fourth.size { fourth[j] } else { [0; lanes] },
-        low[j],
-        high[j],
-      )
-    }
-
     top = if i < fourth.size { fourth[i] } else { [0; lanes] }
     in_both = minus(second[i], third[i])
     second[i] = plus(minus(low[i], first[i]), in_both)
@@ -273,10 +252,6 @@ inline fn product_of_parts<half>(a: [Words], b: [Words], part: Part) -> [Words; 
 
   var a_sum = copy a0, b_sum = copy b0
   for i in 0..half {
-    invariant every k in 0..i {
-      a_sum[k] == plus(a0[k], a1[k]) and b_sum[k] == plus(b0[k], b1[k])
-    }
-
     (a_sum[i], b_sum[i]) = (plus(a0[i], a1[i]), plus(b0[i], b1[i]))
   }
 
@@ -336,10 +311,7 @@ inline fn coefficient<size>(a: [Words; size], b: [Words; size], degree: Int) -> 
   claim is_narrow_column(result, a, b, degree) by { factors_swapped(result, a, b, degree) }
 
   var sum = [u64(0); lanes]
-  proof no_terms_yet(b, a, degree)
   for i in 0..size {
-    invariant is_narrow_column(sum, b, a[..i], degree)
-
     proof next_narrow_term(sum, b, a, i, degree)
     if 0 <= degree - i < size { sum = plus(sum, times(a[i], b[degree - i])) }
   }

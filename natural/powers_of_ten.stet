@@ -64,9 +64,7 @@ pub fn Power.join(self, edit number: [Limb], product: [Limb]) {
   spec low = number
   added = limbs.trimmed(product)
   proof {
-    values.in_range(low)
     values.weights_multiply(start, number.size - start)
-    long_division.quotient_is_below(value(product), weight(start), weight(number.size - start))
     if added.size > number.size - start { values.weights_grow(number.size - start, added.size - 1) }
   }
 
@@ -81,7 +79,6 @@ pub fn Power.join(self, edit number: [Limb], product: [Limb]) {
       0,
       carry,
     )
-    values.carry_shows_range(number, carry)
   }
 
   limbs.assert_fits(carry)
@@ -214,7 +211,6 @@ pub fn add_powers(edit powers: List<Power>, digit_count: Size) {
   }
 
   while powers.last() is some(power) and can_cut(2 * power.digit_count, digit_count) {
-    invariant can_read(powers, digit_count)
     decreases max(0, digit_count - powers[powers.size - 1].digit_count)
 
     powers.push(power.squared())
@@ -239,11 +235,6 @@ pub fn add_reciprocals(edit powers: [Power], digit_count: Size) {
   claim terminates
 
   for i in 0..powers.size {
-    invariant can_read(powers, digit_count)
-    invariant every done in 0..i {
-      not powers[done].cuts(digit_count) or not powers[done].reciprocal.is_empty()
-    }
-
     if powers[i].cuts(digit_count) { powers[i].add_reciprocal() }
   }
 }

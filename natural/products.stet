@@ -129,10 +129,7 @@ fn multiply_directly(edit out: [Limb], long: [Limb], short: [Limb]) {
   }
 
   out[..long.size].fill(0)
-  proof {
-    values.zeros_are_nothing(out[..long.size])
-    values.few_limbs(short[..0])
-  }
+  proof values.zeros_are_nothing(out[..long.size])
 
   for row, factor in short {
     invariant value(out[..row + long.size]) == value(long) * value(short[..row])

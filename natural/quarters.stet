@@ -86,12 +86,10 @@ pub fn multiply(edit out: [Limb], a: [Limb], b: [Limb], edit space: Space) {
   (factors_end, products_end) = (2 * size, 4 * size)
   padding_end = factors_end + padded(2 * size)
 
-  prove quarter <= quarter_size(space.room)
   edit held = space.rows[..]
   add_quarters(edit held[..size], a)
   add_quarters(edit held[size..factors_end], b)
   spec (a_sums, b_sums) = (held[..factors_end][..size], held[..factors_end][size..])
-  prove has_sums(a_sums, a), has_sums(b_sums, b)
   abreast.multiply(
     edit held[factors_end..padding_end][..2 * size],
     held[..factors_end][..size],
@@ -100,10 +98,8 @@ pub fn multiply(edit out: [Limb], a: [Limb], b: [Limb], edit space: Space) {
     edit space.words,
   )
 
-  spec found = held[factors_end..padding_end][..2 * size]
   held[products_end..padding_end].fill([0; lanes])
   spec products = held[factors_end..padding_end]
-  prove products[..2 * size] == found
   ninth = if b.size > 3 * quarter { out[6 * quarter..] } else { out[..0] }
   proof lanes_make_product(products, a_sums, b_sums, ninth, a, b, quarter)
   add_products(edit space.sums, quarter, held[factors_end..padding_end], ninth)
@@ -119,12 +115,7 @@ simd fn add_quarters(edit out: [Limbs], number: [Limb]) {
 
   quarter = out.size - 1
   var carries: Row<Carry> = [0; lanes]
-  proof nothing_summed(out, number, quarter)
   for i in 0..quarter {
-    invariant every lane in 0..lanes {
-      0 <= carries[lane] and is_summed_to(out[..i], carries[lane], number, quarter, lane)
-    }
-
     spec (before, carries_in) = (out, carries)
     var sums = row<Int>(lane => carries[lane])
     for part in 0..4 {
@@ -136,17 +127,9 @@ simd fn add_quarters(edit out: [Limbs], number: [Limb]) {
       if at < number.size {
         sums = row(lane => sums[lane] + (number[at] & in_lanes[part][lane]))
       }
-
-      prove every lane in 0..lanes {
-        sums[lane] == carries[lane] + limb_sum(number, quarter, part + 1, i, lane)
-      } by {
-        prove in_lanes[part][lane] == 0 or in_lanes[part][lane] == max_limb
-        unfold limb_sum(number, quarter, part + 1, i, lane)
-      }
     }
 
     (carries, out[i]) = abreast.carried(sums)
-    prove out[..i] == before[..i]
     prove every lane in 0..lanes {
       0 <= carries[lane] and is_summed_to(out[..i + 1], carries[lane], number, quarter, lane)
     } by {
@@ -154,13 +137,10 @@ simd fn add_quarters(edit out: [Limbs], number: [Limb]) {
     }
   }
 
-  spec found = out[..quarter]
   out[quarter] = row<Limb>(lane => carries[lane])
-  prove out[..quarter] == found
   prove every lane in 0..lanes {
     lane_value(out, lane) == lane_sum(number, quarter, quarter, lane)
   } by {
-    unfold is_summed_to(found, carries[lane], number, quarter, lane)
     abreast.next_row(out, quarter, lane)
   }
 }
@@ -175,8 +155,8 @@ simd fn add_products(edit sums: [Int], quarter: Size, products: [Limbs], ninth: 
   claim never panics
 
   sums[..6 * quarter + products.size].fill(0)
-  proof first_row(sums, products, ninth, quarter)
   for at in 0..products.size by lanes {
+    // Each sum has exactly the terms from the rows below this one.
     invariant at <= products.size, is_added_to(sums, products, ninth, quarter, at, 0)
 
     // Each of these is a row of limbs from one product, named for the quarters in its factors.
@@ -200,7 +180,6 @@ simd fn add_products(edit sums: [Int], quarter: Size, products: [Limbs], ninth: 
     add_row(edit sums, quarter, at, 4, found, lane => p2[lane] + p13[lane] - p1[lane] - p3[lane])
     add_row(edit sums, quarter, at, 5, found, lane => high[lane])
     add_row(edit sums, quarter, at, 6, found, lane => p3[lane])
-    proof next_row(sums, products, ninth, quarter, at)
   }
 
   proof all_rows_added(sums, products, ninth, quarter)

@@ -59,20 +59,14 @@ fn by_long_division(divisor: [Limb], precision: Size) -> List<Limb> {
   proof values.largest_number(dividend)
   dividend.push(0)
   proof {
-    values.next_limb(dividend, divisor.size + precision)
     values.at_least_limb(divisor, divisor.size - 1)
     values.in_range(divisor)
-    values.weights_grow(divisor.size, divisor.size + precision)
     values.weights_multiply(divisor.size - 1, precision + 1)
-    mul_monotonic(weight(divisor.size - 1), value(divisor), weight(precision + 1))
   }
 
   var estimate = limbs.zeros(precision + 1)
   long_division.divide(edit estimate, edit dividend, divisor)
-  proof {
-    values.in_range(dividend)
-    values.in_range(estimate)
-  }
+  proof values.in_range(dividend)
 
   estimate
 }
@@ -123,7 +117,6 @@ fn by_newton_step(divisor: [Limb], precision: Size) -> List<Limb> {
   proof {
     values.cut_at(estimate, added_limbs)
     values.zeros_are_nothing(estimate[..added_limbs])
-    prove estimate[added_limbs..] == rough
   }
 
   carry = limbs.add(edit estimate, correction[scale - ignored_limbs..])

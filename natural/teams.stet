@@ -83,7 +83,6 @@ fn multiply(edit out: [Limb], a: [Limb], b: [Limb], team: Team) {
     spec low = out[..half + short.size]
     out[half + short.size..].fill(0)
     spec before = out
-    prove before[..half + short.size] == low
     carry = limbs.add(edit out[half..], high)
     proof {
       values.zeros_on_top(before, low.size)

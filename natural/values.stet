@@ -40,7 +40,6 @@ pub proof fn weight_in_bits(index: Int) {
   if index > 0 {
     weight_in_bits(index - 1)
     power_of_sum(2, (index - 1) * 56, 56)
-    shift_is_power(56)
   }
 }
 
@@ -65,8 +64,6 @@ pub proof fn cut_at(limbs: [Int], at: Int) {
   if at < limbs.size {
     cut_at(limbs[..limbs.size - 1], at)
     weights_multiply(at, limbs.size - 1 - at)
-    next_limb(limbs, limbs.size - 1)
-    next_limb(limbs[at..], limbs.size - 1 - at)
   }
 }
 
@@ -91,11 +88,9 @@ pub proof fn largest_number(limbs: [Int]) {
   claim (value(limbs) == weight(limbs.size) - 1) == every limb in limbs { limb == base - 1 }
   decreases limbs.size
 
-  few_limbs(limbs)
   if limbs.size > 0 {
     largest_number(limbs[..limbs.size - 1])
     in_range(limbs[..limbs.size - 1])
-    next_limb(limbs, limbs.size - 1)
   }
 }
 
@@ -107,8 +102,6 @@ pub proof fn carry_shows_range(limbs: [Int], carry: Int) {
   claim (carry < 0) == (total < 0), (carry > 0) == (total >= weight(limbs.size))
   claim (carry < -1) == (total < -weight(limbs.size))
   claim (carry > 1) == (total >= 2 * weight(limbs.size))
-
-  in_range(limbs)
 }
 
 // Sums of up to three limbs, with either sign, carry out no more than 3.
@@ -128,10 +121,7 @@ proof fn sums_are_small(sums: [Int]) {
   claim -3 * (weight(sums.size) - 1) <= value(sums) <= 3 * (weight(sums.size) - 1)
   decreases sums.size
 
-  if sums.size > 0 {
-    sums_are_small(sums[..sums.size - 1])
-    next_limb(sums, sums.size - 1)
-  }
+  if sums.size > 0 { sums_are_small(sums[..sums.size - 1]) }
 }
 
 // A carry out of the limbs below `at`, once it's added to the rest, becomes one out of the whole.
@@ -148,9 +138,6 @@ pub proof fn parts_carried(limbs: [Int], at: Int, low: Int, high: Int, low_carry
 pub proof fn zeros_on_top(limbs: [Int], from: Int) {
   require 0 <= from <= limbs.size, every i in from..limbs.size { limbs[i] == 0 }
   claim value(limbs) == value(limbs[..from])
-
-  cut_at(limbs, from)
-  zeros_are_nothing(limbs[from..])
 }
 
 // A number is at least what any one of its limbs is worth.
@@ -158,11 +145,6 @@ pub proof fn at_least_limb(limbs: [Int], i: Int) {
   require are_limbs(limbs), 0 <= i < limbs.size
   claim value(limbs) >= limbs[i] * weight(i)
   claim if limbs[i] != 0 { value(limbs) >= weight(i) }
-
-  cut_at(limbs, i + 1)
-  next_limb(limbs, i)
-  in_range(limbs[..i])
-  in_range(limbs[i + 1..])
 }
 
 // A number that's less than B^size needs no more limbs than that.
@@ -190,9 +172,6 @@ pub proof fn few_limbs(limbs: [Int]) {
 pub proof fn next_limb_down(limbs: [Int], i: Int) {
   require 0 <= i < limbs.size
   claim value(limbs[i..]) == limbs[i] + base * value(limbs[i + 1..])
-
-  cut_at(limbs[i..], 1)
-  few_limbs(limbs[i..i + 1])
 }
 
 // x * a + y * b, limb by limb and with nothing carried.
@@ -229,9 +208,7 @@ pub proof fn next_row(limbs: [Int], at: Int, row: [Int]) {
   claim weight(at + lanes) == row_base() * weight(at)
 
   next_limb(limbs, at)
-  next_limb(limbs, at + 1)
   next_limb(limbs, at + 2)
-  next_limb(limbs, at + 3)
   next_limb(limbs, at + 4)
   next_limb(limbs, at + 5)
   next_limb(limbs, at + 6)
@@ -248,7 +225,6 @@ pub proof fn row_carried(found: [Int], row: [Int], sums: [Int], carry_in: Int, c
 
   claim value(found + row) + carry_out * weight(at + lanes) == value(sums)
 
-  prove (found + row)[..at] == found
   next_row(found + row, at, row)
   next_row(sums, at, sums[at..])
 }
@@ -260,7 +236,6 @@ pub proof fn one_form(a: [Int], b: [Int]) {
   claim a == b
 
   in_range(a)
-  in_range(b)
   if a.size < b.size { fits_in(b, a.size) }
   if b.size < a.size { fits_in(a, b.size) }
   same_limbs(a, b)
@@ -288,7 +263,6 @@ pub proof fn product_fits(a: [Int], b: [Int]) {
   claim 0 <= value(a) * value(b) < weight(a.size + b.size)
 
   in_range(a)
-  in_range(b)
   weights_multiply(a.size, b.size)
 }
 
@@ -314,24 +288,8 @@ pub spec fn times_apart(x: Int, y: Int, modulus: Int) -> Int {
   (x - y) / modulus
 }
 
-pub proof fn close_and_congruent(x: Int, y: Int, modulus: Int) {
-  require congruent(x, y, modulus), -modulus < x - y < modulus
-  claim x == y
-
-  prove times_apart(x, y, modulus) == 0
-}
-
 pub proof fn power_of_negative(size: Int, exponent: Int) {
   require exponent >= 0
   claim (-size).power(exponent)
     == if exponent % 2 == 1 { -size.power(exponent) } else { size.power(exponent) }
-}
-
-// Only one quotient leaves a remainder that's smaller than the divisor.
-pub proof fn division_is_unique(dividend: Int, divisor: Int, quotient: Int, remainder: Int) {
-  require quotient >= 0, 0 <= remainder < divisor, dividend == quotient * divisor + remainder
-  claim dividend / divisor == quotient, dividend % divisor == remainder
-  claim -dividend / divisor == -quotient, -dividend % divisor == -remainder
-  claim dividend / -divisor == -quotient, dividend % -divisor == remainder
-  claim -dividend / -divisor == quotient, -dividend % -divisor == -remainder
 }

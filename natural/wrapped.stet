@@ -35,18 +35,7 @@ pub fn add(edit number: [Limb], amount: [Limb]) {
   claim wraps_to(value(number), value(old number) + value(amount), number.size)
   claim never panics
 
-  proof {
-    values.few_limbs(amount[..0])
-    wraps_to_itself(value(number), number.size)
-    wraps_to_itself(1, number.size)
-  }
-
   for start in 0..amount.size by number.size {
-    spec done = amount[..min(start, amount.size)]
-
-    invariant wraps_to(value(number), value(old number) + value(done), number.size)
-    invariant wraps_to(weight(start), 1, number.size)
-
     spec before = value(number)
     end = min(start + number.size, amount.size)
     carry = limbs.add(edit number, amount[start..end])
@@ -70,23 +59,13 @@ fn carry_around(edit number: [Limb], carry: Carry) {
   claim wraps_to(value(number), whole, number.size)
   claim never panics
 
-  proof {
-    values.in_range(number)
-    values.weights_grow(0, number.size)
-  }
+  proof values.in_range(number)
 
   second_carry = limbs.add_carry(edit number, carry)
-  proof {
-    values.carry_shows_range(number, second_carry)
-    prove -1 <= second_carry <= 1
-  }
+  proof values.carry_shows_range(number, second_carry)
 
   third_carry = limbs.add_carry(edit number, second_carry)
-  proof {
-    values.carry_shows_range(number, third_carry)
-    prove third_carry == 0 by { cases second_carry }
-    differ_by(value(number), whole, weight(number.size) - 1, -carry - second_carry)
-  }
+  proof values.carry_shows_range(number, third_carry)
 
   limbs.assert_fits(third_carry)
 }
@@ -190,17 +169,12 @@ inline fn halve(edit number: [Limb]) {
   claim never panics
 
   (bottom, last) = (number[0], number.size - 1)
-  proof values.few_limbs(number[..0])
   for i in 0..last {
     invariant number[i..] == (old number)[i..]
     invariant 2 * value(number[..i]) + (bottom & 1)
       == value((old number)[..i]) + ((old number)[i] & 1) * weight(i)
 
     number[i] = halved(number[i], number[i + 1])
-    proof {
-      values.next_limb(number, i)
-      values.next_limb(old number, i)
-    }
   }
 
   number[last] = halved(number[last], bottom)

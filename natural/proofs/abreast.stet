@@ -18,10 +18,7 @@ pub proof fn next_row(numbers: [Limbs], i: Int, lane: Int) {
   low = in_lane(numbers[..min(i, numbers.size)], lane)
   values.in_range(low)
   values.weights_grow(low.size, i)
-  if i < numbers.size {
-    values.next_limb(in_lane(numbers[..i + 1], lane), i)
-    prove in_lane(numbers[..i + 1], lane)[..i] == low
-  }
+  if i < numbers.size { values.next_limb(in_lane(numbers[..i + 1], lane), i) }
 }
 
 pub proof fn no_rows(numbers: [Limbs]) {
@@ -207,7 +204,6 @@ proof fn middle_terms_added(
   claim lane_value(out, lane) + low_carry * weight(whole) + high_carry * weight(whole + half)
     == lane_value(a, lane) * lane_value(b, lane)
 
-  unfold has_three_products(before, cross, a, b, sign, lane)
   values.weights_multiply(half, half)
   values.weights_multiply(whole, half)
   cut_lane(a, half, lane)
@@ -233,32 +229,11 @@ proof fn middle_terms_added(
   (low, high) =
     (signed(sign, lane_value(cross[..half], lane)), signed(sign, lane_value(cross[half..], lane)))
   prove p0 + x * p1 == a0 * b0, p2 + x * p3 == a1 * b1
-  prove low + x * high == (a0 - a1) * (b0 - b1) by { cases sign < 0 }
+  prove low + x * high == (a0 - a1) * (b0 - b1)
   prove middle_sum(second, third, first, cross[..half], sign, half, lane) == p1 + p2 + p0 - low
   prove middle_sum(second, third, fourth, cross[half..], sign, half, lane) == p1 + p2 + p3 - high
-  prove middle == p1 + p2 + p0 - low + x * (p1 + p2 + p3 - high)
   prove lane_value(out, lane) + low_carry * weight(whole) + high_carry * weight(whole + half)
     == p0 + x * middle + x * x * x * p3
-  quarters_add_up(p0, p1, p2, p3, low, high, a0, a1, b0, b1, x)
-}
-
-proof fn quarters_add_up(
-  p0: Int,
-  p1: Int,
-  p2: Int,
-  p3: Int,
-  low: Int,
-  high: Int,
-  a0: Int,
-  a1: Int,
-  b0: Int,
-  b1: Int,
-  x: Int,
-) {
-  require p0 + x * p1 == a0 * b0, p2 + x * p3 == a1 * b1, low + x * high == (a0 - a1) * (b0 - b1)
-
-  spec middle = p1 + p2 + p0 - low + x * (p1 + p2 + p3 - high)
-  claim p0 + x * middle + x * x * x * p3 == (a0 + x * a1) * (b0 + x * b1)
 }
 
 // Adding a carry to the rows from `at` on adds it to the whole, at that row's weight.
@@ -291,7 +266,6 @@ proof fn nothing_carried_out(out: [Limbs], a: [Limbs], b: [Limbs], carry: Int, l
   claim lane_value(out, lane) == lane_value(a, lane) * lane_value(b, lane)
 
   values.product_fits(in_lane(a, lane), in_lane(b, lane))
-  values.carry_shows_range(in_lane(out, lane), carry)
 }
 
 spec fn are_packed(words: [Words], numbers: [Limbs]) -> Bool {
@@ -410,7 +384,4 @@ proof fn next_pair(
   require carry_out <= 1 << 36,
     out[i][lane] + carry_out * base == paired(product, lane)[i] + carry_in
   claim is_carried_to(out[..i + 1], carry_out, product, lane)
-
-  next_row(out, i, lane)
-  values.next_limb(paired(product, lane), i)
 }

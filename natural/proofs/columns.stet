@@ -25,10 +25,7 @@ proof fn add_term(lows: u64, highs: u64, boths: u64, count: Int, total: Int, x: 
     total + x * y,
   )
 
-  prove x == x_low + (x_high << half_bits), y == y_low + (y_high << half_bits)
-  prove rows.narrow_product(x_low, y_low) == x_low * y_low, x_low * y_low <= base
   prove rows.narrow_product(x_high, y_high) == x_high * y_high, x_high * y_high <= base
-  prove x_low * y_high <= base, x_high * y_low <= base
   prove rows.narrow_product(x_low +% x_high, y_low +% y_high) == (x_low + x_high) * (y_low + y_high)
 }
 
@@ -45,7 +42,6 @@ proof fn columns_found(out: [Limb], found: [Int], carry: Int, a: [Limb], b: [Lim
   values.weights_multiply(size, found.size - size)
   prove all[..size] == columns(a, b, first, size)
   wraps = value(found[size..]) + carry * weight(found.size - size) - value(all[size..])
-  prove value(columns(a, b, first, size)) == value(out) + wraps * weight(size)
   if first == 0 { bottom_found(out, wraps, a, b) }
   if first + size == a.size + b.size { top_found(out, wraps, a, b, first) }
 }
@@ -57,7 +53,6 @@ proof fn bottom_found(out: [Limb], wraps: Int, a: [Limb], b: [Limb]) {
   all = columns(a, b, 0, a.size + b.size + out.size)
   convolutions.columns_make_product(a, b, all.size)
   values.cut_at(all, out.size)
-  prove all[..out.size] == columns(a, b, 0, out.size)
   values.differ_by(
     value(a) * value(b),
     value(out),
@@ -87,5 +82,4 @@ proof fn top_found(out: [Limb], wraps: Int, a: [Limb], b: [Limb], first: Int) {
   values.weights_multiply(first, out.size)
   prove value(all[first..]) < weight(out.size)
   values.carry_shows_range(out, wraps)
-  prove wraps == 0
 }

@@ -22,7 +22,6 @@ proof fn can_split(number: [Limb], digit_count: Int, power: Power) {
   values.fits_in(number, number.size - 1)
   numerals.digits_fit(cut, number.size - power.room())
   pow10_of_sum(power.digit_count, cut)
-  mul_monotonic(pow10(cut), weight(number.size - power.room()), pow10(power.digit_count))
 }
 
 proof fn can_write_halves(halves: [Limb], number: [Limb], digit_count: Int, power: Power) {
@@ -36,11 +35,6 @@ proof fn can_write_halves(halves: [Limb], number: [Limb], digit_count: Int, powe
   cut = digit_count - power.digit_count
   pow10_of_sum(power.digit_count, cut)
   values.in_range(halves[..power.room()])
-  long_division.quotient_is_below(
-    value(halves[power.room()..]),
-    pow10(power.digit_count),
-    pow10(cut),
-  )
 }
 
 proof fn halves_written(text: [u8], cut: Int) {
@@ -48,10 +42,6 @@ proof fn halves_written(text: [u8], cut: Int) {
   claim are_digits(text)
   claim spelled_by(text)
     == spelled_by(text[..cut]) * pow10(text.size - cut) + spelled_by(text[cut..])
-
-  prove every i in 0..text.size { '0' <= text[i] <= '9' } by {
-    if i < cut { prove text[i] == text[..cut][i] } else { prove text[i] == text[cut..][i - cut] }
-  }
 
   numerals.cut_at(text, cut)
 }

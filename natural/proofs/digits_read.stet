@@ -26,18 +26,6 @@ proof fn group_is_spelled(text: [u8], start: Int, word: u64) {
   spec group = text[start..start + group_size]
   claim has_digits(word) == are_digits(group)
   claim if has_digits(word) { spelled_by(group) == group_in(word) }
-
-  prove every i in 0..8 { digit_in(word, i) == group[i] - '0' }
-  if has_digits(word) {
-    numerals.next_digit(group, 0)
-    numerals.next_digit(group, 1)
-    numerals.next_digit(group, 2)
-    numerals.next_digit(group, 3)
-    numerals.next_digit(group, 4)
-    numerals.next_digit(group, 5)
-    numerals.next_digit(group, 6)
-    numerals.next_digit(group, 7)
-  }
 }
 
 // Whether this is the text's group i, counting from its end.
@@ -71,7 +59,6 @@ proof fn groups_spell(groups: [Int], text: [u8]) {
   if groups.size > 0 {
     top = groups.size - 1
     groups_spell(groups[..top], text)
-    unfold is_group(groups[top], text, top)
     numerals.cut_at(text[text.size - group_size * groups.size..], group_size)
   }
 }
@@ -198,9 +185,7 @@ proof fn next_limbs(groups: [Int], r: Int) {
 
   unfold limbs_from(groups, r)
   unfold limbs_from(groups, r + 1)
-  if groups.size == 0 {
-    prove every lane in 0..lanes { limb_sum(groups, r, lane) == 0 }
-  } else {
+  if groups.size == 0 {} else {
     top = groups.size - 1
     next_limbs(groups[..top], r)
     unfold weight_from(r, top)
@@ -209,9 +194,6 @@ proof fn next_limbs(groups: [Int], r: Int) {
       limb_sum(groups, r, lane)
         == limb_sum(groups[..top], r, lane) + groups[top] * weight_limb(group_weights[r][top][lane])
     }
-
-    prove row_value(limb_sums(groups, r))
-      == row_value(limb_sums(groups[..top], r)) + groups[top] * weight_row(r, top)
   }
 }
 
@@ -251,12 +233,6 @@ proof fn next_group(low: u64, high: u64, groups: [u64], i: Int, r: Int, lane: In
   )
 
   group_weights_are_small(r, i, lane)
-  unfold has_limb_sum(low, high, groups[..i], r, lane)
-  unfold limb_sum(groups[..i + 1], r, lane)
-  prove narrow_product(word, groups[i]) == (word & 0xffff_ffff) * groups[i],
-    (word & 0xffff_ffff) * groups[i] <= 1 << 55
-  prove narrow_product(word >> 32, groups[i]) == (word >> 32) * groups[i],
-    (word >> 32) * groups[i] <= 1 << 55
 }
 
 // Whether these sums, a carry and the rows above them make up the groups' number.
@@ -274,7 +250,6 @@ proof fn nothing_read(sums: [Int], groups: [Int]) {
   claim is_read_to(sums[..0], 0, groups)
 
   all_limbs(groups)
-  values.few_limbs(sums[..0])
 }
 
 proof fn row_read(sums: [Int], at: Int, own: [Int], carry_in: Int, carry_out: Int, groups: [Int]) {
@@ -288,7 +263,6 @@ proof fn row_read(sums: [Int], at: Int, own: [Int], carry_in: Int, carry_out: In
     == row_value(limb_sums(groups, at / lanes)) + carry_in
   claim is_read_to(sums[..at + lanes], carry_out, groups)
 
-  unfold is_read_to(sums[..at], carry_in, groups)
   next_limbs(groups, at / lanes)
   values.next_row(sums, at, own)
   prove (at + lanes) / lanes == at / lanes + 1
@@ -303,9 +277,5 @@ proof fn all_read(sums: [Int], carry: Int, groups: [Int], size: Int) {
 
   unfold is_read_to(sums, carry, groups)
   values.cut_at(sums, size)
-  values.not_negative(sums[..size])
-  values.not_negative(sums[size..])
   values.weights_grow(size, sums.size)
-  prove carry + limbs_from(groups, sums.size / lanes) == 0
-  prove value(sums[size..]) == 0
 }

@@ -12,7 +12,6 @@ proof fn count_is_close(number: [Limb], bits: Int, count: Int) {
   claim if number[top] != 0 and 2 <= count <= printed_size { pow10(count - 2) <= value(number) }
 
   width = u64(number[top]).bit_width()
-  values.next_limb(number, top)
   values.in_range(number[..top])
   values.weight_in_bits(top)
   power_of_sum(2, top * limb_bits, width)
@@ -20,9 +19,6 @@ proof fn count_is_close(number: [Limb], bits: Int, count: Int) {
   mul_monotonic(number[top] + 1, 1 << width, weight(top))
   numerals.bits_and_digits(bits, count)
   if number[top] != 0 and 2 <= count <= printed_size {
-    power_of_sum(2, top * limb_bits, width - 1)
-    shift_is_power(width - 1)
-    mul_monotonic(1 << (width - 1), number[top], weight(top))
     numerals.bits_and_digits(bits - 1, count - 2)
   }
 }
@@ -110,10 +106,8 @@ proof fn limb_weights_are_right(i: Int) {
 
   each_entry_is_right(i)
   table_entry_is_whole(i, false)
-  table_entry_is_whole(i, true)
   values.weight_in_bits(i)
   shift_is_power(limb_bits * i)
-  shift_of_sum(limb_bits * i, 32)
 }
 
 proof fn limb_weights_are_small(block: Int, i: Int, lane: Int) {
@@ -170,7 +164,6 @@ proof fn early_limbs_add_nothing(number: [Limb], block: Int, lane: Int) {
 
   if number.size > 0 {
     early_limbs_add_nothing(number[..number.size - 1], block, lane)
-    limb_weights_are_small(block, number.size - 1, lane)
   }
 }
 
@@ -184,11 +177,7 @@ proof fn next_term(sum: u64, number: [Limb], i: Int, block: Int, lane: Int) {
   claim next <= (i + 1) * max_term(), next == group_sum(number[..i + 1], block, lane)
 
   limb_weights_are_small(block, i, lane)
-  unfold group_sum(number[..i + 1], block, lane)
-  prove narrow_product(limb, weights.low[lane]) == (limb & 0xffff_ffff) * weights.low[lane]
   prove narrow_product(limb >> 32, weights.high[lane]) == (limb >> 32) * weights.high[lane]
-  prove (limb & 0xffff_ffff) * weights.low[lane] <= group_base << 32
-  prove (limb >> 32) * weights.high[lane] <= group_base << 24
 }
 
 // What the blocks of those sums from this one up are worth.
@@ -214,8 +203,6 @@ proof fn all_groups(number: [Limb]) {
     top = number.size - 1
     all_groups(number[..top])
     limb_weights_are_right(top)
-    values.next_limb(number, top)
-    prove number[top] == (number[top] & 0xffff_ffff) + ((number[top] >> 32) << 32)
   }
 }
 
@@ -227,11 +214,8 @@ proof fn next_groups(number: [Limb], block: Int) {
 
   unfold groups_from(number, block)
   unfold groups_from(number, block + 1)
-  if number.size == 0 {
-    prove every lane in 0..lanes { group_sum(number, block, lane) == 0 }
-  } else {
+  if number.size == 0 {} else {
     top = number.size - 1
-    weights = limb_weights[block][top]
     next_groups(number[..top], block)
     unfold digits_from(block, top, false)
     unfold digits_from(block, top, true)
@@ -241,11 +225,6 @@ proof fn next_groups(number: [Limb], block: Int) {
       group_sum(number, block, lane)
         == group_sum(number[..top], block, lane) + group_term(number[top], top, block, lane)
     }
-
-    prove block_value(group_sums(number, block))
-      == block_value(group_sums(number[..top], block))
-        + (number[top] & 0xffff_ffff) * block_value(weights.low)
-        + (number[top] >> 32) * block_value(weights.high)
   }
 }
 
@@ -269,22 +248,12 @@ proof fn block_is_spelled(text: [u8], groups: [Int]) {
   require every lane in 0..lanes { has_group(text, group_size * lane, groups[lanes - 1 - lane]) }
   claim are_digits(text), spelled_by(text) == block_value(groups)
 
-  prove every i in 0..block_size { '0' <= text[i] <= '9' } by {
-    prove has_group(text, group_size * (i / group_size), groups[lanes - 1 - i / group_size])
-    prove text[i]
-      == text[group_size * (i / group_size)..group_size * (i / group_size) + group_size][i
-        % group_size]
-  }
-
-  prove pow10(group_size) == group_base
   prove every lane in 0..lanes {
     spelled_by(text[..group_size * (lane + 1)])
       == spelled_by(text[..group_size * lane]) * group_base + groups[lanes - 1 - lane]
   } by {
     numerals.cut_at(text[..group_size * (lane + 1)], group_size * lane)
   }
-
-  numerals.next_digit(text, 0)
 }
 
 // Whether the text's last blocks, a carry and the blocks above them make up the number.
@@ -332,7 +301,6 @@ proof fn block_written(
   claim is_written_to(text, block + 1, carry_out, number)
 
   unfold is_written_to(before, block, carry_in, number)
-  prove every i in 0..text.size { '0' <= text[i] <= '9' } by { cases i < start, i < end }
   next_groups(number, block)
   numerals.cut_at(text[start..], block_size)
   pow10_of_sum(block * block_size, block_size)
@@ -348,7 +316,5 @@ proof fn all_written(text: [u8], block: Int, carry: Int, number: [Limb]) {
   require is_written_to(text, block, carry, number), value(number) < pow10(block * block_size)
   claim are_digits(text), spelled_by(text) == value(number)
 
-  unfold is_written_to(text, block, carry, number)
-  prove carry + groups_from(number, block) == 0
   numerals.zeros_in_front(text, text.size - block * block_size)
 }

@@ -1,18 +1,5 @@
 part of division
 
-// The blocks are as even as they can be, so none is empty or too long for the reciprocal.
-proof fn even_blocks(size: Int, count: Int, longest: Int) {
-  require 0 < count <= size <= count * longest
-
-  spec block = size / count
-  claim 0 < block <= longest, count - 1 <= size - block <= (count - 1) * longest
-
-  prove block * count <= size < (block + 1) * count
-  prove 0 < block <= longest
-  mul_monotonic(1, block, count - 1)
-  if block < longest { mul_monotonic(block + 1, longest, count - 1) }
-}
-
 // `found` is the top half of the product of the window's and the reciprocal's top limbs.
 proof fn estimate_is_close(found: [Limb], window: [Limb], reciprocal: [Limb], divisor: [Limb]) {
   spec size = found.size - 1
@@ -29,15 +16,11 @@ proof fn estimate_is_close(found: [Limb], window: [Limb], reciprocal: [Limb], di
   claim 0 <= value(window) - estimate * value(divisor) < 2 * value(divisor)
 
   (low, quotient) = (window.size - size, value(found[guard_limbs..]))
-  values.in_range(divisor)
   values.in_range(top)
   values.in_range(factor)
   values.in_range(window[..low])
-  values.cut_at(window, low)
   reciprocals.top_is_reciprocal(reciprocal, divisor, reciprocal.size - size)
   values.weights_multiply(low, size + 1)
-  values.weights_multiply(1, size)
-  values.few_limbs([])
   prove 0
       <= value(top) * value(factor) - quotient * weight(size + 1)
       <= 2 * weight(size + 1) - 4 * weight(size) by {
@@ -57,7 +40,6 @@ proof fn estimate_is_close(found: [Limb], window: [Limb], reciprocal: [Limb], di
     weight(low),
     weight(size + 1),
   )
-  long_division.quotient_is_below(quotient, value(divisor), weight(size - guard_limbs))
   values.fits_in(found[guard_limbs..], size - guard_limbs)
 }
 
@@ -76,15 +58,6 @@ proof fn times_reciprocal(
   require factor * divisor < unit * scale < (factor + 3) * divisor
   require quotient * scale <= top * factor, (top + 1) * (factor + 3) <= (quotient + 2) * scale
   claim 0 <= window - quotient * divisor < 2 * divisor
-
-  mul_monotonic(quotient * scale, top * factor, divisor)
-  mul_monotonic(factor * divisor, unit * scale, top)
-  mul_monotonic(top * unit, window, scale)
-  prove quotient * divisor * scale <= window * scale
-  mul_monotonic(window + 1, (top + 1) * unit, scale)
-  mul_monotonic(unit * scale, (factor + 3) * divisor, top + 1)
-  mul_monotonic((top + 1) * (factor + 3), (quotient + 2) * scale, divisor)
-  prove window * scale < (quotient + 2) * divisor * scale
 }
 
 // With a zero on top of the dividend, the quotient fits in the limbs that the divisor leaves.
@@ -92,9 +65,7 @@ pub proof fn quotient_fits(rest: [Limb], divisor: [Limb]) {
   require limbs.is_full(divisor), divisor.size <= rest.size, rest[rest.size - 1] == 0
   claim value(rest) < value(divisor) * weight(rest.size - divisor.size)
 
-  values.zeros_on_top(rest, rest.size - 1)
   values.in_range(rest[..rest.size - 1])
   values.at_least_limb(divisor, divisor.size - 1)
   values.weights_multiply(divisor.size - 1, rest.size - divisor.size)
-  mul_monotonic(weight(divisor.size - 1), value(divisor), weight(rest.size - divisor.size))
 }

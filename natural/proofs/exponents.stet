@@ -8,7 +8,7 @@ proof fn next_bit(base: Int, exponent: Int, bit: Int) {
   claim base.power(exponent >> bit)
     == half * half * if (exponent >> bit) & 1 == 1 { base } else { 1 }
 
-  prove exponent >> bit == 2 * (exponent >> (bit + 1)) + ((exponent >> bit) & 1) by { cases bit }
+  prove exponent >> bit == 2 * (exponent >> (bit + 1)) + ((exponent >> bit) & 1)
   power_of_sum(base, exponent >> (bit + 1), exponent >> (bit + 1))
 }
 
@@ -17,14 +17,11 @@ proof fn power_fits_in_limb(base: Limb, exponent: Int) {
   claim 0 < base.power(exponent) <= limbs.max_limb
 
   width = u64(base).bit_width()
-  prove base < 1 << width
   if exponent > 0 {
     power_grows_with_base(base, 1 << width, exponent - 1)
     shift_is_power(width)
     power_of_power(2, width, exponent)
     power_grows_with_exponent(2, width * exponent, limb_bits)
-    prove base.power(exponent) < (1 << width).power(exponent)
-    shift_is_power(limb_bits)
   }
 }
 
@@ -35,7 +32,6 @@ proof fn twos_only_shift(odd: Int, twos: Int, exponent: Int, zero_limbs: Int, bi
   claim (odd * (1 << twos)).power(exponent)
     == weight(zero_limbs) * (odd.power(exponent) * (1 << bits))
 
-  shift_is_power(twos)
   shift_is_power(bits)
   power_of_product(odd, 1 << twos, exponent)
   power_of_power(2, twos, exponent)

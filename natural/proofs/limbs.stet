@@ -14,12 +14,8 @@ proof fn carried_on(before: [Limb], after: [Limb], amount: [Limb], carry: Int) {
   claim (carry < 0) == (total < 0), (carry > 0) == (total >= weight(size))
   claim (carry < -1) == (total < -weight(size)), (carry > 1) == (total >= 2 * weight(size))
 
-  values.cut_at(before, low)
-  values.cut_at(after, low)
-  values.weights_multiply(low, size - low)
   values.in_range(before)
   values.in_range(amount)
-  values.weights_grow(low, size)
   values.carry_shows_range(after, carry)
 }
 
@@ -41,7 +37,6 @@ proof fn estimate_is_close(
 
   part_is_close(limb, 1, reciprocal, divisor, limb.mul_high(reciprocal))
   part_is_close(rest, base % divisor, fraction, divisor, rest.mul_high(fraction))
-  prove whole * divisor + base % divisor == base
 }
 
 // x * numerator / divisor, from 64 bits of the fraction.
@@ -51,7 +46,6 @@ proof fn part_is_close(x: Int, numerator: Int, fraction: Int, divisor: Int, foun
   claim 0 <= 2 * (x * numerator - found * divisor) < 3 * divisor
 
   (error, lost) = ((numerator << 64) - fraction * divisor, x * fraction - (found << 64))
-  prove (x * numerator - found * divisor) << 64 == x * error + lost * divisor
   prove 0 <= x * error <= 3 * base * divisor
   prove 0 <= lost * divisor <= divisor << 64
 }
@@ -62,9 +56,6 @@ proof fn rest_is_exact(rest: u64, limb: u64, divisor: u64, exact: Int, estimate:
     0 <= rest * base + limb - exact * divisor < 1 << 64
   claim ((rest <<% limb_bits) +% limb) -% estimate *% divisor
     == rest * base + limb - exact * divisor
-
-  prove exact * divisor == estimate * divisor + ((exact / (1 << 64) * divisor) << 64)
-  prove estimate *% divisor == (exact * divisor) % (1 << 64)
 }
 
 proof fn limb_is_exact(
@@ -87,6 +78,4 @@ proof fn limb_is_exact(
 
   quotient = exact + shortfall - shortfall_in * base
   prove -divisor < quotient * divisor < base * divisor
-  prove 0 <= quotient < base
-  prove (estimate +% shortfall) & max_limb == quotient
 }

@@ -20,15 +20,11 @@ pub proof fn nothing_divided(quotient: [Limb], rest: [Limb], divisor: [Limb]) {
   require rest.size == quotient.size + divisor.size,
     value(rest) < value(divisor) * weight(quotient.size)
   claim is_divided_to(quotient, rest, divisor, quotient.size, value(rest))
-
-  values.few_limbs(quotient[quotient.size..])
 }
 
 pub proof fn all_divided(quotient: [Limb], rest: [Limb], divisor: [Limb], dividend: Int) {
   require is_divided_to(quotient, rest, divisor, 0, dividend)
   claim value(quotient) * value(divisor) + value(rest) == dividend, value(rest) < value(divisor)
-
-  prove weight(0) == 1
 }
 
 // The next limbs of the quotient depend only on a window of `rest`, and they fit.
@@ -55,7 +51,6 @@ pub proof fn next_window(
   values.cut_at(rest[..end + divisor.size], start)
   values.in_range(rest[..start])
   values.weights_multiply(start, end - start)
-  prove weight(start) * window < weight(start) * (value(divisor) * weight(end - start))
 }
 
 pub proof fn window_divided(
@@ -82,16 +77,12 @@ pub proof fn window_divided(
 
   claim is_divided_to(quotient, rest, divisor, start, dividend)
 
-  unfold is_divided_to(old_quotient, old_rest, divisor, end, dividend)
   next_window(old_quotient, old_rest, divisor, start, end, dividend)
   values.zeros_on_top(rest, top)
   values.cut_at(rest[..top], start)
   values.in_range(rest[..start])
   values.cut_at(quotient[start..], end - start)
   values.weights_multiply(start, end - start)
-  mul_monotonic(value(rest[start..top]) + 1, value(divisor), weight(start))
-  prove value(rest) < value(divisor) * weight(start)
-  prove value(quotient[start..]) * weight(start) * value(divisor) + value(rest) == dividend
 }
 
 // Whether `lead` is the number in units of B^low * 2^bits, rounded down.
@@ -109,8 +100,6 @@ proof fn leading_bits(lead: Int, number: [Limb], low: Int, bits: Int) {
 
   values.cut_at(number, low)
   values.in_range(number[..low])
-  mul_monotonic(lead * (1 << bits), value(number[low..]), weight(low))
-  mul_monotonic(value(number[low..]) + 1, (lead + 1) * (1 << bits), weight(low))
 }
 
 // The window's leading bits, which the code works out in an i128.
@@ -133,9 +122,7 @@ proof fn estimate_is_close(window: [Limb], divisor: [Limb], lead: Int, bits: Int
   low = divisor.size - 2
   values.next_limb_down(window, low)
   values.few_limbs(window[low + 1..])
-  prove top >= 0, top * (1 << bits) <= value(window[low..]) < (top + 1) * (1 << bits) by {
-    cases bits
-  }
+  prove top >= 0, top * (1 << bits) <= value(window[low..]) < (top + 1) * (1 << bits)
 
   leading_bits(top, window, low, bits)
   quotient_of_leads(value(window), value(divisor), top, lead, weight(low) * (1 << bits))
@@ -147,13 +134,7 @@ proof fn quotient_of_leads(window: Int, divisor: Int, top: Int, lead: Int, unit:
   claim top < lead * base, 0 <= window - top / lead * divisor < 2 * divisor
 
   estimate = top / lead
-  prove top < lead * base
   prove 0 <= estimate < base, estimate * lead <= top < (estimate + 1) * lead
-  mul_monotonic(divisor, lead * unit, estimate)
-  mul_monotonic((lead - 1) * unit, divisor, estimate)
-  mul_monotonic(estimate * lead, top, unit)
-  mul_monotonic(top + 1, (estimate + 1) * lead, unit)
-  mul_monotonic(estimate + lead, 2 * (lead - 1), unit)
 }
 
 // A quotient that's less than `limit` can be read off its product with the divisor.

@@ -23,8 +23,6 @@ proof fn all_but_corners(whole: [Limb], a: [Limb], b: [Limb], corner: Int) {
   dropped = whole.size - (size + 1)
   (a_low, b_low) = (value(a[..corner]), value(b[..corner]))
   values.cut_at(whole, dropped)
-  values.cut_at(a, corner)
-  values.cut_at(b, corner)
   values.weights_multiply(corner, corner)
   values.weights_multiply(2 * corner, dropped)
   prove value(a) * value(b)
@@ -38,16 +36,12 @@ proof fn all_but_corners(whole: [Limb], a: [Limb], b: [Limb], corner: Int) {
       + a_low * (value(b[..rest]) - b_low)
 
   values.in_range(whole[..dropped])
-  values.weights_grow(size - 1, size)
   prove 0 <= weight(2 * corner) * value(whole[..dropped]) <= weight(size - 1)
   values.product_fits(a[..rest], b[..corner])
   values.product_fits(a[..corner], b[..rest])
   values.product_fits(a[..corner], b[..corner])
-  values.cut_at(b[..rest], corner)
-  values.in_range(b[corner..rest])
   values.in_range(a[..corner])
   prove value(b[..rest]) - b_low >= 0
-  mul_nonnegative(a_low, value(b[..rest]) - b_low)
 }
 
 // Adding a corner takes nearly all of it off what's lost. The total can't pass the whole product.
@@ -56,11 +50,6 @@ proof fn corner_counts(found: Int, top: Int, corner: Int, size: Int) {
 
   spec lost = weight(size - corner) * top - found * weight(size - 1)
   claim 0 <= lost <= corner * weight(size)
-
-  values.weights_multiply(size - corner, corner - 1)
-  values.weights_multiply(size - corner, corner)
-  mul_nonnegative(top - found * weight(corner - 1), weight(size - corner))
-  mul_monotonic(top - found * weight(corner - 1), corner * weight(corner), weight(size - corner))
 }
 
 proof fn top_half_fits(total: Int, a: [Limb], b: [Limb]) {
@@ -119,5 +108,4 @@ proof fn wrapped_is_enough(found: [Limb], folded: Int, rest: Int, low: Int, prod
   values.in_range(found)
   values.largest_number(found)
   prove value(found) - (rest - product) == times * modulus
-  prove 0 <= times <= 1
 }

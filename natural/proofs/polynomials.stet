@@ -39,8 +39,6 @@ spec fn holds_columns(out: [Words], lane: Int, x: [Int], y: [Int]) -> Bool {
 proof fn holds_column(out: [Words], lane: Int, x: [Int], y: [Int], k: Int) {
   require 0 <= lane < lanes, holds_columns(out, lane, x, y)
   claim wraps_to(column(x, y, k), word_at(out, k, lane))
-
-  convolutions.outside_is_zero(x, y, k)
 }
 
 // Each sum of the two halves' coefficients stays in its own 32 bits.
@@ -86,13 +84,8 @@ proof fn karatsuba_step(
   prove every k in 0..out.size { wraps_to(column(x, y, k), out[k][lane]) } by {
     convolutions.karatsuba(x, y, x_sum, y_sum, k)
     holds_column(outer[..2 * half], lane, x[..half], y[..half], k)
-    holds_column(outer[..2 * half], lane, x[..half], y[..half], k - half)
     holds_column(outer[2 * half..], lane, x[half..], y[half..], k - half)
     holds_column(outer[2 * half..], lane, x[half..], y[half..], k - 2 * half)
-    holds_column(middle, lane, x_sum, y_sum, k - half)
-    prove outer[k][lane]
-      == word_at(outer[..2 * half], k, lane) + word_at(outer[2 * half..], k - 2 * half, lane)
-    prove wraps_to(with_middle_term(outer, middle, k, lane), out[k][lane])
   }
 }
 
@@ -133,9 +126,7 @@ proof fn even_and_odd_step(
   convolutions.even_and_odd(x, x0, x1, y, y0, y1, i)
   convolutions.product_of_sums(x_sum, x0, x1, y_sum, y0, y1, i)
   holds_column(evens, lane, x0, y0, i)
-  holds_column(odds, lane, x1, y1, i)
   holds_column(odds, lane, x1, y1, i - 1)
-  holds_column(boths, lane, x_sum, y_sum, i)
 }
 
 // These say what one row holds. They're opaque, so that a loop's proof only has to pass them on.
@@ -206,12 +197,6 @@ spec fn has_middle_terms(
   }
 }
 
-proof fn no_terms_yet(a: [Words], b: [Words], k: Int) {
-  claim is_narrow_column([0; lanes], a, b[..0], k)
-
-  prove every lane in 0..lanes { column(narrowed(a, lane), narrowed(b[..0], lane), k) == 0 }
-}
-
 proof fn next_narrow_term(sum: Words, a: [Words], b: [Words], j: Int, k: Int) {
   require 0 <= j < b.size, is_narrow_column(sum, a, b[..j], k)
 
@@ -224,10 +209,6 @@ proof fn next_narrow_term(sum: Words, a: [Words], b: [Words], j: Int, k: Int) {
     prove narrowed(b[..j], lane) == narrowed(b, lane)[..j]
     prove narrowed(b[..j + 1], lane) == narrowed(b, lane)[..j + 1]
     convolutions.next_term(narrowed(a, lane), narrowed(b, lane), j, k)
-    prove wraps_to(
-      Int(sum[lane]) + convolutions.at(narrowed(a, lane), k - j) * narrowed(b, lane)[j],
-      next[lane],
-    )
   }
 }
 
@@ -251,17 +232,6 @@ proof fn parts_added(sums: [Words], low: [Words], high: [Words], words: [Words],
   require every k in 0..half { sums[k] == plus(low[k], high[k]) }
 
   claim is_halved(words, part, low, high, sums)
-
-  prove every lane in 0..lanes {
-    narrowed(low, lane) == parts_in(words, part, lane)[..half]
-      and narrowed(high, lane) == parts_in(words, part, lane)[half..]
-      and is_sum(narrowed(sums, lane), narrowed(low, lane), narrowed(high, lane))
-  } by {
-    prove every i in 0..words.size { parts_in(words, part, lane)[i] < 1 << 31 }
-    prove narrowed(low, lane) == parts_in(words, part, lane)[..half]
-    prove narrowed(high, lane) == parts_in(words, part, lane)[half..]
-    prove every k in 0..half { sums[k][lane] == low[k][lane] +% high[k][lane] }
-  }
 }
 
 proof fn middle_columns_found(
@@ -304,7 +274,6 @@ proof fn middle_columns_found(
     is_part_column(third, a, b, part, 2 * half + i)
 
   unfold is_halved(a, part, a0, a1, a_sum)
-  unfold is_halved(b, part, b0, b1, b_sum)
   prove every lane in 0..lanes {
     wraps_to(column(parts_in(a, part, lane), parts_in(b, part, lane), half + i), second[lane])
       and wraps_to(

@@ -7,10 +7,6 @@ proof fn first_power(odd_part: [Limb]) {
 
   numerals.pow10_is_power(leaf_digits)
   power_of_product(2, 5, leaf_digits)
-  values.weight_in_bits(leaf_digits / limb_bits)
-  values.weight_in_bits(max_leaf_limbs)
-  prove values.base <= Int(5).power(leaf_digits) < Int(2).power(max_leaf_limbs * limb_bits)
-  values.few_limbs(odd_part)
   values.at_least_limb(odd_part, odd_part.size - 1)
   if odd_part.size > max_leaf_limbs { values.weights_grow(max_leaf_limbs, odd_part.size - 1) }
 }
@@ -23,9 +19,7 @@ proof fn square_is_next(power: Power, square: [Limb]) {
   values.weights_multiply(power.zero_limbs(), power.zero_limbs())
   pow10_of_sum(power.digit_count, power.digit_count)
   values.at_least_limb(power.odd_part, power.odd_part.size - 1)
-  values.weights_grow(1, power.odd_part.size - 1)
   values.few_limbs(square)
-  prove value(square) >= values.base
 }
 
 // A power needs just `limb_count` limbs.
@@ -37,8 +31,6 @@ proof fn power_in_range(power: Power) {
   values.in_range(power.odd_part)
   values.weights_multiply(power.zero_limbs(), size - 1)
   values.weights_multiply(power.zero_limbs(), size)
-  mul_monotonic(weight(size - 1), value(power.odd_part), weight(power.zero_limbs()))
-  mul_monotonic(value(power.odd_part) + 1, weight(size), weight(power.zero_limbs()))
 }
 
 // Dividing the limbs above the power's zeros by its odd part divides the number by the power.
@@ -59,9 +51,7 @@ proof fn odd_part_divides(power: Power, after: [Limb], before: [Limb], end: Int,
   values.zeros_on_top(after, end)
   values.cut_at(before[..end], start)
   values.cut_at(after[..end], start)
-  values.in_range(after)
   values.in_range(after[..start])
-  mul_monotonic(value(after[start..end]) + 1, value(power.odd_part), weight(start))
 }
 
 // A number that's less than the power leaves the high half empty.
@@ -71,7 +61,5 @@ proof fn fits_in_low_half(power: Power, number: [Limb]) {
   claim every i in power.room()..number.size { number[i] == 0 }
 
   power_in_range(power)
-  values.weights_grow(power.limb_count(), power.room())
   values.fits_in(number, power.room())
-  values.zeros_are_nothing(number[power.room()..])
 }

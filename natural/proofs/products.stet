@@ -34,8 +34,6 @@ pub proof fn three_products(
   values.cut_at(b, half)
   values.cut_at(outer, 2 * half)
   values.weights_multiply(half, half)
-  prove with_middle_term(outer, half, cross, sign)
-    == value(outer) + weight(half) * (a0 * b1 + a1 * b0)
 }
 
 proof fn middle_added(
@@ -84,14 +82,11 @@ proof fn piece_fits(done: [Limb], long: [Limb], short: [Limb], start: Int, end: 
   claim 0 <= total < weight(end - start + short.size)
   claim value(done[..start]) + weight(start) * total == value(long[..end]) * value(short)
 
-  values.cut_at(done, start)
   values.cut_at(long[..end], start)
   values.in_range(long[start..end])
   values.in_range(short)
   values.in_range(done[start..])
   values.weights_multiply(end - start, short.size)
-  mul_monotonic(value(long[start..end]), weight(end - start) - 1, value(short))
-  mul_monotonic(value(short), weight(short.size), weight(end - start) - 1)
 }
 
 // A piece is at most a third longer than the shorter factor, or else `columns` can take it.
@@ -111,12 +106,5 @@ proof fn pieces_are_short(long: Int, short: Int, piece_count: Int, piece_size: I
     piece_size <= columns.max_size
   } else {
     3 * piece_size <= 4 * short
-  }
-
-  if short >= min_quarters_size {
-    prove 2 * long <= (2 * piece_count + 1) * short + 1
-    mul_monotonic(2, piece_count, short)
-    prove 4 * long <= 5 * short * piece_count + 2
-    prove 4 * (piece_size - 1) <= 5 * short
   }
 }

@@ -65,10 +65,6 @@ spec fn is_summed_to(found: [Limbs], carry: Int, number: [Limb], quarter: Int, l
     == lane_sum(number, quarter, found.size, lane)
 }
 
-proof fn nothing_summed(out: [Limbs], number: [Limb], quarter: Int) {
-  claim every lane in 0..lanes { is_summed_to(out[..0], 0, number, quarter, lane) }
-}
-
 proof fn next_sum(
   out: [Limbs],
   i: Int,
@@ -84,7 +80,6 @@ proof fn next_sum(
   require out[i][lane] + carry_out * base == carry_in + limb_sum(number, quarter, 4, i, lane)
   claim is_summed_to(out[..i + 1], carry_out, number, quarter, lane)
 
-  unfold limb_sum(number, quarter, 4, i, lane) 5
   abreast.next_row(out, i, lane)
   convolutions.window_cut(number, 0, i, 1)
   convolutions.window_cut(number, quarter, i, 1)
@@ -153,12 +148,9 @@ proof fn terms_value(products: [Limbs], ninth: [Limb], size: Int, place: Int) {
 
   decreases size
 
-  if size == 0 {
-    abreast.no_rows(products)
-  } else {
+  if size == 0 {} else {
     i = size - 1
     terms_value(products, ninth, i, place)
-    values.next_limb(terms(products, ninth, place), i)
     convolutions.window_cut(ninth, 0, i, 1)
     prove every lane in 0..lanes {
       lane_value(products[..size], lane)
@@ -260,31 +252,9 @@ proof fn row_added(
   )
   claim is_added_to(after, products, ninth, quarter, at, place + 1)
 
-  unfold is_added_to(before, products, ninth, quarter, at, place)
   prove every k in 0..6 * quarter + products.size {
     after[k] == sum_at(products, ninth, quarter, at, place + 1, k)
-  } by {
-    gain = added(products, ninth, quarter, place, at + lanes, k)
-      - added(products, ninth, quarter, place, at, k)
-    prove sum_at(products, ninth, quarter, at, place + 1, k) == before[k] + gain by { cases place }
-    prove wraps_to(before[k] + gain, after[k])
-    prove after[k] == before[k] or Int.min_value() <= after[k] <= Int.max_value()
   }
-}
-
-proof fn first_row(sums: [Int], products: [Limbs], ninth: [Limb], quarter: Int) {
-  require quarter >= 0, 6 * quarter + products.size <= sums.size
-  require every k in 0..6 * quarter + products.size { sums[k] == 0 }
-  claim is_added_to(sums, products, ninth, quarter, 0, 0)
-
-  prove every place in 0..7 {
-    every k in 0..sums.size { added(products, ninth, quarter, place, 0, k) == 0 }
-  }
-}
-
-proof fn next_row(sums: [Int], products: [Limbs], ninth: [Limb], quarter: Int, at: Int) {
-  require is_added_to(sums, products, ninth, quarter, at, 7)
-  claim is_added_to(sums, products, ninth, quarter, at + lanes, 0)
 }
 
 // The lists of terms below `count`, each moved to its place and added up.
@@ -322,7 +292,6 @@ proof fn next_placed(products: [Limbs], ninth: [Limb], quarter: Int, place: Int)
       + weight(place * quarter) * term(lane_values(products), value(ninth), place)
   claim weight((place + 1) * quarter) == weight(quarter) * weight(place * quarter)
 
-  unfold placed(products, ninth, quarter, place + 1)
   terms_value(products, ninth, products.size, place)
   convolutions.window_to_top(ninth, 0, products.size)
   convolutions.window_moves_up(
@@ -339,7 +308,6 @@ proof fn placed_value(products: [Limbs], ninth: [Limb], quarter: Int) {
     == polynomial(lane_values(products), value(ninth), weight(quarter))
 
   values.zeros_are_nothing(placed(products, ninth, quarter, 0))
-  prove weight(0) == 1
   next_placed(products, ninth, quarter, 0)
   next_placed(products, ninth, quarter, 1)
   next_placed(products, ninth, quarter, 2)
@@ -347,7 +315,6 @@ proof fn placed_value(products: [Limbs], ninth: [Limb], quarter: Int) {
   next_placed(products, ninth, quarter, 4)
   next_placed(products, ninth, quarter, 5)
   next_placed(products, ninth, quarter, 6)
-  unfold polynomial(lane_values(products), value(ninth), weight(quarter))
 }
 
 proof fn all_rows_added(sums: [Int], products: [Limbs], ninth: [Limb], quarter: Int) {
@@ -360,15 +327,7 @@ proof fn all_rows_added(sums: [Int], products: [Limbs], ninth: [Limb], quarter: 
     and value(sums[..size]) == polynomial(lane_values(products), value(ninth), weight(quarter))
   claim every k in 0..size { -64 * base <= sums[k] <= 64 * base }
 
-  unfold is_added_to(sums, products, ninth, quarter, products.size, 0)
   placed_value(products, ninth, quarter)
-  prove every place in 0..7 {
-    every k in 0..size {
-      placed(products, ninth, quarter, place + 1)[k]
-        == placed(products, ninth, quarter, place)[k]
-          + added(products, ninth, quarter, place, products.size, k)
-    }
-  }
 
   prove every k in 0..size { sums[k] == placed(products, ninth, quarter, 7)[k] } by {
     prove placed(products, ninth, quarter, 0)[k] == 0
@@ -380,37 +339,6 @@ proof fn all_rows_added(sums: [Int], products: [Limbs], ninth: [Limb], quarter: 
   }
 
   prove sums[..size] == placed(products, ninth, quarter, 7)
-}
-
-// Two steps of Karatsuba's method, as algebra.
-proof fn nine_products(p: [Int], a: [Int], b: [Int], x: Int) {
-  require p.size == lanes, a.size == 4, b.size == 4
-  require p[0] == a[0] * b[0], p[1] == a[1] * b[1], p[2] == (a[0] + a[1]) * (b[0] + b[1])
-  require p[3] == a[2] * b[2], p[4] == (a[2] + a[3]) * (b[2] + b[3])
-  require p[5] == (a[0] + a[2]) * (b[0] + b[2]), p[6] == (a[1] + a[3]) * (b[1] + b[3])
-  require p[7] == (a[0] + a[1] + a[2] + a[3]) * (b[0] + b[1] + b[2] + b[3])
-  claim polynomial(p, a[3] * b[3], x)
-    == (a[0] + x * (a[1] + x * (a[2] + x * a[3]))) * (b[0] + x * (b[1] + x * (b[2] + x * b[3])))
-
-  p3 = a[3] * b[3]
-  unfold polynomial(p, p3, x)
-  prove term(p, p3, 0) == a[0] * b[0]
-  prove term(p, p3, 1) == a[0] * b[1] + a[1] * b[0]
-  prove term(p, p3, 2) == a[0] * b[2] + a[1] * b[1] + a[2] * b[0]
-  prove term(p, p3, 3) == a[0] * b[3] + a[1] * b[2] + a[2] * b[1] + a[3] * b[0]
-  prove term(p, p3, 4) == a[1] * b[3] + a[2] * b[2] + a[3] * b[1]
-  prove term(p, p3, 5) == a[2] * b[3] + a[3] * b[2]
-}
-
-spec fn quarters_of(number: [Limb], quarter: Int) -> [Int] {
-  require quarter >= 0
-
-  [
-    quarter_of(number, quarter, 0),
-    quarter_of(number, quarter, 1),
-    quarter_of(number, quarter, 2),
-    quarter_of(number, quarter, 3),
-  ]
 }
 
 proof fn lanes_make_product(
@@ -441,9 +369,6 @@ proof fn lanes_make_product(
     lane_value(products, lane)
       == lane_sum(a, quarter, quarter, lane) * lane_sum(b, quarter, quarter, lane)
   } by {
-    unfold has_sums(a_sums, a)
-    unfold has_sums(b_sums, b)
-    unfold abreast.are_products(products[..2 * a_sums.size], a_sums, b_sums)
     values.zeros_on_top(abreast.in_lane(products, lane), 2 * a_sums.size)
     prove abreast.in_lane(products, lane)[..2 * a_sums.size]
       == abreast.in_lane(products[..2 * a_sums.size], lane)
@@ -452,12 +377,6 @@ proof fn lanes_make_product(
   quarters_make_whole(a, quarter)
   quarters_make_whole(b, quarter)
   prove value(ninth) == quarter_of(a, quarter, 3) * quarter_of(b, quarter, 3)
-  nine_products(
-    lane_values(products),
-    quarters_of(a, quarter),
-    quarters_of(b, quarter),
-    weight(quarter),
-  )
 }
 
 proof fn top_cancels(out: [Limb], carry: Int, sums: [Int], a: [Limb], b: [Limb]) {

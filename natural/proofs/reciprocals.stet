@@ -22,13 +22,8 @@ proof fn one_less(estimate: [Limb], divisor: [Limb], low: Int, precision: Int) {
     values.cut_at(divisor, low)
     values.in_range(divisor[..low])
     values.in_range(estimate)
-    values.weights_grow(precision + 1, precision + 2)
     values.weights_multiply(low, divisor.size - low + precision)
-    prove (x - 1) * (leading + 1) < weight(divisor.size - low + precision)
     mul_monotonic((x - 1) * (leading + 1) + 1, weight(divisor.size - low + precision), weight(low))
-    mul_monotonic(value(divisor), weight(low) * (leading + 1), x - 1)
-    mul_monotonic(weight(divisor.size - low + precision) + 1, (x + 2) * leading, weight(low))
-    mul_monotonic(weight(low) * leading, value(divisor), x + 2)
   }
 }
 
@@ -39,15 +34,10 @@ pub proof fn top_is_reciprocal(reciprocal: [Limb], divisor: [Limb], low: Int) {
   spec (top, one) = (value(reciprocal[low..]), weight(divisor.size + reciprocal.size - low - 1))
   claim top * value(divisor) < one < (top + 3) * value(divisor)
 
-  unfold is_reciprocal(reciprocal, divisor)
   values.cut_at(reciprocal, low)
   values.in_range(reciprocal[..low])
-  values.in_range(divisor)
   values.weights_multiply(low, divisor.size + reciprocal.size - low - 1)
   mul_monotonic(weight(low) * top, value(reciprocal), value(divisor))
-  mul_monotonic(value(reciprocal) + 3, weight(low) * (top + 3), value(divisor))
-  prove weight(low) * (top * value(divisor)) < weight(low) * one
-  prove weight(low) * one < weight(low) * ((top + 3) * value(divisor))
 }
 
 // The low limbs of divisor * rough, negated, are how far it falls short.
@@ -70,11 +60,7 @@ proof fn error_from_low_limbs(product: [Limb], low: [Limb], rough: [Limb], divis
   cut = min(low.size, product.size)
   values.cut_at(product, cut)
   values.zeros_on_top(low, cut)
-  values.few_limbs(product[cut..])
-  prove low[..cut] == product[..cut]
-  prove value(product) == value(low) + weight(low.size) * value(product[cut..])
   carry = value(product[cut..]) + 1 - weight(rough.size - 2)
-  prove value(low) + carry * weight(low.size) == weight(low.size) - error
   values.carry_shows_range(low, carry)
 }
 
@@ -102,11 +88,6 @@ proof fn correction_is_close(
   values.product_fits(rough, error[..ignored])
   values.few_limbs(error[..ignored])
   values.weights_multiply(ignored, scale - ignored)
-  dropped = value(correction[..scale - ignored])
-  prove 0 <= weight(ignored) * dropped < weight(scale)
-  prove 0 <= value(rough) * value(error[..ignored]) < weight(scale - 1)
-  prove value(rough) * value(error) - found * weight(scale)
-    == value(rough) * value(error[..ignored]) + weight(ignored) * dropped
 }
 
 // Newton's step, as algebra. `one` is scale * shift, and is short by `error` of rough * divisor.
@@ -129,9 +110,7 @@ proof fn error_is_squared(
   lost = rough * error - correction * scale
   shortfall = scale * shift * shift - estimate * divisor
   prove shortfall * scale == error * error + lost * divisor
-  prove 0 < error * error < 9 * divisor * divisor
   prove divisor * divisor <= slack * divisor
-  prove 0 <= lost * divisor <= (scale + slack) * divisor
   prove 0 < shortfall * scale < 2 * divisor * scale
 }
 
@@ -159,8 +138,6 @@ proof fn step_is_close(
   values.in_range(divisor)
   values.at_least_limb(divisor, divisor.size - 1)
   values.weights_grow(divisor.size, scale - 1)
-  values.weights_multiply(1, scale - 1)
-  values.few_limbs([])
   values.weights_multiply(scale, added)
   values.weights_multiply(scale + added, added)
   error_is_squared(
@@ -173,8 +150,5 @@ proof fn step_is_close(
     weight(scale - 1),
   )
   values.weights_grow(divisor.size, divisor.size + precision)
-  prove estimate >= 1
   values.weights_multiply(divisor.size - 1, precision + 1)
-  mul_monotonic(weight(divisor.size - 1), value(divisor), weight(precision + 1))
-  long_division.quotient_is_below(estimate, value(divisor), weight(precision + 1))
 }

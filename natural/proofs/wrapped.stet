@@ -27,14 +27,6 @@ proof fn piece_added(
   differ_by(after, first + value(amount[..end]), modulus, times)
 }
 
-pub proof fn wraps_to_itself(x: Int, size: Int) {
-  require size > 0
-  claim wraps_to(x, x, size)
-
-  values.weights_grow(0, size)
-  differ_by(x, x, weight(size) - 1, 0)
-}
-
 // If x wraps to y + offset, and y to z, then x wraps to z + offset.
 pub proof fn wraps_on(x: Int, y: Int, z: Int, offset: Int, size: Int) {
   require wraps_to(x, y + offset, size), wraps_to(y, z, size)
@@ -85,8 +77,6 @@ proof fn distances_multiplied(product: [Limb], a: [Limb], b: [Limb], half: Int, 
   claim congruent(y, value(a) * value(b), weight(half) + 1)
 
   values.cut_at(a, half)
-  values.cut_at(b, half)
-  values.cut_at(product, half)
   times = -sign * value(product[half..]) - a1 * value(b) - (a0 - a1) * b1
   differ_by(y, value(a) * value(b), weight(half) + 1, times)
 }
@@ -105,7 +95,6 @@ proof fn remainders_joined(out: Int, x: Int, y: Int, product: Int, half: Int) {
   twice = times_apart(2 * out, doubled(x, y, half), modulus)
     + times_apart(x, product, weight(half) - 1)
     - times_apart(y, product, weight(half) + 1)
-  prove 2 * (out - product) == twice * modulus
 
   // The modulus is odd, so it can be halved out.
   prove modulus == base * weight(2 * half - 1) - 1
