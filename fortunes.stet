@@ -224,6 +224,7 @@ pub fn Fortune.parse(text: Str) -> Fortune fails ParseError {
     parsed_int(text) is some(number) and result.worth() == number
   }
 
+  claim if fails problem { is_first_problem(problem, text) }
   claim never panics except ["deep recursion"]
   claim terminates
 
@@ -289,6 +290,7 @@ pub fn Converter.parse(edit self, text: Str) -> Fortune fails ParseError {
     parsed_int(text) is some(number) and result.worth() == number
   }
 
+  claim if fails problem { is_first_problem(problem, text) }
   claim never panics except ["deep recursion"]
   claim terminates
 
