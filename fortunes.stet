@@ -49,6 +49,7 @@ fn signed(is_negative: Bool, take magnitude: List<Limb>) -> Fortune {
 pub fn Fortune.new(value: Int) -> Fortune {
   claim result.worth() == value
   claim never panics
+  claim terminates
 
   size = i128(value).abs()
   signed(value < 0, [Int(size & max_limb), Int(size >> limb_bits)])
@@ -63,6 +64,7 @@ pub fn Fortune.to_int(self) -> Int? {
   }
 
   claim never panics
+  claim terminates
 
   proof {
     values.few_limbs(@magnitude)
@@ -92,6 +94,7 @@ pub fn Fortune.sign(self) -> Int {
 pub fn Fortune.compare(self, other: Fortune) -> Int {
   claim result == (@worth() - other.worth()).sign()
   claim never panics
+  claim terminates
 
   if @sign() != other.sign() { return (@sign() - other.sign()).sign() }
   @sign() * limbs.compare(@magnitude, other.magnitude)
@@ -100,6 +103,7 @@ pub fn Fortune.compare(self, other: Fortune) -> Int {
 pub fn Fortune.neg(take self) -> Fortune {
   claim result.worth() == -(old self).worth()
   claim never panics
+  claim terminates
 
   signed(not @is_negative, take @magnitude)
 }
@@ -107,6 +111,7 @@ pub fn Fortune.neg(take self) -> Fortune {
 pub fn Fortune.abs(take self) -> Fortune {
   claim result.worth() == (old self).worth().abs()
   claim never panics
+  claim terminates
 
   signed(false, take @magnitude)
 }
@@ -116,6 +121,7 @@ pub fn Fortune.abs(take self) -> Fortune {
 pub fn Fortune.add(take self, other: Fortune) -> Fortune {
   claim result.worth() == (old self).worth() + other.worth()
   claim never panics
+  claim terminates
 
   @add_signed(other.is_negative, other.magnitude)
 }
@@ -124,6 +130,7 @@ pub fn Fortune.add(take self, other: Fortune) -> Fortune {
 pub fn Fortune.sub(take self, other: Fortune) -> Fortune {
   claim result.worth() == (old self).worth() - other.worth()
   claim never panics
+  claim terminates
 
   @add_signed(not other.is_negative, other.magnitude)
 }
@@ -239,6 +246,8 @@ pub Fortune is Shown, FromText {
   fn read(text: Str) -> Fortune? {
     claim (result is not none) == is_whole_number(text)
     claim if result is some(fortune) { parsed_int(text) == fortune.worth() }
+    claim never panics except ["deep recursion"]
+    claim terminates
 
     Fortune.parse(text) catch _ { none }
   }
