@@ -93,29 +93,50 @@ fortunes.stet has the signs and the public calls. The rest is in natural/, on li
 | long_division.stet | Small divisions |
 | limbs.stet | Sums, differences and other single passes |
 | rows.stet | Helpers for vectors |
+| values.stet, convolutions.stet, numerals.stet | For proofs only: what limbs, a product's columns and digits are worth |
+| proofs/ | For proofs only: the lemmas of the file with the same name |
 
 ## What's proved, and what's tested
 
-**Proved**
-- Parsing returns a fortune only for an optional sign followed by digits, and never gives a
-  `ParseError` for such a text. Which fortune it returns is only tested.
-- Division fails with `DivisionByZero` when the divisor is zero, and only then.
-- A fortune is never stored as a negative zero, or with a zero limb on top.
-- The recursions that print, parse and multiply on one core never loop forever, and allocate
-  nothing: they use only the scratch space that's set aside before they start. The first few steps
-  on a long number, which share it among the cores, do allocate, and that they end is only tested.
+The claims in fortunes.stet are about `Fortune.worth()`, the whole number that a fortune stands for.
+Those in proved.stet are about several calls. `stet prove --list-claims` lists them.
 
-**Only tested:** that the answers are right.
-- Products, reciprocals, divisions and conversions are compared with plain schoolbook arithmetic,
-  and the public calls with Stet's `big`. The inputs favor long carries, the sizes at which methods
-  change, and runs of zeros and nines where the halves meet.
-- Printing and parsing give the same number back, whatever the converter did before.
-- Quotient times divisor plus remainder rebuilds the dividend, with a smaller remainder.
-- Million-digit results match Python's. Each converts either way within 3 seconds, and multiplying
-  and dividing take no longer.
-- A built program converts, multiplies and divides 1,000 pairs of up to 260,000 digits, on all cores
-  and on one, and checks the answers modulo a prime.
+**Proved,** for numbers of every size
+- Sums, differences, products, powers, `neg`, `abs`, signs, comparisons and conversions to and from
+  an Int give the exact answer. `to_int` gives none just when the fortune doesn't fit.
+- Division gives the quotient and remainder that Int's `/` and `%` would. So quotient times divisor
+  plus remainder rebuilds the dividend, and the remainder is smaller in size than the divisor. It
+  fails with `DivisionByZero` when the divisor is zero, and only then.
+- Printing gives exactly the number's digits, with no leading zero and no "-0".
+- Parsing accepts just the texts that are an optional sign followed by digits, and gives the number
+  that they spell. For any other text, its `ParseError` names the first byte that's wrong, or says
+  that there are no digits.
+- A fortune that's printed and parsed again is the same fortune. No answer depends on what a
+  converter did before: every power of ten and reciprocal that it caches is the right one.
+- Two fortunes are `==`, and print alike, just when they're the same number.
+- Arithmetic, printing and parsing always end, including the work that's shared among the cores.
+- Apart from `pow`, none of them panics. So the scratch space is enough for every pair of sizes,
+  and every estimated quotient is close enough to correct.
+- On the way to those, the coefficients that vectors multiply stay within 32 bits, the sums that
+  have to be exact stay within 64, and the tables of digits are right.
+- The recursions that print, parse and multiply on one core allocate nothing. The first few steps
+  on a long number, which share it among the cores, do allocate.
 
-**Checked at run time:** that indexes are in range, that a result fits the space set aside for it,
-and that an estimated quotient is close enough to correct. These aren't all proved, so a bug there
-would panic. So does a negative exponent.
+**Where the proofs stop**
+- They don't cover running out of memory, or of stack. A recursion's depth grows with the logarithm
+  of the size, but that isn't proved.
+- `pow` panics on a negative exponent, which is checked at run time. It may also panic if the answer
+  would have 2^63 bits or more. That it panics nowhere else is only tested.
+- They take the compiler and std on trust. That includes the vector instructions, and that jobs on
+  several cores give the answers that they would in order.
+
+**Only tested**
+- Speed. A million digits convert either way within 3 seconds, multiplying and dividing them takes
+  no longer, and a number is cut in its middle third.
+- That the built code gives the proved answers. Million-digit results match Python's, with and
+  without AVX-512. A built program also converts, multiplies and divides 1,000 pairs of up to
+  260,000 digits, on all cores and on one, and checks the answers modulo a prime.
+- Saving a fortune as JSON, using one as a key, and the wording of the failures.
+
+The tests also compare each method with plain schoolbook arithmetic, and the public calls with
+Stet's `big`. Neither shares a definition with the proofs.
