@@ -129,6 +129,8 @@ Those in proved.stet are about several calls. `stet prove --list-claims` lists t
   would have 2^63 bits or more. That it panics nowhere else is only tested.
 - They take the compiler and std on trust. That includes the vector instructions, and that jobs on
   several cores give the answers that they would in order.
+- Some inner claims call small helpers, such as the ones that work out sizes. `stet prove` lists it
+  as assumed that those calls return.
 
 **Only tested**
 - Speed. A million digits convert either way within 3 seconds, multiplying and dividing them takes
