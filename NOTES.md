@@ -13,6 +13,7 @@ None.
 5. A text that isn't a whole number is refused, and never loaded as some other fortune.
 6. Equal fortunes are `==` and print alike: there's no "-0" and no leading zero.
 7. A million digits convert either way within a few seconds.
+8. A fortune's memory is in proportion to its length, however long the ones that it came from were.
 
 ## Other rules
 - 0 to the power of 0 is 1.

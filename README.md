@@ -138,6 +138,7 @@ Those in proved.stet are about several calls. `stet prove --list-claims` lists t
 - That the built code gives the proved answers. Million-digit results match Python's, with and
   without AVX-512. A built program also converts, multiplies and divides 1,000 pairs of up to
   260,000 digits, on all cores and on one, and checks the answers modulo a prime.
+- Memory. A fortune holds at most 1 KB plus 3 bytes a digit, whichever calls it came from.
 - Saving a fortune as JSON, using one as a key, and the wording of the failures.
 
 The tests also compare each method with plain schoolbook arithmetic, and the public calls with

@@ -38,11 +38,11 @@ pub proof fn equal_worth_is_equal(a: Fortune, b: Fortune) {
   if a.worth() == b.worth() { values.one_form(a.magnitude, b.magnitude) }
 }
 
-fn signed(is_negative: Bool, take magnitude: List<Limb>) -> Fortune {
+inline fn signed(is_negative: Bool, take magnitude: List<Limb>) -> Fortune {
   claim result.worth() == with_sign(is_negative, values.value(old magnitude))
   claim never panics
 
-  magnitude.truncate(limbs.used_size(magnitude))
+  limbs.trim(edit magnitude)
   Fortune { is_negative: is_negative and not magnitude.is_empty(), magnitude }
 }
 

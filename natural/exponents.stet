@@ -42,7 +42,7 @@ pub fn power(base: [Limb], exponent: Int) -> List<Limb> {
     twos_only_shift(base[0] >> twos, twos, exponent, zero_limbs, bits)
   }
 
-  shifted.truncate(limbs.used_size(shifted))
+  limbs.trim(edit shifted)
   shifted
 }
 

@@ -64,6 +64,23 @@ pub fn used_size(number: [Limb]) -> Size {
 
 pub fn trimmed(number: [Limb]) -> [Limb] { number[..used_size(number)] }
 
+// A list of fewer limbs than this has too little room to be worth giving back.
+const min_shrunk_size = 32
+
+// Drops the zeros on top, and gives their room back whenever the size falls below a power of two.
+// So even a number that shrinks a limb at a time never holds more than a few times what it needs.
+pub inline fn trim(edit number: List<Limb>) {
+  claim value(number) == value(old number)
+  claim number.size <= old number.size, number.is_empty() or is_full(number)
+  claim never panics
+
+  size = number.size
+  number.truncate(used_size(number))
+  if size >= min_shrunk_size and u64(number.size).bit_width() < u64(size).bit_width() {
+    number.shrink_to_fit()
+  }
+}
+
 // The row of limbs that starts at this index. A number's limbs above its top are zeros.
 pub inline fn row_at(number: [Limb], at: Size) -> Row<Limb> {
   if at + lanes <= number.size { return row<Limb>(lane => number[at + lane]) }

@@ -55,7 +55,7 @@ pub fn product(a: [Limb], b: [Limb], team: Team = Team()) -> List<Limb> {
     whole
   }
 
-  out.truncate(limbs.used_size(out))
+  limbs.trim(edit out)
   out
 }
 
