@@ -4,6 +4,7 @@
 import fortunes { Fortune }
 import random { Rng }
 import runtime
+import sim
 import tasks
 
 test "a history of small gains on a huge fortune takes little memory" {
@@ -79,4 +80,14 @@ test "a fortune's memory suits its length when it's spent bit by bit" {
 
     gold
   })
+}
+
+test "a power that's too large to hold runs out of memory, and doesn't overflow" {
+  sim.allow_panics(1)
+  base = Fortune(each(2, -4, 1 << 55))
+  exponent = each(1 << 40, 1 << 54, 1 << 62, Int.max_value())
+  expect tasks.isolated(
+    limits: tasks.Limits { memory: 1 << 20 },
+    () => base.pow(exponent),
+  ) fails tasks.StopReport { reason: :memory, .. }
 }
