@@ -175,6 +175,7 @@ pub fn Fortune.pow(self, exponent: Int) -> Fortune {
     values.power_of_negative(values.value(@magnitude), exponent)
   }
 
+  claim never panics except ["deep recursion"]
   claim terminates
 
   signed(@is_negative and exponent % 2 == 1, exponents.power(@magnitude, exponent))
