@@ -32,7 +32,7 @@ demo/main.stet is a small game that grows a hoard to a million digits. To play i
 | `Fortune(n)`, `a.to_int()` | Converts from an Int, or to one if it fits. |
 | `a.add(b)`, `a.sub(b)`, `a.mul(b)`, `a.neg()`, `a.abs()` | Exact arithmetic. `gold = gold.add(income)` works in place, as does `sub`. |
 | `a.div_rem(b)` | Gives a `quotient` and a `remainder`, as Int's `/` and `%` do, or fails with `DivisionByZero`. |
-| `a.pow(n)` | Raises to an Int that isn't negative. |
+| `a.pow(n)` | Raises to an Int, and panics if that's negative. |
 | `a == b`, `a.compare(b)`, `a.sign()`, `a.is_zero()` | Compares. `compare` and `sign` give -1, 0 or 1. |
 | `converter.print(a)` | Gives every digit, after a `-` if it's negative. |
 | `converter.parse(text)` | Reads an optional `+` or `-` and then digits, or fails with a `ParseError`. |
@@ -115,8 +115,8 @@ Those in proved.stet are about several calls. `stet prove --list-claims` lists t
   converter did before: every power of ten and reciprocal that it caches is the right one.
 - Two fortunes are `==`, and print alike, just when they're the same number.
 - Arithmetic, printing and parsing always end, including the work that's shared among the cores.
-- Apart from `pow`, none of them panics. So the scratch space is enough for every pair of sizes,
-  and every estimated quotient is close enough to correct.
+- None of them panics, unless `pow` is given a negative exponent. So the scratch space is enough
+  for every pair of sizes, and every estimated quotient is close enough to correct.
 - On the way to those, the coefficients that vectors multiply stay within 32 bits, the sums that
   have to be exact stay within 64, and the tables of digits are right.
 - The recursions that print, parse and multiply on one core allocate nothing. The first few steps
@@ -125,8 +125,8 @@ Those in proved.stet are about several calls. `stet prove --list-claims` lists t
 **Where the proofs stop**
 - They don't cover running out of memory, or of stack. A recursion's depth grows with the logarithm
   of the size, but that isn't proved.
-- `pow` panics on a negative exponent, which is checked at run time. It may also panic if the answer
-  would have 2^63 bits or more. That it panics nowhere else is only tested.
+- They don't say how soon a call ends. A power that's too large to hold runs out of memory, but
+  `pow` may work on it for a very long time first.
 - They take the compiler and std on trust. That includes the vector instructions, and that jobs on
   several cores give the answers that they would in order.
 - Some inner claims call small helpers, such as the ones that work out sizes. `stet prove` lists it

@@ -21,8 +21,17 @@ pub fn power(base: [Limb], exponent: Int) -> List<Limb> {
 
   // The base's factors of two only shift the result.
   twos = base[0].trailing_zeros()
-  odd_power = power_of_limb(base[0] >> twos, exponent)
   prove base[0] == (base[0] >> twos) * (1 << twos)
+  if i128(twos) * exponent >= limb_bits * Size.max_items() {
+    // No list could hold the answer. `never panics` allows this stop anywhere, so that's proved.
+    prove value(base).power(exponent) >= weight(Size.max_items()) by {
+      outgrows(base[0], twos, exponent, Size.max_items())
+    }
+
+    out_of_memory()
+  }
+
+  odd_power = power_of_limb(base[0] >> twos, exponent)
   if twos == 0 { return odd_power }
 
   (zero_limbs, bits) = (twos * exponent / limb_bits, twos * exponent % limb_bits)

@@ -38,3 +38,19 @@ proof fn twos_only_shift(odd: Int, twos: Int, exponent: Int, zero_limbs: Int, bi
   power_of_sum(2, zero_limbs * limb_bits, bits)
   values.weight_in_bits(zero_limbs)
 }
+
+// A base of at least 2^bits adds that many bits to its power with each step of the exponent.
+proof fn outgrows(base: Int, bits: Int, exponent: Int, size: Int) {
+  require bits >= 0,
+    exponent >= 0,
+    size >= 0,
+    base >= 1 << bits,
+    bits * exponent >= size * limb_bits
+  claim base.power(exponent) >= weight(size)
+
+  shift_is_power(bits)
+  power_grows_with_base(1 << bits, base, exponent)
+  power_of_power(2, bits, exponent)
+  power_grows_with_exponent(2, size * limb_bits, bits * exponent)
+  values.weight_in_bits(size)
+}
