@@ -139,6 +139,19 @@ test "one converter prints and parses long fortunes as `big` does" (seed: Int) {
   }
 }
 
+test "a converter keeps what a long number needed, through calls on short ones" {
+  var converter = Converter()
+  long = converter.parse("7".repeat(2000))
+  after_parsing = copy converter
+  _ = converter.print(long)
+  after_printing = copy converter
+  expect after_parsing != Converter() and after_printing != after_parsing
+
+  _ = converter.parse("7")
+  _ = converter.print(Fortune(7))
+  expect converter == after_printing
+}
+
 test "powers of ten and their neighbors have exactly their digits" {
   zeros = each(1, 16, 17, 223, 224, 225, 447, 448, 449, 895, 896, 897, 3584)
   power = Fortune(10).pow(zeros)

@@ -65,6 +65,28 @@ fn check_arithmetic(edit converter: Converter) {
   )
 }
 
+// Long division takes several times the limit for this.
+fn check_longest_division() {
+  (a, b) = (Fortune(3).pow(2_095_903), Fortune(7).pow(1_183_294))
+  start = Clock.monotonic()
+  Division { quotient, remainder } = a.mul(b).div_rem(b)
+  check("the time to divide by a million digits", Clock.monotonic() - start < time_limit)
+  check("a * b / b", quotient == a and remainder.is_zero())
+}
+
+// Copying the fortune for each call would take many times the limit.
+fn check_sums_are_in_place() {
+  var gold = Fortune(10).pow(million)
+  start = Clock.monotonic()
+  for _ in 0..million {
+    gold = gold.add(Fortune(3))
+    gold = gold.sub(Fortune(2))
+  }
+
+  check("the time for a million small sums", Clock.monotonic() - start < time_limit)
+  check("a million small sums", gold.sub(Fortune(10).pow(million)) == Fortune(million))
+}
+
 fn check_long_runs(edit converter: Converter) {
   power = Fortune(10).pow(million)
   check_text(edit converter, "10^n", power, "1" + "0".repeat(million))
@@ -84,5 +106,7 @@ fn check_long_runs(edit converter: Converter) {
 fn main() {
   var converter = Converter()
   check_arithmetic(edit converter)
+  check_longest_division()
+  check_sums_are_in_place()
   check_long_runs(edit converter)
 }
