@@ -135,7 +135,8 @@ Those in proved.stet are about several calls. `stet prove --list-claims` lists t
 **Only tested**
 - Speed. A million digits convert either way within 3 seconds, multiplying and dividing them takes
   no longer, and nor do a million small sums with them. A number is cut in its middle third, and a
-  converter keeps its cache from one call to the next.
+  converter keeps its cache from one call to the next. From 8,000 to 128,000 digits, four times the
+  length takes under 12 times the steps.
 - That the built code gives the proved answers. Million-digit results match Python's, with and
   without AVX-512. A built program also converts, multiplies and divides 1,000 pairs of up to
   260,000 digits, on all cores and on one, and checks the answers modulo a prime.
