@@ -1,7 +1,9 @@
 # Notes
 
 ## Open questions about the spec
-None.
+- Should `pow` refuse an answer above some size? The spec sets no limit, so there's none, and
+  `Fortune(3).pow(Int.max_value())` computes until memory runs out. The alternative is a limit on
+  the digits that the game chooses, above which `pow` fails at once.
 
 ## Rules that must always hold
 1. A fortune that I print and load again is the same fortune, down to the last digit, even with
@@ -19,4 +21,5 @@ None.
 - 0 to the power of 0 is 1.
 - Parsing accepts leading zeros, and reads "-0" as 0. It refuses spaces, a final newline, commas,
   underscores, exponents and the digits of other scripts.
+- In JSON a fortune has to be a string. A bare number, such as `12`, is refused.
 - A `ParseError` counts bytes from 0, including the sign, and names the first one that's wrong.

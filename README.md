@@ -124,7 +124,7 @@ Those in proved.stet are about several calls. `stet prove --list-claims` lists t
 
 **Where the proofs stop**
 - They don't cover running out of memory, or of stack. A recursion's depth grows with the logarithm
-  of the size, but that isn't proved.
+  of the size, but that isn't proved. Nor do they cover a call whose task is canceled.
 - They don't say how soon a call ends. A power that's too large to hold runs out of memory, but
   `pow` may work on it for a very long time first.
 - They take the compiler and std on trust. That includes the vector instructions, and that jobs on
