@@ -154,8 +154,6 @@ inline fn set_distances(edit out: [Limbs], a: [Limbs], b: [Limbs]) -> Row<Int> {
     if not rows.in_any_lane(lane => signs[lane] == 0) { break }
   }
 
-  proof no_rows(a)
-
   prove every lane in 0..lanes {
     signed(signs[lane], lane_value(a, lane) - lane_value(b, lane)) >= 0
   }
@@ -339,8 +337,6 @@ simd fn multiply_leaves(edit out: [Limbs], a: [Limbs], b: [Limbs], edit words: [
   }
 
   spec (a_words, b_words) = (words[a_start..b_start], words[b_start..end])
-  prove are_packed(a_words, a), are_packed(b_words, b)
-  proof packed_are_small(a_words, a)
 
   polynomials.multiply(
     edit words[..a_start],

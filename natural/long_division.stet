@@ -18,7 +18,6 @@ pub fn divide(edit quotient: [Limb], edit rest: [Limb], divisor: [Limb]) {
     remainder = limbs.divide_by_limb(edit rest, divisor[0])
     proof {
       values.few_limbs(divisor)
-      quotient_is_below(value(rest), divisor[0], weight(quotient.size))
       values.fits_in(rest, quotient.size)
     }
 

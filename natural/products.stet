@@ -124,22 +124,18 @@ fn multiply_directly(edit out: [Limb], long: [Limb], short: [Limb]) {
 
   if short.size > 1 and long.size * short.size >= min_vector_work {
     columns.multiply(edit out, long, short)
-    prove weight(0) == 1
     return
   }
 
   out[..long.size].fill(0)
-  proof values.zeros_are_nothing(out[..long.size])
 
   for row, factor in short {
     invariant value(out[..row + long.size]) == value(long) * value(short[..row])
 
     spec before = out[..row + long.size]
     carry = limbs.add_multiple(edit out[row..row + long.size], long, factor)
-    spec added = out[row..row + long.size]
     out[row + long.size] = carry
     proof {
-      prove out[..row] == before[..row], out[row..row + long.size] == added
       values.cut_at(before, row)
       values.cut_at(out[..row + 1 + long.size], row)
       values.next_limb(out[row..], long.size)

@@ -157,8 +157,6 @@ pub proof fn fits_in(limbs: [Int], size: Int) {
     at_least_limb(limbs, i)
     weights_grow(size, i)
   }
-
-  zeros_on_top(limbs, size)
 }
 
 pub proof fn few_limbs(limbs: [Int]) {
@@ -211,7 +209,6 @@ pub proof fn next_row(limbs: [Int], at: Int, row: [Int]) {
   next_limb(limbs, at + 2)
   next_limb(limbs, at + 4)
   next_limb(limbs, at + 5)
-  next_limb(limbs, at + 6)
   next_limb(limbs, at + 7)
 }
 

@@ -17,7 +17,6 @@ pub proof fn next_row(numbers: [Limbs], i: Int, lane: Int) {
 
   low = in_lane(numbers[..min(i, numbers.size)], lane)
   values.in_range(low)
-  values.weights_grow(low.size, i)
   if i < numbers.size { values.next_limb(in_lane(numbers[..i + 1], lane), i) }
 }
 
@@ -272,11 +271,6 @@ spec fn are_packed(words: [Words], numbers: [Limbs]) -> Bool {
   words.size == numbers.size and every i in 0..words.size {
     every lane in 0..lanes { words[i][lane] == packed_halves(numbers[i][lane]) }
   }
-}
-
-proof fn packed_are_small(words: [Words], numbers: [Limbs]) {
-  require are_packed(words, numbers)
-  claim polynomials.are_below(words, polynomials.limit_for(words.size))
 }
 
 // The low or the high halves of a lane's limbs.

@@ -24,9 +24,6 @@ proof fn add_term(lows: u64, highs: u64, boths: u64, count: Int, total: Int, x: 
     count + 1,
     total + x * y,
   )
-
-  prove rows.narrow_product(x_high, y_high) == x_high * y_high, x_high * y_high <= base
-  prove rows.narrow_product(x_low +% x_high, y_low +% y_high) == (x_low + x_high) * (y_low + y_high)
 }
 
 // `found` has whole rows of the product's limbs from `first` on, and `out` is the start of those.

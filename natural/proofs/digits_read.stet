@@ -275,7 +275,6 @@ proof fn all_read(sums: [Int], carry: Int, groups: [Int], size: Int) {
   require 0 <= size <= sums.size, grouped(groups) < weight(size)
   claim value(sums[..size]) == grouped(groups)
 
-  unfold is_read_to(sums, carry, groups)
   values.cut_at(sums, size)
   values.weights_grow(size, sums.size)
 }

@@ -16,7 +16,6 @@ proof fn count_is_close(number: [Limb], bits: Int, count: Int) {
   values.weight_in_bits(top)
   power_of_sum(2, top * limb_bits, width)
   shift_is_power(width)
-  mul_monotonic(number[top] + 1, 1 << width, weight(top))
   numerals.bits_and_digits(bits, count)
   if number[top] != 0 and 2 <= count <= printed_size {
     numerals.bits_and_digits(bits - 1, count - 2)

@@ -46,7 +46,6 @@ proof fn part_is_close(x: Int, numerator: Int, fraction: Int, divisor: Int, foun
   claim 0 <= 2 * (x * numerator - found * divisor) < 3 * divisor
 
   (error, lost) = ((numerator << 64) - fraction * divisor, x * fraction - (found << 64))
-  prove 0 <= x * error <= 3 * base * divisor
   prove 0 <= lost * divisor <= divisor << 64
 }
 

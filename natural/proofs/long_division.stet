@@ -44,7 +44,6 @@ pub proof fn next_window(
   claim value(rest) == value(rest[..start]) + weight(start) * window
   claim every i in end + divisor.size..rest.size { rest[i] == 0 }
 
-  unfold is_divided_to(quotient, rest, divisor, end, dividend)
   values.in_range(divisor)
   values.weights_multiply(end, divisor.size)
   values.fits_in(rest, end + divisor.size)

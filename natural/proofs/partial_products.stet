@@ -28,6 +28,8 @@ proof fn all_but_corners(whole: [Limb], a: [Limb], b: [Limb], corner: Int) {
   prove value(a) * value(b)
     == weight(2 * corner) * value(whole) + value(a) * b_low + a_low * (value(b) - b_low)
   prove weight(2 * corner) * value(whole) == weight(2 * corner) * value(whole[..dropped]) + kept
+
+  // Each factor's top is in a corner, so only the limbs below it are in what's lost.
   values.cut_at(a, rest)
   values.cut_at(b, rest)
   prove lost
@@ -36,10 +38,8 @@ proof fn all_but_corners(whole: [Limb], a: [Limb], b: [Limb], corner: Int) {
       + a_low * (value(b[..rest]) - b_low)
 
   values.in_range(whole[..dropped])
-  prove 0 <= weight(2 * corner) * value(whole[..dropped]) <= weight(size - 1)
   values.product_fits(a[..rest], b[..corner])
   values.product_fits(a[..corner], b[..rest])
-  values.product_fits(a[..corner], b[..corner])
   values.in_range(a[..corner])
   prove value(b[..rest]) - b_low >= 0
 }

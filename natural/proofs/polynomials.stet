@@ -273,7 +273,6 @@ proof fn middle_columns_found(
   claim is_part_column(second, a, b, part, half + i),
     is_part_column(third, a, b, part, 2 * half + i)
 
-  unfold is_halved(a, part, a0, a1, a_sum)
   prove every lane in 0..lanes {
     wraps_to(column(parts_in(a, part, lane), parts_in(b, part, lane), half + i), second[lane])
       and wraps_to(

@@ -48,7 +48,6 @@ proof fn odd_part_divides(power: Power, after: [Limb], before: [Limb], end: Int,
   claim 0 <= value(after) < pow10(power.digit_count)
 
   values.zeros_on_top(before, end)
-  values.zeros_on_top(after, end)
   values.cut_at(before[..end], start)
   values.cut_at(after[..end], start)
   values.in_range(after[..start])

@@ -20,7 +20,6 @@ proof fn quarters_make_whole(number: [Limb], quarter: Int) {
   convolutions.window_cut(number, quarter, quarter, 2 * quarter)
   convolutions.window_cut(number, 2 * quarter, quarter, quarter)
   convolutions.window_to_top(number, 0, 4 * quarter)
-  convolutions.window_to_top(number, 3 * quarter, quarter)
 }
 
 // The amount, if this quarter is in this lane's sum.
@@ -251,10 +250,6 @@ proof fn row_added(
     terms(products, ninth, place)[at..at + lanes],
   )
   claim is_added_to(after, products, ninth, quarter, at, place + 1)
-
-  prove every k in 0..6 * quarter + products.size {
-    after[k] == sum_at(products, ninth, quarter, at, place + 1, k)
-  }
 }
 
 // The lists of terms below `count`, each moved to its place and added up.
@@ -330,15 +325,12 @@ proof fn all_rows_added(sums: [Int], products: [Limbs], ninth: [Limb], quarter: 
   placed_value(products, ninth, quarter)
 
   prove every k in 0..size { sums[k] == placed(products, ninth, quarter, 7)[k] } by {
-    prove placed(products, ninth, quarter, 0)[k] == 0
     prove every place in 0..7 {
       placed(products, ninth, quarter, place + 1)[k]
         == placed(products, ninth, quarter, place)[k]
           + added(products, ninth, quarter, place, products.size, k)
     }
   }
-
-  prove sums[..size] == placed(products, ninth, quarter, 7)
 }
 
 proof fn lanes_make_product(

@@ -53,9 +53,7 @@ proof fn error_from_low_limbs(product: [Limb], low: [Limb], rough: [Limb], divis
   spec error = weight(divisor.size + rough.size - 1) - value(rough) * value(divisor)
   claim 0 < error < 3 * value(divisor), value(low) != 0, weight(low.size) - value(low) == error
 
-  unfold is_reciprocal(rough, divisor)
   values.in_range(divisor)
-  values.weights_grow(divisor.size, low.size)
   values.weights_multiply(low.size, rough.size - 2)
   cut = min(low.size, product.size)
   values.cut_at(product, cut)
@@ -84,7 +82,6 @@ proof fn correction_is_close(
   values.cut_at(error, ignored)
   values.cut_at(correction, scale - ignored)
   values.in_range(correction[..scale - ignored])
-  values.in_range(correction[scale - ignored..])
   values.product_fits(rough, error[..ignored])
   values.few_limbs(error[..ignored])
   values.weights_multiply(ignored, scale - ignored)
@@ -149,6 +146,5 @@ proof fn step_is_close(
     weight(scale),
     weight(scale - 1),
   )
-  values.weights_grow(divisor.size, divisor.size + precision)
   values.weights_multiply(divisor.size - 1, precision + 1)
 }
