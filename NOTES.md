@@ -1,9 +1,7 @@
 # Notes
 
 ## Open questions about the spec
-- Should `pow` refuse an answer above some size? The spec sets no limit, so there's none, and
-  `Fortune(3).pow(Int.max_value())` computes until memory runs out. The alternative is a limit on
-  the digits that the game chooses, above which `pow` fails at once.
+None.
 
 ## Rules that must always hold
 1. A fortune that I print and load again is the same fortune, down to the last digit, even with
@@ -16,10 +14,23 @@
 6. Equal fortunes are `==` and print alike: there's no "-0" and no leading zero.
 7. A million digits convert either way within a few seconds.
 8. A fortune's memory is in proportion to its length, however long the ones that it came from were.
+9. A short form reads back as exactly my fortune rounded as I asked. So a balance rounded down never
+   shows more than I have, and a price rounded up never shows less than I'll pay.
+10. The count of digits is always the number of digits in the full print.
+11. An amount is read as exactly what its text says, or refused. No text makes it build a fortune
+    over my limit.
 
 ## Other rules
 - 0 to the power of 0 is 1.
-- Parsing accepts leading zeros, and reads "-0" as 0. It refuses spaces, a final newline, commas,
-  underscores, exponents and the digits of other scripts.
+- Powers have no limit, as the owner decided. `Fortune(3).pow(Int.max_value())` computes until memory
+  runs out.
+- Loading a save accepts leading zeros, and reads "-0" as 0. It refuses spaces, a final newline,
+  commas, underscores, points, exponents, names such as "K", and the digits of other scripts.
 - In JSON a fortune has to be a string. A bare number, such as `12`, is refused.
 - A `ParseError` counts bytes from 0, including the sign, and names the first one that's wrong.
+- Zero has one digit, so under a limit below 1 every whole amount is too long, even "0".
+- Rounding can add a digit, so reading a short form back may need a limit of one more than the
+  fortune's count: 999500 shows as "1.00M".
+- At a million digits, a count or a short form of up to 20 digits takes under a hundredth of the time
+  of a full print. If a long run of zeros or nines leaves the answer in doubt, it may take as long.
+- Refusing an amount takes about as long as looking through its text, however huge its exponent.
