@@ -5,6 +5,7 @@ pub module
 import ./natural/decimal
 import ./natural/digits
 import ./natural/division
+import ./natural/leading
 import ./natural/limbs { Limb, limb_bits, max_limb }
 import ./natural/exponents
 import ./natural/numerals { are_digits, spelled_by }
@@ -351,3 +352,6 @@ fn significant_digits(text: [u8]) -> [u8] fails ParseError {
 
   text[first..]
 }
+
+// How many digits the full print has, without its sign. Zero has one.
+pub fn Fortune.digit_count(self) -> Int { leading.digit_count(@magnitude) }
