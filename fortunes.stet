@@ -11,6 +11,7 @@ import ./natural/exponents
 import ./natural/numerals { are_digits, spelled_by }
 import ./natural/teams
 import ./natural/values
+import ./notation/short_forms
 
 // A whole number of any size, which may be negative. `Fortune(5)` makes one from an Int.
 pub type Fortune { is_negative: Bool, magnitude: List<Limb> }
@@ -355,3 +356,27 @@ fn significant_digits(text: [u8]) -> [u8] fails ParseError {
 
 // How many digits the full print has, without its sign. Zero has one.
 pub fn Fortune.digit_count(self) -> Int { leading.digit_count(@magnitude) }
+
+// `:scientific` gives "1.20e7". `:named` gives "12.0M", and is scientific from 10^36.
+pub type Style = short_forms.Style
+
+// `:down` is never above the fortune and `:up` is never below it, even if it's negative. With
+// `:nearest`, a tie goes away from zero.
+pub type Rounding = leading.Rounding
+
+// Shows the fortune rounded to this many significant digits, or all of them if it has fewer. From
+// -999 to 999, it's shown whole and unrounded.
+pub fn Fortune.short_form(self, style: Style, rounding: Rounding, width: Int) -> Text {
+  require width >= 1
+
+  if limbs.compare(@magnitude, [1000]) < 0 { return @text() }
+  size = leading.round(@magnitude, if @is_negative { mirrored(rounding) } else { rounding }, width)
+  short_forms.write(@is_negative, signed(false, size.head).text(), size.zeros, style)
+}
+
+// What a rounding does to the size of a negative number.
+table mirrored(rounding: Rounding) -> Rounding {
+  :down    => :up
+  :nearest => :nearest
+  :up      => :down
+}

@@ -1,6 +1,7 @@
-// How many digits a number has, found without printing it.
+// How many digits a number has, and what its leading ones round to, found without printing it.
 
 import ./digits
+import ./division
 import ./exponents
 import ./limbs { Limb }
 
@@ -14,4 +15,37 @@ pub fn digit_count(number: [Limb]) -> Int {
   }
 
   count
+}
+
+// `down` is never above the number and `up` is never below it, even if it's negative. With
+// `nearest`, a tie goes away from zero.
+pub type Rounding = down | nearest | up
+
+// A number that's written as the digits of `head`, and then some zeros.
+pub data Rounded { head: List<Limb>, zeros: Int }
+
+// Rounds to this many digits. The head has just that many, unless the number has fewer.
+pub fn round(number: [Limb], rounding: Rounding, width: Int) -> Rounded {
+  require width >= 1
+
+  zeros = max(0, digit_count(number) - width)
+  var head = rounded_quotient(number, exponents.power([10], zeros), rounding)
+  if digit_count(head) <= width { return Rounded { head, zeros } }
+
+  // A run of nines was rounded up to a power of ten.
+  Rounded { head: rounded_quotient(head, [10], :down), zeros: zeros + 1 }
+}
+
+// The result has no zeros on top.
+fn rounded_quotient(number: [Limb], unit: [Limb], rounding: Rounding) -> List<Limb> {
+  require limbs.is_full(unit)
+
+  (quotient, remainder) = division.quotient_and_remainder(number, unit)
+  goes_up = match rounding {
+    :down => false
+    :nearest => limbs.compare(limbs.multiple(remainder, 2), unit) >= 0
+    :up => limbs.used_size(remainder) > 0
+  }
+
+  limbs.plus(quotient, Int(goes_up))
 }

@@ -315,6 +315,14 @@ pub fn scale(edit number: [Limb], factor: Limb, addend: Limb) -> Limb {
   carry
 }
 
+// Returns number + addend, with no zeros on top.
+pub fn plus(take number: List<Limb>, addend: Limb) -> List<Limb> {
+  overflow = scale(edit number, 1, addend)
+  if overflow != 0 { number.push(overflow) }
+  trim(edit number)
+  number
+}
+
 // Returns number * factor, which may have a zero on top.
 pub fn multiple(number: [Limb], factor: Limb) -> List<Limb> {
   claim result.size == number.size + 1, value(result) == value(number) * factor
