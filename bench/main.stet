@@ -30,6 +30,8 @@ fn main() -> u8 {
   var parser = Converter(), printer = Converter()
   fortune = timed("parse, first call", () => parser.parse(text))
   reparsed = timed("parse, later calls", () => parser.parse(text))
+  counted = timed("count digits", () => fortune.digit_count())
+  short = timed("short form, 20 digits", () => fortune.short_form(:scientific, :down, 20))
   printed = timed("print, first call", () => printer.print(fortune))
   reprinted = timed("print, later calls", () => printer.print(fortune))
 
@@ -37,7 +39,12 @@ fn main() -> u8 {
   product = timed("multiply two", () => fortune.mul(other))
   division = timed("divide their product", () => product.div_rem(other))
 
-  if reparsed != fortune or printed != text or reprinted != text or division.quotient != fortune {
+  if reparsed != fortune
+      or printed != text
+      or reprinted != text
+      or division.quotient != fortune
+      or counted != count
+      or short[0] != text[0] {
     Log.line("an answer was wrong")
     return 1
   }

@@ -1,12 +1,25 @@
 // How many digits a number has, and what its leading ones round to, found without printing it.
+//
+// If both of a long number's bounds give the same answer, so does the number. They only disagree
+// after a long run of zeros or nines, and then it takes a whole power of ten to decide.
 
 import ./digits
 import ./division
+import ./estimates
 import ./exponents
 import ./limbs { Limb }
 
 // Zero has one digit.
 pub fn digit_count(number: [Limb]) -> Int {
+  if estimates.bounds(number, 1) is some(bounds) {
+    count = count_in_full(bounds.high)
+    if count_in_full(bounds.low) == count { return count + bounds.zeros }
+  }
+
+  count_in_full(number)
+}
+
+fn count_in_full(number: [Limb]) -> Int {
   var count = digits.max_count(limbs.trimmed(number))
   var smallest = exponents.power([10], count - 1)
   while count > 1 and limbs.compare(number, smallest) < 0 {
@@ -26,6 +39,19 @@ pub data Rounded { head: List<Limb>, zeros: Int }
 
 // Rounds to this many digits. The head has just that many, unless the number has fewer.
 pub fn round(number: [Limb], rounding: Rounding, width: Int) -> Rounded {
+  require width >= 1
+
+  if estimates.bounds(number, width) is some(bounds) {
+    rounded = round_in_full(bounds.high, rounding, width)
+    if round_in_full(bounds.low, rounding, width) == rounded {
+      return Rounded { head: rounded.head, zeros: rounded.zeros + bounds.zeros }
+    }
+  }
+
+  round_in_full(number, rounding, width)
+}
+
+fn round_in_full(number: [Limb], rounding: Rounding, width: Int) -> Rounded {
   require width >= 1
 
   zeros = max(0, digit_count(number) - width)

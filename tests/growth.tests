@@ -29,3 +29,24 @@ test "four times the digits take under 12 times the steps" {
   (short, long) = (steps_for(digit_count), steps_for(4 * digit_count))
   for call in 0..short.size { expect long[call] < 12 * short[call] }
 }
+
+fn steps_of<T>(work: fn() -> T) -> Int {
+  start = steps_so_far()
+  _ = work()
+  steps_so_far() - start
+}
+
+test "zeros and nines only slow a count or a short form if they leave it in doubt" {
+  power = Fortune(10).pow(100_000)
+  plain = Fortune(3).pow(209_590)
+  limit = 2 * steps_of(() => plain.short_form(:named, :down, 3))
+  expect 10 * limit < steps_of(() => power.short_form(:named, :down, 3))
+
+  (price, nines) = (power.mul(Fortune(1235)), power.sub(Fortune(1)))
+  short_run = power.add(Fortune(10).pow(99_900))
+  expect steps_of(() => price.digit_count()) < limit
+  expect steps_of(() => price.short_form(:named, :up, 3)) < limit
+  expect steps_of(() => price.short_form(:named, :nearest, 4)) < limit
+  expect steps_of(() => nines.short_form(:named, :nearest, 3)) < limit
+  expect steps_of(() => short_run.short_form(:named, :down, 3)) < limit
+}

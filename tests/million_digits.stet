@@ -2,7 +2,7 @@
 // The expected hashes were worked out with Python's `decimal` module.
 
 import codec
-import fortunes { Converter, Division, Fortune }
+import fortunes { Converter, Division, Fortune, Rounding }
 import sha256
 
 const million = 1_000_000
@@ -103,10 +103,61 @@ fn check_long_runs(edit converter: Converter) {
   )
 }
 
+fn check_counts() {
+  power = Fortune(10).pow(999_999)
+  check("the count of 10^n", power.digit_count() == million)
+  check("the count of 10^n - 1", power.sub(Fortune(1)).digit_count() == 999_999)
+  check("the count of 3^n", Fortune(3).pow(2_095_903).digit_count() == million)
+}
+
+fn check_down_nearest_up(fortune: Fortune, expected: Str) {
+  forms =
+    [Rounding.down, :nearest, :up].map(rounding => fortune.short_form(:scientific, rounding, 3))
+  check(expected, forms.join(" ") == expected)
+}
+
+fn check_short_forms() {
+  (power, tie) = (Fortune(10).pow(999_999), Fortune(10).pow(999_996).mul(Fortune(1235)))
+  check_down_nearest_up(power, "1.00e999999 1.00e999999 1.00e999999")
+  check_down_nearest_up(power.add(Fortune(1)), "1.00e999999 1.00e999999 1.01e999999")
+  check_down_nearest_up(power.sub(Fortune(1)), "9.99e999998 1.00e999999 1.00e999999")
+  check_down_nearest_up(tie, "1.23e999999 1.24e999999 1.24e999999")
+  check_down_nearest_up(tie.sub(Fortune(1)), "1.23e999999 1.23e999999 1.24e999999")
+}
+
+// The best of several runs, since a busy machine can hold up any one. The work returns a size.
+fn best_time(work: fn() -> Int) -> Duration {
+  var best = time_limit
+  for _ in 0..7 {
+    start = Clock.monotonic()
+    check("a size", work() > 0)
+    best = min(best, Clock.monotonic() - start)
+  }
+
+  best
+}
+
+// These calls keep nothing, so each is as slow as the first.
+fn check_short_form_times(edit converter: Converter) {
+  (plain, power) = (Fortune(3).pow(2_095_903), Fortune(10).pow(999_999))
+  print_time = best_time(() => converter.print(plain).size)
+  check("the time to count", best_time(() => plain.digit_count()) < print_time / 100)
+  for rounding in Rounding.all {
+    time = best_time(() => plain.short_form(:named, rounding, 20).size)
+    check("the time for a short form", time < print_time / 100)
+  }
+
+  in_doubt = best_time(() => power.short_form(:named, :up, 20).size)
+  check("the time for a short form that's in doubt", in_doubt < print_time * 3)
+}
+
 fn main() {
   var converter = Converter()
   check_arithmetic(edit converter)
   check_longest_division()
   check_sums_are_in_place()
   check_long_runs(edit converter)
+  check_counts()
+  check_short_forms()
+  check_short_form_times(edit converter)
 }

@@ -119,3 +119,15 @@ test "a short form is the full print, rounded and cut" (seed: Int, rounding: Rou
     }
   }
 }
+
+test "a digit counts however far down it is" {
+  (rounding, sign) = (each(Rounding.all), each(1, -1))
+  edge = Fortune(sign * each(1000, 1230, 1235, 9995)).mul(ten_to(4000))
+  for depth in [1, 50, 110, 130, 140, 150, 160, 170, 180, 200, 2000, 4000] {
+    for fortune in [edge.add(ten_to(4000 - depth)), edge, edge.sub(ten_to(4000 - depth))] {
+      rounded = rounded_by_printing(fortune, rounding, 3)
+      expect fortune.short_form(:scientific, rounding, 3) == scientific_by_printing(rounded, 3)
+      expect fortune.digit_count() == fortune.abs().text().size
+    }
+  }
+}
