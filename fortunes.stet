@@ -11,6 +11,7 @@ import ./natural/exponents
 import ./natural/numerals { are_digits, spelled_by }
 import ./natural/teams
 import ./natural/values
+import ./notation/amounts
 import ./notation/short_forms
 
 // A whole number of any size, which may be negative. `Fortune(5)` makes one from an Int.
@@ -379,4 +380,19 @@ table mirrored(rounding: Rounding) -> Rounding {
   :down    => :up
   :nearest => :nearest
   :up      => :down
+}
+
+// Why an amount is refused. The first of these that applies is given.
+// - `:malformed(offset)` has the first byte that no amount could have there, or the text's size if
+//   it stops too soon.
+// - `:not_whole` means that a fraction is left.
+// - `:too_long` means that the answer would have more digits than were allowed.
+pub type AmountError = amounts.AmountError
+
+// Reads an amount such as "2.5M", "1e100" or any short form, and never rounds. It accepts an
+// optional sign, digits, optionally a point and more digits, and optionally a name or an exponent.
+pub fn Fortune.parse_amount(text: Str, max_digits: Int) -> Fortune fails AmountError {
+  whole = amounts.read(text, max_digits)
+  var cache = decimal.Cache()
+  signed(text.starts_with("-"), cache.read(whole.digits)).mul(Fortune(10).pow(whole.zeros))
 }

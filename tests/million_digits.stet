@@ -125,6 +125,13 @@ fn check_short_forms() {
   check_down_nearest_up(tie.sub(Fortune(1)), "1.23e999999 1.23e999999 1.24e999999")
 }
 
+fn check_amounts() {
+  check("1e999999", Fortune.parse_amount("1e999999", million) == Fortune(10).pow(999_999))
+  plain = Fortune(-3).pow(2_095_903)
+  longest = plain.short_form(:named, :up, million)
+  check("the longest short form, read back", Fortune.parse_amount(longest, million) == plain)
+}
+
 // The best of several runs, since a busy machine can hold up any one. The work returns a size.
 fn best_time(work: fn() -> Int) -> Duration {
   var best = time_limit
@@ -159,5 +166,6 @@ fn main() {
   check_long_runs(edit converter)
   check_counts()
   check_short_forms()
+  check_amounts()
   check_short_form_times(edit converter)
 }

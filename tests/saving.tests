@@ -1,6 +1,6 @@
 // Uses the package from outside, as a game would.
 
-import fortunes { Fortune }
+import fortunes { Converter, Fortune }
 import json { Json }
 
 data SavedGame { player: Text, gold: Fortune }
@@ -20,4 +20,12 @@ test "a saved game keeps every digit" {
 
 test "a saved game whose fortune is damaged is refused" {
   expect json.try_decode<SavedGame>(`{"player":"Bo","gold":"1?2"}`) is none
+}
+
+test "loading a save refuses an amount" {
+  text = each("1e3", "2K", "1.0")
+  var converter = Converter()
+  expect Fortune.parse(text) fails :not_a_digit(1)
+  expect converter.parse(text) fails :not_a_digit(1)
+  expect json.try_decode<SavedGame>(`{"player":"Bo","gold":"` + text + `"}`) is none
 }

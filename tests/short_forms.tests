@@ -131,3 +131,20 @@ test "a digit counts however far down it is" {
     }
   }
 }
+
+test "a short form reads back as the rounded fortune" (
+  seed: Int,
+  style: Style,
+  rounding: Rounding,
+) {
+  var rng = random.new(seed)
+  for max_digits in [5, 20, 40, 40, 500, 5000] {
+    fortune = any_fortune(edit rng, max_digits)
+    for width in [1 + rng.below(4), 1 + rng.below(40)] {
+      shown = Fortune.parse_amount(fortune.short_form(style, rounding, width), max_digits + 1)
+      expect shown == rounded_by_printing(fortune, rounding, width)
+      if rounding == :down { expect shown.compare(fortune) <= 0 }
+      if rounding == :up { expect shown.compare(fortune) >= 0 }
+    }
+  }
+}
