@@ -9,11 +9,6 @@ fn after_a_day(hoard: Fortune) -> Fortune {
   earned.sub(tax)
 }
 
-// Shows both ends of a number that's too long for a line.
-fn abridged(digits: Str) -> Text {
-  if digits.size <= 43 { digits } else { "{digits.first_bytes(20)}...{digits.last_bytes(20)}" }
-}
-
 fn play(goal: Fortune) {
   // One converter serves the whole game, so its powers of ten are only worked out once.
   var converter = Converter(), hoard = Fortune(90), day = 0
@@ -21,7 +16,8 @@ fn play(goal: Fortune) {
     day += 1
     saved = converter.print(after_a_day(hoard))
     hoard = converter.parse(saved)
-    Console.print("Day {day}: {abridged(saved)} gold ({saved.size.with_commas()} digits)")
+    shown = hoard.short_form(:named, :down, 3)
+    Console.print("Day {day}: {shown} gold ({hoard.digit_count().with_commas()} digits)")
   }
 }
 
