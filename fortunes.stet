@@ -356,7 +356,14 @@ fn significant_digits(text: [u8]) -> [u8] fails ParseError {
 }
 
 // How many digits the full print has, without its sign. Zero has one.
-pub fn Fortune.digit_count(self) -> Int { leading.digit_count(@magnitude) }
+pub fn Fortune.digit_count(self) -> Int {
+  claim result == signed_decimal(@worth().abs()).size
+  claim never panics except ["deep recursion"]
+  claim terminates
+
+  proof sign_shows(self)
+  leading.digit_count(@magnitude)
+}
 
 // `:scientific` gives "1.20e7". `:named` gives "12.0M", and is scientific from 10^36.
 pub type Style = short_forms.Style

@@ -50,3 +50,10 @@ pub fn parse_alike(text: Str, edit first: Converter, edit second: Converter) -> 
   proof equal_worth_is_equal(a, b)
   a == b
 }
+
+// The count of digits is the number of digits in the full print.
+pub fn counts_the_full_print(fortune: Fortune, edit converter: Converter) -> Bool {
+  claim result
+
+  fortune.digit_count() == converter.print(fortune).size - Int(fortune.sign() < 0)
+}

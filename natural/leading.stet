@@ -3,15 +3,30 @@
 // If both of a long number's bounds give the same answer, so does the number. They only disagree
 // after a long run of zeros or nines, and then it takes a whole power of ten to decide.
 
+part proofs/leading
+
 import ./digits
 import ./division
 import ./estimates
 import ./exponents
 import ./limbs { Limb }
+import ./numerals
+import ./significant { digits_in }
+import ./values { value }
 
 // Zero has one digit.
 pub fn digit_count(number: [Limb]) -> Int {
+  claim result == digits_in(value(number)), result <= 17 * number.size + 1
+  claim never panics except ["deep recursion"]
+  claim terminates
+
   if estimates.bounds(number, 1) is some(bounds) {
+    proof {
+      values.in_range(bounds.low)
+      same_count_between(value(bounds.low), value(number), value(bounds.high), bounds.zeros)
+      significant.has_at_most(value(number), digits.max_count(number))
+    }
+
     count = count_in_full(bounds.high)
     if count_in_full(bounds.low) == count { return count + bounds.zeros }
   }
@@ -20,11 +35,28 @@ pub fn digit_count(number: [Limb]) -> Int {
 }
 
 fn count_in_full(number: [Limb]) -> Int {
+  claim result == digits_in(value(number)), result <= 17 * number.size + 1
+  claim never panics except ["deep recursion"]
+  claim terminates
+
   var count = digits.max_count(limbs.trimmed(number))
   var smallest = exponents.power([10], count - 1)
+  proof {
+    values.few_limbs([10])
+    numerals.pow10_is_power(count - 1)
+  }
+
   while count > 1 and limbs.compare(number, smallest) < 0 {
+    invariant value(smallest) == pow10(count - 1), value(number) < pow10(count)
+
     _ = limbs.divide_by_limb(edit smallest, 10)
     count -= 1
+  }
+
+  proof {
+    values.in_range(number)
+    significant.has_at_most(value(number), count)
+    if count > 1 { significant.has_at_most(value(number), count - 1) }
   }
 
   count

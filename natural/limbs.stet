@@ -317,6 +317,9 @@ pub fn scale(edit number: [Limb], factor: Limb, addend: Limb) -> Limb {
 
 // Returns number + addend, with no zeros on top.
 pub fn plus(take number: List<Limb>, addend: Limb) -> List<Limb> {
+  claim value(result) == value(old number) + addend, result.is_empty() or is_full(result)
+  claim never panics
+
   overflow = scale(edit number, 1, addend)
   if overflow != 0 { number.push(overflow) }
   trim(edit number)
