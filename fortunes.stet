@@ -9,6 +9,7 @@ import ./natural/leading
 import ./natural/limbs { Limb, limb_bits, max_limb }
 import ./natural/exponents
 import ./natural/numerals { are_digits, spelled_by }
+import ./natural/significant
 import ./natural/teams
 import ./natural/values
 import ./notation/amounts
@@ -372,14 +373,52 @@ pub type Style = short_forms.Style
 // `:nearest`, a tie goes away from zero.
 pub type Rounding = leading.Rounding
 
+// The number that a short form stands for.
+pub spec fn rounded(number: Int, rounding: Rounding, width: Int) -> Int {
+  if -999 <= number <= 999 { number } else { significant.to_width(number, rounding, width) }
+}
+
+// How a number is shown, once it's rounded.
+pub spec fn short_text(number: Int, style: Style, width: Int) -> [u8] {
+  require width >= 1
+
+  full = signed_decimal(number.abs())
+  if full.size <= 3 { return signed_decimal(number) }
+  short_forms.layout(number < 0, full, style, width)
+}
+
 // Shows the fortune rounded to this many significant digits, or all of them if it has fewer. From
 // -999 to 999, it's shown whole and unrounded.
 pub fn Fortune.short_form(self, style: Style, rounding: Rounding, width: Int) -> Text {
   require width >= 1
+  claim result.bytes == short_text(rounded(@worth(), rounding, width), style, width)
+  claim never panics except ["deep recursion"]
+  claim terminates
+
+  spec exact = values.value(@magnitude)
+  proof {
+    sign_shows(self)
+    values.few_limbs([1000])
+    significant.has_at_most(exact, 3)
+  }
 
   if limbs.compare(@magnitude, [1000]) < 0 { return @text() }
-  size = leading.round(@magnitude, if @is_negative { mirrored(rounding) } else { rounding }, width)
-  short_forms.write(@is_negative, signed(false, size.head).text(), size.zeros, style)
+  direction = if @is_negative { mirrored(rounding) } else { rounding }
+  leading.Rounded { head, zeros } = leading.round(@magnitude, direction, width)
+  proof {
+    significant.has_at_most(exact, digits.max_count(@magnitude))
+    significant.negatives_mirror(exact, width)
+    significant.stays_in_range(exact, direction, width)
+    significant.has_at_most(
+      significant.to_width(exact, direction, width),
+      significant.digits_in(exact) - 1,
+    )
+    significant.zeros_are_printed(values.value(head), zeros)
+    prove rounded(@worth(), rounding, width)
+      == with_sign(@is_negative, values.value(head) * pow10(zeros))
+  }
+
+  short_forms.write(@is_negative, signed(false, head).text(), zeros, style)
 }
 
 // What a rounding does to the size of a negative number.

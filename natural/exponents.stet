@@ -10,6 +10,7 @@ import ./values { value, weight }
 pub fn power(base: [Limb], exponent: Int) -> List<Limb> {
   require exponent >= 0
   claim value(result) == value(base).power(exponent)
+  claim result.is_empty() or limbs.is_full(result)
   claim never panics except ["deep recursion"]
   claim terminates
 

@@ -11,7 +11,7 @@ import ./estimates
 import ./exponents
 import ./limbs { Limb }
 import ./numerals
-import ./significant { digits_in }
+import ./significant { digits_in, to_multiple, to_width }
 import ./values { value }
 
 // Zero has one digit.
@@ -40,12 +40,7 @@ fn count_in_full(number: [Limb]) -> Int {
   claim terminates
 
   var count = digits.max_count(limbs.trimmed(number))
-  var smallest = exponents.power([10], count - 1)
-  proof {
-    values.few_limbs([10])
-    numerals.pow10_is_power(count - 1)
-  }
-
+  var smallest = ten_to(count - 1)
   while count > 1 and limbs.compare(number, smallest) < 0 {
     invariant value(smallest) == pow10(count - 1), value(number) < pow10(count)
 
@@ -72,10 +67,30 @@ pub data Rounded { head: List<Limb>, zeros: Int }
 // Rounds to this many digits. The head has just that many, unless the number has fewer.
 pub fn round(number: [Limb], rounding: Rounding, width: Int) -> Rounded {
   require width >= 1
+  claim value(result.head) * pow10(result.zeros) == to_width(value(number), rounding, width)
+  claim digits_in(value(result.head)) == min(width, digits_in(value(number)))
+  claim 0 <= result.zeros <= max(0, digits_in(value(number)) - width + 1)
+  claim never panics except ["deep recursion"]
+  claim terminates
 
   if estimates.bounds(number, width) is some(bounds) {
     rounded = round_in_full(bounds.high, rounding, width)
     if round_in_full(bounds.low, rounding, width) == rounded {
+      proof {
+        values.in_range(bounds.low)
+        significant.has_at_most(value(bounds.high), width)
+        same_rounding_between(
+          value(bounds.low),
+          value(number),
+          value(bounds.high),
+          bounds.zeros,
+          rounding,
+          width,
+        )
+        significant.has_at_most(value(number), digits.max_count(number))
+        pow10_of_sum(rounded.zeros, bounds.zeros)
+      }
+
       return Rounded { head: rounded.head, zeros: rounded.zeros + bounds.zeros }
     }
   }
@@ -85,24 +100,58 @@ pub fn round(number: [Limb], rounding: Rounding, width: Int) -> Rounded {
 
 fn round_in_full(number: [Limb], rounding: Rounding, width: Int) -> Rounded {
   require width >= 1
+  claim value(result.head) * pow10(result.zeros) == to_width(value(number), rounding, width)
+  claim digits_in(value(result.head)) == min(width, digits_in(value(number)))
+  claim 0 <= result.zeros <= max(0, digits_in(value(number)) - width + 1)
+  claim never panics except ["deep recursion"]
+  claim terminates
 
   zeros = max(0, digit_count(number) - width)
-  var head = rounded_quotient(number, exponents.power([10], zeros), rounding)
+  head = rounded_quotient(number, ten_to(zeros), rounding)
+  proof {
+    values.in_range(number)
+    head_in_range(value(head), zeros, value(number), rounding, width)
+  }
+
   if digit_count(head) <= width { return Rounded { head, zeros } }
 
   // A run of nines was rounded up to a power of ten.
-  Rounded { head: rounded_quotient(head, [10], :down), zeros: zeros + 1 }
+  Rounded { head: ten_to(width - 1), zeros: zeros + 1 }
+}
+
+fn ten_to(exponent: Int) -> List<Limb> {
+  require exponent >= 0
+  claim value(result) == pow10(exponent), limbs.is_full(result)
+  claim never panics except ["deep recursion"]
+  claim terminates
+
+  proof {
+    values.few_limbs([10])
+    numerals.pow10_is_power(exponent)
+  }
+
+  exponents.power([10], exponent)
 }
 
 // The result has no zeros on top.
 fn rounded_quotient(number: [Limb], unit: [Limb], rounding: Rounding) -> List<Limb> {
   require limbs.is_full(unit)
+  proved require value(unit) >= 1
+  claim value(result) * value(unit) == to_multiple(value(number), value(unit), rounding)
+  claim never panics except ["deep recursion"]
+  claim terminates
 
   (quotient, remainder) = division.quotient_and_remainder(number, unit)
   goes_up = match rounding {
     :down => false
     :nearest => limbs.compare(limbs.multiple(remainder, 2), unit) >= 0
     :up => limbs.used_size(remainder) > 0
+  }
+
+  proof {
+    values.in_range(quotient)
+    values.in_range(remainder)
+    significant.by_remainder(value(quotient), value(remainder), value(unit), rounding)
   }
 
   limbs.plus(quotient, Int(goes_up))

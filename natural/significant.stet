@@ -1,6 +1,7 @@
-// What it means to count a number's digits. Only proofs use these.
+// What it means to count a number's digits, and to round it to the first few. Only proofs use
+// these.
 
-import ./numerals
+import ./leading { Rounding }
 
 // The size of the number's full print, without its sign.
 pub spec fn digits_in(number: Int) -> Int {
@@ -46,4 +47,134 @@ pub proof fn zeros_add_digits(number: Int, zeros: Int) {
   pow10_of_sum(count - 1, zeros)
   has_at_most(number * pow10(zeros), count + zeros)
   has_at_most(number * pow10(zeros), count + zeros - 1)
+}
+
+pub proof fn zeros_are_printed(number: Int, zeros: Int) {
+  require number >= 1, zeros >= 0
+  claim signed_decimal(number * pow10(zeros)) == signed_decimal(number) + repeated_byte('0', zeros)
+  decreases zeros
+
+  if zeros > 0 {
+    zeros_are_printed(number, zeros - 1)
+    zero_is_printed(number * pow10(zeros - 1))
+  }
+}
+
+proof fn zero_is_printed(number: Int) {
+  require number >= 1
+  claim signed_decimal(10 * number) == signed_decimal(number) + ['0']
+}
+
+// The number, rounded to this many significant digits.
+pub spec fn to_width(number: Int, rounding: Rounding, width: Int) -> Int {
+  to_multiple(number, pow10(max(0, digits_in(number) - width)), rounding)
+}
+
+// One of the two multiples of the unit that the number lies between.
+pub spec fn to_multiple(number: Int, unit: Int, rounding: Rounding) -> Int {
+  opaque
+
+  require unit >= 1
+  claim number - unit < result < number + unit
+  claim match rounding {
+    :down => result <= number
+    :nearest => 2 * (result - number).abs() <= unit
+    :up => result >= number
+  }
+
+  excess = number.floor_mod(unit)
+  takes_higher = match rounding {
+    :down => false
+    :nearest => 2 * excess > unit or (2 * excess == unit and number > 0)
+    :up => excess > 0
+  }
+
+  number - excess + if takes_higher { unit } else { 0 }
+}
+
+// How a remainder decides the rounding of a number that isn't negative.
+pub spec fn goes_up(rest: Int, unit: Int, rounding: Rounding) -> Bool {
+  (rounding == :nearest and 2 * rest >= unit) or (rounding == :up and rest > 0)
+}
+
+pub proof fn by_remainder(quotient: Int, rest: Int, unit: Int, rounding: Rounding) {
+  require quotient >= 0, 0 <= rest < unit
+  claim to_multiple(quotient * unit + rest, unit, rounding)
+    == quotient * unit + if goes_up(rest, unit, rounding) { unit } else { 0 }
+
+  index_splits(quotient, rest, unit)
+}
+
+pub proof fn negatives_mirror(size: Int, width: Int) {
+  require size >= 1
+  claim to_width(-size, :down, width) == -to_width(size, :up, width)
+  claim to_width(-size, :nearest, width) == -to_width(size, :nearest, width)
+  claim to_width(-size, :up, width) == -to_width(size, :down, width)
+
+  unit = pow10(max(0, digits_in(size) - width))
+  prove digits_in(-size) == digits_in(size)
+  prove (-size).floor_mod(unit) == if size % unit == 0 { 0 } else { unit - size % unit }
+}
+
+proof fn multiples_keep_order(low: Int, high: Int, unit: Int, rounding: Rounding) {
+  require 0 <= low <= high, unit >= 1
+  claim to_multiple(low, unit, rounding) <= to_multiple(high, unit, rounding)
+
+  by_remainder(low / unit, low % unit, unit, rounding)
+  by_remainder(high / unit, high % unit, unit, rounding)
+  prove low / unit <= high / unit
+  if low / unit < high / unit { mul_monotonic(low / unit + 1, high / unit, unit) }
+}
+
+// Rounding never passes a power of ten.
+pub proof fn stays_in_range(number: Int, rounding: Rounding, width: Int) {
+  require number >= 1, width >= 1
+
+  spec count = digits_in(number)
+  claim pow10(count - 1) <= to_width(number, rounding, width) <= pow10(count)
+
+  zeros = max(0, count - width)
+  in_range(number)
+  pow10_of_sum(count - zeros, zeros)
+  pow10_of_sum(count - 1 - zeros, zeros)
+  by_remainder(pow10(count - zeros), 0, pow10(zeros), rounding)
+  by_remainder(pow10(count - 1 - zeros), 0, pow10(zeros), rounding)
+  multiples_keep_order(pow10(count - 1), number, pow10(zeros), rounding)
+  multiples_keep_order(number, pow10(count), pow10(zeros), rounding)
+}
+
+pub proof fn rounding_keeps_order(low: Int, high: Int, rounding: Rounding, width: Int) {
+  require 1 <= low <= high, width >= 1
+  claim to_width(low, rounding, width) <= to_width(high, rounding, width)
+
+  counts_grow(low, high)
+  if digits_in(low) == digits_in(high) {
+    multiples_keep_order(low, high, pow10(max(0, digits_in(low) - width)), rounding)
+  } else {
+    stays_in_range(low, rounding, width)
+    stays_in_range(high, rounding, width)
+    pow10_grows(digits_in(low), digits_in(high) - 1)
+  }
+}
+
+proof fn multiples_scale(number: Int, unit: Int, factor: Int, rounding: Rounding) {
+  require number >= 0, unit >= 1, factor >= 1
+  claim to_multiple(number * factor, unit * factor, rounding)
+    == to_multiple(number, unit, rounding) * factor
+
+  (quotient, rest) = (number / unit, number % unit)
+  by_remainder(quotient, rest, unit, rounding)
+  by_remainder(quotient, rest * factor, unit * factor, rounding)
+  prove number * factor == quotient * (unit * factor) + rest * factor
+  prove goes_up(rest * factor, unit * factor, rounding) == goes_up(rest, unit, rounding)
+}
+
+pub proof fn rounding_ignores_zeros(number: Int, zeros: Int, rounding: Rounding, width: Int) {
+  require number >= 1, zeros >= 0, 1 <= width <= digits_in(number)
+  claim to_width(number * pow10(zeros), rounding, width)
+    == to_width(number, rounding, width) * pow10(zeros)
+
+  zeros_add_digits(number, zeros)
+  pow10_of_sum(digits_in(number) - width, zeros)
+  multiples_scale(number, pow10(digits_in(number) - width), pow10(zeros), rounding)
 }
