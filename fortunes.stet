@@ -9,10 +9,11 @@ import ./natural/leading
 import ./natural/limbs { Limb, limb_bits, max_limb }
 import ./natural/exponents
 import ./natural/numerals { are_digits, spelled_by }
-import ./natural/significant
+import ./natural/significant { digits_in }
 import ./natural/teams
 import ./natural/values
 import ./notation/amounts
+import ./notation/meaning { amount_value, is_amount }
 import ./notation/short_forms
 
 // A whole number of any size, which may be negative. `Fortune(5)` makes one from an Int.
@@ -409,10 +410,7 @@ pub fn Fortune.short_form(self, style: Style, rounding: Rounding, width: Int) ->
     significant.has_at_most(exact, digits.max_count(@magnitude))
     significant.negatives_mirror(exact, width)
     significant.stays_in_range(exact, direction, width)
-    significant.has_at_most(
-      significant.to_width(exact, direction, width),
-      significant.digits_in(exact) - 1,
-    )
+    significant.has_at_most(significant.to_width(exact, direction, width), digits_in(exact) - 1)
     significant.zeros_are_printed(values.value(head), zeros)
     prove rounded(@worth(), rounding, width)
       == with_sign(@is_negative, values.value(head) * pow10(zeros))
@@ -438,7 +436,16 @@ pub type AmountError = amounts.AmountError
 // Reads an amount such as "2.5M", "1e100" or any short form, and never rounds. It accepts an
 // optional sign, digits, optionally a point and more digits, and optionally a name or an exponent.
 pub fn Fortune.parse_amount(text: Str, max_digits: Int) -> Fortune fails AmountError {
+  claim (fails :malformed(_)) == not is_amount(text)
+  claim (fails :not_whole) == (is_amount(text) and amount_value(text) is none)
+  claim succeeds
+    == (is_amount(text) and amount_value(text) is some(n) and digits_in(n.abs()) <= max_digits)
+  claim if succeeds { amount_value(text) == result.worth() }
+  claim never panics except ["deep recursion"]
+  claim terminates
+
   whole = amounts.read(text, max_digits)
+  proof numerals.pow10_is_power(whole.zeros)
   var cache = decimal.Cache()
   signed(text.starts_with("-"), cache.read(whole.digits)).mul(Fortune(10).pow(whole.zeros))
 }

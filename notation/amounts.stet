@@ -1,6 +1,11 @@
 // Reads amounts such as "2.5M" and "1e100", as far as their digits and a count of zeros.
 
-import ./names { names }
+part proofs/amounts
+
+import ../natural/numerals { are_digits, spelled_by }
+import ../natural/significant { digits_in }
+import ./meaning { amount_value, exponent_of, exponent_of_name, is_amount, scaled }
+import ./names { names, names_are_right }
 
 pub type AmountError = malformed(Int) | not_whole | too_long
 
@@ -19,11 +24,39 @@ pub data Whole { digits: List<u8>, zeros: Int }
 
 // Returns the amount's size, without its sign. A refusal only looks through the text.
 pub fn read(text: [u8], max_digits: Int) -> Whole fails AmountError {
+  claim (fails :malformed(_)) == not is_amount(text)
+  claim (fails :not_whole) == (is_amount(text) and amount_value(text) is none)
+  claim succeeds
+    == (is_amount(text) and amount_value(text) is some(n) and digits_in(n.abs()) <= max_digits)
+  claim if succeeds {
+    amount_value(text) is some(n) and n.abs() == spelled_by(result.digits) * pow10(result.zeros)
+  }
+
+  // Nothing that's built from these can be over the limit.
+  claim if succeeds {
+    are_digits(result.digits)
+      and 0 <= result.zeros <= max_digits - result.digits.size
+      and result.digits.size >= 1
+  }
+
+  claim never panics
+  claim terminates
+
   Parts { whole, fraction, exponent } = split(text)
 
   // These are positions among the digits, as if the text had no point.
   size = whole.size + fraction.size
   first = skip_zeros(whole, fraction, 0)
+  spec digits = whole + fraction
+  spec exact = exponent_of(meaning.ending_of(text)) else 0
+  spec cut = min(whole.size + exact, size)
+  proof {
+    point_moves(whole, fraction, exact, cut)
+    zeros_spell_zero(digits[..cut])
+    significant.in_range(0)
+    if first < cut { counted_from(digits[..cut], first, whole.size + exact - cut) }
+  }
+
   if first == size {
     if max_digits < 1 { fail :too_long }
     return Whole { digits: ['0'], zeros: 0 }
@@ -39,6 +72,10 @@ pub fn read(text: [u8], max_digits: Int) -> Whole fails AmountError {
 // Skips zeros as if the two runs of digits were joined.
 fn skip_zeros(whole: [u8], fraction: [u8], from: Int) -> Int {
   require 0 <= from <= whole.size + fraction.size
+  claim from <= result <= whole.size + fraction.size
+  claim every i in from..result { (whole + fraction)[i] == '0' }
+  claim result == whole.size + fraction.size or (whole + fraction)[result] != '0'
+  claim never panics
 
   at = whole.skip(min(from, whole.size), "0")
   if at < whole.size { at } else { at + fraction.skip(max(0, from - at), "0") }
@@ -47,6 +84,8 @@ fn skip_zeros(whole: [u8], fraction: [u8], from: Int) -> Int {
 // Copies just this range of the two runs, since there may be any number of zeros around it.
 fn joined_range(whole: [u8], fraction: [u8], start: Int, end: Int) -> List<u8> {
   require 0 <= start <= end <= whole.size + fraction.size
+  claim result == (whole + fraction)[start..end]
+  claim never panics
 
   point = whole.size
   concat([
@@ -59,6 +98,21 @@ fn joined_range(whole: [u8], fraction: [u8], start: Int, end: Int) -> List<u8> {
 data Parts { whole: [u8], fraction: [u8], exponent: u64 }
 
 fn split(text: [u8]) -> Parts fails AmountError {
+  claim if is_amount(text) { succeeds } else { fails :malformed(_) }
+  claim if succeeds {
+    result.whole == meaning.whole_digits(text) and are_digits(result.whole)
+  }
+
+  claim if succeeds {
+    result.fraction == meaning.fraction_digits(text) and are_digits(result.fraction)
+  }
+
+  claim if succeeds {
+    exponent_of(meaning.ending_of(text)) is some(n) and result.exponent == min(n, u64.max_value())
+  }
+
+  claim never panics
+
   start = Int(text.starts_with("-") or text.starts_with("+"))
   point = digits_end(text, start)
   has_point = text.get(point) == '.'
@@ -87,7 +141,14 @@ fn digits_end(text: [u8], start: Int) -> Int fails AmountError {
 
 // Reads all that follows an "e".
 fn written_exponent(text: [u8], from: Int) -> u64 fails AmountError {
-  require 0 <= from <= text.size
+  proved require 1 <= from <= text.size, text[from - 1] is 'e' | 'E'
+  claim if exponent_of(text[from - 1..]) is some(n) {
+    succeeds and result == min(n, u64.max_value())
+  } else {
+    fails :malformed(_)
+  }
+
+  claim never panics
 
   start = from + Int(text.get(from) == '+')
   end = digits_end(text, start)
@@ -101,7 +162,15 @@ fn written_exponent(text: [u8], from: Int) -> u64 fails AmountError {
 // Reads the rest of the text as a name.
 fn named_exponent(text: [u8], from: Int) -> u64 fails AmountError {
   require 0 <= from <= text.size
+  claim if exponent_of_name(text[from..]) is some(n) {
+    succeeds and result == n
+  } else {
+    fails :malformed(_)
+  }
 
+  claim never panics
+
+  proof names_are_right(text[from..])
   var matched = 0
   for i, name in names {
     if text[from..] == name.bytes { return u64(3 * (i + 1)) }
