@@ -393,6 +393,7 @@ pub spec fn short_text(number: Int, style: Style, width: Int) -> [u8] {
 pub fn Fortune.short_form(self, style: Style, rounding: Rounding, width: Int) -> Text {
   require width >= 1
   claim result.bytes == short_text(rounded(@worth(), rounding, width), style, width)
+  claim is_amount(result), amount_value(result) == rounded(@worth(), rounding, width)
   claim never panics except ["deep recursion"]
   claim terminates
 
@@ -412,6 +413,7 @@ pub fn Fortune.short_form(self, style: Style, rounding: Rounding, width: Int) ->
     significant.stays_in_range(exact, direction, width)
     significant.has_at_most(significant.to_width(exact, direction, width), digits_in(exact) - 1)
     significant.zeros_are_printed(values.value(head), zeros)
+    decimal_back(values.value(head) * pow10(zeros))
     prove rounded(@worth(), rounding, width)
       == with_sign(@is_negative, values.value(head) * pow10(zeros))
   }

@@ -143,6 +143,21 @@ pub proof fn stays_in_range(number: Int, rounding: Rounding, width: Int) {
   multiples_keep_order(number, pow10(count), pow10(zeros), rounding)
 }
 
+pub proof fn gains_at_most_a_digit(number: Int, rounding: Rounding, width: Int) {
+  require width >= 1
+
+  spec rounded = to_width(number, rounding, width)
+  claim digits_in(rounded.abs()) <= digits_in(number.abs()) + 1, rounded.sign() == number.sign()
+
+  if number != 0 {
+    negatives_mirror(number.abs(), width)
+    stays_in_range(number.abs(), :down, width)
+    stays_in_range(number.abs(), :nearest, width)
+    stays_in_range(number.abs(), :up, width)
+    has_at_most(rounded.abs(), digits_in(number.abs()) + 1)
+  }
+}
+
 pub proof fn rounding_keeps_order(low: Int, high: Int, rounding: Rounding, width: Int) {
   require 1 <= low <= high, width >= 1
   claim to_width(low, rounding, width) <= to_width(high, rounding, width)

@@ -1,7 +1,10 @@
 // Lays out a number that has already been rounded, as "1.20e7" or "12.0M".
 
-import ../natural/numerals { are_digits }
-import ./names { names }
+part proofs/short_forms
+
+import ../natural/numerals { are_digits, spelled_by }
+import ./meaning { amount_value, exponent_of, is_amount }
+import ./names { names, names_are_right }
 
 pub type Style = scientific | named
 
@@ -12,11 +15,15 @@ pub spec fn layout(is_negative: Bool, full: [u8], style: Style, width: Int) -> [
   has_name = style == :named and full.size <= 36
   thousands = (full.size - 1) / 3
   point = if has_name { full.size - 3 * thousands } else { 1 }
-  end = min(width, full.size)
-  sign: [u8] = if is_negative { "-" } else { "" }
-  fraction: [u8] = if end > point { "." + full[point..end] } else { "" }
+  end = max(point, min(width, full.size))
   ending: [u8] = if has_name { names[thousands - 1] } else { "e" + signed_decimal(full.size - 1) }
-  sign + full[..point] + fraction + ending
+  joined(is_negative, full[..point], full[point..end], ending)
+}
+
+spec fn joined(is_negative: Bool, whole: [u8], fraction: [u8], ending: [u8]) -> [u8] {
+  sign: [u8] = if is_negative { "-" } else { "" }
+  point: [u8] = if fraction.size > 0 { "." } else { "" }
+  sign + whole + point + fraction + ending
 }
 
 // The number's size is written as the digits of `head` and then some zeros, and is at least 1000.
@@ -25,9 +32,15 @@ pub fn write(is_negative: Bool, head: [u8], zeros: Int, style: Style) -> Text {
     head.size >= 1,
     0 <= zeros <= Size.largest(),
     head.size + zeros >= 4
-  claim result.bytes == layout(is_negative, head + repeated_byte('0', zeros), style, head.size)
+
+  spec full = head + repeated_byte('0', zeros)
+  claim result.bytes == layout(is_negative, full, style, head.size)
+  claim is_amount(result)
+  claim amount_value(result) == if is_negative { -spelled_by(full) } else { spelled_by(full) }
   claim never panics
   claim terminates
+
+  proof layout_reads_back(is_negative, full, style, head.size)
 
   exponent = head.size - 1 + zeros
   has_name = style == :named and exponent / 3 <= names.size
