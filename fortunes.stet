@@ -14,6 +14,7 @@ import ./natural/teams
 import ./natural/values
 import ./notation/amounts
 import ./notation/meaning { amount_value, is_amount }
+import ./notation/offsets { is_first_bad_byte }
 import ./notation/short_forms
 
 // A whole number of any size, which may be negative. `Fortune(5)` makes one from an Int.
@@ -439,6 +440,7 @@ pub type AmountError = amounts.AmountError
 // optional sign, digits, optionally a point and more digits, and optionally a name or an exponent.
 pub fn Fortune.parse_amount(text: Str, max_digits: Int) -> Fortune fails AmountError {
   claim (fails :malformed(_)) == not is_amount(text)
+  claim if fails :malformed(offset) { is_first_bad_byte(text, offset) }
   claim (fails :not_whole) == (is_amount(text) and amount_value(text) is none)
   claim succeeds
     == (is_amount(text) and amount_value(text) is some(n) and digits_in(n.abs()) <= max_digits)

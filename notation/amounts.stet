@@ -6,6 +6,7 @@ import ../natural/numerals { are_digits, spelled_by }
 import ../natural/significant { digits_in }
 import ./meaning { amount_value, exponent_of, exponent_of_name, is_amount, scaled }
 import ./names { names, names_are_right }
+import ./offsets { good_ending_size, good_name_size, good_size, is_first_bad_byte }
 
 pub type AmountError = malformed(Int) | not_whole | too_long
 
@@ -25,6 +26,7 @@ pub data Whole { digits: List<u8>, zeros: Int }
 // Returns the amount's size, without its sign. A refusal only looks through the text.
 pub fn read(text: [u8], max_digits: Int) -> Whole fails AmountError {
   claim (fails :malformed(_)) == not is_amount(text)
+  claim if fails :malformed(offset) { is_first_bad_byte(text, offset) }
   claim (fails :not_whole) == (is_amount(text) and amount_value(text) is none)
   claim succeeds
     == (is_amount(text) and amount_value(text) is some(n) and digits_in(n.abs()) <= max_digits)
@@ -42,6 +44,7 @@ pub fn read(text: [u8], max_digits: Int) -> Whole fails AmountError {
   claim never panics
   claim terminates
 
+  proof offsets.reader_stops_at_first_bad_byte(text)
   Parts { whole, fraction, exponent } = split(text)
 
   // These are positions among the digits, as if the text had no point.
@@ -99,6 +102,7 @@ data Parts { whole: [u8], fraction: [u8], exponent: u64 }
 
 fn split(text: [u8]) -> Parts fails AmountError {
   claim if is_amount(text) { succeeds } else { fails :malformed(_) }
+  claim if fails :malformed(offset) { offset == good_size(text) }
   claim if succeeds {
     result.whole == meaning.whole_digits(text) and are_digits(result.whole)
   }
@@ -148,6 +152,7 @@ fn written_exponent(text: [u8], from: Int) -> u64 fails AmountError {
     fails :malformed(_)
   }
 
+  claim if fails :malformed(offset) { offset == from - 1 + good_ending_size(text[from - 1..]) }
   claim never panics
 
   start = from + Int(text.get(from) == '+')
@@ -168,6 +173,7 @@ fn named_exponent(text: [u8], from: Int) -> u64 fails AmountError {
     fails :malformed(_)
   }
 
+  claim if fails :malformed(offset) { offset == from + good_name_size(text[from..]) }
   claim never panics
 
   proof names_are_right(text[from..])
