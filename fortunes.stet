@@ -364,7 +364,6 @@ pub fn Fortune.digit_count(self) -> Int {
   claim never panics except ["deep recursion"]
   claim terminates
 
-  proof sign_shows(self)
   leading.digit_count(@magnitude)
 }
 

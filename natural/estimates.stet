@@ -39,12 +39,11 @@ pub fn bounds(number: [Limb], width: Int) -> Bounds? {
   power = power_of_ten(zeros, kept)
   proof few_dropped(value(power.low), power.dropped, zeros, size - kept)
   top = number[power.dropped..]
-  (low, _rest) = division.quotient_and_remainder(top, power.high)
+  low = division.quotient_and_remainder(top, power.high).0
   high = limbs.plus(division.quotient_and_remainder(top, power.low).0, 1)
   proof {
     values.in_range(low)
     values.in_range(high)
-    values.in_range(_rest)
     top_limbs(number, power.dropped)
     at_most(value(low), value(power.high), value(top), weight(power.dropped), pow10(zeros))
     at_least(value(high), value(power.low), value(top) + 1, weight(power.dropped), pow10(zeros))

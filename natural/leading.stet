@@ -22,7 +22,6 @@ pub fn digit_count(number: [Limb]) -> Int {
 
   if estimates.bounds(number, 1) is some(bounds) {
     proof {
-      values.in_range(bounds.low)
       same_count_between(value(bounds.low), value(number), value(bounds.high), bounds.zeros)
       significant.has_at_most(value(number), digits.max_count(number))
     }
@@ -49,7 +48,6 @@ fn count_in_full(number: [Limb]) -> Int {
   }
 
   proof {
-    values.in_range(number)
     significant.has_at_most(value(number), count)
     if count > 1 { significant.has_at_most(value(number), count - 1) }
   }
@@ -77,7 +75,6 @@ pub fn round(number: [Limb], rounding: Rounding, width: Int) -> Rounded {
     rounded = round_in_full(bounds.high, rounding, width)
     if round_in_full(bounds.low, rounding, width) == rounded {
       proof {
-        values.in_range(bounds.low)
         significant.has_at_most(value(bounds.high), width)
         same_rounding_between(
           value(bounds.low),
@@ -108,11 +105,7 @@ fn round_in_full(number: [Limb], rounding: Rounding, width: Int) -> Rounded {
 
   zeros = max(0, digit_count(number) - width)
   head = rounded_quotient(number, ten_to(zeros), rounding)
-  proof {
-    values.in_range(number)
-    head_in_range(value(head), zeros, value(number), rounding, width)
-  }
-
+  proof head_in_range(value(head), zeros, value(number), rounding, width)
   if digit_count(head) <= width { return Rounded { head, zeros } }
 
   // A run of nines was rounded up to a power of ten.
@@ -125,11 +118,7 @@ fn ten_to(exponent: Int) -> List<Limb> {
   claim never panics except ["deep recursion"]
   claim terminates
 
-  proof {
-    values.few_limbs([10])
-    numerals.pow10_is_power(exponent)
-  }
-
+  proof numerals.pow10_is_power(exponent)
   exponents.power([10], exponent)
 }
 
@@ -151,7 +140,6 @@ fn rounded_quotient(number: [Limb], unit: [Limb], rounding: Rounding) -> List<Li
   proof {
     values.in_range(quotient)
     values.in_range(remainder)
-    significant.by_remainder(value(quotient), value(remainder), value(unit), rounding)
   }
 
   limbs.plus(quotient, Int(goes_up))

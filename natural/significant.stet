@@ -44,7 +44,6 @@ pub proof fn zeros_add_digits(number: Int, zeros: Int) {
   count = digits_in(number)
   in_range(number)
   pow10_of_sum(count, zeros)
-  pow10_of_sum(count - 1, zeros)
   has_at_most(number * pow10(zeros), count + zeros)
   has_at_most(number * pow10(zeros), count + zeros - 1)
 }
@@ -54,15 +53,7 @@ pub proof fn zeros_are_printed(number: Int, zeros: Int) {
   claim signed_decimal(number * pow10(zeros)) == signed_decimal(number) + repeated_byte('0', zeros)
   decreases zeros
 
-  if zeros > 0 {
-    zeros_are_printed(number, zeros - 1)
-    zero_is_printed(number * pow10(zeros - 1))
-  }
-}
-
-proof fn zero_is_printed(number: Int) {
-  require number >= 1
-  claim signed_decimal(10 * number) == signed_decimal(number) + ['0']
+  if zeros > 0 { zeros_are_printed(number, zeros - 1) }
 }
 
 // The number, rounded to this many significant digits.
@@ -101,8 +92,6 @@ pub proof fn by_remainder(quotient: Int, rest: Int, unit: Int, rounding: Roundin
   require quotient >= 0, 0 <= rest < unit
   claim to_multiple(quotient * unit + rest, unit, rounding)
     == quotient * unit + if goes_up(rest, unit, rounding) { unit } else { 0 }
-
-  index_splits(quotient, rest, unit)
 }
 
 pub proof fn negatives_mirror(size: Int, width: Int) {
@@ -110,20 +99,6 @@ pub proof fn negatives_mirror(size: Int, width: Int) {
   claim to_width(-size, :down, width) == -to_width(size, :up, width)
   claim to_width(-size, :nearest, width) == -to_width(size, :nearest, width)
   claim to_width(-size, :up, width) == -to_width(size, :down, width)
-
-  unit = pow10(max(0, digits_in(size) - width))
-  prove digits_in(-size) == digits_in(size)
-  prove (-size).floor_mod(unit) == if size % unit == 0 { 0 } else { unit - size % unit }
-}
-
-proof fn multiples_keep_order(low: Int, high: Int, unit: Int, rounding: Rounding) {
-  require 0 <= low <= high, unit >= 1
-  claim to_multiple(low, unit, rounding) <= to_multiple(high, unit, rounding)
-
-  by_remainder(low / unit, low % unit, unit, rounding)
-  by_remainder(high / unit, high % unit, unit, rounding)
-  prove low / unit <= high / unit
-  if low / unit < high / unit { mul_monotonic(low / unit + 1, high / unit, unit) }
 }
 
 // Rounding never passes a power of ten.
@@ -136,11 +111,6 @@ pub proof fn stays_in_range(number: Int, rounding: Rounding, width: Int) {
   zeros = max(0, count - width)
   in_range(number)
   pow10_of_sum(count - zeros, zeros)
-  pow10_of_sum(count - 1 - zeros, zeros)
-  by_remainder(pow10(count - zeros), 0, pow10(zeros), rounding)
-  by_remainder(pow10(count - 1 - zeros), 0, pow10(zeros), rounding)
-  multiples_keep_order(pow10(count - 1), number, pow10(zeros), rounding)
-  multiples_keep_order(number, pow10(count), pow10(zeros), rounding)
 }
 
 pub proof fn gains_at_most_a_digit(number: Int, rounding: Rounding, width: Int) {
@@ -150,10 +120,7 @@ pub proof fn gains_at_most_a_digit(number: Int, rounding: Rounding, width: Int) 
   claim digits_in(rounded.abs()) <= digits_in(number.abs()) + 1, rounded.sign() == number.sign()
 
   if number != 0 {
-    negatives_mirror(number.abs(), width)
     stays_in_range(number.abs(), :down, width)
-    stays_in_range(number.abs(), :nearest, width)
-    stays_in_range(number.abs(), :up, width)
     has_at_most(rounded.abs(), digits_in(number.abs()) + 1)
   }
 }
@@ -163,11 +130,10 @@ pub proof fn rounding_keeps_order(low: Int, high: Int, rounding: Rounding, width
   claim to_width(low, rounding, width) <= to_width(high, rounding, width)
 
   counts_grow(low, high)
-  if digits_in(low) == digits_in(high) {
-    multiples_keep_order(low, high, pow10(max(0, digits_in(low) - width)), rounding)
-  } else {
-    stays_in_range(low, rounding, width)
+  if digits_in(low) < digits_in(high) {
+    // A power of ten lies between them, and neither is rounded past it.
     stays_in_range(high, rounding, width)
+    stays_in_range(low, rounding, width)
     pow10_grows(digits_in(low), digits_in(high) - 1)
   }
 }
@@ -179,9 +145,6 @@ proof fn multiples_scale(number: Int, unit: Int, factor: Int, rounding: Rounding
 
   (quotient, rest) = (number / unit, number % unit)
   by_remainder(quotient, rest, unit, rounding)
-  by_remainder(quotient, rest * factor, unit * factor, rounding)
-  prove number * factor == quotient * (unit * factor) + rest * factor
-  prove goes_up(rest * factor, unit * factor, rounding) == goes_up(rest, unit, rounding)
 }
 
 pub proof fn rounding_ignores_zeros(number: Int, zeros: Int, rounding: Rounding, width: Int) {

@@ -51,40 +51,11 @@ pub proof fn reader_stops_at_first_bad_byte(text: [u8]) {
   offset = good_size(text)
   can_be_finished(text)
   if offset < text.size {
-    prove every rest: List<u8> { not is_amount(text[..offset + 1] + rest) } by {
-      cannot_be_mended(text, text[..offset + 1] + rest)
-    }
+    prove every rest: List<u8> { not is_amount(text[..offset + 1] + rest) }
   }
 }
 
-// Texts that start alike have the same parts, as far as that goes.
-proof fn same_start(a: [u8], b: [u8], size: Int) {
-  require 1 <= size <= min(a.size, b.size), every i in 0..size { a[i] == b[i] }
-  claim sign_end(a) == sign_end(b)
-  claim min(whole_end(a), size) == min(whole_end(b), size)
-  claim min(fraction_end(a), size) == min(fraction_end(b), size)
-}
-
-proof fn cannot_be_mended(text: [u8], other: [u8]) {
-  spec size = good_size(text) + 1
-
-  require size <= min(text.size, other.size), every i in 0..size { text[i] == other[i] }
-
-  claim not is_amount(other)
-
-  same_start(text, other, size)
-  if not lacks_digits(text) { ending_cannot_be_mended(ending_of(text), ending_of(other)) }
-}
-
-proof fn ending_cannot_be_mended(ending: [u8], other: [u8]) {
-  spec size = good_ending_size(ending) + 1
-
-  require size <= min(ending.size, other.size), every i in 0..size { ending[i] == other[i] }
-
-  claim exponent_of(other) is none
-}
-
-// What turns the good part of an ending into a whole one.
+// A byte that makes a whole ending of the good part of one, if it may need any.
 spec fn missing_from(start: [u8]) -> [u8] {
   claim result.size <= 1
 
@@ -108,16 +79,12 @@ proof fn can_be_finished(text: [u8]) {
   claim starts_an_amount(start)
 
   if lacks_digits(text) {
-    if start.size > 0 { same_start(text, start + "0", start.size) }
     finished_by(start, "0")
   } else {
     ending = ending_of(text)[..good_ending_size(ending_of(text))]
     rest = missing_from(ending)
     ending_can_be_finished(ending_of(text))
-    same_start(text, start + rest, start.size)
     prove fraction_end(start + rest) == fraction_end(text)
-    prove ending_of(start + rest) == ending + rest
-    finished_by(start, rest)
   }
 }
 

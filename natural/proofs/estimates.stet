@@ -12,9 +12,10 @@ proof fn squared(low: Int, high: Int, dropped: Int, exponent: Int, factor: Int) 
   values.weights_multiply(dropped, dropped)
   pow10_of_sum(exponent / 2, exponent / 2)
   prove pow10(exponent) == root * root * factor
+
+  // Squaring keeps each bound on its own side.
   squares_grow(low * unit, root)
   squares_grow(root, high * unit)
-  squares_grow(low, high)
 }
 
 proof fn squares_grow(a: Int, b: Int) {
@@ -40,9 +41,6 @@ proof fn dropped_more(number: [Limb], cut: Int, dropped: Int) {
     <= (value(number[cut..]) + Int(cut > 0)) * weight(dropped + cut)
 
   top_limbs(number, cut)
-  values.weights_multiply(dropped, cut)
-  mul_monotonic(value(number[cut..]) * weight(cut), value(number), weight(dropped))
-  mul_monotonic(value(number), (value(number[cut..]) + 1) * weight(cut), weight(dropped))
 }
 
 // A power of ten can't have lost more limbs than it has.
@@ -58,18 +56,12 @@ proof fn few_dropped(low: Int, dropped: Int, exponent: Int, size: Int) {
 proof fn at_most(quotient: Int, divisor: Int, top: Int, unit: Int, power: Int) {
   require quotient >= 0, unit >= 1, quotient * divisor <= top, power <= divisor * unit
   claim quotient * power <= top * unit
-
-  mul_monotonic(power, divisor * unit, quotient)
-  mul_monotonic(quotient * divisor, top, unit)
 }
 
 // Dividing by too little gives too much.
 proof fn at_least(quotient: Int, divisor: Int, top: Int, unit: Int, power: Int) {
   require quotient >= 0, unit >= 1, top <= quotient * divisor, divisor * unit <= power
   claim top * unit <= quotient * power
-
-  mul_monotonic(divisor * unit, power, quotient)
-  mul_monotonic(top, quotient * divisor, unit)
 }
 
 // The power of ten is shorter than the number by the limbs that were kept.
@@ -81,5 +73,4 @@ proof fn long_enough(high: Int, zeros: Int, size: Int, kept: Int, width: Int) {
   numerals.digits_fit(zeros, size - kept)
   numerals.digits_fit(width, kept - 1)
   values.weights_multiply(kept - 1, size - kept)
-  mul_monotonic(pow10(zeros), weight(size - kept), high)
 }

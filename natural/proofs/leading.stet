@@ -4,10 +4,9 @@ proof fn same_count_between(low: Int, number: Int, high: Int, zeros: Int) {
   require low >= 0, high >= 10, zeros >= 0, low * pow10(zeros) <= number <= high * pow10(zeros)
   claim if digits_in(low) == digits_in(high) { digits_in(number) == digits_in(high) + zeros }
 
-  significant.has_at_most(high, 1)
-  significant.has_at_most(low, 1)
-  if low > 0 { significant.zeros_add_digits(low, zeros) }
+  // Both bounds gain the same zeros, and the number's count is between theirs.
   significant.zeros_add_digits(high, zeros)
+  if low > 0 { significant.zeros_add_digits(low, zeros) }
   significant.counts_grow(low * pow10(zeros), number)
   significant.counts_grow(number, high * pow10(zeros))
 }
@@ -27,8 +26,8 @@ proof fn same_rounding_between(
   claim digits_in(low) + zeros <= digits_in(number)
 
   significant.stays_in_range(high, rounding, width)
-  significant.in_range(low)
-  prove low >= 1
+
+  // With their zeros the bounds still round alike, and the number rounds to something between.
   significant.rounding_ignores_zeros(low, zeros, rounding, width)
   significant.rounding_ignores_zeros(high, zeros, rounding, width)
   significant.rounding_keeps_order(low * pow10(zeros), number, rounding, width)
@@ -49,10 +48,7 @@ proof fn head_in_range(head: Int, zeros: Int, number: Int, rounding: Rounding, w
   significant.has_at_most(pow10(width - 1), width - 1)
   if zeros > 0 {
     significant.in_range(number)
-    significant.stays_in_range(number, rounding, width)
     pow10_of_sum(width, zeros)
-    pow10_of_sum(width - 1, zeros)
-    prove pow10(width - 1) <= head <= pow10(width)
     significant.has_at_most(head, width)
     significant.has_at_most(head, width - 1)
   }

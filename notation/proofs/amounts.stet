@@ -7,8 +7,6 @@ spec fn are_zeros(digits: [u8]) -> Bool {
 proof fn zeros_spell_zero(digits: [u8]) {
   require are_digits(digits)
   claim (spelled_by(digits) == 0) == are_zeros(digits)
-
-  numerals.zeros_in_front(digits, digits.size)
 }
 
 // The exponent moves the point to the right, as far as `end` among the digits and then past zeros.
@@ -31,12 +29,6 @@ proof fn point_moves(whole: [u8], fraction: [u8], exponent: Int, end: Int) {
     division_is_unique(above, below, spelled_by(digits) * pow10(exponent - fraction.size), 0)
   } else {
     pow10_of_sum(fraction.size - exponent, exponent)
-    division_is_unique(
-      above,
-      below,
-      spelled_by(digits[..end]),
-      spelled_by(digits[end..]) * pow10(exponent),
-    )
   }
 }
 
@@ -47,8 +39,6 @@ proof fn counted_from(digits: [u8], first: Int, zeros: Int) {
   claim spelled_by(digits[first..]) == spelled_by(digits)
   claim digits_in(spelled_by(digits) * pow10(zeros)) == digits.size - first + zeros
 
-  numerals.zeros_in_front(digits, first)
   numerals.shortest_spelling(digits, first)
-  zeros_spell_zero(digits)
   significant.zeros_add_digits(spelled_by(digits), zeros)
 }

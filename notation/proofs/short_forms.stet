@@ -14,17 +14,9 @@ proof fn layout_reads_back(is_negative: Bool, full: [u8], style: Style, width: I
   point = full.size - exponent
   end = max(point, min(width, full.size))
   ending: [u8] = if has_name { names[exponent / 3 - 1] } else { "e" + signed_decimal(exponent) }
-  if has_name { names_are_right(ending) } else { exponent_reads_back(exponent) }
   prove exponent_of(ending) == exponent
   parts_read_back(text, is_negative, full[..point], full[point..end], ending)
   zeros_come_back(full, point, end)
-}
-
-proof fn exponent_reads_back(exponent: Int) {
-  require exponent >= 0
-  claim exponent_of("e" + signed_decimal(exponent)) == exponent
-
-  decimal_back(exponent)
 }
 
 proof fn parts_read_back(text: [u8], is_negative: Bool, whole: [u8], fraction: [u8], ending: [u8]) {
@@ -36,8 +28,6 @@ proof fn parts_read_back(text: [u8], is_negative: Bool, whole: [u8], fraction: [
   prove ending.size == 0 or ending[0] >= 'A'
   prove meaning.sign_end(text) == Int(is_negative)
   prove meaning.whole_end(text) == Int(is_negative) + whole.size
-  prove meaning.has_point(text) == (fraction.size > 0)
-  prove meaning.fraction_end(text) == text.size - ending.size
 }
 
 proof fn zeros_come_back(full: [u8], point: Int, end: Int) {
@@ -48,11 +38,4 @@ proof fn zeros_come_back(full: [u8], point: Int, end: Int) {
   numerals.cut_at(full, end)
   numerals.zeros_in_front(full[end..], full.size - end)
   pow10_of_sum(full.size - end, end - point)
-  prove full[..point] + full[point..end] == full[..end]
-  division_is_unique(
-    spelled_by(full[..end]) * pow10(full.size - point),
-    pow10(end - point),
-    spelled_by(full),
-    0,
-  )
 }
