@@ -19,6 +19,10 @@ fn main() {
 
   split = Fortune.parse("-1000000000000000000000").div_rem(Fortune(7))
   Console.print("{split.quotient} and {split.remainder}")  // -142857142857142857142 and -6
+
+  price = Fortune.parse_amount("4.561Qa", 100)  // Allow it up to 100 digits.
+  Console.print("You have {gold.short_form(:named, :down, 3)}")  // You have 7.39e999999
+  Console.print("It costs {price.short_form(:named, :up, 3)}")  // It costs 4.57Qa
 }
 ```
 
@@ -37,6 +41,9 @@ demo/main.stet is a small game that grows a hoard to a million digits. To play i
 | `converter.print(a)` | Gives every digit, after a `-` if it's negative. |
 | `converter.parse(text)` | Reads an optional `+` or `-` and then digits, or fails with a `ParseError`. |
 | `"{a}"`, `a.text()`, `Fortune.parse(text)` | The same, with nothing cached. JSON saves a Fortune this way, as a string. |
+| `a.digit_count()` | Gives the exact number of digits, without the sign. Zero has one. |
+| `a.short_form(style, rounding, width)` | Shows `width` significant digits, as in "4.56Qa", and panics if that's less than 1. |
+| `Fortune.parse_amount(text, max_digits)` | Reads an amount such as "2.5M" or "1e100" exactly, or fails with an `AmountError`. |
 
 A Converter keeps the powers of ten and reciprocals that its longest number needed, and a little
 scratch space, until you drop it. Only memory limits a number's size, so check the size of a text or
@@ -44,6 +51,25 @@ an exponent that comes from a stranger.
 
 From about 10,000 digits, conversions, products, powers and divisions use any idle cores. The answers
 are the same on any number of them. `STET_CORES=1` keeps a program to one, which takes less memory.
+
+## Short forms and amounts
+
+The style `:scientific` gives "1.20e7", and `:named` gives "12.0M". The names K, M, B, T, Qa, Qi, Sx,
+Sp, Oc, No and Dc stand for 10^3 to 10^33, and from 10^36 it's scientific. The rounding `:down` is
+never above the fortune, `:up` is never below it, and `:nearest` takes a tie away from zero. Trailing
+zeros stay, but there are never more digits than the fortune has. From -999 to 999, it's shown whole.
+
+An amount is an optional sign, digits, optionally a point and more digits, and optionally a name or
+an exponent: "e" or "E", an optional "+", and digits. The first failure that applies is given.
+
+| `AmountError` | What it means |
+|-|-|
+| `:malformed(offset)` | No amount could have the byte at that offset, or the text stops there too soon. |
+| `:not_whole` | A fraction is left, as in "1.2345K". |
+| `:too_long` | The answer would have more than `max_digits` digits. |
+
+A short text can ask for all the digits that you allow, so choose a limit that you can afford. Saves
+don't accept amounts: `parse` and JSON refuse "1e3" and "2K".
 
 ## Speed
 
@@ -56,7 +82,12 @@ With only AVX2, allow 50% more.
 | Parse: first call, later calls | 14 ms, 13 ms | 40 ms, 32 ms | 0.37 s, 0.35 s |
 | Multiply two | 13 ms | 31 ms | 0.42 s |
 | Divide their product by one of them | 37 ms | 79 ms | 1.1 s |
+| Count the digits, or show up to 20 | 0.03 ms | 0.03 ms | 0.04 ms |
 | Peak memory for all of those | 17 MB | 12 MB | 123 MB |
+
+A count or a short form reads only the top of a long fortune, and caches nothing. If a run of over a
+hundred or so zeros or nines leaves the answer in doubt, a count takes 6 ms at a million digits, and a
+short form 14 ms.
 
 To measure your own machine, run `stet build bench/main.stet -o tmp/bench && tmp/bench 1000000`.
 A development build is ten or more times slower.
@@ -72,13 +103,15 @@ every tenth also raises to a power, multiplies and divides.
 
 ## How it works
 
-fortunes.stet has the signs and the public calls. The rest is in natural/, on limbs of 56 bits.
+fortunes.stet has the signs and the public calls. The arithmetic is in natural/, on limbs of 56 bits.
 
 | File | Its job |
 |-|-|
 | decimal.stet | Converts by halves, down to 448 digits |
 | powers_of_ten.stet | The cached powers and reciprocals, which split and join the halves |
 | digits.stet | Converts the short pieces, with tables |
+| leading.stet | Counts the digits, and rounds to the first few |
+| estimates.stet | Two short bounds on a long number, which nearly always settle those |
 | teams.stet | Shares Karatsuba's first steps among the cores, from 600 limbs |
 | products.stet | Chooses how one core multiplies, and takes Karatsuba's steps above 2,048 limbs |
 | quarters.stet | From 28 limbs, takes two steps at once, which gives nine smaller products |
@@ -94,7 +127,12 @@ fortunes.stet has the signs and the public calls. The rest is in natural/, on li
 | limbs.stet | Sums, differences and other single passes |
 | rows.stet | Helpers for vectors |
 | values.stet, convolutions.stet, numerals.stet | For proofs only: what limbs, a product's columns and digits are worth |
+| significant.stet | For proofs only: what counting and rounding mean |
 | proofs/ | For proofs only: the lemmas of the file with the same name |
+
+In notation/, short_forms.stet lays out a rounded number, amounts.stet reads an amount's text, and
+names.stet has their names. For proofs only, meaning.stet says what an amount is worth, and
+offsets.stet where a malformed one goes wrong.
 
 ## What's proved, and what's tested
 
@@ -114,9 +152,17 @@ Those in proved.stet are about several calls. `stet prove --list-claims` lists t
 - A fortune that's printed and parsed again is the same fortune. No answer depends on what a
   converter did before: every power of ten and reciprocal that it caches is the right one.
 - Two fortunes are `==`, and print alike, just when they're the same number.
-- Arithmetic, printing and parsing always end, including the work that's shared among the cores.
-- None of them panics, unless `pow` is given a negative exponent. So the scratch space is enough
-  for every pair of sizes, and every estimated quotient is close enough to correct.
+- The count of digits is the number of digits in the full print.
+- A short form is the fortune rounded as asked, in the style and width that were asked for, and it
+  reads back as just that number. Rounded down it's never above the fortune, and rounded up never
+  below. Reading it may need a limit of one more digit than the fortune has.
+- An amount is read as exactly what its text says. It's refused just when it's malformed, not whole
+  or too long, for the first of those reasons, and a malformed one's offset is the right one. Neither
+  the answer nor the digits and the power of ten that it's built from are ever over the limit.
+- All of those calls always end, including the work that's shared among the cores.
+- None of them panics, unless `pow` is given a negative exponent or `short_form` a width below 1. So
+  the scratch space is enough for every pair of sizes, and every estimated quotient is close enough
+  to correct.
 - On the way to those, the coefficients that vectors multiply stay within 32 bits, the sums that
   have to be exact stay within 64, and the tables of digits are right.
 - The recursions that print, parse and multiply on one core allocate nothing. The first few steps
@@ -126,7 +172,7 @@ Those in proved.stet are about several calls. `stet prove --list-claims` lists t
 - They don't cover running out of memory, or of stack. A recursion's depth grows with the logarithm
   of the size, but that isn't proved. Nor do they cover a call whose task is canceled.
 - They don't say how soon a call ends. A power that's too large to hold runs out of memory, but
-  `pow` may work on it for a very long time first.
+  `pow` may work on it for a very long time first. So may `parse_amount`, if its limit allows that.
 - They take the compiler and std on trust. That includes the vector instructions, and that jobs on
   several cores give the answers that they would in order.
 - Some inner claims call small helpers, such as the ones that work out sizes. `stet prove` lists it
@@ -137,6 +183,10 @@ Those in proved.stet are about several calls. `stet prove --list-claims` lists t
   no longer, and nor do a million small sums with them. A number is cut in its middle third, and a
   converter keeps its cache from one call to the next. From 8,000 to 128,000 digits, four times the
   length takes under 12 times the steps.
+- That the bounds are close. At a million digits, a count or a short form of 20 digits takes under a
+  hundredth of a print's time, and a short form that's in doubt under three prints' time.
+- That an amount's text of a million bytes takes under 256 KB to refuse, or to read under a small
+  limit. The time to refuse one, 0.1 to 2 ms, was only measured.
 - That the built code gives the proved answers. Million-digit results match Python's, with and
   without AVX-512. A built program also converts, multiplies and divides 1,000 pairs of up to
   260,000 digits, on all cores and on one, and checks the answers modulo a prime.
