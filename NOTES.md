@@ -1,7 +1,10 @@
 # Notes
 
 ## Open questions about the spec
-None.
+- The ticket on names only refuses an empty list, but some others would break rule 9. With K and K,
+  "1.00K" would be both a thousand and a million. Rule 9 wins, so those lists are refused too, as
+  set out below. That includes every name that starts with a digit, or a point and a digit, since a
+  player couldn't see where the number ends: "5x" would show 1000 as "15x". Does any game need one?
 
 ## Rules that must always hold
 1. A fortune that I print and load again is the same fortune, down to the last digit, even with
@@ -14,11 +17,14 @@ None.
 6. Equal fortunes are `==` and print alike: there's no "-0" and no leading zero.
 7. A million digits convert either way within a few seconds.
 8. A fortune's memory is in proportion to its length, however long the ones that it came from were.
-9. A short form reads back as exactly my fortune rounded as I asked. So a balance rounded down never
-   shows more than I have, and a price rounded up never shows less than I'll pay.
+9. A short form reads back, with the same names, as exactly my fortune rounded as I asked. So a
+   balance rounded down never shows more than I have, and a price rounded up never shows less than
+   I'll pay.
 10. The count of digits is always the number of digits in the full print.
 11. An amount is read as exactly what its text says, or refused. No text makes it build a fortune
     over my limit.
+12. If I give no list of names, I get every answer that I got before there were lists, as quickly.
+13. Using one list of names never changes what another gives me.
 
 ## Other rules
 - 0 to the power of 0 is 1.
@@ -33,4 +39,9 @@ None.
   fortune's count: 999500 shows as "1.00M".
 - At a million digits, a count or a short form of up to 20 digits takes under a hundredth of the time
   of a full print. If a long run of zeros or nines leaves the answer in doubt, it may take as long.
-- Refusing an amount takes about as long as looking through its text, however huge its exponent.
+- Refusing an amount takes about as long as looking through its text and the list of names, however
+  huge its exponent.
+- A list is refused at its first name that's empty, repeats an earlier one, starts with a digit or
+  with a point and a digit, or is an exponent for some other power, such as "e5".
+- Any other name is fine, even "E", "ea", ".k", one that begins another, or "e3" in the first place.
+- Names are compared byte for byte, so a malformed amount's offset may be inside a character.
