@@ -14,6 +14,7 @@ import ./natural/teams
 import ./natural/values
 import ./notation/amounts
 import ./notation/meaning { amount_value, is_amount }
+import ./notation/names as naming
 import ./notation/offsets { is_first_bad_byte }
 import ./notation/short_forms
 
@@ -366,6 +367,17 @@ pub fn Fortune.digit_count(self) -> Int {
 
   leading.digit_count(@magnitude)
 }
+
+// A game's own names for 10^3, 10^6 and so on, as in `Names([" thousand", " million"])`. Each comes
+// straight after the digits, spelled as it's given.
+pub type Names = naming.Names
+
+// Why a list of names is refused.
+// - `:empty` means that it has no names.
+// - `:ambiguous(index)` has the first name, counting from 0, with which a short form could be
+//   misread. It's empty, repeats an earlier one, starts with a digit or with a point and a digit,
+//   or is an exponent for some other power, such as "e5".
+pub type NamesError = naming.NamesError
 
 // `:scientific` gives "1.20e7". `:named` gives "12.0M", and is scientific from 10^36.
 pub type Style = short_forms.Style

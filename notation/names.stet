@@ -14,3 +14,41 @@ pub proof fn names_are_right(text: [u8]) {
     3 <= exponent <= 3 * names.size and text == names[exponent / 3 - 1].bytes
   }
 }
+
+// Item i stands for 10^(3 * (i + 1)).
+pub type Names { pub readonly list: List<Text> }
+
+pub type NamesError = empty | ambiguous(Int)
+
+pub NamesError is Shown {
+  fn text(self) -> Text {
+    match self {
+      :empty => "the list has no names"
+      :ambiguous(index) => "the name at index {index} could be read as something else"
+    }
+  }
+}
+
+pub fn Names.new(take list: List<Text>) -> Names fails NamesError {
+  if list.is_empty() { fail :empty }
+  var seen = Set<Text>()
+  for i, name in list {
+    if seen.has(name) or looks_like_a_number(name, 3 * (i + 1)) { fail :ambiguous(i) }
+    seen.add(name)
+  }
+
+  Names { list }
+}
+
+// Whether digits with this name after them could be taken for other digits, or another power.
+fn looks_like_a_number(name: [u8], exponent: Int) -> Bool {
+  match name {
+    [] | ['0'..='9', ..] | ['.', '0'..='9', ..] => true
+    ['e' | 'E', ..] => {
+      digits = name[1 + Int(name.get(1) == '+')..]
+      is_exponent = digits.size > 0 and digits.all(byte => byte.is_digit())
+      is_exponent and digits.parse_digits_u64(10) != u64(exponent)
+    }
+    else => false
+  }
+}
