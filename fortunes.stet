@@ -14,7 +14,7 @@ import ./natural/teams
 import ./natural/values
 import ./notation/amounts
 import ./notation/meaning { amount_value, is_amount }
-import ./notation/names as naming
+import ./notation/names as naming { usual_names }
 import ./notation/offsets { is_first_bad_byte }
 import ./notation/short_forms
 
@@ -405,7 +405,8 @@ pub spec fn short_text(number: Int, style: Style, width: Int) -> [u8] {
 pub fn Fortune.short_form(self, style: Style, rounding: Rounding, width: Int) -> Text {
   require width >= 1
   claim result.bytes == short_text(rounded(@worth(), rounding, width), style, width)
-  claim is_amount(result), amount_value(result) == rounded(@worth(), rounding, width)
+  claim is_amount(result, usual_names),
+    amount_value(result, usual_names) == rounded(@worth(), rounding, width)
   claim never panics except ["deep recursion"]
   claim terminates
 
@@ -449,17 +450,21 @@ pub type AmountError = amounts.AmountError
 
 // Reads an amount such as "2.5M", "1e100" or any short form, and never rounds. It accepts an
 // optional sign, digits, optionally a point and more digits, and optionally a name or an exponent.
-pub fn Fortune.parse_amount(text: Str, max_digits: Int) -> Fortune fails AmountError {
-  claim (fails :malformed(_)) == not is_amount(text)
-  claim if fails :malformed(offset) { is_first_bad_byte(text, offset) }
-  claim (fails :not_whole) == (is_amount(text) and amount_value(text) is none)
+// Given a list, it accepts those names in place of K to Dc.
+pub fn Fortune.parse_amount(text: Str, max_digits: Int, names: Names = usual_names) -> Fortune
+    fails AmountError {
+  claim (fails :malformed(_)) == not is_amount(text, names)
+  claim if fails :malformed(offset) { is_first_bad_byte(text, offset, names) }
+  claim (fails :not_whole) == (is_amount(text, names) and amount_value(text, names) is none)
   claim succeeds
-    == (is_amount(text) and amount_value(text) is some(n) and digits_in(n.abs()) <= max_digits)
-  claim if succeeds { amount_value(text) == result.worth() }
+    == (is_amount(text, names)
+      and amount_value(text, names) is some(n)
+      and digits_in(n.abs()) <= max_digits)
+  claim if succeeds { amount_value(text, names) == result.worth() }
   claim never panics except ["deep recursion"]
   claim terminates
 
-  whole = amounts.read(text, max_digits)
+  whole = amounts.read(text, max_digits, names)
   proof numerals.pow10_is_power(whole.zeros)
   var cache = decimal.Cache()
   signed(text.starts_with("-"), cache.read(whole.digits)).mul(Fortune(10).pow(whole.zeros))

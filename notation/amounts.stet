@@ -4,9 +4,9 @@ part proofs/amounts
 
 import ../natural/numerals { are_digits, spelled_by }
 import ../natural/significant { digits_in }
-import ./meaning { amount_value, exponent_of, exponent_of_name, is_amount, scaled }
-import ./names { names, names_are_right }
-import ./offsets { good_ending_size, good_name_size, good_size, is_first_bad_byte }
+import ./meaning { amount_value, exponent_in, exponent_of, exponent_of_name, is_amount, scaled }
+import ./names { Names }
+import ./offsets { good_exponent_size, good_name_size, good_size, is_first_bad_byte }
 
 pub type AmountError = malformed(Int) | not_whole | too_long
 
@@ -24,14 +24,17 @@ pub AmountError is Shown {
 pub data Whole { digits: List<u8>, zeros: Int }
 
 // Returns the amount's size, without its sign. A refusal only looks through the text.
-pub fn read(text: [u8], max_digits: Int) -> Whole fails AmountError {
-  claim (fails :malformed(_)) == not is_amount(text)
-  claim if fails :malformed(offset) { is_first_bad_byte(text, offset) }
-  claim (fails :not_whole) == (is_amount(text) and amount_value(text) is none)
+pub fn read(text: [u8], max_digits: Int, names: Names) -> Whole fails AmountError {
+  claim (fails :malformed(_)) == not is_amount(text, names)
+  claim if fails :malformed(offset) { is_first_bad_byte(text, offset, names) }
+  claim (fails :not_whole) == (is_amount(text, names) and amount_value(text, names) is none)
   claim succeeds
-    == (is_amount(text) and amount_value(text) is some(n) and digits_in(n.abs()) <= max_digits)
+    == (is_amount(text, names)
+      and amount_value(text, names) is some(n)
+      and digits_in(n.abs()) <= max_digits)
   claim if succeeds {
-    amount_value(text) is some(n) and n.abs() == spelled_by(result.digits) * pow10(result.zeros)
+    amount_value(text, names) is some(n)
+      and n.abs() == spelled_by(result.digits) * pow10(result.zeros)
   }
 
   // Nothing that's built from these can be over the limit.
@@ -44,14 +47,14 @@ pub fn read(text: [u8], max_digits: Int) -> Whole fails AmountError {
   claim never panics
   claim terminates
 
-  proof offsets.reader_stops_at_first_bad_byte(text)
-  Parts { whole, fraction, exponent } = split(text)
+  proof offsets.reader_stops_at_first_bad_byte(text, names)
+  Parts { whole, fraction, exponent } = split(text, names)
 
   // These are positions among the digits, as if the text had no point.
   size = whole.size + fraction.size
   first = skip_zeros(whole, fraction, 0)
   spec digits = whole + fraction
-  spec exact = exponent_of(meaning.ending_of(text)) else 0
+  spec exact = exponent_of(meaning.ending_of(text), names) else 0
   spec cut = min(whole.size + exact, size)
   proof {
     point_moves(whole, fraction, exact, cut)
@@ -100,9 +103,9 @@ fn joined_range(whole: [u8], fraction: [u8], start: Int, end: Int) -> List<u8> {
 // The digits on each side of the point, and the power of ten that follows them.
 data Parts { whole: [u8], fraction: [u8], exponent: u64 }
 
-fn split(text: [u8]) -> Parts fails AmountError {
-  claim if is_amount(text) { succeeds } else { fails :malformed(_) }
-  claim if fails :malformed(offset) { offset == good_size(text) }
+fn split(text: [u8], names: Names) -> Parts fails AmountError {
+  claim if is_amount(text, names) { succeeds } else { fails :malformed(_) }
+  claim if fails :malformed(offset) { offset == good_size(text, names) }
   claim if succeeds {
     result.whole == meaning.whole_digits(text) and are_digits(result.whole)
   }
@@ -112,22 +115,27 @@ fn split(text: [u8]) -> Parts fails AmountError {
   }
 
   claim if succeeds {
-    exponent_of(meaning.ending_of(text)) is some(n) and result.exponent == min(n, u64.max_value())
+    exponent_of(meaning.ending_of(text), names) is some(n)
+      and result.exponent == min(n, u64.max_value())
   }
 
   claim never panics
 
   start = Int(text.starts_with("-") or text.starts_with("+"))
   point = digits_end(text, start)
-  has_point = text.get(point) == '.'
+  has_point = text.get(point) == '.' and text.get(point + 1) is some('0'..='9')
   end = if has_point { digits_end(text, point + 1) } else { point }
   Parts {
     whole: text[start..point],
     fraction: text[point + Int(has_point)..end],
     exponent: match text.get(end) {
       none => 0
-      some('e' | 'E') => written_exponent(text, end + 1)
-      else => named_exponent(text, end)
+      // A name may start as an exponent or a fraction does.
+      some('e' | 'E') => written_exponent(text, end + 1) catch :malformed(offset) {
+        named_exponent(text, end, offset, names)
+      }
+      some('.') if not has_point => named_exponent(text, end, end + 1, names)
+      else => named_exponent(text, end, end, names)
     },
   }
 }
@@ -146,13 +154,13 @@ fn digits_end(text: [u8], start: Int) -> Int fails AmountError {
 // Reads all that follows an "e".
 fn written_exponent(text: [u8], from: Int) -> u64 fails AmountError {
   proved require 1 <= from <= text.size, text[from - 1] is 'e' | 'E'
-  claim if exponent_of(text[from - 1..]) is some(n) {
+  claim if exponent_in(text[from - 1..]) is some(n) {
     succeeds and result == min(n, u64.max_value())
   } else {
     fails :malformed(_)
   }
 
-  claim if fails :malformed(offset) { offset == from - 1 + good_ending_size(text[from - 1..]) }
+  claim if fails :malformed(offset) { offset == from - 1 + good_exponent_size(text[from - 1..]) }
   claim never panics
 
   start = from + Int(text.get(from) == '+')
@@ -164,24 +172,26 @@ fn written_exponent(text: [u8], from: Int) -> u64 fails AmountError {
   text[start..].parse_digits_u64(10) else u64.max_value()
 }
 
-// Reads the rest of the text as a name.
-fn named_exponent(text: [u8], from: Int) -> u64 fails AmountError {
+// Reads the rest of the text as a name. Without one, the text goes wrong at `bad_offset`.
+fn named_exponent(text: [u8], from: Int, bad_offset: Int, names: Names) -> u64 fails AmountError {
   require 0 <= from <= text.size
-  claim if exponent_of_name(text[from..]) is some(n) {
+  claim if exponent_of_name(text[from..], names) is some(n) {
     succeeds and result == n
   } else {
     fails :malformed(_)
   }
 
-  claim if fails :malformed(offset) { offset == from + good_name_size(text[from..]) }
+  claim if fails :malformed(offset) {
+    offset == max(bad_offset, from + good_name_size(text[from..], names.list))
+  }
+
   claim never panics
 
-  proof names_are_right(text[from..])
   var matched = 0
-  for i, name in names {
+  for i, name in names.list {
     if text[from..] == name.bytes { return u64(3 * (i + 1)) }
     matched = max(matched, text[from..].common_prefix(name).size)
   }
 
-  fail :malformed(from + matched)
+  fail :malformed(max(bad_offset, from + matched))
 }

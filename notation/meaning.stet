@@ -1,16 +1,16 @@
 // Which texts are amounts, and what they say. Only proofs use these.
 
 import ../natural/numerals { are_digits, spelled_by }
+import ./names { Names }
 
-pub spec fn is_amount(text: [u8]) -> Bool {
-  whole_digits(text).size > 0
-    and (fraction_digits(text).size > 0 or not has_point(text))
-    and exponent_of(ending_of(text)) is not none
+pub spec fn is_amount(text: [u8], names: Names) -> Bool {
+  whole_digits(text).size > 0 and exponent_of(ending_of(text), names) is not none
 }
 
 // The number that an amount says, or none if a fraction is left.
-pub spec fn amount_value(text: [u8]) -> Int? {
-  size = try scaled(whole_digits(text), fraction_digits(text), try exponent_of(ending_of(text)))
+pub spec fn amount_value(text: [u8], names: Names) -> Int? {
+  size =
+    try scaled(whole_digits(text), fraction_digits(text), try exponent_of(ending_of(text), names))
   if text.starts_with("-") { -size } else { size }
 }
 
@@ -25,19 +25,29 @@ pub spec fn scaled(whole: [u8], fraction: [u8], exponent: Int) -> Int? {
 }
 
 // The power of ten that an amount's ending stands for.
-pub spec fn exponent_of(ending: [u8]) -> Int? {
+pub spec fn exponent_of(ending: [u8], names: Names) -> Int? {
   opaque
 
   claim if result is some(exponent) { exponent >= 0 }
 
   if ending.size == 0 { return 0 }
-  if ending[0] != 'e' and ending[0] != 'E' { return exponent_of_name(ending) }
+  exponent_in(ending) else exponent_of_name(ending, names)
+}
+
+// The exponent, if the ending is one.
+pub spec fn exponent_in(ending: [u8]) -> Int? {
+  if ending.get(0) is not some('e' | 'E') { return none }
   digits = ending[if ending.get(1) == '+' { 2 } else { 1 }..]
   if digits.size > 0 and are_digits(digits) { spelled_by(digits) } else { none }
 }
 
+pub spec fn exponent_of_name(name: [u8], names: Names) -> Int? {
+  index = try names.list.find_where(listed => listed.bytes == name)
+  3 * (index + 1)
+}
+
 // This doesn't use the code's list of names, so that a slip there breaks a proof.
-pub spec fn exponent_of_name(name: [u8]) -> Int? {
+pub spec fn exponent_of_usual_name(name: [u8]) -> Int? {
   match name {
     ['K'] => 3
     ['M'] => 6
@@ -62,7 +72,10 @@ pub spec fn fraction_digits(text: [u8]) -> [u8] {
 
 pub spec fn ending_of(text: [u8]) -> [u8] { text[fraction_end(text)..] }
 
-pub spec fn has_point(text: [u8]) -> Bool { text.get(whole_end(text)) == '.' }
+// A point with no digit after it belongs to the ending.
+pub spec fn has_point(text: [u8]) -> Bool {
+  text.get(whole_end(text)) == '.' and text.get(whole_end(text) + 1) is some('0'..='9')
+}
 
 pub spec fn sign_end(text: [u8]) -> Int { Int(text.starts_with("-") or text.starts_with("+")) }
 

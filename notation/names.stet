@@ -1,22 +1,18 @@
 // The names of the powers of a thousand, which short forms and amounts share.
 
-import ./meaning { exponent_of_name }
-
-// Item i stands for 10^(3 * (i + 1)).
-pub const names: List<Text> = ["K", "M", "B", "T", "Qa", "Qi", "Sx", "Sp", "Oc", "No", "Dc"]
-
-pub proof fn names_are_right(text: [u8]) {
-  claim every i in 0..names.size {
-    (text == names[i].bytes) == (exponent_of_name(text) == 3 * (i + 1))
-  }
-
-  claim if exponent_of_name(text) is some(exponent) {
-    3 <= exponent <= 3 * names.size and text == names[exponent / 3 - 1].bytes
-  }
-}
+import ./meaning { exponent_of_name, exponent_of_usual_name }
 
 // Item i stands for 10^(3 * (i + 1)).
 pub type Names { pub readonly list: List<Text> }
+
+pub const usual_names = Names {
+  list: ["K", "M", "B", "T", "Qa", "Qi", "Sx", "Sp", "Oc", "No", "Dc"],
+}
+
+pub proof fn usual_names_are_right(text: [u8]) {
+  claim exponent_of_name(text, usual_names) == exponent_of_usual_name(text)
+  claim usual_names.list.size == 11
+}
 
 pub type NamesError = empty | ambiguous(Int)
 

@@ -4,7 +4,7 @@ part proofs/short_forms
 
 import ../natural/numerals { are_digits, spelled_by }
 import ./meaning { amount_value, exponent_of, is_amount }
-import ./names { names, names_are_right }
+import ./names { usual_names }
 
 pub type Style = scientific | named
 
@@ -16,7 +16,12 @@ pub spec fn layout(is_negative: Bool, full: [u8], style: Style, width: Int) -> [
   thousands = (full.size - 1) / 3
   point = if has_name { full.size - 3 * thousands } else { 1 }
   end = max(point, min(width, full.size))
-  ending: [u8] = if has_name { names[thousands - 1] } else { "e" + signed_decimal(full.size - 1) }
+  ending: [u8] = if has_name {
+    usual_names.list[thousands - 1]
+  } else {
+    "e" + signed_decimal(full.size - 1)
+  }
+
   joined(is_negative, full[..point], full[point..end], ending)
 }
 
@@ -35,15 +40,16 @@ pub fn write(is_negative: Bool, head: [u8], zeros: Int, style: Style) -> Text {
 
   spec full = head + repeated_byte('0', zeros)
   claim result.bytes == layout(is_negative, full, style, head.size)
-  claim is_amount(result)
-  claim amount_value(result) == if is_negative { -spelled_by(full) } else { spelled_by(full) }
+  claim is_amount(result, usual_names)
+  claim amount_value(result, usual_names)
+    == if is_negative { -spelled_by(full) } else { spelled_by(full) }
   claim never panics
   claim terminates
 
   proof layout_reads_back(is_negative, full, style, head.size)
 
   exponent = head.size - 1 + zeros
-  has_name = style == :named and exponent / 3 <= names.size
+  has_name = style == :named and exponent / 3 <= usual_names.list.size
   whole_size = if has_name { exponent % 3 + 1 } else { 1 }
 
   var bytes = List<u8>()
@@ -56,6 +62,11 @@ pub fn write(is_negative: Bool, head: [u8], zeros: Int, style: Style) -> Text {
     bytes.grow_by(whole_size - head.size, '0')
   }
 
-  if has_name { bytes.extend(names[exponent / 3 - 1]) } else { bytes.extend("e{exponent}") }
+  if has_name {
+    bytes.extend(usual_names.list[exponent / 3 - 1])
+  } else {
+    bytes.extend("e{exponent}")
+  }
+
   bytes.into_text() else panic("a short form is ASCII")
 }

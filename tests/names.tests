@@ -1,6 +1,19 @@
 // A game's own lists of names.
 
-import fortunes { Names, NamesError }
+import fortunes { AmountError, Fortune, Names, NamesError }
+
+fn ten_to(exponent: Int) -> Fortune { Fortune(10).pow(exponent) }
+
+fn words() -> Names { Names([" thousand", " million", " billion"]) }
+
+fn russian() -> Names { Names([" тыс.", " млн"]) }
+
+// K, M, B, T, and then aa to az.
+fn thirty_names() -> Names {
+  var list: List<Text> = ["K", "M", "B", "T"]
+  for letter in "abcdefghijklmnopqrstuvwxyz".chars { list.push("a{letter}") }
+  Names(list)
+}
 
 test "an empty list is refused" { expect Names([]) fails :empty }
 
@@ -18,4 +31,81 @@ test "a name may look odd, if it can only mean its own power" {
 test "a list's failures explain themselves" {
   expect "{NamesError.empty}" == "the list has no names"
   expect "{NamesError.ambiguous(2)}" == "the name at index 2 could be read as something else"
+}
+
+test "an amount is read with a list's names" {
+  expect Fortune.parse_amount("2.5 million", 200, words()) == Fortune(2_500_000)
+  expect Fortune.parse_amount("2.5az", 200, thirty_names()) == Fortune(25).mul(ten_to(89))
+  expect Fortune.parse_amount("2 млн", 200, russian()) == Fortune(2_000_000)
+}
+
+test "plain digits, exponents, fractions and the limit work as they do with no list" {
+  expect Fortune.parse_amount("1e3", 200, words()) == Fortune(1000)
+  expect Fortune.parse_amount("-12", 200, words()) == Fortune(-12)
+  expect Fortune.parse_amount("1.2345 thousand", 200, words()) fails :not_whole
+  expect Fortune.parse_amount("1 million", 6, words()) fails :too_long
+}
+
+test "any other name is malformed, at its first bad byte" {
+  expect Fortune.parse_amount(each("2M", "2million"), 200, words()) fails :malformed(1)
+  expect Fortune.parse_amount("2 Million", 200, words()) fails :malformed(2)
+  expect Fortune.parse_amount("2 mil", 200, words()) fails :malformed(5)
+  expect Fortune.parse_amount("2 millions", 200, words()) fails :malformed(9)
+  expect Fortune.parse_amount("2 млрд", 200, russian()) fails :malformed(6)
+
+  // "м" and "н" start with the same byte.
+  expect Fortune.parse_amount("2 млм", 200, russian()) fails :malformed(7)
+}
+
+test "one name may begin another" {
+  french = Names(["k", "M", "Md"])
+  expect Fortune.parse_amount("3M", 200, french) == Fortune(3_000_000)
+  expect Fortune.parse_amount("3Md", 200, french) == Fortune(3_000_000_000)
+  expect Fortune.parse_amount("3K", 200, french) fails :malformed(1)
+  expect Fortune.parse_amount("3Mx", 200, french) fails :malformed(2)
+}
+
+test "a name may start as an exponent or a fraction does" {
+  names = Names(["E", "ea", "e5x", ".k"])
+  expect Fortune.parse_amount("2E", 200, names) == Fortune(2000)
+  expect Fortune.parse_amount("2E1", 200, names) == Fortune(20)
+  expect Fortune.parse_amount("2ea", 200, names) == Fortune(2_000_000)
+  expect Fortune.parse_amount("2e5", 200, names) == Fortune(200_000)
+  expect Fortune.parse_amount("2e5x", 200, names) == Fortune(2_000_000_000)
+  expect Fortune.parse_amount(each("1.k", "1.0.k"), 200, names) == ten_to(12)
+}
+
+fn outcome(text: Str, names: Names) -> Text {
+  Fortune.parse_amount(text, 1, names).text() catch problem { "{problem}" }
+}
+
+// Every well-formed text whose runs of digits are "0" or "00".
+fn zero_amounts(list: List<Text>) -> Set<Text> {
+  var texts = Set<Text>()
+  endings = list + ["", "e0", "e00", "e+0", "e+00", "E0", "E00", "E+0", "E+00"]
+  for start in ["0", "00", "0.0", "0.00", "00.0", "00.00"] {
+    for ending in endings { texts.add("{start}{ending}") }
+  }
+
+  texts
+}
+
+test "with odd names too, just the bytes that could go on from a start are allowed" {
+  list: List<Text> = [each("e", "E+", "e+k", "e0k", "ek", "+0"), each(".", ".k", "..0", "k.", "kk")]
+  (names, amounts) = (Names(list), zero_amounts(list))
+  var starts = Set<Text>()
+  for text in amounts {
+    for size in 1..=text.size { starts.add(text.first_bytes(size)) }
+  }
+
+  for start in starts {
+    for next in "0+-.eEkK ".chars {
+      text = "{start}{next}"
+      shape = text.replace("000", "00")
+      offset = if starts.has(shape) { text.size } else { start.size }
+      refusal = "{AmountError.malformed(offset)}"
+      expect outcome(text, names) == if amounts.has(shape) { "0" } else { refusal }
+      expect outcome(text + "?0", names) == refusal
+    }
+  }
 }

@@ -6,24 +6,35 @@ proof fn layout_reads_back(is_negative: Bool, full: [u8], style: Style, width: I
   require every i in width..full.size { full[i] == '0' }
 
   spec text = layout(is_negative, full, style, width)
-  claim is_amount(text)
-  claim amount_value(text) == if is_negative { -spelled_by(full) } else { spelled_by(full) }
+  claim is_amount(text, usual_names)
+  claim amount_value(text, usual_names)
+    == if is_negative { -spelled_by(full) } else { spelled_by(full) }
 
   has_name = style == :named and full.size <= 36
   exponent = if has_name { (full.size - 1) / 3 * 3 } else { full.size - 1 }
   point = full.size - exponent
   end = max(point, min(width, full.size))
-  ending: [u8] = if has_name { names[exponent / 3 - 1] } else { "e" + signed_decimal(exponent) }
-  prove exponent_of(ending) == exponent
+  ending: [u8] = if has_name {
+    usual_names.list[exponent / 3 - 1]
+  } else {
+    "e" + signed_decimal(exponent)
+  }
+
+  prove exponent_of(ending, usual_names) == exponent
   parts_read_back(text, is_negative, full[..point], full[point..end], ending)
   zeros_come_back(full, point, end)
 }
 
 proof fn parts_read_back(text: [u8], is_negative: Bool, whole: [u8], fraction: [u8], ending: [u8]) {
-  require whole.size > 0, are_digits(whole), are_digits(fraction), exponent_of(ending) is not none
+  require whole.size > 0,
+    are_digits(whole),
+    are_digits(fraction),
+    exponent_of(ending, usual_names) is not none
   require text == joined(is_negative, whole, fraction, ending)
   claim meaning.whole_digits(text) == whole, meaning.fraction_digits(text) == fraction
-  claim meaning.ending_of(text) == ending, text.starts_with("-") == is_negative, is_amount(text)
+  claim meaning.ending_of(text) == ending,
+    text.starts_with("-") == is_negative,
+    is_amount(text, usual_names)
 
   prove ending.size == 0 or ending[0] >= 'A'
   prove meaning.sign_end(text) == Int(is_negative)
