@@ -379,7 +379,8 @@ pub type Names = naming.Names
 //   or is an exponent for some other power, such as "e5".
 pub type NamesError = naming.NamesError
 
-// `:scientific` gives "1.20e7". `:named` gives "12.0M", and is scientific from 10^36.
+// `:scientific` gives "1.20e7". `:named` gives "12.0M", and is scientific from a thousand of the
+// last name. With no list, the names are K to Dc, so that's from 10^36.
 pub type Style = short_forms.Style
 
 // `:down` is never above the fortune and `:up` is never below it, even if it's negative. With
@@ -391,22 +392,33 @@ pub spec fn rounded(number: Int, rounding: Rounding, width: Int) -> Int {
   if -999 <= number <= 999 { number } else { significant.to_width(number, rounding, width) }
 }
 
-// How a number is shown, once it's rounded.
+// How a number is shown with no list, once it's rounded.
 pub spec fn short_text(number: Int, style: Style, width: Int) -> [u8] {
+  require width >= 1
+
+  short_text_with(number, style, width, usual_names)
+}
+
+pub spec fn short_text_with(number: Int, style: Style, width: Int, names: Names) -> [u8] {
   require width >= 1
 
   full = signed_decimal(number.abs())
   if full.size <= 3 { return signed_decimal(number) }
-  short_forms.layout(number < 0, full, style, width)
+  short_forms.layout(number < 0, full, style, width, names)
 }
 
 // Shows the fortune rounded to this many significant digits, or all of them if it has fewer. From
 // -999 to 999, it's shown whole and unrounded.
-pub fn Fortune.short_form(self, style: Style, rounding: Rounding, width: Int) -> Text {
+pub fn Fortune.short_form(
+  self,
+  style: Style,
+  rounding: Rounding,
+  width: Int,
+  names: Names = usual_names,
+) -> Text {
   require width >= 1
-  claim result.bytes == short_text(rounded(@worth(), rounding, width), style, width)
-  claim is_amount(result, usual_names),
-    amount_value(result, usual_names) == rounded(@worth(), rounding, width)
+  claim result.bytes == short_text_with(rounded(@worth(), rounding, width), style, width, names)
+  claim is_amount(result, names), amount_value(result, names) == rounded(@worth(), rounding, width)
   claim never panics except ["deep recursion"]
   claim terminates
 
@@ -431,7 +443,7 @@ pub fn Fortune.short_form(self, style: Style, rounding: Rounding, width: Int) ->
       == with_sign(@is_negative, values.value(head) * pow10(zeros))
   }
 
-  short_forms.write(@is_negative, signed(false, head).text(), zeros, style)
+  short_forms.write(@is_negative, signed(false, head).text(), zeros, style, names)
 }
 
 // What a rounding does to the size of a negative number.

@@ -2,7 +2,7 @@
 // true for every input.
 
 import ./fortunes {
-  AmountError, Converter, Division, DivisionByZero, Fortune, ParseError, Rounding, Style,
+  AmountError, Converter, Division, DivisionByZero, Fortune, Names, ParseError, Rounding, Style,
   equal_worth_is_equal,
 }
 import ./natural/significant
@@ -62,28 +62,29 @@ pub fn counts_the_full_print(fortune: Fortune, edit converter: Converter) -> Boo
   fortune.digit_count() == converter.print(fortune).size - Int(fortune.sign() < 0)
 }
 
-// A short form reads back, under a limit of one more digit than the fortune has. A balance that's
-// rounded down never shows more than there is, nor a price that's rounded up less.
+// With any list, a short form reads back, under a limit of one more digit than the fortune has. A
+// balance that's rounded down never shows more than there is, nor a price that's rounded up less.
 pub fn short_form_never_misleads(
   fortune: Fortune,
   style: Style,
   rounding: Rounding,
   width: Int,
+  names: Names,
 ) -> Bool fails AmountError {
   require width >= 1
   claim succeeds and result
 
   proof significant.gains_at_most_a_digit(fortune.worth(), rounding, width)
-  text = fortune.short_form(style, rounding, width)
-  shown = Fortune.parse_amount(text, fortune.digit_count() + 1)
+  text = fortune.short_form(style, rounding, width, names)
+  shown = Fortune.parse_amount(text, fortune.digit_count() + 1, names)
   shown.sign() == fortune.sign()
     and (rounding != :down or shown.compare(fortune) <= 0)
     and (rounding != :up or shown.compare(fortune) >= 0)
 }
 
 // No text gives a fortune that's over the limit.
-pub fn amount_is_within_limit(text: Str, max_digits: Int) -> Bool fails AmountError {
+pub fn amount_is_within_limit(text: Str, max_digits: Int, names: Names) -> Bool fails AmountError {
   claim if succeeds { result }
 
-  Fortune.parse_amount(text, max_digits).digit_count() <= max_digits
+  Fortune.parse_amount(text, max_digits, names).digit_count() <= max_digits
 }

@@ -4,20 +4,20 @@ part proofs/short_forms
 
 import ../natural/numerals { are_digits, spelled_by }
 import ./meaning { amount_value, exponent_of, is_amount }
-import ./names { usual_names }
+import ./names { Names }
 
 pub type Style = scientific | named
 
 // The short form of a number of at least 1000 in size, given all of its digits.
-pub spec fn layout(is_negative: Bool, full: [u8], style: Style, width: Int) -> [u8] {
+pub spec fn layout(is_negative: Bool, full: [u8], style: Style, width: Int, names: Names) -> [u8] {
   require full.size >= 4, width >= 1
 
-  has_name = style == :named and full.size <= 36
+  has_name = style == :named and full.size <= 3 * (names.list.size + 1)
   thousands = (full.size - 1) / 3
   point = if has_name { full.size - 3 * thousands } else { 1 }
   end = max(point, min(width, full.size))
   ending: [u8] = if has_name {
-    usual_names.list[thousands - 1]
+    names.list[thousands - 1]
   } else {
     "e" + signed_decimal(full.size - 1)
   }
@@ -32,24 +32,24 @@ spec fn joined(is_negative: Bool, whole: [u8], fraction: [u8], ending: [u8]) -> 
 }
 
 // The number's size is written as the digits of `head` and then some zeros, and is at least 1000.
-pub fn write(is_negative: Bool, head: [u8], zeros: Int, style: Style) -> Text {
+pub fn write(is_negative: Bool, head: [u8], zeros: Int, style: Style, names: Names) -> Text {
   proved require are_digits(head),
     head.size >= 1,
     0 <= zeros <= Size.largest(),
     head.size + zeros >= 4
 
   spec full = head + repeated_byte('0', zeros)
-  claim result.bytes == layout(is_negative, full, style, head.size)
-  claim is_amount(result, usual_names)
-  claim amount_value(result, usual_names)
+  claim result.bytes == layout(is_negative, full, style, head.size, names)
+  claim is_amount(result, names)
+  claim amount_value(result, names)
     == if is_negative { -spelled_by(full) } else { spelled_by(full) }
   claim never panics
   claim terminates
 
-  proof layout_reads_back(is_negative, full, style, head.size)
+  proof layout_reads_back(is_negative, full, style, head.size, names)
 
   exponent = head.size - 1 + zeros
-  has_name = style == :named and exponent / 3 <= usual_names.list.size
+  has_name = style == :named and exponent / 3 <= names.list.size
   whole_size = if has_name { exponent % 3 + 1 } else { 1 }
 
   var bytes = List<u8>()
@@ -62,11 +62,6 @@ pub fn write(is_negative: Bool, head: [u8], zeros: Int, style: Style) -> Text {
     bytes.grow_by(whole_size - head.size, '0')
   }
 
-  if has_name {
-    bytes.extend(usual_names.list[exponent / 3 - 1])
-  } else {
-    bytes.extend("e{exponent}")
-  }
-
-  bytes.into_text() else panic("a short form is ASCII")
+  if has_name { bytes.extend(names.list[exponent / 3 - 1]) } else { bytes.extend("e{exponent}") }
+  bytes.into_text() else panic("a name is UTF-8, and the rest is ASCII")
 }

@@ -2,7 +2,7 @@
 // The expected hashes were worked out with Python's `decimal` module.
 
 import codec
-import fortunes { Converter, Division, Fortune, Rounding }
+import fortunes { Converter, Division, Fortune, Names, Rounding }
 import sha256
 
 const million = 1_000_000
@@ -132,6 +132,16 @@ fn check_amounts() {
   check("the longest short form, read back", Fortune.parse_amount(longest, million) == plain)
 }
 
+// Comparing each name with every other would take many times the limit.
+fn check_longest_list() {
+  start = Clock.monotonic()
+  names = Names(List.filled_by(million / 3, i => " tier {i + 1}"))
+  check("the time to check a long list", Clock.monotonic() - start < time_limit)
+  power = Fortune(10).pow(999_999)
+  check("the last name", power.short_form(:named, :down, 3, names) == "1.00 tier 333333")
+  check("the last name, read", Fortune.parse_amount("1 tier 333333", million, names) == power)
+}
+
 // The best of several runs, since a busy machine can hold up any one. The work returns a size.
 fn best_time(work: fn() -> Int) -> Duration {
   var best = time_limit
@@ -167,5 +177,6 @@ fn main() {
   check_counts()
   check_short_forms()
   check_amounts()
+  check_longest_list()
   check_short_form_times(edit converter)
 }

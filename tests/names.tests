@@ -1,6 +1,8 @@
 // A game's own lists of names.
 
-import fortunes { AmountError, Fortune, Names, NamesError }
+import fortunes { AmountError, Fortune, Names, NamesError, Rounding }
+import random
+import ../natural/samples
 
 fn ten_to(exponent: Int) -> Fortune { Fortune(10).pow(exponent) }
 
@@ -107,5 +109,62 @@ test "with odd names too, just the bytes that could go on from a start are allow
       expect outcome(text, names) == if amounts.has(shape) { "0" } else { refusal }
       expect outcome(text + "?0", names) == refusal
     }
+  }
+}
+
+fn shown(fortune: Fortune, names: Names) -> Text { fortune.short_form(:named, :down, 3, names) }
+
+test "a name comes straight after the digits, as it was given" {
+  expect shown(Fortune(1234), words()) == "1.23 thousand"
+  expect shown(Fortune(456_789_000), words()) == "456 million"
+  expect shown(Fortune(-1_234_567), words()) == "-1.24 million"
+  expect shown(Fortune(999), words()) == "999"
+  expect shown(Fortune(1500), russian()) == "1.50 тыс."
+  expect Fortune(456_789).short_form(:named, :down, 1, words()) == "400 thousand"
+  expect Fortune(456_789).short_form(:scientific, :down, 1, words()) == "4e5"
+}
+
+test "from a thousand of the last name, a short form is scientific" {
+  expect shown(Fortune(999_999_999_999), words()) == "999 billion"
+  expect Fortune(999_999_999_999).short_form(:named, :up, 3, words()) == "1.00e12"
+  expect shown(ten_to(12), words()) == "1.00e12"
+
+  expect shown(ten_to(15), thirty_names()) == "1.00aa"
+  expect shown(ten_to(36), thirty_names()) == "1.00ah"
+  expect shown(ten_to(93).sub(Fortune(1)), thirty_names()) == "999az"
+  expect shown(ten_to(93), thirty_names()) == "1.00e93"
+}
+
+test "using one list changes neither another's answers, nor those with no list" {
+  (english, other) = (words(), russian())
+  for _ in 0..2 {
+    expect shown(Fortune(1_234_567), english) == "1.23 million"
+    expect shown(Fortune(1_234_567), other) == "1.23 млн"
+    expect Fortune.parse_amount("2 million", 200, english) == Fortune(2_000_000)
+    expect Fortune.parse_amount("2 million", 200, other) fails :malformed(2)
+    expect Names([]) fails :empty
+    expect Fortune(1_234_567).short_form(:named, :down, 3) == "1.23M"
+    expect Fortune.parse_amount("2 million", 200) fails :malformed(1)
+  }
+}
+
+test "with any list that's accepted, a short form says what it does with none" (
+  seed: Int,
+  rounding: Rounding,
+) {
+  var rng = random.new(seed), list: List<Text> = ["k"]
+  pieces = ["", "", "0", "6", ".", "e", "E", "+", "-", "k", " ", "万"]
+  for _ in 0..20 {
+    list.push(List.filled_by(3, _ => pieces[rng.below(pieces.size)]).join(""))
+    _ = Names(list) catch _ { _ = list.pop() }
+  }
+
+  names = Names(list)
+  for count in 1..3 * (list.size + 3) {
+    sign = ["", "-"][rng.below(2)]
+    fortune = Fortune.parse(sign + samples.any_digits(edit rng, count).utf8_lossy())
+    width = 1 + rng.below(5)
+    expect Fortune.parse_amount(fortune.short_form(:named, rounding, width, names), 200, names)
+      == Fortune.parse_amount(fortune.short_form(:named, rounding, width), 200)
   }
 }
