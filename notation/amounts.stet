@@ -174,7 +174,7 @@ fn written_exponent(text: [u8], from: Int) -> u64 fails AmountError {
 
 // Reads the rest of the text as a name. Without one, the text goes wrong at `bad_offset`.
 fn named_exponent(text: [u8], from: Int, bad_offset: Int, names: Names) -> u64 fails AmountError {
-  require 0 <= from <= text.size
+  require 0 <= from < text.size
   claim if exponent_of_name(text[from..], names) is some(n) {
     succeeds and result == n
   } else {
@@ -189,6 +189,7 @@ fn named_exponent(text: [u8], from: Int, bad_offset: Int, names: Names) -> u64 f
 
   var matched = 0
   for i, name in names.list {
+    if name.get(0) != text[from] { continue }  // This is quicker than comparing every name.
     if text[from..] == name.bytes { return u64(3 * (i + 1)) }
     matched = max(matched, text[from..].common_prefix(name).size)
   }
