@@ -46,6 +46,23 @@ pub spec fn exponent_of_name(name: [u8], names: Names) -> Int? {
   3 * (index + 1)
 }
 
+// Whether a short form with this name of the list could be read as something else.
+pub spec fn is_ambiguous(list: [Text], index: Int) -> Bool {
+  opaque
+
+  require 0 <= index < list.size
+
+  name = list[index].bytes
+  not ends_the_digits(name)
+    or (exponent_in(name) is some(exponent) and exponent != 3 * (index + 1))
+    or list[..index].has(list[index])
+}
+
+// Whether a number's digits plainly stop where this ending starts.
+pub spec fn ends_the_digits(ending: [u8]) -> Bool {
+  ending.size > 0 and ending.get(Int(ending[0] == '.')) is not some('0'..='9')
+}
+
 // This doesn't use the code's list of names, so that a slip there breaks a proof.
 pub spec fn exponent_of_usual_name(name: [u8]) -> Int? {
   match name {

@@ -1,9 +1,20 @@
 // The names of the powers of a thousand, which short forms and amounts share.
 
-import ./meaning { exponent_of_name, exponent_of_usual_name }
+import ./meaning {
+  ends_the_digits, exponent_in, exponent_of, exponent_of_name, exponent_of_usual_name, is_ambiguous,
+}
 
 // Item i stands for 10^(3 * (i + 1)).
 pub type Names { pub readonly list: List<Text> }
+  claim every i in 0..@list.size { not is_ambiguous(@list, i) }
+
+pub proof fn name_reads_back(names: Names, index: Int) {
+  require 0 <= index < names.list.size
+  claim ends_the_digits(names.list[index])
+  claim exponent_of(names.list[index], names) == 3 * (index + 1)
+
+  prove not is_ambiguous(names.list, index)
+}
 
 pub const usual_names = Names {
   list: ["K", "M", "B", "T", "Qa", "Qi", "Sx", "Sp", "Oc", "No", "Dc"],
@@ -26,9 +37,24 @@ pub NamesError is Shown {
 }
 
 pub fn Names.new(take list: List<Text>) -> Names fails NamesError {
+  spec given = old list
+  claim (fails :empty) == given.is_empty()
+  claim if fails :ambiguous(index) {
+    0 <= index < given.size
+      and is_ambiguous(given, index)
+      and every i in 0..index { not is_ambiguous(given, i) }
+  }
+
+  claim if succeeds { result.list == given }
+  claim never panics
+  claim terminates
+
   if list.is_empty() { fail :empty }
   var seen = Set<Text>()
   for i, name in list {
+    invariant every other: Text { seen.has(other) == list[..i].has(other) }
+    invariant every j in 0..i { not is_ambiguous(list, j) }
+
     if seen.has(name) or looks_like_a_number(name, 3 * (i + 1)) { fail :ambiguous(i) }
     seen.add(name)
   }
@@ -38,6 +64,10 @@ pub fn Names.new(take list: List<Text>) -> Names fails NamesError {
 
 // Whether digits with this name after them could be taken for other digits, or another power.
 fn looks_like_a_number(name: [u8], exponent: Int) -> Bool {
+  require exponent >= 0
+  claim result == (not ends_the_digits(name) or (exponent_in(name) is some(n) and n != exponent))
+  claim never panics
+
   match name {
     [] | ['0'..='9', ..] | ['.', '0'..='9', ..] => true
     ['e' | 'E', ..] => {

@@ -45,6 +45,8 @@ pub spec fn good_exponent_size(ending: [u8]) -> Int {
 // How much of the ending could be the start of one of these names.
 pub spec fn good_name_size(ending: [u8], list: [Text]) -> Int {
   claim 0 <= result <= ending.size
+  claim every name in list { ending.common_prefix(name.bytes).size <= result }
+  claim result == 0 or any name in list { ending.common_prefix(name.bytes).size == result }
 
   last = list.last() else return 0
   max(good_name_size(ending, list[..list.size - 1]), ending.common_prefix(last.bytes).size)

@@ -4,7 +4,7 @@ part proofs/short_forms
 
 import ../natural/numerals { are_digits, spelled_by }
 import ./meaning { amount_value, exponent_of, is_amount }
-import ./names { Names }
+import ./names { Names, name_reads_back }
 
 pub type Style = scientific | named
 
@@ -62,6 +62,17 @@ pub fn write(is_negative: Bool, head: [u8], zeros: Int, style: Style, names: Nam
     bytes.grow_by(whole_size - head.size, '0')
   }
 
-  if has_name { bytes.extend(names.list[exponent / 3 - 1]) } else { bytes.extend("e{exponent}") }
+  if has_name {
+    name = names.list[exponent / 3 - 1]
+    proof {
+      utf8_ascii(bytes)
+      utf8_join(bytes, name)
+    }
+
+    bytes.extend(name)
+  } else {
+    bytes.extend("e{exponent}")
+  }
+
   bytes.into_text() else panic("a name is UTF-8, and the rest is ASCII")
 }

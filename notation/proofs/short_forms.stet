@@ -19,6 +19,7 @@ proof fn layout_reads_back(is_negative: Bool, full: [u8], style: Style, width: I
     "e" + signed_decimal(exponent)
   }
 
+  if has_name { name_reads_back(names, exponent / 3 - 1) }
   prove exponent_of(ending, names) == exponent
   parts_read_back(text, is_negative, full[..point], full[point..end], ending, names)
   zeros_come_back(full, point, end)
@@ -32,17 +33,13 @@ proof fn parts_read_back(
   ending: [u8],
   names: Names,
 ) {
-  require whole.size > 0,
-    are_digits(whole),
-    are_digits(fraction),
-    exponent_of(ending, names) is not none
+  require whole.size > 0, are_digits(whole), are_digits(fraction)
+  require meaning.ends_the_digits(ending), exponent_of(ending, names) is not none
   require text == joined(is_negative, whole, fraction, ending)
   claim meaning.whole_digits(text) == whole, meaning.fraction_digits(text) == fraction
-  claim meaning.ending_of(text) == ending,
-    text.starts_with("-") == is_negative,
-    is_amount(text, names)
+  claim meaning.ending_of(text) == ending, text.starts_with("-") == is_negative
+  claim is_amount(text, names)
 
-  prove ending.size == 0 or ending[0] >= 'A'
   prove meaning.sign_end(text) == Int(is_negative)
   prove meaning.whole_end(text) == Int(is_negative) + whole.size
 }
