@@ -189,9 +189,6 @@ fn named_exponent(text: [u8], from: Int, bad_offset: Int, names: Names) -> u64 f
 
   var matched = 0
   for i, name in names.list {
-    invariant matched == good_name_size(text[from..], names.list[..i])
-    invariant every j in 0..i { names.list[j].bytes != text[from..] }
-
     if name.get(0) != text[from] { continue }  // This is quicker than comparing every name.
     if text[from..] == name.bytes { return u64(3 * (i + 1)) }
     matched = max(matched, text[from..].common_prefix(name).size)

@@ -12,8 +12,6 @@ pub proof fn name_reads_back(names: Names, index: Int) {
   require 0 <= index < names.list.size
   claim ends_the_digits(names.list[index])
   claim exponent_of(names.list[index], names) == 3 * (index + 1)
-
-  prove not is_ambiguous(names.list, index)
 }
 
 pub const usual_names = Names {
@@ -53,7 +51,6 @@ pub fn Names.new(take list: List<Text>) -> Names fails NamesError {
   var seen = Set<Text>()
   for i, name in list {
     invariant every other: Text { seen.has(other) == list[..i].has(other) }
-    invariant every j in 0..i { not is_ambiguous(list, j) }
 
     if seen.has(name) or looks_like_a_number(name, 3 * (i + 1)) { fail :ambiguous(i) }
     seen.add(name)

@@ -64,11 +64,7 @@ pub fn write(is_negative: Bool, head: [u8], zeros: Int, style: Style, names: Nam
 
   if has_name {
     name = names.list[exponent / 3 - 1]
-    proof {
-      utf8_ascii(bytes)
-      utf8_join(bytes, name)
-    }
-
+    proof utf8_join(bytes, name)
     bytes.extend(name)
   } else {
     bytes.extend("e{exponent}")

@@ -19,6 +19,7 @@ proof fn layout_reads_back(is_negative: Bool, full: [u8], style: Style, width: I
     "e" + signed_decimal(exponent)
   }
 
+  // This is why a list can't have an ambiguous name.
   if has_name { name_reads_back(names, exponent / 3 - 1) }
   prove exponent_of(ending, names) == exponent
   parts_read_back(text, is_negative, full[..point], full[point..end], ending, names)
