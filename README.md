@@ -44,6 +44,7 @@ demo/main.stet is a small game that grows a hoard to a million digits. To play i
 | `a.digit_count()` | Gives the exact number of digits, without the sign. Zero has one. |
 | `a.short_form(style, rounding, width)` | Shows `width` significant digits, as in "4.56Qa", and panics if that's less than 1. |
 | `Fortune.parse_amount(text, max_digits)` | Reads an amount such as "2.5M" or "1e100" exactly, or fails with an `AmountError`. |
+| `Names(list)` | Makes your own names, which those two take as a last argument, or fails with a `NamesError`. |
 
 A Converter keeps the powers of ten and reciprocals that its longest number needed, and a little
 scratch space, until you drop it. Only memory limits a number's size, so check the size of a text or
@@ -70,6 +71,34 @@ an exponent: "e" or "E", an optional "+", and digits. The first failure that app
 
 A short text can ask for all the digits that you allow, so choose a limit that you can afford. Saves
 don't accept amounts: `parse` and JSON refuse "1e3" and "2K".
+
+## Your own names
+
+```stet
+import idle/fortunes { Fortune, Names }
+
+fn main() {
+  english = Names([" thousand", " million", " billion"])  // Make each list once, and keep it.
+  russian = Names([" тыс.", " млн"])
+
+  price = Fortune.parse_amount("2.5 million", 100, english)
+  Console.print(price.short_form(:named, :up, 3, english))  // 2.50 million
+  Console.print(price.short_form(:named, :up, 3, russian))  // 2.50 млн
+  Console.print(price.short_form(:named, :up, 3))  // 2.50M
+}
+```
+
+The first name stands for 10^3, the second for 10^6, and so on. From a thousand of the last one, a
+short form is scientific. A name comes straight after the digits, so start it with a space if you want
+one. An amount that's read with a list accepts its names, in their exact case, in place of K to Dc.
+
+| `NamesError` | What it means |
+|-|-|
+| `:empty` | The list has no names. |
+| `:ambiguous(index)` | A short form with that name, counting from 0, could be misread. |
+
+A name is ambiguous if it's empty, repeats an earlier one, starts with a digit or with a point and a
+digit, or is an exponent for some other power, such as "e5". "E", "ea" and "Md" after "M" are all fine.
 
 ## Speed
 
@@ -131,8 +160,8 @@ fortunes.stet has the signs and the public calls. The arithmetic is in natural/,
 | proofs/ | For proofs only: the lemmas of the file with the same name |
 
 In notation/, short_forms.stet lays out a rounded number, amounts.stet reads an amount's text, and
-names.stet has their names. For proofs only, meaning.stet says what an amount is worth, and
-offsets.stet where a malformed one goes wrong.
+names.stet has the usual names and checks a game's own. For proofs only, meaning.stet says what an
+amount is worth, and offsets.stet where a malformed one goes wrong.
 
 ## What's proved, and what's tested
 
@@ -159,6 +188,10 @@ Those in proved.stet are about several calls. `stet prove --list-claims` lists t
 - An amount is read as exactly what its text says. It's refused just when it's malformed, not whole
   or too long, for the first of those reasons, and a malformed one's offset is the right one. Neither
   the answer nor the digits and the power of ten that it's built from are ever over the limit.
+- Both of those hold with the usual names, and with any list that's accepted, so long as a short form
+  is read with the list that showed it. No answer depends on any other list.
+- A list is refused just when it's empty or has an ambiguous name, and the failure gives the first
+  such name's index. Any other list is kept as it was given.
 - All of those calls always end, including the work that's shared among the cores.
 - None of them panics, unless `pow` is given a negative exponent or `short_form` a width below 1. So
   the scratch space is enough for every pair of sizes, and every estimated quotient is close enough
@@ -187,6 +220,7 @@ Those in proved.stet are about several calls. `stet prove --list-claims` lists t
   hundredth of a print's time, and a short form that's in doubt under three prints' time.
 - That an amount's text of a million bytes takes under 256 KB to refuse, or to read under a small
   limit. The time to refuse one, 0.1 to 2 ms, was only measured.
+- That a list of 333,333 names, which reaches a million digits, is checked within 3 seconds.
 - That the built code gives the proved answers. Million-digit results match Python's, with and
   without AVX-512. A built program also converts, multiplies and divides 1,000 pairs of up to
   260,000 digits, on all cores and on one, and checks the answers modulo a prime.
