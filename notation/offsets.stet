@@ -1,9 +1,6 @@
 // Where a malformed amount goes wrong. Only proofs use these.
 
-import ./meaning {
-  ending_of, exponent_of, exponent_of_name, fraction_digits, fraction_end, has_point, is_amount,
-  sign_end, whole_digits, whole_end,
-}
+import ./meaning { ending_of, fraction_end, has_point, is_amount, sign_end, whole_digits }
 import ./names { Names }
 
 // The offset is that of the first byte that no amount could have there, or else the text's size.
@@ -45,11 +42,21 @@ pub spec fn good_exponent_size(ending: [u8]) -> Int {
 // How much of the ending could be the start of one of these names.
 pub spec fn good_name_size(ending: [u8], list: [Text]) -> Int {
   claim 0 <= result <= ending.size
-  claim every name in list { ending.common_prefix(name.bytes).size <= result }
-  claim result == 0 or any name in list { ending.common_prefix(name.bytes).size == result }
+  claim every name in list { shared_size(ending, name) <= result }
+  claim result == 0 or any name in list { shared_size(ending, name) == result }
 
   last = list.last() else return 0
-  max(good_name_size(ending, list[..list.size - 1]), ending.common_prefix(last.bytes).size)
+  max(good_name_size(ending, list[..list.size - 1]), shared_size(ending, last))
+}
+
+spec fn shared_size(a: [u8], b: [u8]) -> Int {
+  opaque
+
+  claim 0 <= result <= min(a.size, b.size)
+  claim every i in 0..result { a[i] == b[i] }
+  claim result == min(a.size, b.size) or a[result] != b[result]
+
+  if a.size > 0 and b.size > 0 and a[0] == b[0] { 1 + shared_size(a[1..], b[1..]) } else { 0 }
 }
 
 pub proof fn reader_stops_at_first_bad_byte(text: [u8], names: Names) {
@@ -70,8 +77,7 @@ proof fn can_be_finished(text: [u8], names: Names) {
   matched = good_name_size(ending, names.list)
   if whole_digits(text).size == 0 or matched <= good_unnamed_size(text) {
     finished_by(start, "0", names)
-  } else if names.list.first_where(name => ending.common_prefix(name.bytes).size == matched)
-      is some(name) {
+  } else if names.list.first_where(name => shared_size(ending, name) == matched) is some(name) {
     finished_by(start, name.bytes[matched..], names)
   }
 }
