@@ -182,44 +182,47 @@ Those in proved.stet are about several calls. `stet prove --list-claims` lists t
   converter did before: every power of ten and reciprocal that it caches is the right one.
 - Two fortunes are `==`, and print alike, just when they're the same number.
 - The count of digits is the number of digits in the full print.
-- A short form is the fortune rounded as asked, in the style and width that were asked for, and it
-  reads back as just that number. Rounded down it's never above the fortune, and rounded up never
-  below. Reading it may need a limit of one more digit than the fortune has.
-- An amount is read as exactly what its text says. It's refused just when it's malformed, not whole
-  or too long, for the first of those reasons, and a malformed one's offset is the right one. Neither
-  the answer nor the digits and the power of ten that it's built from are ever over the limit.
-- Both of those hold with the usual names, and with any list that's accepted, so long as a short form
-  is read with the list that showed it. No answer depends on any other list.
+- A short form is the fortune rounded as asked, in the style and width that were asked for. From
+  -999 to 999 it's shown whole. Rounded down it's never above the fortune, and rounded up never below.
+- A short form reads back as just the number that it shows, if it's read with the same names. That
+  may need a limit of one more digit than the fortune has.
+- An amount is read as exactly what its text says, and the answer is never over the limit. It's
+  refused just when it's malformed, not whole or too long, for the first of those reasons, and a
+  malformed one's offset is the right one.
+- Those rules for short forms and amounts hold with K to Dc, and with any list that's accepted.
+  Using one list never changes what another gives.
 - A list is refused just when it's empty or has an ambiguous name, and the failure gives the first
   such name's index. Any other list is kept as it was given.
 - All of those calls always end, including the work that's shared among the cores.
-- None of them panics, unless `pow` is given a negative exponent or `short_form` a width below 1. So
-  the scratch space is enough for every pair of sizes, and every estimated quotient is close enough
-  to correct.
-- On the way to those, the coefficients that vectors multiply stay within 32 bits, the sums that
-  have to be exact stay within 64, and the tables of digits are right.
-- The recursions that print, parse and multiply on one core allocate nothing. The first few steps
-  on a long number, which share it among the cores, do allocate.
+- None of them panics, unless `pow` is given a negative exponent or `short_form` a width below 1.
 
 **Where the proofs stop**
 - They don't cover running out of memory, or of stack. A recursion's depth grows with the logarithm
   of the size, but that isn't proved. Nor do they cover a call whose task is canceled.
 - They don't say how soon a call ends. A power that's too large to hold runs out of memory, but
   `pow` may work on it for a very long time first. So may `parse_amount`, if its limit allows that.
+- A short form that's read with a different list may be refused, or be a different number: "billion"
+  is 10^9 in some lists and 10^12 in others. Save the full print.
 - They take the compiler and std on trust. That includes the vector instructions, and that jobs on
-  several cores give the answers that they would in order.
-- Some inner claims call small helpers, such as the ones that work out sizes. `stet prove` lists it
-  as assumed that those calls return.
+  several cores give the answers that they would in order. They also assume that the small helpers
+  which some claims call, to work out sizes, return.
+- They don't say how much memory a call takes. The compiler checks that the recursions that print,
+  parse and multiply on one core allocate nothing, but only in this package's own build, and not in
+  your game's or in JavaScript. A call still allocates its answer and scratch space, and so do the
+  steps that share a long number among the cores.
 
 **Only tested**
+- That a call with no list uses the names K to Dc.
 - Speed. A million digits convert either way within 3 seconds, multiplying and dividing them takes
   no longer, and nor do a million small sums with them. A number is cut in its middle third, and a
   converter keeps its cache from one call to the next. From 8,000 to 128,000 digits, four times the
   length takes under 12 times the steps.
-- That the bounds are close. At a million digits, a count or a short form of 20 digits takes under a
-  hundredth of a print's time, and a short form that's in doubt under three prints' time.
-- That an amount's text of a million bytes takes under 256 KB to refuse, or to read under a small
-  limit. The time to refuse one, 0.1 to 2 ms, was only measured.
+- That counts and short forms are quick. At a million digits, a count or a short form of 20 digits
+  takes under a hundredth of a print's time. If a long run of zeros or nines leaves a short form in
+  doubt, it takes under three prints' time.
+- That reading an amount builds nothing huge on the way. A text of a million bytes takes under
+  256 KB to refuse, or to read under a small limit. The time to refuse one, 0.1 to 2 ms, was only
+  measured.
 - That a list of 333,333 names, which reaches a million digits, is checked within 3 seconds.
 - That the built code gives the proved answers. Million-digit results match Python's, with and
   without AVX-512. A built program also converts, multiplies and divides 1,000 pairs of up to
