@@ -26,3 +26,19 @@ expect_output() {
   "$@" < /dev/null > "$folder/output"
   diff - "$folder/output"
 }
+
+# `game_from FILE` makes a game whose main is one of the package's own programs.
+game_from() {
+  new_game tool empty
+  sed 's|^import fortunes|import idle/fortunes|' "$package/$1" > src/main.stet
+}
+
+# `run_wasm FILE ARGUMENT…` runs a Wasm program. Node 22's fast calls can crash in its WASI.
+run_wasm() {
+  node --no-warnings --no-turbo-fast-api-calls -e '
+    const args = process.argv.slice(1);
+    const wasi = new (require("node:wasi").WASI)({ version: "preview1", args });
+    const module = new WebAssembly.Module(require("node:fs").readFileSync(args[0]));
+    process.exitCode = wasi.start(new WebAssembly.Instance(module, wasi.getImportObject()));
+  ' "$@"
+}
