@@ -71,8 +71,9 @@ pub fn reciprocal_for(divisor: [Limb], block_size: Size) -> List<Limb> {
   reciprocals.reciprocal(divisor, block_size + guard_limbs - 1)
 }
 
-// How many limbs of scratch space `divide` needs.
-pub fn scratch_size(divisor_size: Size, reciprocal_size: Size) -> Int {
+// How many limbs of scratch space `divide` needs. It would overflow for sizes that no list has, so
+// it's inline, or a game couldn't prove that its prints never panic.
+pub inline fn scratch_size(divisor_size: Size, reciprocal_size: Size) -> Int {
   for_estimate = reciprocal_size + 1 + partial_products.scratch_for_top_half(reciprocal_size)
   max(for_estimate, partial_products.scratch_for_subtracting(reciprocal_size, divisor_size))
 }

@@ -76,7 +76,7 @@ pub fn top_half(
 fn corner_size(size: Size) -> Size { 3 * size / 10 }
 
 // How many limbs of scratch space `subtract_multiple` needs for numbers of up to these sizes.
-pub fn scratch_for_subtracting(factor_size: Size, divisor_size: Size) -> Int {
+pub inline fn scratch_for_subtracting(factor_size: Size, divisor_size: Size) -> Int {
   size = wrapped.good_size(divisor_size + 1)
   if factor_size <= size / 2 { return factor_size + divisor_size }
   size + wrapped.scratch_size(size) + if factor_size > size { size } else { 0 }
