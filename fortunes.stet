@@ -2,6 +2,7 @@
 
 pub module
 
+import ./digit_runs { DigitRun }
 import ./natural/decimal
 import ./natural/digits
 import ./natural/division
@@ -286,7 +287,7 @@ pub fn Converter.print(edit self, fortune: Fortune) -> Text {
 
   sign_size = Int(fortune.is_negative)
   var bytes = List<u8>.filled(sign_size + digits.max_count(fortune.magnitude), '-')
-  @cache.write(edit bytes[sign_size..], fortune.magnitude)
+  @cache.write_in_full(edit bytes[sign_size..], fortune.magnitude)
 
   // The count of digits was an estimate, so there may be a zero in front. The last digit stays.
   first = bytes[..bytes.size - 1].skip(sign_size, "0")
@@ -311,7 +312,7 @@ pub fn Converter.parse(edit self, text: Str) -> Fortune fails ParseError {
   claim never panics except ["deep recursion"]
   claim terminates
 
-  signed(text.starts_with("-"), @cache.read(significant_digits(text)))
+  signed(text.starts_with("-"), @cache.read(DigitRun(significant_digits(text))))
 }
 
 // The text ends in a digit, and anything that isn't a digit is a sign at its very start.
@@ -443,7 +444,8 @@ pub fn Fortune.short_form(
       == with_sign(@is_negative, values.value(head) * pow10(zeros))
   }
 
-  short_forms.write(@is_negative, signed(false, head).text(), zeros, style, names)
+  printed = signed(false, head).text()
+  short_forms.write(@is_negative, DigitRun(printed), zeros, style, names)
 }
 
 // What a rounding does to the size of a negative number.
@@ -479,5 +481,6 @@ pub fn Fortune.parse_amount(text: Str, max_digits: Int, names: Names = usual_nam
   whole = amounts.read(text, max_digits, names)
   proof numerals.pow10_is_power(whole.zeros)
   var cache = decimal.Cache()
-  signed(text.starts_with("-"), cache.read(whole.digits)).mul(Fortune(10).pow(whole.zeros))
+  magnitude = cache.read(DigitRun(whole.digits))
+  signed(text.starts_with("-"), magnitude).mul(Fortune(10).pow(whole.zeros))
 }

@@ -55,7 +55,7 @@ pub fn word_count(size: Size) -> Int {
 }
 
 // Sets `out` to a * b, in each lane. The step is that of `products.karatsuba`.
-pub simd fn multiply(
+internal simd fn multiply(
   edit out: [Limbs],
   a: [Limbs],
   b: [Limbs],

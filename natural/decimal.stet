@@ -9,6 +9,7 @@
 part proofs/decimal
 
 import parallel
+import ../digit_runs { DigitRun }
 import ./digits { room_for }
 import ./limbs { Limb }
 import ./numerals { are_digits, spelled_by }
@@ -36,12 +37,12 @@ pub type Cache { powers: List<Power> = [], scratch: Scratch = Scratch {} }
 pub fn Cache.new() -> Cache { Cache {} }
 
 // Returns the number that the digits spell, which may have zeros on top.
-pub fn Cache.read(edit self, text: [u8], team: Team = Team()) -> List<Limb> {
-  proved require are_digits(text)
-  claim value(result) == spelled_by(text)
+pub fn Cache.read(edit self, run: DigitRun, team: Team = Team()) -> List<Limb> {
+  claim value(result) == spelled_by(run.bytes)
   claim never panics except ["deep recursion"]
   claim terminates
 
+  text = run.bytes
   var number = limbs.zeros(room_for(text.size))
   if text.size <= leaf_digits {
     digits.read(edit number, text)
@@ -58,8 +59,18 @@ pub fn Cache.read(edit self, text: [u8], team: Team = Team()) -> List<Limb> {
   number
 }
 
+// Like `write`, for an `out` that's sure to be long enough.
+pub inline fn Cache.write_in_full(edit self, edit out: [u8], number: [Limb]) {
+  require out.size == digits.max_count(number)
+  claim are_digits(out), spelled_by(out) == value(number)
+  claim never panics except ["deep recursion"]
+  claim terminates
+
+  @write(edit out, number)
+}
+
 // Fills `out` with the number's digits, padded with zeros in front.
-pub fn Cache.write(edit self, edit out: [u8], number: [Limb], team: Team = Team()) {
+fn Cache.write(edit self, edit out: [u8], number: [Limb], team: Team = Team()) {
   proved require value(number) < pow10(out.size)
   claim are_digits(out), spelled_by(out) == value(number)
   claim never panics except ["deep recursion"]

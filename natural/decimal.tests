@@ -4,7 +4,7 @@ import ./schoolbook
 
 fn expect_schoolbook_conversion(edit cache: Cache, text: [u8]) {
   number = schoolbook.from_decimal(text)
-  expect limbs.trimmed(cache.read(text)) == number
+  expect limbs.trimmed(cache.read(DigitRun(text))) == number
 
   var written = List<u8>.filled(text.size, '?')
   cache.write(edit written, number)
@@ -31,16 +31,16 @@ test "runs of zeros and nines survive where the halves meet" {
 
 test "a power is only worked out when a number is long enough to be cut at it" {
   var cache = Cache()
-  _ = cache.read("7".repeat(leaf_digits))
+  _ = cache.read(DigitRun("7".repeat(leaf_digits)))
   expect cache.powers.is_empty()
-  _ = cache.read("7".repeat(4 * leaf_digits))
-  _ = cache.read("7".repeat(2 * leaf_digits))
+  _ = cache.read(DigitRun("7".repeat(4 * leaf_digits)))
+  _ = cache.read(DigitRun("7".repeat(2 * leaf_digits)))
   expect cache.powers.map(power => power.digit_count) == [leaf_digits, 2 * leaf_digits]
 }
 
 test "reciprocals are only worked out for printing, and a second call adds nothing" {
   var cache = Cache(), text = copy "7".repeat(3 * leaf_digits).bytes
-  number = cache.read(text)
+  number = cache.read(DigitRun(text))
   expect cache.powers.all(power => power.reciprocal.is_empty())
 
   cache.write(edit text, number)
@@ -54,8 +54,8 @@ test "a number that's shared among jobs converts as it does on one core" (seed: 
   var rng = random.new(seed), cache = Cache()
   count = min_shared_digits + rng.below(2 * min_shared_digits)
   text = samples.any_digits(edit rng, count)
-  number = cache.read(text)
-  expect number == cache.read(text, Team().share(0, 1))
+  number = cache.read(DigitRun(text))
+  expect number == cache.read(DigitRun(text), Team().share(0, 1))
 
   var written = List<u8>.filled(text.size, '?')
   cache.write(edit written, limbs.trimmed(number))

@@ -88,7 +88,7 @@ pub spec fn room_needed(divisor_size: Int, reciprocal_size: Int) -> Int {
 
 // Does what `long_division.divide` does, given a reciprocal of the divisor. Only the multiplier may
 // allocate: a Team does, and a Workspace doesn't.
-pub fn divide(
+internal fn divide(
   edit quotient: [Limb],
   edit rest: [Limb],
   divisor: [Limb],

@@ -139,7 +139,7 @@ pub fn add_carry(edit number: [Limb], first_carry: Carry) -> Carry {
 
 // Replaces each limb with `sum_at(index, limb)`, and carries what doesn't fit. Returns the carry
 // out of the top. Call it from a `simd fn`. `totals` lists those sums, for the proof.
-pub inline fn set_sums(
+internal inline fn set_sums(
   edit number: [Limb],
   totals: ProofOnly<[Int]>,
   sum_at: fn(Int, Limb) -> Int,
@@ -189,7 +189,7 @@ pub inline fn set_sums(
 
 // Adds the carry out of each lane to the limb in the next. The last of `carries` comes into the
 // row, and is replaced with what leaves it.
-pub inline fn carry_along(
+internal inline fn carry_along(
   edit carries: Row<Carry>,
   carries_out: Row<Carry>,
   limbs: Row<Limb>,

@@ -7,7 +7,7 @@ import ./values { base, value, weight }
 
 // Sets `quotient` to rest / divisor, and leaves the remainder in `rest`. The quotient has to fit,
 // which it always does if the top limb of `rest` is zero.
-pub fn divide(edit quotient: [Limb], edit rest: [Limb], divisor: [Limb]) {
+internal fn divide(edit quotient: [Limb], edit rest: [Limb], divisor: [Limb]) {
   require limbs.is_full(divisor), rest.size == quotient.size + divisor.size
   proved require value(rest) < value(divisor) * weight(quotient.size)
   claim value(quotient) * value(divisor) + value(rest) == value(old rest),
@@ -105,7 +105,7 @@ inline fn next_limb(edit window: [Limb], divisor: [Limb], lead: u64, dropped_bit
 
 // Finishes a division whose quotient was estimated from below. Subtracts the divisor from `rest`
 // until what's left is smaller, and returns how many times it did.
-pub inline fn finish(edit rest: [Limb], divisor: [Limb]) -> Shortfall {
+internal inline fn finish(edit rest: [Limb], divisor: [Limb]) -> Shortfall {
   require divisor.size <= rest.size
   proved require value(rest) < 3 * value(divisor)
   claim result * value(divisor) + value(rest) == value(old rest), value(rest) < value(divisor)

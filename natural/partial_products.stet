@@ -23,7 +23,7 @@ pub spec fn is_top_half(found: Int, product: Int, size: Int) -> Bool {
 
 // Sets `out` to a * b / B^(n - 1), where both have n limbs. It leaves out most of the lower
 // columns, and so falls short, but by no more than n * B.
-pub fn top_half(
+internal fn top_half(
   edit out: [Limb],
   a: [Limb],
   b: [Limb],
@@ -89,7 +89,7 @@ pub spec fn room_for_subtracting(divisor_size: Int) -> Int {
 
 // Subtracts factor * divisor from `rest`. That has to leave no more than a few times the divisor,
 // since only so much of the product is worked out as that needs.
-pub fn subtract_multiple(
+internal fn subtract_multiple(
   edit rest: [Limb],
   factor: [Limb],
   divisor: [Limb],

@@ -54,7 +54,7 @@ pub spec fn Power.joined(self, number: [Limb], product: [Limb]) -> Int {
 }
 
 // `number` starts with a low half. This sets it to high * power + low, given high * odd_part.
-pub fn Power.join(self, edit number: [Limb], product: [Limb]) {
+internal fn Power.join(self, edit number: [Limb], product: [Limb]) {
   proved require @room() <= number.size, @joined(number, product) < weight(number.size)
   claim value(number) == @joined(old number, product)
   claim never panics
@@ -99,7 +99,7 @@ pub spec fn Power.is_split(self, halves: [Limb], total: Int) -> Bool {
 
 // Undoes `join`: leaves number % power in the low half, and number / power in the high half.
 // Division needs a zero on top of the number, and each half gets one too.
-pub fn Power.split(
+internal fn Power.split(
   self,
   edit number: [Limb],
   edit scratch: [Limb],
@@ -197,7 +197,7 @@ pub fn powers_for(powers: [Power], digit_count: Size) -> [Power] {
 }
 
 // Adds any powers that a number of this many digits needs.
-pub fn add_powers(edit powers: List<Power>, digit_count: Size) {
+internal fn add_powers(edit powers: List<Power>, digit_count: Size) {
   require digit_count <= Size.max_items()
   proved require can_read(powers, 0)
   claim can_read(powers, digit_count)
@@ -228,7 +228,7 @@ fn Power.squared(self) -> Power {
 }
 
 // Adds any reciprocals that printing a number of this many digits needs.
-pub fn add_reciprocals(edit powers: [Power], digit_count: Size) {
+internal fn add_reciprocals(edit powers: [Power], digit_count: Size) {
   proved require can_read(powers, digit_count)
   claim can_print(powers, digit_count)
   claim never panics except ["deep recursion"]

@@ -72,7 +72,7 @@ fn padded(size: Size) -> Int { size.round_up(lanes) }
 
 // Sets `out` to a * b. From its seventh quarter on, it has to hold a3 * b3 already, if b has a
 // fourth quarter.
-pub fn multiply(edit out: [Limb], a: [Limb], b: [Limb], edit space: Space) {
+internal fn multiply(edit out: [Limb], a: [Limb], b: [Limb], edit space: Space) {
   require b.size <= a.size, out.size == a.size + b.size
   spec top = 3 * quarter_size(a.size)
   proved require 0 < a.size <= space.room

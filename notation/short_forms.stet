@@ -2,6 +2,7 @@
 
 part proofs/short_forms
 
+import ../digit_runs { DigitRun }
 import ../natural/numerals { are_digits, spelled_by }
 import ./meaning { amount_value, exponent_of, is_amount }
 import ./names { Names, name_reads_back }
@@ -31,21 +32,19 @@ spec fn joined(is_negative: Bool, whole: [u8], fraction: [u8], ending: [u8]) -> 
   sign + whole + point + fraction + ending
 }
 
-// The number's size is written as the digits of `head` and then some zeros, and is at least 1000.
-pub fn write(is_negative: Bool, head: [u8], zeros: Int, style: Style, names: Names) -> Text {
-  proved require are_digits(head),
-    head.size >= 1,
-    0 <= zeros <= Size.largest(),
-    head.size + zeros >= 4
+// The number's size is written as the digits of `run` and then some zeros, and is at least 1000.
+pub fn write(is_negative: Bool, run: DigitRun, zeros: Int, style: Style, names: Names) -> Text {
+  require run.bytes.size >= 1, 0 <= zeros <= Size.largest(), run.bytes.size + zeros >= 4
 
-  spec full = head + repeated_byte('0', zeros)
-  claim result.bytes == layout(is_negative, full, style, head.size, names)
+  spec full = run.bytes + repeated_byte('0', zeros)
+  claim result.bytes == layout(is_negative, full, style, run.bytes.size, names)
   claim is_amount(result, names)
   claim amount_value(result, names)
     == if is_negative { -spelled_by(full) } else { spelled_by(full) }
   claim never panics
   claim terminates
 
+  head = run.bytes
   proof layout_reads_back(is_negative, full, style, head.size, names)
 
   exponent = head.size - 1 + zeros
