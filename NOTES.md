@@ -15,7 +15,8 @@
 4. What I converted earlier never changes what a conversion gives me now.
 5. A text that isn't a whole number is refused, and never loaded as some other fortune.
 6. Equal fortunes are `==` and print alike: there's no "-0" and no leading zero.
-7. A million digits convert either way within a few seconds.
+7. A million digits convert either way within a few seconds, in a native build and as Wasm. As the
+   owner decided, a JavaScript build needn't be that fast, but it gives the same answers.
 8. A fortune's memory is in proportion to its length, however long the ones that it came from were.
 9. A short form reads back, with the same names, as exactly my fortune rounded as I asked. So a
    balance rounded down never shows more than I have, and a price rounded up never shows less than

@@ -1,7 +1,9 @@
 # fortunes
 
 Exact integers of any size for idle games, with fast decimal conversion in both directions. A
-million digits print or parse in a few hundredths of a second.
+million digits print or parse in a few hundredths of a second in a native build, and in under a
+second as Wasm. **JavaScript is far slower,** and takes minutes for those. A web page is built as
+JavaScript unless you say otherwise, so see [In a browser](#in-a-browser).
 
 Add it to your program with `stet add PATH/TO/THIS/FOLDER idle/fortunes`, and then:
 
@@ -50,8 +52,9 @@ A Converter keeps the powers of ten and reciprocals that its longest number need
 scratch space, until you drop it. Only memory limits a number's size, so check the size of a text or
 an exponent that comes from a stranger.
 
-From about 10,000 digits, conversions, products, powers and divisions use any idle cores. The answers
-are the same on any number of them. `STET_CORES=1` keeps a program to one, which takes less memory.
+From about 10,000 digits, a native build's conversions, products, powers and divisions use any idle
+cores. The answers are the same on any number of them. `STET_CORES=1` keeps a program to one, which
+takes less memory.
 
 ## Short forms and amounts
 
@@ -100,10 +103,106 @@ one. An amount that's read with a list accepts its names, in their exact case, i
 A name is ambiguous if it's empty, repeats an earlier one, starts with a digit or with a point and a
 digit, or is an exponent for some other power, such as "e5". "E", "ea" and "Md" after "M" are all fine.
 
+## In a browser
+
+This page runs the package as Wasm, in a worker, so that even a long save doesn't freeze it. Start a
+project, and remove the starter's test, which is for the page that you're replacing:
+
+```sh
+stet new game web && cd game
+stet add PATH/TO/THIS/FOLDER idle/fortunes
+rm site/src/app.tests
+```
+
+Then write these two files.
+
+```stet
+// site/src/hoard.stet runs as Wasm. Make every call of the package from here.
+import idle/fortunes { Converter, Fortune }
+
+// A unique type with private fields stays in the Wasm, and the page only gets a handle.
+pub unique type Hoard { gold: Fortune, converter: Converter }
+
+export fn Hoard.new() -> Hoard { Hoard { gold: Fortune(1000), converter: Converter() } }
+
+export fn Hoard.earn(edit self) { @gold = @gold.mul(Fortune(3)).add(Fortune(25)) }
+
+export fn Hoard.short_form(self) -> Text { @gold.short_form(:named, :down, 3) }
+
+export fn Hoard.save(edit self) -> Text { @converter.print(@gold) }
+
+// Returns false, and keeps the gold, if the save is damaged.
+export fn Hoard.load(edit self, saved: Str) -> Bool {
+  @gold = @converter.parse(saved) catch _ { return false }
+  true
+}
+```
+
+```stet
+// site/src/app.stet runs as JavaScript, and only sees text.
+import site
+import worker
+import ./hoard { Hoard }
+
+const config = site.Config { wasm: ["site/src/hoard"] }
+
+type Click = earn | save | load
+
+var clicks: List<Click> = []
+var shown = "…"
+var notice = ""
+
+// A var can't hold a handle, so this task keeps it, in a worker, and takes the clicks in order.
+task play {
+  var kept = await worker.keep(() => Hoard()) else {
+    @notice = "The game couldn't start."
+    return
+  }
+
+  loop {
+    @shown = await kept.run((edit it) => it.short_form())
+    await until not @clicks.is_empty()
+    @notice = await answer(edit kept, @clicks.remove(0))
+  }
+}
+
+fn answer(edit kept: worker.Kept<Hoard>, click: Click) -> Text {
+  match click {
+    :earn => {
+      await kept.run((edit it) => it.earn())
+      ""
+    }
+    :save => {
+      saved = await kept.run((edit it) => it.save())
+      if Storage.set(:local, "gold", saved) { "Saved." } else { "The browser couldn't save it." }
+    }
+    :load => {
+      saved = Storage.get(:local, "gold") else return "There's no save."
+      if await kept.run((edit it) => it.load(saved)) { "Loaded." } else { "The save is damaged." }
+    }
+  }
+}
+
+view Page() {
+  <main>
+    <h1>"{@shown} gold"</h1>
+    <button on.click={@clicks.push(:earn)}>"Earn"</button>
+    <button on.click={@clicks.push(:save)}>"Save"</button>
+    <button on.click={@clicks.push(:load)}>"Load"</button>
+    <p role="status">{@notice}</p>
+  </main>
+}
+```
+
+`stet run` serves it, `stet build` writes it to site/tmp/site, and `stet release` writes the one to
+ship to site/dist. Only the module that `wasm` names is Wasm, so a call of the package from any other
+runs as JavaScript. A browser gives a site about 5 MB for texts, so keep a longer save with
+`Storage.set_file`.
+
 ## Speed
 
-Measured on an Intel Xeon with AVX-512, whose four virtual cores do about 2.4 times the work of one.
-With only AVX2, allow 50% more.
+Native builds were measured on an Intel Xeon with AVX-512, whose four virtual cores do about 2.4 times
+the work of one. With only AVX2, allow 50% more.
 
 | | 1,000,000 digits | On one core | 10,000,000 digits |
 |-|-:|-:|-:|
@@ -129,6 +228,21 @@ every tenth also raises to a power, multiplies and divides.
 | 500,000 | 10 to 300 | 0.27 s | 0.28 s |
 | 2,000 | 1,000 to 30,000 | 0.34 s | 0.38 s |
 | 30 | 100,000 to 1,000,000 | 0.74 s | 1.8 s |
+
+### As Wasm and as JavaScript
+
+These are releases of bench/main.stet, in node 22 on the same kind of machine. Each uses one core. The
+times are for a first call, so the short ones are mostly the engine's warming up.
+
+| Digits | Wasm: print | Wasm: parse | JavaScript: print | JavaScript: parse |
+|-:|-:|-:|-:|-:|
+| 1,000 | 1 ms | 3 ms | 18 ms | 22 ms |
+| 10,000 | 4 ms | 16 ms | 0.43 s | 0.26 s |
+| 100,000 | 32 ms | 43 ms | 9.7 s | 7.1 s |
+| 1,000,000 | 0.75 s | 0.54 s | 120 s | 110 s |
+
+**JavaScript will do up to about 1,000 digits,** where a print, a parse, a product or a division
+takes about one frame. If a fortune can grow past that, use Wasm. Both give the same answers.
 
 ## How it works
 
@@ -217,6 +331,8 @@ Those in proved.stet are about several calls. `stet prove --list-claims` lists t
   no longer, and nor do a million small sums with them. A number is cut in its middle third, and a
   converter keeps its cache from one call to the next. From 8,000 to 128,000 digits, four times the
   length takes under 12 times the steps.
+- That a million digits also convert either way within 3 seconds as Wasm.
+- The web page above, in a simulated browser, with a save of a million digits.
 - That counts and short forms are quick. At a million digits, a count or a short form of 20 digits
   takes under a hundredth of a print's time. If a long run of zeros or nines leaves a short form in
   doubt, it takes under three prints' time.
