@@ -1,10 +1,9 @@
 # Notes
 
 ## Open questions about the spec
-- The ticket on names only refuses an empty list, but some others would break rule 9. With K and K,
-  "1.00K" would be both a thousand and a million. Rule 9 wins, so those lists are refused too, as
-  set out below. That includes every name that starts with a digit, or a point and a digit, since a
-  player couldn't see where the number ends: "5x" would show 1000 as "15x". Does any game need one?
+- Rule 14 is about a game's calls. A game that also says `must not panic` or `must terminate` asks
+  its release for a proved limit on the package's recursions, and is refused if its calls reach
+  them, as the README's first example does. Does any game need one of those lines?
 
 ## Rules that must always hold
 1. A fortune that I print and load again is the same fortune, down to the last digit, even with
@@ -26,11 +25,15 @@
     over my limit.
 12. If I give no list of names, I get every answer that I got before there were lists, as quickly.
 13. Using one list of names never changes what another gives me.
+14. Whichever calls my game uses, the package never stops me from releasing it: as native code, Wasm
+    or JavaScript, with no extra flag, step or copied file, and on a machine that has never built it.
 
 ## Other rules
 - 0 to the power of 0 is 1.
 - Powers have no limit, as the owner decided. `Fortune(3).pow(Int.max_value())` computes until memory
   runs out.
+- As the owner decided, an amount's limit has no ceiling but the game's own. A game that allows more
+  digits than its machine can hold may run out of memory.
 - Loading a save accepts leading zeros, and reads "-0" as 0. It refuses spaces, a final newline,
   commas, underscores, points, exponents, names such as "K", and the digits of other scripts.
 - In JSON a fortune has to be a string. A bare number, such as `12`, is refused.
@@ -43,6 +46,8 @@
 - Refusing an amount takes about as long as looking through its text and the list of names, however
   huge its exponent.
 - A list is refused at its first name that's empty, repeats an earlier one, starts with a digit or
-  with a point and a digit, or is an exponent for some other power, such as "e5".
+  with a point and a digit, or is an exponent for some other power, such as "e5". As the owner
+  decided, no game needs a name that starts with a digit, or with a point and a digit.
 - Any other name is fine, even "E", "ea", ".k", one that begins another, or "e3" in the first place.
+  As the owner decided, so are ",000" and "e-3": they read back rightly, and the game chose them.
 - Names are compared byte for byte, so a malformed amount's offset may be inside a character.

@@ -28,6 +28,10 @@ fn main() {
 }
 ```
 
+`stet release` makes the build to ship, and takes about 15 seconds the first time. If your game has
+claims of its own, as a server does, it also proves the package's again, which takes about three
+minutes the first time.
+
 demo/main.stet is a small game that grows a hoard to a million digits. To play it, run
 `stet build demo/main.stet -o tmp/demo && tmp/demo`.
 
@@ -275,7 +279,11 @@ fortunes.stet has the signs and the public calls. The arithmetic is in natural/,
 
 In notation/, short_forms.stet lays out a rounded number, amounts.stet reads an amount's text, and
 names.stet has the usual names and checks a game's own. For proofs only, meaning.stet says what an
-amount is worth, and offsets.stet where a malformed one goes wrong.
+amount is worth, and offsets.stet where a malformed one goes wrong. digit_runs.stet carries the proof
+that a text is all digits from one folder to another.
+
+A proof can pass here and be lost in a game's release, which doesn't get proofs/found/. So after you
+change any code or proof, run slow/game_with_claims.sh, which `stet test --scripts` leaves out.
 
 ## What's proved, and what's tested
 
@@ -312,7 +320,10 @@ Those in proved.stet are about several calls. `stet prove --list-claims` lists t
 
 **Where the proofs stop**
 - They don't cover running out of memory, or of stack. A recursion's depth grows with the logarithm
-  of the size, but that isn't proved. Nor do they cover a call whose task is canceled.
+  of the size, but that isn't proved. So a game whose calls reach those recursions can't say
+  `must not panic` or `must terminate`. It can say `must only panic explicitly`, and claim
+  `terminates` or `never panics except ["deep recursion"]`. Nor do the proofs cover a call whose task
+  is canceled.
 - They don't say how soon a call ends. A power that's too large to hold runs out of memory, but
   `pow` may work on it for a very long time first. So may `parse_amount`, if its limit allows that.
 - A short form that's read with a different list may be refused, or be a different number: "billion"
@@ -326,6 +337,8 @@ Those in proved.stet are about several calls. `stet prove --list-claims` lists t
   steps that share a long number among the cores.
 
 **Only tested**
+- That a game can be released. One that makes every call is released from a new project as native
+  code, Wasm and JavaScript, with and without claims of its own, and gives the right answers in each.
 - That a call with no list uses the names K to Dc.
 - Speed. A million digits convert either way within 3 seconds, multiplying and dividing them takes
   no longer, and nor do a million small sums with them. A number is cut in its middle third, and a
