@@ -205,8 +205,8 @@ runs as JavaScript. A browser gives a site about 5 MB for texts, so keep a longe
 
 ## Speed
 
-Native builds were measured on an Intel Xeon with AVX-512, whose four virtual cores do about 2.4 times
-the work of one. With only AVX2, allow 50% more.
+Native builds were measured on an Intel Xeon with AVX-512, whose four virtual cores do about 2.4
+times the work of one. With only AVX2, allow 50% more.
 
 | | 1,000,000 digits | On one core | 10,000,000 digits |
 |-|-:|-:|-:|
@@ -235,8 +235,8 @@ every tenth also raises to a power, multiplies and divides.
 
 ### As Wasm and as JavaScript
 
-These are releases of bench/main.stet, in node 22 on the same kind of machine. Each uses one core. The
-times are for a first call, so the short ones are mostly the engine's warming up.
+These are releases of bench/main.stet, in node 22 on the same kind of machine. Each uses one core.
+The times are for a first call, so the short ones are mostly the engine's warming up.
 
 | Digits | Wasm: print | Wasm: parse | JavaScript: print | JavaScript: parse |
 |-:|-:|-:|-:|-:|
@@ -283,7 +283,8 @@ amount is worth, and offsets.stet where a malformed one goes wrong. digit_runs.s
 that a text is all digits from one folder to another.
 
 A proof can pass here and be lost in a game's release, which doesn't get proofs/found/. So after you
-change any code or proof, run slow/game_with_claims.sh, which `stet test --scripts` leaves out.
+change any code, or prune a proof, run slow/game_with_claims.sh, which `stet test --scripts` leaves
+out.
 
 ## What's proved, and what's tested
 
@@ -322,8 +323,8 @@ Those in proved.stet are about several calls. `stet prove --list-claims` lists t
 - They don't cover running out of memory, or of stack. A recursion's depth grows with the logarithm
   of the size, but that isn't proved. So a game whose calls reach those recursions can't say
   `must not panic` or `must terminate`. It can say `must only panic explicitly`, and claim
-  `terminates` or `never panics except ["deep recursion"]`. Nor do the proofs cover a call whose task
-  is canceled.
+  `terminates` or `never panics except ["deep recursion"]`. Nor do the proofs cover a call whose
+  task is canceled.
 - They don't say how soon a call ends. A power that's too large to hold runs out of memory, but
   `pow` may work on it for a very long time first. So may `parse_amount`, if its limit allows that.
 - A short form that's read with a different list may be refused, or be a different number: "billion"

@@ -3,7 +3,8 @@ set -e
 . test/helpers/games.sh
 
 # A new public function has to join the game.
-for name in $(sed -n 's/^pub fn [A-Za-z]*\.\{0,1\}\([a-z_]*\)[(<].*/\1/p' fortunes.stet notation/names.stet); do
+names=$(sed -n 's/^pub fn [A-Za-z]*\.\([a-z_]*\)[(<].*/\1/p' fortunes.stet notation/names.stet)
+for name in $names; do
   grep -q "\.$name(" tests/every_call.stet || { echo "the game never calls $name"; exit 1; }
 done
 

@@ -31,8 +31,9 @@ proof fn estimate_is_close(found: [Limb], window: [Limb], reciprocal: [Limb], di
     mul_monotonic(size, base - 4, weight(size))
   }
 
-  // With these two, the call needs no long search, which a game's release might give up on.
   values.cut_at(window, low)
+
+  // The call needs this. The package's own proof finds it by a long search, but a game's may not.
   prove (value(top) + 1) * (value(factor) + 3) <= (quotient + 2) * weight(size + 1)
   times_reciprocal(
     value(window),
