@@ -105,7 +105,8 @@ one. An amount that's read with a list accepts its names, in their exact case, i
 | `:ambiguous(index)` | A short form with that name, counting from 0, could be misread. |
 
 A name is ambiguous if it's empty, repeats an earlier one, starts with a digit or with a point and a
-digit, or is an exponent for some other power, such as "e5". "E", "ea" and "Md" after "M" are all fine.
+digit, or is an exponent for some other power, such as "e5". Any other name is accepted, such as "E",
+"ea", ".k", ",000", "e-3", "Md" after "M", or "e3" in the first place.
 
 ## In a browser
 
