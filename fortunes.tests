@@ -99,6 +99,17 @@ test "quotients and remainders are exact" (seed: Int) {
   }
 }
 
+test "a debt is divided exactly by the largest limb, and by the smallest number of two limbs" {
+  debt = Fortune(10).pow(40).neg()
+  by_one_limb = debt.div_rem(Fortune((1 << 56) - 1))
+  expect by_one_limb.quotient.text() == "-138777878078144569478883"
+  expect by_one_limb.remainder.text() == "-65060699941703395"
+
+  by_two_limbs = debt.div_rem(Fortune(1 << 56))
+  expect by_two_limbs.quotient.text() == "-138777878078144567552953"
+  expect by_two_limbs.remainder.text() == "-69068021922004992"
+}
+
 test "an Int's text is the same as a fortune's" (value: Int) {
   expect Fortune(value).text() == "{value}"
   expect Fortune.parse("{value}") == Fortune(value)

@@ -135,6 +135,25 @@ test "from a thousand of the last name, a short form is scientific" {
   expect shown(ten_to(93), thirty_names()) == "1.00e93"
 }
 
+test "a name that looks like part of a number still reads back" {
+  odd = Names([",000", "e-3"])
+  expect shown(Fortune(1500), odd) == "1.50,000"
+  expect Fortune.parse_amount("1.50,000", 9, odd) == Fortune(1500)
+  expect Fortune.parse_amount("1e-3", 9, odd) == Fortune(1_000_000)
+}
+
+test "a name may be the exponent for its own power" {
+  names = Names(["e3"])
+  expect shown(Fortune(12_345), names) == "12.3e3"
+  expect Fortune.parse_amount("12.3e3", 9, names) == Fortune(12_300)
+}
+
+test "a short form that's read with another list can be another number" {
+  long_scale = Names([" thousand", " million", " milliard", " billion"])
+  expect shown(Fortune(2_000_000_000), words()) == "2.00 billion"
+  expect Fortune.parse_amount("2.00 billion", 20, long_scale) == Fortune(2_000_000_000_000)
+}
+
 test "using one list changes neither another's answers, nor those with no list" {
   (english, other) = (words(), russian())
   for _ in 0..2 {

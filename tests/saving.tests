@@ -22,6 +22,14 @@ test "a saved game whose fortune is damaged is refused" {
   expect json.try_decode<SavedGame>(`{"player":"Bo","gold":"1?2"}`) is none
 }
 
+test "a fortune in JSON has to be a string" { expect json.try_decode<Fortune>("12") is none }
+
+test "a save with leading zeros, or of minus zero, is saved again without them" {
+  debt = json.decode<Fortune>(`"-007"`)
+  expect debt == Fortune(-7) and json.encode(debt) == `"-7"`
+  expect json.encode(json.decode<Fortune>(`"-0"`)) == `"0"`
+}
+
 test "loading a save refuses an amount" {
   text = each("1e3", "2K", "1.0")
   var converter = Converter()

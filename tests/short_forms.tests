@@ -148,3 +148,10 @@ test "a short form reads back as the rounded fortune" (
     }
   }
 }
+
+test "reading a short form back may need one more digit than the fortune has" {
+  fortune = Fortune(999_500)
+  expect fortune.short_form(:named, :nearest, 3) == "1.00M" and fortune.digit_count() == 6
+  expect Fortune.parse_amount("1.00M", 6) fails :too_long
+  expect Fortune.parse_amount("1.00M", 7) == Fortune(1_000_000)
+}
