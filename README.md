@@ -278,7 +278,8 @@ fortunes.stet has the signs and the public calls. The arithmetic is in natural/,
 | significant.stet | For proofs only: what counting and rounding mean |
 | proofs/ | For proofs only: the lemmas of the file with the same name |
 
-In notation/, short_forms.stet lays out a rounded number, amounts.stet reads an amount's text, and
+In notation/, saves.stet and amounts.stet read those two kinds of text, with the steps that they
+share in scanning.stet. short_forms.stet lays out a rounded number, and
 names.stet has the usual names and checks a game's own. For proofs only, meaning.stet says what an
 amount is worth, and offsets.stet where a malformed one goes wrong. digit_runs.stet carries the proof
 that a text is all digits from one folder to another.

@@ -9,7 +9,7 @@ import ./natural/division
 import ./natural/leading
 import ./natural/limbs { Limb, limb_bits, max_limb }
 import ./natural/exponents
-import ./natural/numerals { are_digits, spelled_by }
+import ./natural/numerals
 import ./natural/significant { digits_in }
 import ./natural/teams
 import ./natural/values
@@ -17,6 +17,7 @@ import ./notation/amounts
 import ./notation/meaning { amount_value, is_amount }
 import ./notation/names as naming { usual_names }
 import ./notation/offsets { is_first_bad_byte }
+import ./notation/saves
 import ./notation/short_forms
 
 // A whole number of any size, which may be negative. `Fortune(5)` makes one from an Int.
@@ -222,15 +223,13 @@ pub fn Fortune.div_rem(self, divisor: Fortune) -> Division fails DivisionByZero 
 }
 
 // Why a text isn't a whole number. `not_a_digit` has the offset of the first byte that's wrong.
-pub type ParseError = no_digits | not_a_digit(Int)
+pub type ParseError = saves.ParseError
 
-ParseError is Shown {
-  fn text(self) -> Text {
-    match self {
-      :no_digits => "the text has no digits"
-      :not_a_digit(offset) => "the byte at offset {offset} isn't a digit"
-    }
-  }
+// A game's own claims can only name what's in this file, so these two are passed on from notation/.
+pub spec fn is_whole_number(text: [u8]) -> Bool { saves.is_whole_number(text) }
+
+pub spec fn is_first_problem(problem: ParseError, text: [u8]) -> Bool {
+  saves.is_first_problem(problem, text)
 }
 
 // Parses one text. For more than one that's long, a Converter is quicker.
@@ -312,52 +311,7 @@ pub fn Converter.parse(edit self, text: Str) -> Fortune fails ParseError {
   claim never panics except ["deep recursion"]
   claim terminates
 
-  signed(text.starts_with("-"), @cache.read(DigitRun(significant_digits(text))))
-}
-
-// The text ends in a digit, and anything that isn't a digit is a sign at its very start.
-pub spec fn is_whole_number(text: [u8]) -> Bool {
-  text.size > 0 and '0' <= text[text.size - 1] <= '9' and every i, byte in text {
-    '0' <= byte <= '9' or (i == 0 and (byte == '+' or byte == '-'))
-  }
-}
-
-// Whether this is what's wrong with the text. A bad byte has to be the first one.
-pub spec fn is_first_problem(problem: ParseError, text: [u8]) -> Bool {
-  match problem {
-    :no_digits => text == "" or text == "+" or text == "-"
-    :not_a_digit(offset) => 0 <= offset < text.size
-      and not is_in_place(text, offset)
-      and every i in 0..offset { is_in_place(text, i) }
-  }
-}
-
-spec fn is_in_place(text: [u8], i: Int) -> Bool {
-  require 0 <= i < text.size
-
-  '0' <= text[i] <= '9' or (i == 0 and (text[i] == '+' or text[i] == '-'))
-}
-
-const decimal_digits = ascii_set("0123456789")
-
-// Checks the whole text, and returns what follows its sign and its leading zeros.
-fn significant_digits(text: [u8]) -> [u8] fails ParseError {
-  claim succeeds == is_whole_number(text)
-  claim if succeeds {
-    are_digits(result) and parsed_int(text) == with_sign(text.starts_with("-"), spelled_by(result))
-  }
-
-  claim if fails problem { is_first_problem(problem, text) }
-  claim never panics
-
-  start = Int(text.starts_with("-") or text.starts_with("+"))
-  end = text.skip(start, decimal_digits)
-  if end < text.size { fail :not_a_digit(end) }
-  if end == start { fail :no_digits }
-  first = text.skip(start, "0")
-  proof numerals.zeros_in_front(text[start..], first - start)
-
-  text[first..]
+  signed(text.starts_with("-"), @cache.read(DigitRun(saves.significant_digits(text))))
 }
 
 // How many digits the full print has, without its sign. Zero has one.

@@ -7,6 +7,7 @@ import ../natural/significant { digits_in }
 import ./meaning { amount_value, exponent_in, exponent_of, exponent_of_name, is_amount, scaled }
 import ./names { Names }
 import ./offsets { good_exponent_size, good_name_size, good_size, is_first_bad_byte }
+import ./scanning { skip_digits, skip_sign }
 
 pub type AmountError = malformed(Int) | not_whole | too_long
 
@@ -121,7 +122,7 @@ fn split(text: [u8], names: Names) -> Parts fails AmountError {
 
   claim never panics
 
-  start = Int(text.starts_with("-") or text.starts_with("+"))
+  start = skip_sign(text)
   point = digits_end(text, start)
   has_point = text.get(point) == '.' and text.get(point + 1) is some('0'..='9')
   end = if has_point { digits_end(text, point + 1) } else { point }
@@ -140,13 +141,11 @@ fn split(text: [u8], names: Names) -> Parts fails AmountError {
   }
 }
 
-const decimal_digits = ascii_set("0123456789")
-
 // There has to be at least one digit.
 fn digits_end(text: [u8], start: Int) -> Int fails AmountError {
   require 0 <= start <= text.size
 
-  end = text.skip(start, decimal_digits)
+  end = skip_digits(text, start)
   if end == start { fail :malformed(start) }
   end
 }
