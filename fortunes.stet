@@ -347,14 +347,8 @@ pub spec fn rounded(number: Int, rounding: Rounding, width: Int) -> Int {
   if -999 <= number <= 999 { number } else { significant.to_width(number, rounding, width) }
 }
 
-// How a number is shown with no list, once it's rounded.
-pub spec fn short_text(number: Int, style: Style, width: Int) -> [u8] {
-  require width >= 1
-
-  short_text_with(number, style, width, usual_names)
-}
-
-pub spec fn short_text_with(number: Int, style: Style, width: Int, names: Names) -> [u8] {
+// How a number is shown, once it's rounded.
+pub spec fn short_text(number: Int, style: Style, width: Int, names: Names) -> [u8] {
   require width >= 1
 
   full = signed_decimal(number.abs())
@@ -372,7 +366,7 @@ pub fn Fortune.short_form(
   names: Names = usual_names,
 ) -> Text {
   require width >= 1
-  claim result.bytes == short_text_with(rounded(@worth(), rounding, width), style, width, names)
+  claim result.bytes == short_text(rounded(@worth(), rounding, width), style, width, names)
   claim is_amount(result, names), amount_value(result, names) == rounded(@worth(), rounding, width)
   claim never panics except ["deep recursion"]
   claim terminates
