@@ -5,7 +5,8 @@ import big
 import random { Rng }
 import ./natural/samples
 
-fn any_fortune(edit rng: Rng, max_limbs: Size) -> Fortune {
+// Runs of extreme and of random limbs, with either sign.
+fn any_fortune_in_limbs(edit rng: Rng, max_limbs: Size) -> Fortune {
   size = rng.below(max_limbs + 1)
   signed(rng.below(2) == 1, samples.any_limbs(edit rng, size))
 }
@@ -39,8 +40,8 @@ test "there's only one zero" {
 test "sums, differences and comparisons are exact" (seed: Int) {
   var rng = random.new(seed)
   for _ in 0..20 {
-    a = any_fortune(edit rng, 6)
-    b = any_fortune(edit rng, 6)
+    a = any_fortune_in_limbs(edit rng, 6)
+    b = any_fortune_in_limbs(edit rng, 6)
     expect a.add(b).as_big() == a.as_big().add(b.as_big())
     expect a.sub(b).as_big() == a.as_big().sub(b.as_big())
     expect a.add(b).sub(b) == a
@@ -53,8 +54,8 @@ test "sums, differences and comparisons are exact" (seed: Int) {
 
 test "products and powers are exact" (seed: Int) {
   var rng = random.new(seed)
-  a = any_fortune(edit rng, 12)
-  b = any_fortune(edit rng, 12)
+  a = any_fortune_in_limbs(edit rng, 12)
+  b = any_fortune_in_limbs(edit rng, 12)
   exponent = rng.below(40)
   expect a.mul(b).as_big() == a.as_big().mul(b.as_big())
   expect a.pow(exponent).as_big() == a.as_big().pow(exponent)
@@ -91,8 +92,8 @@ test "division treats signs as Int does" (a: i32, b: i32) {
 test "quotients and remainders are exact" (seed: Int) {
   var rng = random.new(seed)
   for _ in 0..10 {
-    a = any_fortune(edit rng, 12)
-    b = any_fortune(edit rng, 6)
+    a = any_fortune_in_limbs(edit rng, 12)
+    b = any_fortune_in_limbs(edit rng, 6)
     expected = a.as_big().div_rem_truncated(b.as_big()) else continue
     Division { quotient, remainder } = a.div_rem(b)
     expect quotient.as_big() == expected.quotient and remainder.as_big() == expected.remainder
@@ -117,7 +118,7 @@ test "an Int's text is the same as a fortune's" (value: Int) {
 
 test "short fortunes print and parse as `big` has them" (seed: Int) {
   var rng = random.new(seed)
-  fortune = any_fortune(edit rng, 30)
+  fortune = any_fortune_in_limbs(edit rng, 30)
   text = fortune.as_big().decimal()
   expect fortune.text() == text
   expect Fortune.parse(text) == fortune
@@ -142,7 +143,7 @@ test "anything else is refused, at its first bad byte" {
 test "one converter prints and parses long fortunes as `big` does" (seed: Int) {
   var rng = random.new(seed), converter = Converter()
   for _ in 0..3 {
-    fortune = any_fortune(edit rng, 300)
+    fortune = any_fortune_in_limbs(edit rng, 300)
     text = fortune.as_big().decimal()
     expect converter.print(fortune) == text
     expect converter.parse(text + "!") fails :not_a_digit(_)

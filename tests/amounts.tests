@@ -4,8 +4,7 @@ import fortunes { AmountError, Fortune }
 import random
 import tasks
 import ../natural/samples
-
-fn ten_to(exponent: Int) -> Fortune { Fortune(10).pow(exponent) }
+import ./helpers { expect_only_good_continuations, outcome, ten_to }
 
 test "an amount is read exactly" {
   expect Fortune.parse_amount("2.5M", 200) == Fortune(2_500_000)
@@ -58,10 +57,6 @@ test "the failures explain themselves" {
   expect "{AmountError.too_long}" == "the amount has too many digits"
 }
 
-fn outcome(text: Str, limit: Int) -> Text {
-  Fortune.parse_amount(text, limit).text() catch problem { "{problem}" }
-}
-
 test "a long text takes almost no memory under a small limit" {
   (nines, zeros) = ("9".repeat(1_000_000), "0".repeat(1_000_000))
   cases = [
@@ -108,34 +103,6 @@ test "an amount is its digits, times its power of ten, over its fraction's" (see
   }
 }
 
-// Every well-formed text whose runs of digits are "0" or "00".
-fn zero_amounts() -> List<Text> {
-  var texts = List<Text>()
-  endings = names + ["", "e0", "e00", "e+0", "e+00", "E0", "E00", "E+0", "E+00"]
-  for start in ["0", "00", "+0", "+00", "-0", "-00"] {
-    for fraction in ["", ".0", ".00"] {
-      for ending in endings { texts.push("{start}{fraction}{ending}") }
-    }
-  }
-
-  texts
-}
-
 test "after each start of an amount, just the bytes that could go on from it are allowed" {
-  amounts = Set.of(zero_amounts())
-  var starts = Set<Text>()
-  for text in amounts {
-    for size in 0..=text.size { starts.add(text.first_bytes(size)) }
-  }
-
-  for start in starts {
-    for next in "0+-.eEKMBTQSONDaixpcok/: ".chars {
-      text = "{start}{next}"
-      shape = text.replace("000", "00")
-      offset = if starts.has(shape) { text.size } else { start.size }
-      refusal = "{AmountError.malformed(offset)}"
-      expect outcome(text, 1) == if amounts.has(shape) { "0" } else { refusal }
-      expect outcome(text + "?0", 1) == refusal
-    }
-  }
+  expect_only_good_continuations("0+-.eEKMBTQSONDaixpcok/: ", names)
 }

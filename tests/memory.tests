@@ -34,15 +34,15 @@ fn memory_left() -> Int {
   runtime.read(:memory_left) else panic("the task has a limit")
 }
 
-// Zero, a short fortune or a long one, with either sign.
-fn any_fortune(edit rng: Rng) -> Fortune {
+// It may be short or long, and have either sign.
+fn any_power_of_two_or_zero(edit rng: Rng) -> Fortune {
   max_bits = if rng.below(2) == 0 { 100 } else { 20_000 }
   Fortune(2).pow(rng.below(max_bits)).mul(Fortune(rng.below(5) - 2))
 }
 
 // Each of these can turn a long operand into a short answer.
 fn after_any_call(take gold: Fortune, edit rng: Rng) -> Fortune {
-  other = any_fortune(edit rng)
+  other = any_power_of_two_or_zero(edit rng)
   distance = other.sub(gold)
   divisor = if gold.is_zero() { Fortune(1) } else { copy gold }
   match rng.below(7) {

@@ -1,10 +1,9 @@
 // A game's own lists of names.
 
-import fortunes { AmountError, Fortune, Names, NamesError, Rounding }
+import fortunes { Fortune, Names, NamesError, Rounding }
 import random
 import ../natural/samples
-
-fn ten_to(exponent: Int) -> Fortune { Fortune(10).pow(exponent) }
+import ./helpers { expect_only_good_continuations, ten_to }
 
 fn words() -> Names { Names([" thousand", " million", " billion"]) }
 
@@ -77,39 +76,9 @@ test "a name may start as an exponent or a fraction does" {
   expect Fortune.parse_amount(each("1.k", "1.0.k"), 200, names) == ten_to(12)
 }
 
-fn outcome(text: Str, names: Names) -> Text {
-  Fortune.parse_amount(text, 1, names).text() catch problem { "{problem}" }
-}
-
-// Every well-formed text whose runs of digits are "0" or "00".
-fn zero_amounts(list: List<Text>) -> Set<Text> {
-  var texts = Set<Text>()
-  endings = list + ["", "e0", "e00", "e+0", "e+00", "E0", "E00", "E+0", "E+00"]
-  for start in ["0", "00", "0.0", "0.00", "00.0", "00.00"] {
-    for ending in endings { texts.add("{start}{ending}") }
-  }
-
-  texts
-}
-
 test "with odd names too, just the bytes that could go on from a start are allowed" {
   list: List<Text> = [each("e", "E+", "e+k", "e0k", "ek", "+0"), each(".", ".k", "..0", "k.", "kk")]
-  (names, amounts) = (Names(list), zero_amounts(list))
-  var starts = Set<Text>()
-  for text in amounts {
-    for size in 1..=text.size { starts.add(text.first_bytes(size)) }
-  }
-
-  for start in starts {
-    for next in "0+-.eEkK ".chars {
-      text = "{start}{next}"
-      shape = text.replace("000", "00")
-      offset = if starts.has(shape) { text.size } else { start.size }
-      refusal = "{AmountError.malformed(offset)}"
-      expect outcome(text, names) == if amounts.has(shape) { "0" } else { refusal }
-      expect outcome(text + "?0", names) == refusal
-    }
-  }
+  expect_only_good_continuations("0+-.eEkK ", list, Names(list))
 }
 
 fn shown(fortune: Fortune, names: Names) -> Text { fortune.short_form(:named, :down, 3, names) }

@@ -5,11 +5,10 @@ import random { Rng }
 import sim
 import tasks
 import ../natural/samples
-
-fn ten_to(exponent: Int) -> Fortune { Fortune(10).pow(exponent) }
+import ./helpers { ten_to }
 
 // Runs of zeros, of nines and of random digits, with either sign.
-fn any_fortune(edit rng: Rng, max_digits: Size) -> Fortune {
+fn any_fortune_in_digits(edit rng: Rng, max_digits: Size) -> Fortune {
   count = 1 + rng.below(max_digits)
   size = Fortune.parse(samples.any_digits(edit rng, count).utf8_lossy())
   if rng.below(2) == 0 { size } else { size.neg() }
@@ -31,7 +30,7 @@ test "the count goes up at each power of ten" {
 test "the count is that of the full print" (seed: Int) {
   var rng = random.new(seed)
   for max_digits in [5, 50, 500, 8000] {
-    fortune = any_fortune(edit rng, max_digits)
+    fortune = any_fortune_in_digits(edit rng, max_digits)
     expect fortune.digit_count() == fortune.abs().text().size
   }
 }
@@ -111,7 +110,7 @@ fn scientific_by_printing(rounded: Fortune, width: Int) -> Text {
 test "a short form is the full print, rounded and cut" (seed: Int, rounding: Rounding) {
   var rng = random.new(seed)
   for max_digits in [5, 50, 500, 8000] {
-    fortune = any_fortune(edit rng, max_digits)
+    fortune = any_fortune_in_digits(edit rng, max_digits)
     for width in [1 + rng.below(4), 1 + rng.below(40), 1 + rng.below(max_digits)] {
       rounded = rounded_by_printing(fortune, rounding, width)
       expect fortune.short_form(:scientific, rounding, width)
@@ -139,7 +138,7 @@ test "a short form reads back as the rounded fortune" (
 ) {
   var rng = random.new(seed)
   for max_digits in [5, 20, 40, 40, 500, 5000] {
-    fortune = any_fortune(edit rng, max_digits)
+    fortune = any_fortune_in_digits(edit rng, max_digits)
     for width in [1 + rng.below(4), 1 + rng.below(40)] {
       shown = Fortune.parse_amount(fortune.short_form(style, rounding, width), max_digits + 1)
       expect shown == rounded_by_printing(fortune, rounding, width)
