@@ -1,12 +1,7 @@
 #!/bin/sh
 set -e
+. test/helpers/builds.sh
 
-# Only a built program runs the real vector code, and runs jobs on several cores.
-folder=$(mktemp -d)
-trap 'rm -r "$folder"' EXIT
-
-stet build tests/many_lengths.stet -o "$folder/widest"
-"$folder/widest"
-
-stet build tests/many_lengths.stet --no-avx512 -o "$folder/narrower"
-STET_CORES=1 "$folder/narrower"
+build_and_run tests/many_lengths.stet
+export STET_CORES=1
+build_and_run tests/many_lengths.stet --no-avx512

@@ -3,10 +3,7 @@
 
 import fortunes { Converter, Division, Fortune, Names }
 import json
-
-fn check(what: Str, holds: Bool) {
-  if not holds { panic("wrong: {what}") }
-}
+import ./checks { check }
 
 fn check_arithmetic() {
   (five, debt) = (Fortune.new(5), Fortune(-7))

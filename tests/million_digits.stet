@@ -4,34 +4,19 @@
 import codec
 import fortunes { Converter, Division, Fortune, Names, Rounding }
 import sha256
+import ./checks { Saver, best_time, check, time_limit }
 
 const million = 1_000_000
-const time_limit = 3s
 
-fn check(what: Str, holds: Bool) {
-  if not holds { panic("wrong: {what}") }
+fn check_hash(edit saver: Saver, what: Str, fortune: Fortune, hash: Str) {
+  check(what, codec.hex(sha256.sha256(saver.round_trip(what, fortune))) == hash)
 }
 
-// Prints the fortune, checks that the text loads as the same one, and returns the text.
-fn round_trip(edit converter: Converter, what: Str, fortune: Fortune) -> Text {
-  start = Clock.monotonic()
-  text = converter.print(fortune)
-  printed_at = Clock.monotonic()
-  check("{what}, parsed again", converter.parse(text) == fortune)
-  check("the time to parse {what}", Clock.monotonic() - printed_at < time_limit)
-  check("the time to print {what}", printed_at - start < time_limit)
-  text
+fn check_text(edit saver: Saver, what: Str, fortune: Fortune, text: Str) {
+  check(what, saver.round_trip(what, fortune) == text)
 }
 
-fn check_hash(edit converter: Converter, what: Str, fortune: Fortune, hash: Str) {
-  check(what, codec.hex(sha256.sha256(round_trip(edit converter, what, fortune))) == hash)
-}
-
-fn check_text(edit converter: Converter, what: Str, fortune: Fortune, text: Str) {
-  check(what, round_trip(edit converter, what, fortune) == text)
-}
-
-fn check_arithmetic(edit converter: Converter) {
+fn check_arithmetic(edit saver: Saver) {
   a = Fortune(3).pow(2_095_903)  // This has exactly a million digits.
   b = Fortune(7).pow(500_000)
   start = Clock.monotonic()
@@ -39,26 +24,21 @@ fn check_arithmetic(edit converter: Converter) {
   Division { quotient, remainder } = a.div_rem(b)
   check("the time to multiply and divide", Clock.monotonic() - start < time_limit)
 
+  check_hash(edit saver, "a", a, "9c5f3971c0c5e34c4ca2cddfc5ec2576d104ff4e2ff1be4c0e5f48c15eb38d0d")
   check_hash(
-    edit converter,
-    "a",
-    a,
-    "9c5f3971c0c5e34c4ca2cddfc5ec2576d104ff4e2ff1be4c0e5f48c15eb38d0d",
-  )
-  check_hash(
-    edit converter,
+    edit saver,
     "a * b",
     product,
     "c165d3009906625236b22fc5fc71715d2a5f87673f20acf564b143cded14d99b",
   )
   check_hash(
-    edit converter,
+    edit saver,
     "a / b",
     quotient,
     "66adac5d478655159430742c1de002096279de2c71c82ff9af34337ac010b63d",
   )
   check_hash(
-    edit converter,
+    edit saver,
     "a % b",
     remainder,
     "d1adbbf64fbb7a2c0d7b38d94cc7a71dc5fa56bdebd75995b2a39040025cb4b0",
@@ -87,16 +67,16 @@ fn check_sums_are_in_place() {
   check("a million small sums", gold.sub(Fortune(10).pow(million)) == Fortune(million))
 }
 
-fn check_long_runs(edit converter: Converter) {
+fn check_long_runs(edit saver: Saver) {
   power = Fortune(10).pow(million)
-  check_text(edit converter, "10^n", power, "1" + "0".repeat(million))
-  check_text(edit converter, "1 - 10^n", Fortune(1).sub(power), "-" + "9".repeat(million))
+  check_text(edit saver, "10^n", power, "1" + "0".repeat(million))
+  check_text(edit saver, "1 - 10^n", Fortune(1).sub(power), "-" + "9".repeat(million))
 
   // (10^h - 1)^2 is nines and then zeros, and its two runs meet in the middle.
   half = million / 2
   square = Fortune(10).pow(half).sub(Fortune(1)).pow(2)
   check_text(
-    edit converter,
+    edit saver,
     "(10^h - 1)^2",
     square,
     "9".repeat(half - 1) + "8" + "0".repeat(half - 1) + "1",
@@ -142,22 +122,10 @@ fn check_longest_list() {
   check("the last name, read", Fortune.parse_amount("1 tier 333333", million, names) == power)
 }
 
-// The best of several runs, since a busy machine can hold up any one. The work returns a size.
-fn best_time(work: fn() -> Int) -> Duration {
-  var best = time_limit
-  for _ in 0..7 {
-    start = Clock.monotonic()
-    check("a size", work() > 0)
-    best = min(best, Clock.monotonic() - start)
-  }
-
-  best
-}
-
 // These calls keep nothing, so each is as slow as the first.
-fn check_short_form_times(edit converter: Converter) {
+fn check_short_form_times(edit saver: Saver) {
   (plain, power) = (Fortune(3).pow(2_095_903), Fortune(10).pow(999_999))
-  print_time = best_time(() => converter.print(plain).size)
+  print_time = best_time(() => saver.print(plain).size)
   check("the time to count", best_time(() => plain.digit_count()) < print_time / 100)
   for rounding in Rounding.all {
     time = best_time(() => plain.short_form(:named, rounding, 20).size)
@@ -169,14 +137,14 @@ fn check_short_form_times(edit converter: Converter) {
 }
 
 fn main() {
-  var converter = Converter()
-  check_arithmetic(edit converter)
+  var saver = Saver.cached(Converter())
+  check_arithmetic(edit saver)
   check_longest_division()
   check_sums_are_in_place()
-  check_long_runs(edit converter)
+  check_long_runs(edit saver)
   check_counts()
   check_short_forms()
   check_amounts()
   check_longest_list()
-  check_short_form_times(edit converter)
+  check_short_form_times(edit saver)
 }

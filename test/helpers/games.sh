@@ -27,10 +27,13 @@ expect_output() {
   diff - "$folder/output"
 }
 
-# `game_from FILE` makes a game whose main is one of the package's own programs.
+# `game_from FILE` makes a game whose main is one of the package's own programs, with the checks
+# that those import.
 game_from() {
   new_game tool empty
-  sed 's|^import fortunes|import idle/fortunes|' "$package/$1" > src/main.stet
+  as_game='s|^import fortunes|import idle/fortunes|'
+  sed "$as_game" "$package/$1" > src/main.stet
+  sed "$as_game" "$package/tests/checks.stet" > src/checks.stet
 }
 
 # `run_wasm FILE ARGUMENT…` runs a Wasm program. Node 22's fast calls can crash in its WASI.
