@@ -284,9 +284,29 @@ names.stet has the usual names and checks a game's own. For proofs only, meaning
 amount is worth, and offsets.stet where a malformed one goes wrong. digit_runs.stet carries the proof
 that a text is all digits from one folder to another.
 
-A proof can pass here and be lost in a game's release, which doesn't get proofs/found/. So after you
-change any code, or prune a proof, run slow/game_with_claims.sh, which `stet test --scripts` leaves
-out.
+### Keeping games releasable
+
+A game's release judges the package's code again, and not in quite the way that `stet prove` does
+here. So some code that looks needless has to stay, and each such place points to this section.
+
+- **No `pub` function has a `proved require`,** even in a private module. If one did, every game's
+  release would have to prove it, along with most of the package's claims. So a function that has
+  one is private or `internal`, and so is the trait `Multiplier`.
+- **A call from another folder gets its facts some other way,** since `internal` keeps a name inside
+  its folder. `Cache.read` and `short_forms.write` ask for a `DigitRun`, whose type says that it's
+  all digits. That type's file is at the top, where its `internal` constructor reaches the whole
+  package. `Cache.write_in_full` has a plain `require` on a size, from which it proves what
+  `Cache.write` needs.
+- **The helpers for division's scratch space are `inline`.** They would overflow for sizes that no
+  list has. Inline, they're judged only on the sizes that they get, and so a game can prove that its
+  prints never panic.
+- **A step that the package's own proof doesn't need may still be needed.** A game with claims
+  proves the package's again without proofs/found/, and may give up on a long search.
+  `stet prove --prune` can't know that, but it keeps a step that has a comment.
+
+test/every_call.sh fails if a game with no claims has to prove any of the package's. Only
+slow/game_with_claims.sh checks the last two points, and `stet test --scripts` leaves it out. So run
+it after you change any code, or prune a proof.
 
 ## What's proved, and what's tested
 

@@ -1,9 +1,7 @@
 // Text that's proved to be all digits, and so is never tested again.
 //
-// If a `pub` function had a `proved require`, every game's release would have to prove it, along
-// with most of the package's claims. So only private and `internal` functions have one, and a
-// function that's called from outside its folder asks for a DigitRun instead. This file is at the
-// top, where `internal` reaches the whole package.
+// A `pub` function asks for one in place of a `proved require`. That's also why this file is at the
+// top, and `new` is `internal`. See "Keeping games releasable" in README.md.
 
 import ./natural/numerals { are_digits }
 

@@ -55,6 +55,7 @@ pub fn word_count(size: Size) -> Int {
 }
 
 // Sets `out` to a * b, in each lane. The step is that of `products.karatsuba`.
+// It has to stay `internal`. See "Keeping games releasable" in README.md.
 internal simd fn multiply(
   edit out: [Limbs],
   a: [Limbs],

@@ -37,29 +37,29 @@ pub type Cache { powers: List<Power> = [], scratch: Scratch = Scratch {} }
 pub fn Cache.new() -> Cache { Cache {} }
 
 // Returns the number that the digits spell, which may have zeros on top.
-pub fn Cache.read(edit self, run: DigitRun, team: Team = Team()) -> List<Limb> {
-  claim value(result) == spelled_by(run.bytes)
+pub fn Cache.read(edit self, text: DigitRun, team: Team = Team()) -> List<Limb> {
+  claim value(result) == spelled_by(text.bytes)
   claim never panics except ["deep recursion"]
   claim terminates
 
-  text = run.bytes
-  var number = limbs.zeros(room_for(text.size))
-  if text.size <= leaf_digits {
-    digits.read(edit number, text)
+  var number = limbs.zeros(room_for(text.bytes.size))
+  if text.bytes.size <= leaf_digits {
+    digits.read(edit number, text.bytes)
     return number
   }
 
-  powers_of_ten.add_powers(edit @powers, text.size)
-  if is_shared(text.size, team) {
-    read_shared<max_shared_cuts>(edit number, text, @powers, team)
+  powers_of_ten.add_powers(edit @powers, text.bytes.size)
+  if is_shared(text.bytes.size, team) {
+    read_shared<max_shared_cuts>(edit number, text.bytes, @powers, team)
   } else {
-    @scratch.read(edit number, text, @powers)
+    @scratch.read(edit number, text.bytes, @powers)
   }
 
   number
 }
 
-// Like `write`, for an `out` that's sure to be long enough.
+// Like `write`, for an `out` that's sure to be long enough. It exists because `write` has a
+// `proved require`, and so can't be `pub`. See "Keeping games releasable" in README.md.
 pub inline fn Cache.write_in_full(edit self, edit out: [u8], number: [Limb]) {
   require out.size == digits.max_count(number)
   claim are_digits(out), spelled_by(out) == value(number)

@@ -78,6 +78,7 @@ fn shift_groups(edit groups: [u64], bits: Int) {
 }
 
 // Fills `out` with the number's digits, padded with zeros in front.
+// It has to stay `internal`. See "Keeping games releasable" in README.md.
 internal simd fn write(edit out: [u8], padded_number: [Limb]) {
   require out.size <= max_size
   proved require value(padded_number) < pow10(out.size)
@@ -295,6 +296,7 @@ fn all_group_weights() -> [[Row<u64>; max_group_count]; limb_row_count] {
 }
 
 // Sets `out` to the number that the digits spell.
+// It has to stay `internal`. See "Keeping games releasable" in README.md.
 internal simd fn read(edit out: [Limb], digits: [u8]) {
   require digits.size <= max_size, out.size == room_for(digits.size)
   proved require are_digits(digits)

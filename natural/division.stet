@@ -71,8 +71,8 @@ pub fn reciprocal_for(divisor: [Limb], block_size: Size) -> List<Limb> {
   reciprocals.reciprocal(divisor, block_size + guard_limbs - 1)
 }
 
-// How many limbs of scratch space `divide` needs. It would overflow for sizes that no list has, so
-// it's inline, or a game couldn't prove that its prints never panic.
+// How many limbs of scratch space `divide` needs.
+// It has to stay `inline`. See "Keeping games releasable" in README.md.
 pub inline fn scratch_size(divisor_size: Size, reciprocal_size: Size) -> Int {
   for_estimate = reciprocal_size + 1 + partial_products.scratch_for_top_half(reciprocal_size)
   max(for_estimate, partial_products.scratch_for_subtracting(reciprocal_size, divisor_size))
@@ -88,6 +88,7 @@ pub spec fn room_needed(divisor_size: Int, reciprocal_size: Int) -> Int {
 
 // Does what `long_division.divide` does, given a reciprocal of the divisor. Only the multiplier may
 // allocate: a Team does, and a Workspace doesn't.
+// It has to stay `internal`. See "Keeping games releasable" in README.md.
 internal fn divide(
   edit quotient: [Limb],
   edit rest: [Limb],

@@ -139,6 +139,7 @@ pub fn add_carry(edit number: [Limb], first_carry: Carry) -> Carry {
 
 // Replaces each limb with `sum_at(index, limb)`, and carries what doesn't fit. Returns the carry
 // out of the top. Call it from a `simd fn`. `totals` lists those sums, for the proof.
+// It has to stay `internal`. See "Keeping games releasable" in README.md.
 internal inline fn set_sums(
   edit number: [Limb],
   totals: ProofOnly<[Int]>,
@@ -189,6 +190,7 @@ internal inline fn set_sums(
 
 // Adds the carry out of each lane to the limb in the next. The last of `carries` comes into the
 // row, and is replaced with what leaves it.
+// It has to stay `internal`. See "Keeping games releasable" in README.md.
 internal inline fn carry_along(
   edit carries: Row<Carry>,
   carries_out: Row<Carry>,

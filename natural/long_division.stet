@@ -7,6 +7,7 @@ import ./values { base, value, weight }
 
 // Sets `quotient` to rest / divisor, and leaves the remainder in `rest`. The quotient has to fit,
 // which it always does if the top limb of `rest` is zero.
+// It has to stay `internal`. See "Keeping games releasable" in README.md.
 internal fn divide(edit quotient: [Limb], edit rest: [Limb], divisor: [Limb]) {
   require limbs.is_full(divisor), rest.size == quotient.size + divisor.size
   proved require value(rest) < value(divisor) * weight(quotient.size)
@@ -105,6 +106,7 @@ inline fn next_limb(edit window: [Limb], divisor: [Limb], lead: u64, dropped_bit
 
 // Finishes a division whose quotient was estimated from below. Subtracts the divisor from `rest`
 // until what's left is smaller, and returns how many times it did.
+// It has to stay `internal`. See "Keeping games releasable" in README.md.
 internal inline fn finish(edit rest: [Limb], divisor: [Limb]) -> Shortfall {
   require divisor.size <= rest.size
   proved require value(rest) < 3 * value(divisor)

@@ -23,6 +23,7 @@ pub spec fn is_top_half(found: Int, product: Int, size: Int) -> Bool {
 
 // Sets `out` to a * b / B^(n - 1), where both have n limbs. It leaves out most of the lower
 // columns, and so falls short, but by no more than n * B.
+// It has to stay `internal`. See "Keeping games releasable" in README.md.
 internal fn top_half(
   edit out: [Limb],
   a: [Limb],
@@ -76,6 +77,7 @@ internal fn top_half(
 fn corner_size(size: Size) -> Size { 3 * size / 10 }
 
 // How many limbs of scratch space `subtract_multiple` needs for numbers of up to these sizes.
+// It has to stay `inline`. See "Keeping games releasable" in README.md.
 pub inline fn scratch_for_subtracting(factor_size: Size, divisor_size: Size) -> Int {
   size = wrapped.good_size(divisor_size + 1)
   if factor_size <= size / 2 { return factor_size + divisor_size }
@@ -89,6 +91,7 @@ pub spec fn room_for_subtracting(divisor_size: Int) -> Int {
 
 // Subtracts factor * divisor from `rest`. That has to leave no more than a few times the divisor,
 // since only so much of the product is worked out as that needs.
+// It has to stay `internal`. See "Keeping games releasable" in README.md.
 internal fn subtract_multiple(
   edit rest: [Limb],
   factor: [Limb],

@@ -89,6 +89,7 @@ pub spec fn scratch_needed(size: Int) -> Int {
 }
 
 // Sets `out` to a * b. Its last coefficient is always zero.
+// It has to stay `internal`. See "Keeping games releasable" in README.md.
 internal simd fn multiply(edit out: [Words], a: [Words], b: [Words], edit scratch: [Words]) {
   require 0 < a.size <= max_size, a.size % 2 == 0, b.size == a.size, out.size == 4 * a.size
   proved require scratch.size >= scratch_needed(a.size)

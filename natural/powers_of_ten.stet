@@ -54,6 +54,7 @@ pub spec fn Power.joined(self, number: [Limb], product: [Limb]) -> Int {
 }
 
 // `number` starts with a low half. This sets it to high * power + low, given high * odd_part.
+// It has to stay `internal`. See "Keeping games releasable" in README.md.
 internal fn Power.join(self, edit number: [Limb], product: [Limb]) {
   proved require @room() <= number.size, @joined(number, product) < weight(number.size)
   claim value(number) == @joined(old number, product)
@@ -99,6 +100,7 @@ pub spec fn Power.is_split(self, halves: [Limb], total: Int) -> Bool {
 
 // Undoes `join`: leaves number % power in the low half, and number / power in the high half.
 // Division needs a zero on top of the number, and each half gets one too.
+// It has to stay `internal`. See "Keeping games releasable" in README.md.
 internal fn Power.split(
   self,
   edit number: [Limb],
@@ -197,6 +199,7 @@ pub fn powers_for(powers: [Power], digit_count: Size) -> [Power] {
 }
 
 // Adds any powers that a number of this many digits needs.
+// It has to stay `internal`. See "Keeping games releasable" in README.md.
 internal fn add_powers(edit powers: List<Power>, digit_count: Size) {
   require digit_count <= Size.max_items()
   proved require can_read(powers, 0)
@@ -228,6 +231,7 @@ fn Power.squared(self) -> Power {
 }
 
 // Adds any reciprocals that printing a number of this many digits needs.
+// It has to stay `internal`. See "Keeping games releasable" in README.md.
 internal fn add_reciprocals(edit powers: [Power], digit_count: Size) {
   proved require can_read(powers, digit_count)
   claim can_print(powers, digit_count)

@@ -21,6 +21,7 @@ pub fn room_needed(a_size: Size, b_size: Size) -> Size {
 }
 
 // A way to multiply: a Workspace on one core, or a `teams.Team` on several.
+// It has to stay `internal`. See "Keeping games releasable" in README.md.
 internal trait Multiplier {
   // The most that `room_needed` may be, for its products.
   room(self) -> Size
@@ -254,6 +255,7 @@ fn karatsuba(edit out: [Limb], a: [Limb], b: [Limb], edit scratch: [Limb], edit 
 
 // `out` holds a0 * b0 and then a1 * b1. This adds (a0 * b0 + a1 * b1 + sign * cross) * B^half to
 // it, and uses `cross` up.
+// It has to stay `internal`. See "Keeping games releasable" in README.md.
 internal simd fn add_middle_term(edit out: [Limb], half: Size, edit cross: [Limb], sign: Sign) {
   require cross.size == 2 * half, 3 * half <= out.size <= 4 * half
   proved require 0 <= with_middle_term(out, half, cross, sign) < weight(out.size)

@@ -72,6 +72,7 @@ fn padded(size: Size) -> Int { size.round_up(lanes) }
 
 // Sets `out` to a * b. From its seventh quarter on, it has to hold a3 * b3 already, if b has a
 // fourth quarter.
+// It has to stay `internal`. See "Keeping games releasable" in README.md.
 internal fn multiply(edit out: [Limb], a: [Limb], b: [Limb], edit space: Space) {
   require b.size <= a.size, out.size == a.size + b.size
   spec top = 3 * quarter_size(a.size)

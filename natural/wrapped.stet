@@ -72,6 +72,7 @@ fn carry_around(edit number: [Limb], carry: Carry) {
 
 // Sets `out` to a * b. With h for half the size, that follows from the product modulo B^h - 1,
 // which is found the same way, and the one modulo B^h + 1.
+// It has to stay `internal`. See "Keeping games releasable" in README.md.
 internal fn multiply(
   edit out: [Limb],
   a: [Limb],

@@ -32,33 +32,33 @@ spec fn joined(is_negative: Bool, whole: [u8], fraction: [u8], ending: [u8]) -> 
   sign + whole + point + fraction + ending
 }
 
-// The number's size is written as the digits of `run` and then some zeros, and is at least 1000.
-pub fn write(is_negative: Bool, run: DigitRun, zeros: Int, style: Style, names: Names) -> Text {
-  require run.bytes.size >= 1, 0 <= zeros <= Size.largest(), run.bytes.size + zeros >= 4
+// The number's size is written as the digits of `head` and then some zeros, and is at least 1000.
+// `head` has to stay a DigitRun. See "Keeping games releasable" in README.md.
+pub fn write(is_negative: Bool, head: DigitRun, zeros: Int, style: Style, names: Names) -> Text {
+  require head.bytes.size >= 1, 0 <= zeros <= Size.largest(), head.bytes.size + zeros >= 4
 
-  spec full = run.bytes + repeated_byte('0', zeros)
-  claim result.bytes == layout(is_negative, full, style, run.bytes.size, names)
+  spec full = head.bytes + repeated_byte('0', zeros)
+  claim result.bytes == layout(is_negative, full, style, head.bytes.size, names)
   claim is_amount(result, names)
   claim amount_value(result, names)
     == if is_negative { -spelled_by(full) } else { spelled_by(full) }
   claim never panics
   claim terminates
 
-  head = run.bytes
-  proof layout_reads_back(is_negative, full, style, head.size, names)
+  proof layout_reads_back(is_negative, full, style, head.bytes.size, names)
 
-  exponent = head.size - 1 + zeros
+  exponent = head.bytes.size - 1 + zeros
   has_name = style == :named and exponent / 3 <= names.list.size
   whole_size = if has_name { exponent % 3 + 1 } else { 1 }
 
   var bytes = List<u8>()
   if is_negative { bytes.push('-') }
-  bytes.extend(head.first_items(whole_size))
-  if head.size > whole_size {
+  bytes.extend(head.bytes.first_items(whole_size))
+  if head.bytes.size > whole_size {
     bytes.push('.')
-    bytes.extend(head[whole_size..])
+    bytes.extend(head.bytes[whole_size..])
   } else {
-    bytes.grow_by(whole_size - head.size, '0')
+    bytes.grow_by(whole_size - head.bytes.size, '0')
   }
 
   if has_name {

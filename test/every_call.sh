@@ -12,7 +12,9 @@ done
 # released. It has no claims of its own, and has to be released with none of the package's proved.
 release_with_no_proofs() {
   stet release src/main.stet -v "$@" > "$folder/log" 2>&1 || { cat "$folder/log"; exit 1; }
-  grep '^claims: [0-9]*, not proved here' "$folder/log" || { echo "it needed proofs"; exit 1; }
+  grep '^claims: [0-9]*, not proved here' "$folder/log" && return
+  echo 'The release needed proofs. See "Keeping games releasable" in README.md.'
+  exit 1
 }
 
 game_from tests/every_call.stet

@@ -33,7 +33,7 @@ proof fn estimate_is_close(found: [Limb], window: [Limb], reciprocal: [Limb], di
 
   values.cut_at(window, low)
 
-  // The call needs this. The package's own proof finds it by a long search, but a game's may not.
+  // The call needs this step in a game's proof. See "Keeping games releasable" in README.md.
   prove (value(top) + 1) * (value(factor) + 3) <= (quotient + 2) * weight(size + 1)
   times_reciprocal(
     value(window),
