@@ -23,34 +23,54 @@ pub fn power(base: [Limb], exponent: Int) -> List<Limb> {
   // The base's factors of two only shift the result.
   twos = base[0].trailing_zeros()
   prove base[0] == (base[0] >> twos) * (1 << twos)
+  stop_if_too_large(base[0], twos, exponent)
+  odd_power = power_of_limb(base[0] >> twos, exponent)
+  if twos == 0 { return odd_power }
+
+  proof twos_only_shift(base[0] >> twos, twos, exponent)
+  shifted_up(odd_power, twos * exponent)
+}
+
+// Runs out of memory at once if the base's factors of two alone give a power that no list can hold.
+fn stop_if_too_large(base: Limb, twos: Int, exponent: Int) {
+  require 0 <= twos < limb_bits, exponent >= 0
+  proved require base >= 1 << twos
+  claim twos * exponent < limb_bits * Size.max_items()
+  claim never panics
+
   if i128(twos) * exponent >= limb_bits * Size.max_items() {
-    // No list could hold the answer. `never panics` allows this stop anywhere, so that's proved.
-    prove value(base).power(exponent) >= weight(Size.max_items()) by {
-      outgrows(base[0], twos, exponent, Size.max_items())
+    // `never panics` allows this stop anywhere, so it's proved that the answer wouldn't fit.
+    prove base.power(exponent) >= weight(Size.max_items()) by {
+      outgrows(base, twos, exponent, Size.max_items())
     }
 
     out_of_memory()
   }
+}
 
-  odd_power = power_of_limb(base[0] >> twos, exponent)
-  if twos == 0 { return odd_power }
+// Returns number * 2^bit_count, with no zeros on top.
+fn shifted_up(number: [Limb], bit_count: Int) -> List<Limb> {
+  require 0 <= bit_count < limb_bits * Size.max_items()
+  claim value(result) == value(number) * Int(2).power(bit_count)
+  claim result.is_empty() or limbs.is_full(result)
+  claim never panics
 
-  (zero_limbs, bits) = (twos * exponent / limb_bits, twos * exponent % limb_bits)
-  var shifted = limbs.zeros(zero_limbs + odd_power.size + 1)
-  shifted[zero_limbs..zero_limbs + odd_power.size].copy_from(odd_power)
-  proof values.zeros_on_top(shifted[zero_limbs..], odd_power.size)
+  (zero_limbs, bits) = (bit_count / limb_bits, bit_count % limb_bits)
+  var shifted = limbs.zeros(zero_limbs + number.size + 1)
+  shifted[zero_limbs..zero_limbs + number.size].copy_from(number)
+  proof values.zeros_on_top(shifted[zero_limbs..], number.size)
 
   _overflow = limbs.scale(edit shifted[zero_limbs..], 1 << bits, 0)
   proof {
-    values.in_range(odd_power)
-    prove value(odd_power) * (1 << bits) < weight(odd_power.size + 1) by {
-      mul_monotonic(1 << bits, values.base, value(odd_power))
+    values.in_range(number)
+    prove value(number) * (1 << bits) < weight(number.size + 1) by {
+      mul_monotonic(1 << bits, values.base, value(number))
     }
 
     values.carry_shows_range(shifted[zero_limbs..], _overflow)
     values.cut_at(shifted, zero_limbs)
     values.zeros_are_nothing(shifted[..zero_limbs])
-    twos_only_shift(base[0] >> twos, twos, exponent, zero_limbs, bits)
+    limbs_and_bits(zero_limbs, bits)
   }
 
   limbs.trim(edit shifted)

@@ -25,16 +25,22 @@ proof fn power_fits_in_limb(base: Limb, exponent: Int) {
   }
 }
 
-// Splits a power into that of the base's odd part, some bits, and some zero limbs.
-proof fn twos_only_shift(odd: Int, twos: Int, exponent: Int, zero_limbs: Int, bits: Int) {
-  require twos >= 0, exponent >= 0, zero_limbs >= 0, bits >= 0
-  require twos * exponent == zero_limbs * limb_bits + bits
-  claim (odd * (1 << twos)).power(exponent)
-    == weight(zero_limbs) * (odd.power(exponent) * (1 << bits))
+// Splits a power into that of the base's odd part, and one of two.
+proof fn twos_only_shift(odd: Int, twos: Int, exponent: Int) {
+  require twos >= 0, exponent >= 0
+  claim (odd * (1 << twos)).power(exponent) == odd.power(exponent) * Int(2).power(twos * exponent)
 
-  shift_is_power(bits)
+  shift_is_power(twos)
   power_of_product(odd, 1 << twos, exponent)
   power_of_power(2, twos, exponent)
+}
+
+// Splits a power of two into some zero limbs, and some bits.
+proof fn limbs_and_bits(zero_limbs: Int, bits: Int) {
+  require zero_limbs >= 0, bits >= 0
+  claim Int(2).power(zero_limbs * limb_bits + bits) == weight(zero_limbs) * (1 << bits)
+
+  shift_is_power(bits)
   power_of_sum(2, zero_limbs * limb_bits, bits)
   values.weight_in_bits(zero_limbs)
 }
