@@ -65,48 +65,68 @@ fn multiply(edit out: [Limb], a: [Limb], b: [Limb], team: Team) {
   claim value(out) == value(a) * value(b)
   claim never panics except ["deep recursion"]
   claim terminates
-  decreases out.size
+  decreases (out.size, 1)
 
   (long, short) = if a.size < b.size { (b, a) } else { (a, b) }
   if short.size < min_shared_size or not team.can_split() {
-    return products.multiply_once(edit out, long, short)
+    products.multiply_once(edit out, long, short)
+  } else if short.size <= long.size.ceil_div(2) {
+    multiply_in_halves(edit out, long, short, team)
+  } else {
+    karatsuba(edit out, long, short, team)
   }
+}
+
+// Cuts a lopsided product's longer factor in two, with a job for each half.
+fn multiply_in_halves(edit out: [Limb], long: [Limb], short: [Limb], team: Team) {
+  require out.size == long.size + short.size, long.size >= 2
+  claim value(out) == value(long) * value(short)
+  claim never panics except ["deep recursion"]
+  decreases (out.size, 0)
 
   half = long.size.ceil_div(2)
-  if short.size <= half {
-    var high = limbs.zeros(out.size - half)
-    _ = parallel.both_complete(
-      () => multiply(edit out[..half + short.size], long[..half], short, team.share(1, 2)),
-      () => multiply(edit high, long[half..], short, team.share(1, 2)),
+  var high = limbs.zeros(out.size - half)
+  _ = parallel.both_complete(
+    () => multiply(edit out[..half + short.size], long[..half], short, team.share(1, 2)),
+    () => multiply(edit high, long[half..], short, team.share(1, 2)),
+  )
+
+  spec low = out[..half + short.size]
+  out[half + short.size..].fill(0)
+  spec before = out
+  carry = limbs.add(edit out[half..], high)
+  proof {
+    values.zeros_on_top(before, low.size)
+    values.cut_at(before, half)
+    values.cut_at(long, half)
+    values.parts_carried(
+      out,
+      half,
+      value(before[..half]),
+      value(before[half..]) + value(high),
+      0,
+      carry,
     )
-
-    spec low = out[..half + short.size]
-    out[half + short.size..].fill(0)
-    spec before = out
-    carry = limbs.add(edit out[half..], high)
-    proof {
-      values.zeros_on_top(before, low.size)
-      values.cut_at(before, half)
-      values.cut_at(long, half)
-      values.parts_carried(
-        out,
-        half,
-        value(before[..half]),
-        value(before[half..]) + value(high),
-        0,
-        carry,
-      )
-      prove value(out) + carry * weight(out.size) == value(long) * value(short)
-      values.product_fits(long, short)
-      values.carry_shows_range(out, carry)
-    }
-
-    return limbs.assert_fits(carry)
+    prove value(out) + carry * weight(out.size) == value(long) * value(short)
+    values.product_fits(long, short)
+    values.carry_shows_range(out, carry)
   }
 
-  // The same step as `products.karatsuba`. Each core has its own heap, which stays as large as it
-  // has ever been, so the lists are made here and not in the jobs.
+  limbs.assert_fits(carry)
+}
+
+// Takes the same step as `products.karatsuba`, with a job for each of the three products.
+fn karatsuba(edit out: [Limb], long: [Limb], short: [Limb], team: Team) {
+  require out.size == long.size + short.size, long.size.ceil_div(2) < short.size <= long.size
+  claim value(out) == value(long) * value(short)
+  claim never panics except ["deep recursion"]
+  decreases (out.size, 0)
+
+  half = long.size.ceil_div(2)
   third = team.share(1, 3)
+
+  // Each core has its own heap, which stays as large as it has ever been, so the lists are made
+  // here and not in the jobs.
   var cross = limbs.zeros(2 * half), a_distance = limbs.zeros(half), b_distance = limbs.zeros(half)
   (_, sign) = parallel.both_complete(
     () => parallel.parts(edit out, [0, 2 * half, out.size], (part, edit target) => {
