@@ -81,7 +81,13 @@ fn corner_size(size: Size) -> Size { 3 * size / 10 }
 pub inline fn scratch_for_subtracting(factor_size: Size, divisor_size: Size) -> Int {
   size = wrapped.good_size(divisor_size + 1)
   if factor_size <= size / 2 { return factor_size + divisor_size }
-  size + wrapped.scratch_size(size) + if factor_size > size { size } else { 0 }
+  size + scratch_for_wrapped(factor_size, size)
+}
+
+// How many limbs of scratch space `multiply_wrapped` needs for a product of this size.
+// It has to stay `inline`. See "Keeping games releasable" in README.md.
+inline fn scratch_for_wrapped(factor_size: Size, size: Size) -> Int {
+  wrapped.scratch_size(size) + if factor_size > size { size } else { 0 }
 }
 
 // How much room its multiplier needs.
@@ -134,6 +140,7 @@ internal fn subtract_multiple(
   limbs.clear_from(edit rest, kept)
 }
 
+// Subtracts factor * divisor modulo B^size - 1, which is exact if what's left is less than that.
 fn subtract_wrapped(
   edit rest: [Limb],
   size: Size,
@@ -145,39 +152,14 @@ fn subtract_wrapped(
   require 0 < size <= rest.size
   spec left = value(old rest) - value(factor) * value(divisor)
   proved require size / 2 < factor.size, size / 2 < divisor.size <= size, multiplier.room() >= size
-  proved require scratch.size
-    >= size + wrapped.scratch_size(size) + if factor.size > size { size } else { 0 }
+  proved require scratch.size >= size + scratch_for_wrapped(factor.size, size)
   proved require 0 <= left < weight(size) - 1
   claim value(rest) == left
   claim multiplier.room() == (old multiplier).room()
   claim never panics except ["deep recursion"]
 
-  if factor.size > size {
-    wrapped.set(edit scratch[..size], factor)
-    spec short = value(scratch[..size])
-    wrapped.multiply(
-      edit scratch[size..2 * size],
-      scratch[..size],
-      divisor,
-      edit scratch[2 * size..],
-      edit multiplier,
-    )
-
-    proof {
-      wrapped.factors_wrap(
-        value(scratch[size..2 * size]),
-        short,
-        value(divisor),
-        value(factor),
-        value(divisor),
-        size,
-      )
-    }
-  } else {
-    wrapped.multiply(edit scratch[..size], factor, divisor, edit scratch[size..], edit multiplier)
-  }
-
-  product = if factor.size > size { scratch[size..2 * size] } else { scratch[..size] }
+  multiply_wrapped(edit scratch[..size], factor, divisor, edit scratch[size..], edit multiplier)
+  product = scratch[..size]
   wrapped.add(edit rest[..size], rest[size..])
   spec folded = value(rest[..size])
   wrapped.subtract(edit rest[..size], product)
@@ -195,4 +177,30 @@ fn subtract_wrapped(
   // What's left is far smaller than all ones, so those are the other form of zero.
   is_zero = rest[..size].all(limb => limb == max_limb)
   limbs.clear_from(edit rest, if is_zero { 0 } else { size })
+}
+
+// Does what `wrapped.multiply` does, for a factor that may be longer than `out`.
+fn multiply_wrapped(
+  edit out: [Limb],
+  factor: [Limb],
+  divisor: [Limb],
+  edit scratch: [Limb],
+  edit multiplier: any Multiplier,
+) {
+  proved require out.size / 2 < factor.size, out.size / 2 < divisor.size <= out.size
+  proved require scratch.size >= scratch_for_wrapped(factor.size, out.size)
+  proved require multiplier.room() >= out.size
+  claim wraps_to(value(out), value(factor) * value(divisor), out.size)
+  claim multiplier.room() == (old multiplier).room()
+  claim never panics except ["deep recursion"]
+
+  size = out.size
+  if factor.size <= size {
+    return wrapped.multiply(edit out, factor, divisor, edit scratch, edit multiplier)
+  }
+
+  wrapped.set(edit scratch[..size], factor)
+  spec short = value(scratch[..size])
+  wrapped.multiply(edit out, scratch[..size], divisor, edit scratch[size..], edit multiplier)
+  proof wrapped.factors_wrap(value(out), short, value(divisor), value(factor), value(divisor), size)
 }
