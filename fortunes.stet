@@ -1,4 +1,4 @@
-// Exact integers of any size, with fast decimal conversion in both directions.
+// Exact integers of any length, with fast decimal conversion in both directions.
 
 pub module
 
@@ -20,7 +20,8 @@ import ./notation/offsets { is_first_bad_byte }
 import ./notation/saves
 import ./notation/short_forms
 
-// A whole number of any size, which may be negative. `Fortune(5)` makes one from an Int.
+// A whole number of any length, which may be negative. `Fortune(5)` makes one from an Int. Its
+// magnitude is the number without its sign.
 pub type Fortune { is_negative: Bool, magnitude: List<Limb> }
   // Each number has just one form, which is what lets `==` compare the fields.
   claim if @magnitude.is_empty() { not @is_negative } else { @magnitude[@magnitude.size - 1] != 0 }
@@ -30,8 +31,8 @@ Fortune is Equal
 // The whole number that a fortune stands for. The claims below are about this.
 pub spec fn Fortune.worth(self) -> Int { with_sign(@is_negative, values.value(@magnitude)) }
 
-spec fn with_sign(is_negative: Bool, size: Int) -> Int {
-  if is_negative { -size } else { size }
+spec fn with_sign(is_negative: Bool, magnitude: Int) -> Int {
+  if is_negative { -magnitude } else { magnitude }
 }
 
 // A fortune's fields show its sign.
@@ -60,8 +61,8 @@ pub fn Fortune.new(value: Int) -> Fortune {
   claim never panics
   claim terminates
 
-  size = i128(value).abs()
-  signed(value < 0, [Int(size & max_limb), Int(size >> limb_bits)])
+  magnitude = i128(value).abs()
+  signed(value < 0, [Int(magnitude & max_limb), Int(magnitude >> limb_bits)])
 }
 
 // Returns none if the fortune doesn't fit in an Int.
@@ -81,9 +82,9 @@ pub fn Fortune.to_int(self) -> Int? {
   }
 
   if @magnitude.size > 2 { return none }
-  var size: i128 = 0
-  for limb in reverse @magnitude { size = (size << limb_bits) + limb }
-  Int.of(size * @sign())
+  var magnitude: i128 = 0
+  for limb in reverse @magnitude { magnitude = (magnitude << limb_bits) + limb }
+  Int.of(magnitude * @sign())
 }
 
 pub fn Fortune.is_zero(self) -> Bool {
@@ -126,7 +127,7 @@ pub fn Fortune.abs(take self) -> Fortune {
 }
 
 // `total = total.add(income)` works in place, so its cost usually depends only on the income's
-// size.
+// length.
 pub fn Fortune.add(take self, other: Fortune) -> Fortune {
   claim result.worth() == (old self).worth() + other.worth()
   claim never panics
@@ -396,7 +397,7 @@ pub fn Fortune.short_form(
   short_forms.write(@is_negative, DigitRun(printed), zeros, style, names)
 }
 
-// What a rounding does to the size of a negative number.
+// What a rounding does to the magnitude of a negative number.
 table mirrored(rounding: Rounding) -> Rounding {
   :down    => :up
   :nearest => :nearest

@@ -7,8 +7,8 @@ import ./fortunes {
 }
 import ./natural/significant
 
-// Quotient times divisor plus remainder rebuilds the dividend, and the remainder is smaller in size
-// than the divisor.
+// Quotient times divisor plus remainder rebuilds the dividend, and the remainder is smaller in
+// magnitude than the divisor.
 pub fn division_rebuilds_dividend(dividend: Fortune, divisor: Fortune) -> Bool
     fails DivisionByZero {
   claim if not divisor.is_zero() { succeeds and result }

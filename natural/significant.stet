@@ -94,11 +94,11 @@ pub proof fn by_remainder(quotient: Int, rest: Int, unit: Int, rounding: Roundin
     == quotient * unit + if goes_up(rest, unit, rounding) { unit } else { 0 }
 }
 
-pub proof fn negatives_mirror(size: Int, width: Int) {
-  require size >= 1
-  claim to_width(-size, :down, width) == -to_width(size, :up, width)
-  claim to_width(-size, :nearest, width) == -to_width(size, :nearest, width)
-  claim to_width(-size, :up, width) == -to_width(size, :down, width)
+pub proof fn negatives_mirror(magnitude: Int, width: Int) {
+  require magnitude >= 1
+  claim to_width(-magnitude, :down, width) == -to_width(magnitude, :up, width)
+  claim to_width(-magnitude, :nearest, width) == -to_width(magnitude, :nearest, width)
+  claim to_width(-magnitude, :up, width) == -to_width(magnitude, :down, width)
 }
 
 // Rounding never passes a power of ten.

@@ -24,7 +24,7 @@ pub AmountError is Shown {
 // A number that's written as these digits, and then some zeros.
 pub data Whole { digits: List<u8>, zeros: Int }
 
-// Returns the amount's size, without its sign. A refusal only looks through the text and the names.
+// Returns the amount's magnitude. A refusal only looks through the text and the names.
 pub fn read(text: [u8], max_digits: Int, names: Names) -> Whole fails AmountError {
   claim (fails :malformed(_)) == not is_amount(text, names)
   claim if fails :malformed(offset) { is_first_bad_byte(text, offset, names) }

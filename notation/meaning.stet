@@ -9,16 +9,16 @@ pub spec fn is_amount(text: [u8], names: Names) -> Bool {
 
 // The number that an amount says, or none if a fraction is left.
 pub spec fn amount_value(text: [u8], names: Names) -> Int? {
-  size =
+  magnitude =
     try scaled(whole_digits(text), fraction_digits(text), try exponent_of(ending_of(text), names))
-  if text.starts_with("-") { -size } else { size }
+  if text.starts_with("-") { -magnitude } else { magnitude }
 }
 
 // whole.fraction * 10^exponent, if that's a whole number.
 pub spec fn scaled(whole: [u8], fraction: [u8], exponent: Int) -> Int? {
   opaque
 
-  claim if result is some(size) { size >= 0 }
+  claim if result is some(magnitude) { magnitude >= 0 }
 
   (above, below) = (spelled_by(whole + fraction) * pow10(exponent), pow10(fraction.size))
   if above % below == 0 { above / below } else { none }

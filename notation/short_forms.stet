@@ -9,7 +9,7 @@ import ./names { Names, name_reads_back }
 
 pub type Style = scientific | named
 
-// The short form of a number of at least 1000 in size, given all of its digits.
+// The short form of a number whose magnitude is at least 1000, given all of its digits.
 pub spec fn layout(is_negative: Bool, full: [u8], style: Style, width: Int, names: Names) -> [u8] {
   require full.size >= 4, width >= 1
 
@@ -32,7 +32,7 @@ spec fn joined(is_negative: Bool, whole: [u8], fraction: [u8], ending: [u8]) -> 
   sign + whole + point + fraction + ending
 }
 
-// The number's size is written as the digits of `head` and then some zeros, and is at least 1000.
+// The number's magnitude is the digits of `head` and then some zeros, and is at least 1000.
 // `head` has to stay a DigitRun. See "Keeping games releasable" in README.md.
 pub fn write(is_negative: Bool, head: DigitRun, zeros: Int, style: Style, names: Names) -> Text {
   require head.bytes.size >= 1, 0 <= zeros <= Size.largest(), head.bytes.size + zeros >= 4

@@ -10,8 +10,8 @@ import ./helpers { ten_to }
 // Runs of zeros, of nines and of random digits, with either sign.
 fn any_fortune_in_digits(edit rng: Rng, max_digits: Size) -> Fortune {
   count = 1 + rng.below(max_digits)
-  size = Fortune.parse(samples.any_digits(edit rng, count).utf8_lossy())
-  if rng.below(2) == 0 { size } else { size.neg() }
+  magnitude = Fortune.parse(samples.any_digits(edit rng, count).utf8_lossy())
+  if rng.below(2) == 0 { magnitude } else { magnitude.neg() }
 }
 
 test "a count leaves out the sign, and zero has one digit" {

@@ -16,8 +16,8 @@ proof fn point_moves(whole: [u8], fraction: [u8], exponent: Int, end: Int) {
   require are_digits(digits), exponent >= 0, end == min(whole.size + exponent, digits.size)
 
   claim (scaled(whole, fraction, exponent) is not none) == are_zeros(digits[end..])
-  claim if scaled(whole, fraction, exponent) is some(size) {
-    size == spelled_by(digits[..end]) * pow10(whole.size + exponent - end)
+  claim if scaled(whole, fraction, exponent) is some(magnitude) {
+    magnitude == spelled_by(digits[..end]) * pow10(whole.size + exponent - end)
   }
 
   numerals.cut_at(digits, end)
