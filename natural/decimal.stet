@@ -10,7 +10,7 @@ part proofs/decimal
 
 import parallel
 import ../digit_runs { DigitRun }
-import ./digits { room_for }
+import ./digits { limbs_for }
 import ./limbs { Limb }
 import ./numerals { are_digits, spelled_by }
 import ./powers_of_ten { Power, can_print, can_read, leaf_digits, powers_for }
@@ -42,7 +42,7 @@ pub fn Cache.read(edit self, text: DigitRun, team: Team = Team()) -> List<Limb> 
   claim never panics except ["deep recursion"]
   claim terminates
 
-  var number = limbs.zeros(room_for(text.bytes.size))
+  var number = limbs.zeros(limbs_for(text.bytes.size))
   if text.bytes.size <= leaf_digits {
     digits.read(edit number, text.bytes)
     return number
@@ -82,11 +82,11 @@ fn Cache.write(edit self, edit out: [u8], number: [Limb], team: Team = Team()) {
   powers_of_ten.add_reciprocals(edit @powers, out.size)
   used = limbs.trimmed(number)
   proof {
-    numerals.digits_fit(out.size, room_for(out.size))
-    if used.size > room_for(out.size) { values.weights_grow(room_for(out.size), used.size - 1) }
+    numerals.digits_fit(out.size, limbs_for(out.size))
+    if used.size > limbs_for(out.size) { values.weights_grow(limbs_for(out.size), used.size - 1) }
   }
 
-  var rest = limbs.padded(used, room_for(out.size) + 1)
+  var rest = limbs.padded(used, limbs_for(out.size) + 1)
   if is_shared(out.size, team) {
     write_shared<max_shared_cuts>(edit out, edit rest, @powers, team)
   } else {
@@ -98,7 +98,7 @@ fn Cache.write(edit self, edit out: [u8], number: [Limb], team: Team = Team()) {
 type Scratch { limbs: List<Limb> = [], workspace: Workspace = Workspace() }
 
 fn Scratch.read(edit self, edit out: [Limb], text: [u8], powers: [Power]) {
-  require out.size == room_for(text.size)
+  require out.size == limbs_for(text.size)
   proved require are_digits(text), can_read(powers, text.size)
   claim value(out) == spelled_by(text)
   claim never panics except ["deep recursion"]
@@ -108,7 +108,7 @@ fn Scratch.read(edit self, edit out: [Limb], text: [u8], powers: [Power]) {
   for i in reverse 0..powers.size {
     power = powers[i]
     if power.cuts(text.size) {
-      @workspace.make_room(out.size - power.room(), power.odd_part.size)
+      @workspace.make_room(out.size - power.low_size(), power.odd_part.size)
     }
   }
 
@@ -126,7 +126,9 @@ fn Scratch.write(edit self, edit out: [u8], edit number: [Limb], powers: [Power]
     power = powers[i]
     if power.cuts(out.size) {
       @limbs.grow_to(power.scratch_size(number.size), 0)
-      @workspace.make_room(power.room(), power.room())
+
+      // A split multiplies nothing that's longer than the low half.
+      @workspace.make_room(power.low_size(), power.low_size())
     }
   }
 
@@ -141,7 +143,7 @@ fn read_halves(
   edit scratch: [Limb],
   edit workspace: Workspace,
 ) {
-  require out.size == room_for(text.size)
+  require out.size == limbs_for(text.size)
   proved require are_digits(text), can_read(all_powers, text.size)
   proved require has_room_to_read(scratch, workspace, all_powers, out.size, text.size)
   claim value(out) == spelled_by(text)
@@ -153,13 +155,13 @@ fn read_halves(
 
   powers = powers_for(all_powers, text.size)
   power = powers.last() else return digits.read(edit out, text)
-  (cut, room) = (text.size - power.digit_count, power.room())
+  (cut, low_size) = (text.size - power.digit_count, power.low_size())
 
   // allow(deep-input): each level has at most two thirds of the digits.
-  read_halves(edit out[room..], text[..cut], powers, edit scratch, edit workspace)
-  read_halves(edit out[..room], text[cut..], powers, edit scratch, edit workspace)
+  read_halves(edit out[low_size..], text[..cut], powers, edit scratch, edit workspace)
+  read_halves(edit out[..low_size], text[cut..], powers, edit scratch, edit workspace)
 
-  high = limbs.trimmed(out[room..])
+  high = limbs.trimmed(out[low_size..])
   edit product = scratch[..high.size + power.odd_part.size]
   workspace.multiply(edit product, high, power.odd_part)
   proof can_join(out, product, text, power)
@@ -168,7 +170,7 @@ fn read_halves(
 
 // Takes the same step as `read_halves`, with a job for each half.
 fn read_shared<cuts>(edit out: [Limb], text: [u8], powers: [Power], team: Team) {
-  require out.size == room_for(text.size)
+  require out.size == limbs_for(text.size)
   proved require are_digits(text), can_read(powers, text.size)
   claim value(out) == spelled_by(text)
   claim never panics except ["deep recursion"]
@@ -177,8 +179,9 @@ fn read_shared<cuts>(edit out: [Limb], text: [u8], powers: [Power], team: Team) 
   if cuts > 0 {
     if is_shared(text.size, team) {
       power = powers_for(powers, text.size).last() else panic("a long number has a power to cut at")
-      room = power.room()
-      product = read_both<cuts - 1>(edit out[room..], edit out[..room], text, power, powers, team)
+      low_size = power.low_size()
+      product =
+        read_both<cuts - 1>(edit out[low_size..], edit out[..low_size], text, power, powers, team)
       proof can_join(out, product, text, power)
       return power.join(edit out, product)
     }
@@ -198,7 +201,7 @@ fn read_both<cuts>(
   team: Team,
 ) -> List<Limb> {
   require power.digit_count < text.size
-  require high.size == room_for(text.size - power.digit_count), low.size == power.room()
+  require high.size == limbs_for(text.size - power.digit_count), low.size == power.low_size()
   spec high_digits = text[..text.size - power.digit_count]
   proved require are_digits(text), can_read(powers, text.size)
   claim value(low) == spelled_by(text[high_digits.size..])
@@ -244,14 +247,14 @@ fn write_halves(
 
   powers = powers_for(all_powers, out.size)
   power = powers.last() else return digits.write(edit out, number)
-  (cut, room) = (out.size - power.digit_count, power.room())
+  (cut, low_size) = (out.size - power.digit_count, power.low_size())
   proof can_split(number, out.size, power)
   power.split(edit number, edit scratch, edit workspace)
   proof can_write_halves(number, old number, out.size, power)
 
   // allow(deep-input): each level has at most two thirds of the digits.
-  write_halves(edit out[..cut], edit number[room..], powers, edit scratch, edit workspace)
-  write_halves(edit out[cut..], edit number[..room], powers, edit scratch, edit workspace)
+  write_halves(edit out[..cut], edit number[low_size..], powers, edit scratch, edit workspace)
+  write_halves(edit out[cut..], edit number[..low_size], powers, edit scratch, edit workspace)
   proof halves_written(out, cut)
 }
 
@@ -265,15 +268,15 @@ fn write_shared<cuts>(edit out: [u8], edit number: [Limb], powers: [Power], team
   if cuts > 0 {
     if is_shared(out.size, team) {
       power = powers_for(powers, out.size).last() else panic("a long number has a power to cut at")
-      (cut, room) = (out.size - power.digit_count, power.room())
+      (cut, low_size) = (out.size - power.digit_count, power.low_size())
       proof can_split(number, out.size, power)
       split_shared(edit number, power, team)
       proof can_write_halves(number, old number, out.size, power)
       write_both<cuts - 1>(
         edit out[..cut],
-        edit number[room..],
+        edit number[low_size..],
         edit out[cut..],
-        edit number[..room],
+        edit number[..low_size],
         powers,
         team,
       )
@@ -288,10 +291,10 @@ fn write_shared<cuts>(edit out: [u8], edit number: [Limb], powers: [Power], team
 
 // Its scratch space is freed before the halves are written.
 fn split_shared(edit number: [Limb], power: Power, team: Team) {
-  proved require power.room() < number.size,
+  proved require power.low_size() < number.size,
     number[number.size - 1] == 0,
     not power.reciprocal.is_empty()
-  proved require value(number) < pow10(power.digit_count) * weight(number.size - power.room())
+  proved require value(number) < pow10(power.digit_count) * weight(number.size - power.low_size())
   claim power.is_split(number, value(old number))
   claim never panics except ["deep recursion"]
 

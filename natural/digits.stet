@@ -37,7 +37,7 @@ pub fn max_count(number: [Limb]) -> Int {
 }
 
 // Enough limbs for any number of this many digits, since a limb holds nearly 17.
-pub fn room_for(digit_count: Size) -> Size { digit_count.ceil_div(16) }
+pub fn limbs_for(digit_count: Size) -> Size { digit_count.ceil_div(16) }
 
 // How many limbs a number of `max_size` digits can have.
 const max_limb_count = 27
@@ -298,7 +298,7 @@ fn all_group_weights() -> [[Row<u64>; max_group_count]; limb_row_count] {
 // Sets `out` to the number that the digits spell.
 // It has to stay `internal`. See "Keeping games releasable" in README.md.
 internal simd fn read(edit out: [Limb], digits: [u8]) {
-  require digits.size <= max_size, out.size == room_for(digits.size)
+  require digits.size <= max_size, out.size == limbs_for(digits.size)
   proved require are_digits(digits)
   claim value(out) == spelled_by(digits)
   claim never panics

@@ -4,7 +4,7 @@ import ./schoolbook
 
 fn expect_schoolbook_conversion(text: [u8]) {
   number = schoolbook.from_decimal(text)
-  var found = samples.largest(room_for(text.size))
+  var found = samples.largest(limbs_for(text.size))
   read(edit found, text)
   expect limbs.trimmed(found) == number
 

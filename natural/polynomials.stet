@@ -62,7 +62,7 @@ pub spec fn limit_for(size: Int) -> Int {
 }
 
 // Whether the two are the same modulo 2^64.
-pub spec fn wraps_to(exact: Int, word: Int) -> Bool { (exact - word) % (1 << 64) == 0 }
+pub spec fn truncates_to(exact: Int, word: Int) -> Bool { (exact - word) % (1 << 64) == 0 }
 
 // Whether `out` is a * b in each lane, modulo 2^64.
 pub spec fn is_product(out: [Words], a: [Words], b: [Words]) -> Bool {

@@ -44,24 +44,24 @@ fn Power.zero_limbs(self) -> Size { @digit_count / limb_bits }
 fn Power.limb_count(self) -> Int { @zero_limbs() + @odd_part.size }
 
 // How many limbs the low half of a cut gets. That's always at least one more than it needs.
-pub fn Power.room(self) -> Size { digits.room_for(@digit_count) }
+pub fn Power.low_size(self) -> Size { digits.limbs_for(@digit_count) }
 
 // What `join` makes of a low half and a product.
 pub spec fn Power.joined(self, number: [Limb], product: [Limb]) -> Int {
-  require @room() <= number.size
+  require @low_size() <= number.size
 
-  value(number[..@room()]) + weight(@digit_count / limb_bits) * value(product)
+  value(number[..@low_size()]) + weight(@digit_count / limb_bits) * value(product)
 }
 
 // `number` starts with a low half. This sets it to high * power + low, given high * odd_part.
 // It has to stay `internal`. See "Keeping games releasable" in README.md.
 internal fn Power.join(self, edit number: [Limb], product: [Limb]) {
-  proved require @room() <= number.size, @joined(number, product) < weight(number.size)
+  proved require @low_size() <= number.size, @joined(number, product) < weight(number.size)
   claim value(number) == @joined(old number, product)
   claim never panics
 
   start = @zero_limbs()
-  limbs.clear_from(edit number, @room())
+  limbs.clear_from(edit number, @low_size())
   spec low = number
   added = limbs.trimmed(product)
   proof {
@@ -92,9 +92,9 @@ pub fn Power.scratch_size(self, size: Size) -> Int {
 
 // Whether the halves hold the total's remainder and its quotient by this power.
 pub spec fn Power.is_split(self, halves: [Limb], total: Int) -> Bool {
-  require @room() <= halves.size
+  require @low_size() <= halves.size
 
-  (low, high) = (value(halves[..@room()]), value(halves[@room()..]))
+  (low, high) = (value(halves[..@low_size()]), value(halves[@low_size()..]))
   low < pow10(@digit_count) and high * pow10(@digit_count) + low == total
 }
 
@@ -108,10 +108,10 @@ internal fn Power.split(
   edit multiplier: any Multiplier,
 ) {
   require number.last() == 0
-  proved require @room() <= number.size,
-    value(number) < pow10(@digit_count) * weight(number.size - @room())
+  proved require @low_size() <= number.size,
+    value(number) < pow10(@digit_count) * weight(number.size - @low_size())
   proved require not @reciprocal.is_empty()
-  proved require scratch.size >= @scratch_size(number.size), multiplier.room() >= @room()
+  proved require scratch.size >= @scratch_size(number.size), multiplier.room() >= @low_size()
   claim @is_split(number, value(old number))
   claim multiplier.room() == (old multiplier).room()
   claim never panics except ["deep recursion"]
@@ -146,17 +146,18 @@ internal fn Power.split(
     long_division.quotient_is_below(
       value(quotient),
       pow10(@digit_count),
-      weight(number.size - @room()),
+      weight(number.size - @low_size()),
     )
-    if quotient.size > number.size - @room() {
-      values.weights_grow(number.size - @room(), quotient.size - 1)
+    if quotient.size > number.size - @low_size() {
+      values.weights_grow(number.size - @low_size(), quotient.size - 1)
     }
   }
 
-  number[@room()..@room() + quotient.size].copy_from(quotient)
+  number[@low_size()..@low_size() + quotient.size].copy_from(quotient)
   proof {
-    prove number[..@room()] == low[..@room()], number[@room()..][..quotient.size] == quotient
-    values.zeros_on_top(number[@room()..], quotient.size)
+    prove number[..@low_size()] == low[..@low_size()],
+      number[@low_size()..][..quotient.size] == quotient
+    values.zeros_on_top(number[@low_size()..], quotient.size)
   }
 }
 

@@ -12,7 +12,7 @@ part proofs/quarters
 import ./abreast { Limbs, lane_value }
 import ./convolutions { window }
 import ./limbs { Carry, Limb, max_limb }
-import ./polynomials { Words, wraps_to }
+import ./polynomials { Words, truncates_to }
 import ./rows { Row, lanes, row }
 import ./values { base, combined, value, weight }
 

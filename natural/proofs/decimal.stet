@@ -14,13 +14,13 @@ spec fn can_write(number: [Limb], digit_count: Int) -> Bool {
 
 proof fn can_split(number: [Limb], digit_count: Int, power: Power) {
   require can_write(number, digit_count), power.digit_count < digit_count
-  claim power.room() < number.size, number[number.size - 1] == 0
-  claim value(number) < pow10(power.digit_count) * weight(number.size - power.room())
+  claim power.low_size() < number.size, number[number.size - 1] == 0
+  claim value(number) < pow10(power.digit_count) * weight(number.size - power.low_size())
 
   cut = digit_count - power.digit_count
   numerals.digits_fit(digit_count, number.size - 1)
   values.fits_in(number, number.size - 1)
-  numerals.digits_fit(cut, number.size - power.room())
+  numerals.digits_fit(cut, number.size - power.low_size())
   pow10_of_sum(power.digit_count, cut)
 }
 
@@ -28,13 +28,13 @@ proof fn can_write_halves(halves: [Limb], number: [Limb], digit_count: Int, powe
   require can_write(number, digit_count),
     power.digit_count < digit_count,
     halves.size == number.size
-  require power.room() < number.size, power.is_split(halves, value(number))
-  claim can_write(halves[power.room()..], digit_count - power.digit_count)
-  claim can_write(halves[..power.room()], power.digit_count)
+  require power.low_size() < number.size, power.is_split(halves, value(number))
+  claim can_write(halves[power.low_size()..], digit_count - power.digit_count)
+  claim can_write(halves[..power.low_size()], power.digit_count)
 
   cut = digit_count - power.digit_count
   pow10_of_sum(power.digit_count, cut)
-  values.in_range(halves[..power.room()])
+  values.in_range(halves[..power.low_size()])
 }
 
 proof fn halves_written(text: [u8], cut: Int) {
@@ -51,7 +51,7 @@ proof fn can_join(halves: [Limb], product: [Limb], text: [u8], power: Power) {
   spec cut = text.size - power.digit_count
 
   require are_digits(text), cut > 0, text.size <= 16 * halves.size
-  require value(halves[..power.room()]) == spelled_by(text[cut..])
+  require value(halves[..power.low_size()]) == spelled_by(text[cut..])
   require value(product) == spelled_by(text[..cut]) * value(power.odd_part)
 
   claim power.joined(halves, product) == spelled_by(text), spelled_by(text) < weight(halves.size)
@@ -71,7 +71,8 @@ spec fn has_room_to_read(
 ) -> Bool {
   scratch.size >= size and every power in powers {
     not power.cuts(digit_count)
-      or workspace.room() >= products.room_needed(max(0, size - power.room()), power.odd_part.size)
+      or workspace.room()
+        >= products.room_needed(max(0, size - power.low_size()), power.odd_part.size)
   }
 }
 
@@ -85,6 +86,6 @@ spec fn has_room_to_write(
 ) -> Bool {
   every power in powers {
     not power.cuts(digit_count)
-      or (scratch.size >= power.scratch_size(size) and workspace.room() >= power.room())
+      or (scratch.size >= power.scratch_size(size) and workspace.room() >= power.low_size())
   }
 }

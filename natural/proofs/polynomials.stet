@@ -33,12 +33,13 @@ spec fn word_at(words: [Words], i: Int, lane: Int) -> Int {
 spec fn holds_columns(out: [Words], lane: Int, x: [Int], y: [Int]) -> Bool {
   require 0 <= lane < lanes
 
-  out.size == x.size + y.size and every k in 0..out.size { wraps_to(column(x, y, k), out[k][lane]) }
+  out.size == x.size + y.size
+    and every k in 0..out.size { truncates_to(column(x, y, k), out[k][lane]) }
 }
 
 proof fn holds_column(out: [Words], lane: Int, x: [Int], y: [Int], k: Int) {
   require 0 <= lane < lanes, holds_columns(out, lane, x, y)
-  claim wraps_to(column(x, y, k), word_at(out, k, lane))
+  claim truncates_to(column(x, y, k), word_at(out, k, lane))
 }
 
 // Each sum of the two halves' coefficients stays in its own 32 bits.
@@ -76,12 +77,12 @@ proof fn karatsuba_step(
   require holds_columns(outer[2 * half..], lane, x[half..], y[half..])
   require holds_columns(middle, lane, x_sum, y_sum)
   require every k in 0..out.size {
-    wraps_to(with_middle_term(outer, middle, k, lane), out[k][lane])
+    truncates_to(with_middle_term(outer, middle, k, lane), out[k][lane])
   }
 
   claim holds_columns(out, lane, x, y)
 
-  prove every k in 0..out.size { wraps_to(column(x, y, k), out[k][lane]) } by {
+  prove every k in 0..out.size { truncates_to(column(x, y, k), out[k][lane]) } by {
     convolutions.karatsuba(x, y, x_sum, y_sum, k)
     holds_column(outer[..2 * half], lane, x[..half], y[..half], k)
     holds_column(outer[2 * half..], lane, x[half..], y[half..], k - half)
@@ -115,8 +116,8 @@ proof fn even_and_odd_step(
   require holds_columns(boths, lane, parts_in(a, :both, lane), parts_in(b, :both, lane))
 
   spec (x, y) = (coefficients(a, lane), coefficients(b, lane))
-  claim wraps_to(column(x, y, 2 * i), word_at(evens, i, lane) + word_at(odds, i - 1, lane))
-  claim wraps_to(
+  claim truncates_to(column(x, y, 2 * i), word_at(evens, i, lane) + word_at(odds, i - 1, lane))
+  claim truncates_to(
     column(x, y, 2 * i + 1),
     word_at(boths, i, lane) - word_at(evens, i, lane) - word_at(odds, i, lane),
   )
@@ -134,7 +135,7 @@ spec fn is_coefficient(found: Words, a: [Words], b: [Words], k: Int) -> Bool {
   opaque
 
   every lane in 0..lanes {
-    wraps_to(column(coefficients(a, lane), coefficients(b, lane), k), found[lane])
+    truncates_to(column(coefficients(a, lane), coefficients(b, lane), k), found[lane])
   }
 }
 
@@ -142,7 +143,7 @@ spec fn is_part_column(found: Words, a: [Words], b: [Words], part: Part, k: Int)
   opaque
 
   every lane in 0..lanes {
-    wraps_to(column(parts_in(a, part, lane), parts_in(b, part, lane), k), found[lane])
+    truncates_to(column(parts_in(a, part, lane), parts_in(b, part, lane), k), found[lane])
   }
 }
 
@@ -150,7 +151,7 @@ spec fn is_narrow_column(found: Words, a: [Words], b: [Words], k: Int) -> Bool {
   opaque
 
   every lane in 0..lanes {
-    wraps_to(column(narrowed(a, lane), narrowed(b, lane), k), found[lane])
+    truncates_to(column(narrowed(a, lane), narrowed(b, lane), k), found[lane])
   }
 }
 
@@ -192,8 +193,8 @@ spec fn has_middle_terms(
   high: Words,
 ) -> Bool {
   every lane in 0..lanes {
-    wraps_to(Int(p1[lane]) + low[lane] - p0[lane] - p2[lane], second[lane])
-      and wraps_to(Int(p2[lane]) + high[lane] - p1[lane] - p3[lane], third[lane])
+    truncates_to(Int(p1[lane]) + low[lane] - p0[lane] - p2[lane], second[lane])
+      and truncates_to(Int(p2[lane]) + high[lane] - p1[lane] - p3[lane], third[lane])
   }
 }
 
@@ -204,7 +205,7 @@ proof fn next_narrow_term(sum: Words, a: [Words], b: [Words], j: Int, k: Int) {
   claim is_narrow_column(next, a, b[..j + 1], k)
 
   prove every lane in 0..lanes {
-    wraps_to(column(narrowed(a, lane), narrowed(b[..j + 1], lane), k), next[lane])
+    truncates_to(column(narrowed(a, lane), narrowed(b[..j + 1], lane), k), next[lane])
   } by {
     prove narrowed(b[..j], lane) == narrowed(b, lane)[..j]
     prove narrowed(b[..j + 1], lane) == narrowed(b, lane)[..j + 1]
@@ -217,7 +218,7 @@ proof fn factors_swapped(sum: Words, a: [Words], b: [Words], k: Int) {
   claim is_narrow_column(sum, a, b, k)
 
   prove every lane in 0..lanes {
-    wraps_to(column(narrowed(a, lane), narrowed(b, lane), k), sum[lane])
+    truncates_to(column(narrowed(a, lane), narrowed(b, lane), k), sum[lane])
   } by {
     convolutions.either_order(narrowed(a, lane), narrowed(b, lane), k)
   }
@@ -274,8 +275,8 @@ proof fn middle_columns_found(
     is_part_column(third, a, b, part, 2 * half + i)
 
   prove every lane in 0..lanes {
-    wraps_to(column(parts_in(a, part, lane), parts_in(b, part, lane), half + i), second[lane])
-      and wraps_to(
+    truncates_to(column(parts_in(a, part, lane), parts_in(b, part, lane), half + i), second[lane])
+      and truncates_to(
         column(parts_in(a, part, lane), parts_in(b, part, lane), 2 * half + i),
         third[lane],
       )
@@ -285,12 +286,12 @@ proof fn middle_columns_found(
     convolutions.karatsuba(x, y, narrowed(a_sum, lane), narrowed(b_sum, lane), 2 * half + i)
     convolutions.outside_is_zero(x[half..], y[half..], i - half)
     convolutions.outside_is_zero(x[..half], y[..half], 2 * half + i)
-    prove wraps_to(column(x[..half], y[..half], i), outer[i][lane])
-    prove wraps_to(column(x[..half], y[..half], half + i), outer[half + i][lane])
-    prove wraps_to(column(x[half..], y[half..], i), outer[2 * half + i][lane])
-    prove wraps_to(column(x[half..], y[half..], half + i), outer[3 * half + i][lane])
-    prove wraps_to(column(narrowed(a_sum, lane), narrowed(b_sum, lane), i), low[lane])
-    prove wraps_to(column(narrowed(a_sum, lane), narrowed(b_sum, lane), half + i), high[lane])
+    prove truncates_to(column(x[..half], y[..half], i), outer[i][lane])
+    prove truncates_to(column(x[..half], y[..half], half + i), outer[half + i][lane])
+    prove truncates_to(column(x[half..], y[half..], i), outer[2 * half + i][lane])
+    prove truncates_to(column(x[half..], y[half..], half + i), outer[3 * half + i][lane])
+    prove truncates_to(column(narrowed(a_sum, lane), narrowed(b_sum, lane), i), low[lane])
+    prove truncates_to(column(narrowed(a_sum, lane), narrowed(b_sum, lane), half + i), high[lane])
   }
 }
 
@@ -326,7 +327,7 @@ proof fn outer_columns_found(
     holds_columns(out, lane, parts_in(a, part, lane), parts_in(b, part, lane))
   } by {
     (x, y) = (parts_in(a, part, lane), parts_in(b, part, lane))
-    prove every k in 0..4 * half { wraps_to(column(x, y, k), out[k][lane]) } by {
+    prove every k in 0..4 * half { truncates_to(column(x, y, k), out[k][lane]) } by {
       if half <= k < 3 * half {
         unfold is_part_column(out[k], a, b, part, k)
       } else {
@@ -367,8 +368,8 @@ proof fn coefficients_found(
   claim is_coefficient(even, a, b, 2 * i), is_coefficient(odd, a, b, 2 * i + 1)
 
   prove every lane in 0..lanes {
-    wraps_to(column(coefficients(a, lane), coefficients(b, lane), 2 * i), even[lane])
-      and wraps_to(column(coefficients(a, lane), coefficients(b, lane), 2 * i + 1), odd[lane])
+    truncates_to(column(coefficients(a, lane), coefficients(b, lane), 2 * i), even[lane])
+      and truncates_to(column(coefficients(a, lane), coefficients(b, lane), 2 * i + 1), odd[lane])
   } by {
     even_and_odd_step(evens, odds, boths, a, b, lane, i)
   }

@@ -55,10 +55,10 @@ proof fn odd_part_divides(power: Power, after: [Limb], before: [Limb], end: Int,
 
 // A number that's less than the power leaves the high half empty.
 proof fn fits_in_low_half(power: Power, number: [Limb]) {
-  require power.room() <= number.size, value(number) < pow10(power.digit_count)
-  claim value(number[..power.room()]) == value(number), value(number[power.room()..]) == 0
-  claim every i in power.room()..number.size { number[i] == 0 }
+  require power.low_size() <= number.size, value(number) < pow10(power.digit_count)
+  claim value(number[..power.low_size()]) == value(number), value(number[power.low_size()..]) == 0
+  claim every i in power.low_size()..number.size { number[i] == 0 }
 
   power_in_range(power)
-  values.fits_in(number, power.room())
+  values.fits_in(number, power.low_size())
 }

@@ -223,7 +223,7 @@ spec fn is_added_to(
 spec fn has_row_added(after: [Int], before: [Int], start: Int, amounts: [Int]) -> Bool {
   amounts.size == lanes and after.size == before.size and every k in 0..after.size {
     if start <= k < start + lanes {
-      wraps_to(before[k] + amounts[k - start], after[k])
+      truncates_to(before[k] + amounts[k - start], after[k])
         and Int.min_value() <= after[k] <= Int.max_value()
     } else {
       after[k] == before[k]
