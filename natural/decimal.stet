@@ -11,7 +11,7 @@ part proofs/decimal
 import parallel
 import ../digit_runs { DigitRun }
 import ./digits { limbs_for }
-import ./limbs { Limb }
+import ./limbs { Limb, sure_limb_digits }
 import ./numerals { are_digits, spelled_by }
 import ./powers_of_ten { Power, can_print, can_read, leaf_digits, powers_for }
 import ./products { Workspace }

@@ -6,7 +6,7 @@
 
 part proofs/digits_read, proofs/digits_write
 
-import ./limbs { Limb, half_bits, half_mask, limb_bits }
+import ./limbs { Limb, half_bits, half_mask, limb_bits, max_limb_digits, sure_limb_digits }
 import ./numerals { are_digits, spelled_by }
 import ./rows { Row, lanes, narrow_product, plus_multiples, row }
 import ./values { base, row_base, row_value, value, weight }
@@ -22,7 +22,7 @@ const block_size = group_size * lanes
 
 // At least as many digits as the number has. log10(2) is just under 146 / 485.
 pub fn max_count(number: [Limb]) -> Int {
-  claim value(number) < pow10(result), 1 <= result <= 17 * number.size + 1
+  claim value(number) < pow10(result), 1 <= result <= max_limb_digits * number.size + 1
   claim if limbs.is_full(number) and 2 <= result <= printed_size {
     pow10(result - 2) <= value(number)
   }
@@ -36,11 +36,12 @@ pub fn max_count(number: [Limb]) -> Int {
   count
 }
 
-// Enough limbs for any number of this many digits, since a limb holds nearly 17.
-pub fn limbs_for(digit_count: Size) -> Size { digit_count.ceil_div(16) }
+// Enough limbs for any number of this many digits. It takes an Int, since a short form's width may
+// be more than any Size.
+pub fn limbs_for(digit_count: Int) -> Int { digit_count.ceil_div(sure_limb_digits) }
 
 // How many limbs a number of `max_size` digits can have.
-const max_limb_count = 27
+const max_limb_count = max_size * limbs.ratio_limbs / limbs.ratio_digits + 1
 
 // The count of a number's digits is an estimate, so printing needs one block to spare.
 const printed_blocks = max_size / block_size + 1
@@ -274,7 +275,7 @@ inline fn spelled_pairs(first_two: u64, second_two: u64, third_two: u64, last_tw
 }
 
 const max_group_count = max_size / group_size
-const limb_row_count = (max_size / 16 + lanes - 1) / lanes
+const limb_row_count = (max_size / sure_limb_digits + lanes - 1) / lanes
 
 // Item [r][i] has row r of the limbs of 10^(8 * i), with each limb's high half moved to bit 32.
 const group_weights = all_group_weights()

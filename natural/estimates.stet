@@ -3,8 +3,9 @@
 
 part proofs/estimates
 
+import ./digits
 import ./division
-import ./limbs { Limb }
+import ./limbs { Limb, max_limb_digits, ratio_digits, ratio_limbs }
 import ./numerals
 import ./teams
 import ./values { value, weight }
@@ -24,18 +25,18 @@ pub fn bounds(number: [Limb], width: Int) -> Bounds? {
   claim if result is some(Bounds { low, high, zeros }) {
     value(low) * pow10(zeros) <= value(number) <= value(high) * pow10(zeros)
       and pow10(width) <= value(high)
-      and 0 <= zeros <= 17 * number.size
+      and 0 <= zeros <= max_limb_digits * number.size
   }
 
   claim never panics except ["deep recursion"]
   claim terminates
 
   size = limbs.used_size(number)
-  kept = width.ceil_div(16) + guard_limbs
+  kept = digits.limbs_for(width) + guard_limbs
   if kept > size / min_size_ratio { return none }
 
-  // A limb holds just over 118 / 7 digits.
-  zeros = (size - kept) * 118 / 7
+  // This is about as many digits as the other limbs hold, and never more.
+  zeros = (size - kept) * ratio_digits / ratio_limbs
   power = power_of_ten(zeros, kept)
   proof few_dropped(value(power.low), power.dropped, zeros, size - kept)
   top = number[power.dropped..]

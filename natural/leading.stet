@@ -9,14 +9,14 @@ import ./digits
 import ./division
 import ./estimates
 import ./exponents
-import ./limbs { Limb }
+import ./limbs { Limb, max_limb_digits }
 import ./numerals
 import ./significant { digits_in, to_multiple, to_width }
 import ./values { value }
 
 // Zero has one digit.
 pub fn digit_count(number: [Limb]) -> Int {
-  claim result == digits_in(value(number)), result <= 17 * number.size + 1
+  claim result == digits_in(value(number)), result <= max_limb_digits * number.size + 1
   claim never panics except ["deep recursion"]
   claim terminates
 
@@ -34,7 +34,7 @@ pub fn digit_count(number: [Limb]) -> Int {
 }
 
 fn count_in_full(number: [Limb]) -> Int {
-  claim result == digits_in(value(number)), result <= 17 * number.size + 1
+  claim result == digits_in(value(number)), result <= max_limb_digits * number.size + 1
   claim never panics except ["deep recursion"]
   claim terminates
 

@@ -15,6 +15,14 @@ pub const max_limb = (1 << limb_bits) - 1
 
 pub type Limb = Int where 0 <= it <= max_limb
 
+// Seven limbs hold just over 118 decimal digits, as `numerals.digits_fit` proves.
+pub const ratio_limbs = 7
+pub const ratio_digits = 118
+
+// So any 16 digits fit in a limb, and no limb has more than 17.
+pub const sure_limb_digits = ratio_digits / ratio_limbs
+pub const max_limb_digits = sure_limb_digits + 1
+
 pub const half_bits = limb_bits / 2
 pub const half_mask: u64 = (1 << half_bits) - 1
 

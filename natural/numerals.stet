@@ -1,6 +1,7 @@
 // What a run of decimal digits is worth, and how powers of ten compare with powers of B. Only
 // proofs use these.
 
+import ./limbs { limb_bits, ratio_digits, ratio_limbs }
 import ./values { weight }
 
 pub spec fn are_digits(text: [u8]) -> Bool {
@@ -79,10 +80,10 @@ pub proof fn bits_and_digits(bits: Int, digits: Int) {
 }
 
 // A limb holds more than 16.8 digits.
-pub proof fn digits_fit(digits: Int, limbs: Int) {
-  require digits >= 0, 7 * digits <= 118 * limbs
-  claim pow10(digits) <= weight(limbs)
+pub proof fn digits_fit(digit_count: Int, limb_count: Int) {
+  require digit_count >= 0, ratio_limbs * digit_count <= ratio_digits * limb_count
+  claim pow10(digit_count) <= weight(limb_count)
 
-  values.weight_in_bits(limbs)
-  bits_and_digits(56 * limbs, digits)
+  values.weight_in_bits(limb_count)
+  bits_and_digits(limb_bits * limb_count, digit_count)
 }

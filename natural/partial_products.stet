@@ -90,9 +90,9 @@ inline fn scratch_for_wrapped(factor_size: Size, size: Size) -> Int {
   wrapped.scratch_size(size) + if factor_size > size { size } else { 0 }
 }
 
-// How much room its multiplier needs.
+// How much room its multiplier needs, which is the most that `good_size(divisor_size + 1)` can be.
 pub spec fn room_for_subtracting(divisor_size: Int) -> Int {
-  if divisor_size < columns.max_size { 0 } else { divisor_size + 32 }
+  if divisor_size < columns.max_size { 0 } else { divisor_size + wrapped.max_size_step }
 }
 
 // Subtracts factor * divisor from `rest`. That has to leave no more than a few times the divisor,

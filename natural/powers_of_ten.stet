@@ -22,6 +22,10 @@ pub const leaf_digits = digits.max_size
 // How many limbs 5^leaf_digits has.
 const max_leaf_limbs = 19
 
+// From this many limbs, a quotient is as quick in two blocks as in one, and then the reciprocal is
+// half as long.
+const min_two_block_size = 1000
+
 type DigitCount = Size where leaf_digits <= it <= Size.max_items()
 
 // 10^n is 5^n * 2^n, and here 2^n is a whole number of zero limbs. Those aren't stored, which takes
@@ -253,9 +257,8 @@ fn Power.add_reciprocal(edit self) {
   }
 }
 
-// How many limbs of a quotient are found at a time. A long quotient is as quick in two blocks as in
-// one, and then the reciprocal is half as long.
+// How many limbs of a quotient are found at a time.
 fn Power.block_size(self) -> Int {
   quotient_size = @limb_count() + 1
-  if quotient_size < 1000 { quotient_size } else { quotient_size.ceil_div(2) }
+  if quotient_size < min_two_block_size { quotient_size } else { quotient_size.ceil_div(2) }
 }

@@ -11,15 +11,20 @@ import ./values { base, combined, congruent, differ_by, times_apart, value, weig
 // Below this size, a whole product is as quick.
 const min_halved_size = 96
 
+// A size is rounded up so that it can be halved up to this many times, and so to a multiple of at
+// most `max_size_step`.
+const max_halvings = 5
+pub const max_size_step = 1 << max_halvings
+
 // Whether x and y are the same modulo B^size - 1.
 pub spec fn wraps_to(x: Int, y: Int, size: Int) -> Bool { congruent(x, y, weight(size) - 1) }
 
 // A size that's a little above this one, and can be halved as often as pays.
 pub fn good_size(least: Size) -> Int {
-  claim least <= result < least + 32
+  claim least <= result < least + max_size_step
   claim never panics
 
-  least.round_up(1 << min(5, u64(least / min_halved_size).bit_width()))
+  least.round_up(1 << min(max_halvings, u64(least / min_halved_size).bit_width()))
 }
 
 // How many limbs of scratch space `multiply` needs.

@@ -3,8 +3,10 @@ part of decimal
 // Whether a number of this many digits leaves a zero on top of these limbs. A low half has no limb
 // to spare, but it has a multiple of `leaf_digits`, which needs fewer than it's given.
 spec fn has_spare_limb(size: Int, digit_count: Int) -> Bool {
-  16 * (size - 1) >= digit_count
-    or (digit_count > 0 and digit_count % leaf_digits == 0 and 16 * size >= digit_count)
+  sure_limb_digits * (size - 1) >= digit_count
+    or (digit_count > 0
+      and digit_count % leaf_digits == 0
+      and sure_limb_digits * size >= digit_count)
 }
 
 // Whether the number can be written with this many digits.
@@ -50,7 +52,7 @@ proof fn halves_written(text: [u8], cut: Int) {
 proof fn can_join(halves: [Limb], product: [Limb], text: [u8], power: Power) {
   spec cut = text.size - power.digit_count
 
-  require are_digits(text), cut > 0, text.size <= 16 * halves.size
+  require are_digits(text), cut > 0, text.size <= sure_limb_digits * halves.size
   require value(halves[..power.low_size()]) == spelled_by(text[cut..])
   require value(product) == spelled_by(text[..cut]) * value(power.odd_part)
 

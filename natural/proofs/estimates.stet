@@ -45,7 +45,8 @@ proof fn dropped_more(number: [Limb], cut: Int, dropped: Int) {
 
 // A power of ten can't have lost more limbs than it has.
 proof fn few_dropped(low: Int, dropped: Int, exponent: Int, size: Int) {
-  require low >= 1, low * weight(dropped) <= pow10(exponent), 0 <= 7 * exponent <= 118 * size
+  require low >= 1, low * weight(dropped) <= pow10(exponent)
+  require 0 <= ratio_limbs * exponent <= ratio_digits * size
   claim dropped <= size
 
   numerals.digits_fit(exponent, size)
@@ -66,7 +67,8 @@ proof fn at_least(quotient: Int, divisor: Int, top: Int, unit: Int, power: Int) 
 
 // The power of ten is shorter than the number by the limbs that were kept.
 proof fn long_enough(high: Int, zeros: Int, size: Int, kept: Int, width: Int) {
-  require 0 <= 7 * zeros <= 118 * (size - kept), 0 <= 7 * width <= 118 * (kept - 1)
+  require 0 <= ratio_limbs * zeros <= ratio_digits * (size - kept)
+  require 0 <= ratio_limbs * width <= ratio_digits * (kept - 1)
   require high >= 0, weight(size - 1) <= high * pow10(zeros)
   claim pow10(width) <= high
 
