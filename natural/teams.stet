@@ -59,7 +59,7 @@ pub fn product(a: [Limb], b: [Limb], team: Team = Team()) -> List<Limb> {
   out
 }
 
-// allow(deep-input): every level halves the longer factor.
+// Sets `out` to a * b.
 fn multiply(edit out: [Limb], a: [Limb], b: [Limb], team: Team) {
   require out.size == a.size + b.size
   claim value(out) == value(a) * value(b)
@@ -82,6 +82,7 @@ fn multiply_in_halves(edit out: [Limb], long: [Limb], short: [Limb], team: Team)
   require out.size == long.size + short.size, long.size >= 2
   claim value(out) == value(long) * value(short)
   claim never panics except ["deep recursion"]
+  claim terminates
   decreases (out.size, 0)
 
   half = long.size.ceil_div(2)
@@ -120,6 +121,7 @@ fn karatsuba(edit out: [Limb], long: [Limb], short: [Limb], team: Team) {
   require out.size == long.size + short.size, long.size.ceil_div(2) < short.size <= long.size
   claim value(out) == value(long) * value(short)
   claim never panics except ["deep recursion"]
+  claim terminates
   decreases (out.size, 0)
 
   half = long.size.ceil_div(2)
@@ -131,6 +133,7 @@ fn karatsuba(edit out: [Limb], long: [Limb], short: [Limb], team: Team) {
   (_, sign) = parallel.both_complete(
     () => parallel.parts(edit out, [0, 2 * half, out.size], (part, edit target) => {
       if part == 0 {
+        // allow(deep-input): every level halves the longer factor.
         multiply(edit target, long[..half], short[..half], third)
       } else {
         multiply(edit target, long[half..], short[half..], third)
