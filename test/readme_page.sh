@@ -4,10 +4,10 @@ set -e
 
 # The README's web page is made, built and released as it's shown.
 cd "$folder"
-eval "$(readme_block sh 1 | sed 's|PATH/TO/THIS/FOLDER|"$package"|')"
+run_readme_commands 2
 test -d site/src || { echo "the README shows no web page"; exit 1; }
-readme_block stet 3 > site/src/hoard.stet
-readme_block stet 4 > site/src/app.stet
+readme_block stet 5 > site/src/hoard.stet
+readme_block stet 6 > site/src/app.stet
 stet build
 stet release
 ls site/dist/assets/hoard-*.wasm

@@ -21,6 +21,11 @@ readme_block() {
   ' "$package/README.md"
 }
 
+# `run_readme_commands N` runs the README's Nth block of shell commands, in this shell.
+run_readme_commands() {
+  eval "$(readme_block sh "$1" | sed 's|PATH/TO/THIS/FOLDER|"$package"|')"
+}
+
 # `expect_output COMMAND…` fails unless the command succeeds and prints just what's on stdin.
 expect_output() {
   "$@" < /dev/null > "$folder/output"
