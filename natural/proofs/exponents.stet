@@ -40,8 +40,9 @@ proof fn limbs_and_bits(zero_limbs: Int, bits: Int) {
   require zero_limbs >= 0, bits >= 0
   claim Int(2).power(zero_limbs * limb_bits + bits) == weight(zero_limbs) * (1 << bits)
 
-  shift_is_power(bits)
+  // Both factors are powers of two, so their exponents add.
   power_of_sum(2, zero_limbs * limb_bits, bits)
+  shift_is_power(bits)  // This is the factor for the bits.
   values.weight_in_bits(zero_limbs)
 }
 
