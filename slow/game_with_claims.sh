@@ -24,6 +24,13 @@ pub fn reloaded(gold: Fortune) -> Fortune {
 
   Fortune.parse(gold.text())
 }
+
+pub fn loaded(saved: Str) -> Fortune fails fortunes.ParseError {
+  claim succeeds == fortunes.is_whole_number(saved)
+  claim if fails problem { fortunes.is_first_problem(problem, saved) }
+
+  Fortune.parse(saved)
+}
 END
 
 stet release
